@@ -1,0 +1,153 @@
+// Which days the team works, and how a number of working days is laid over them.
+import time
+
+// Days are numbered from 1970-01-01. The range is the whole weeks of the years 1 to 9999.
+const first_day = -719_162
+const last_day = 2_932_891
+
+pub type Day = Int where first_day <= it <= last_day
+
+// A number of days that fits in the calendar.
+pub type DayCount = Int where 0 <= it <= last_day - first_day
+pub type Work = DayCount where it >= 1
+
+// Both ends are included.
+pub data Span { first: Day, last: Day } where first <= last
+
+// An exam week or a holiday.
+pub data Break { name: Text, span: Span }
+
+// `workdays` starts with Monday.
+pub data Calendar {
+  workdays: [Bool; 7] = [true, true, true, true, true, false, false],
+  breaks: List<Break> = [],
+}
+
+// Some work or some wait doesn't fit in the years 1 to 9999.
+pub data OutOfRange {}
+
+pub const weekday_names: [Str; 7] = ["Mon", "Tue", "Wed", "Thu", "Fri", "Sat", "Sun"]
+
+pub fn parse_day(text: Str) -> Day? {
+  date = try time.Date.parse(text)
+  Day.of(date.day_number())
+}
+
+pub fn date_of(day: Day) -> time.Date { time.Date.from_day_number(day) }
+
+// Counts from 0 for Monday. Day 0 was a Thursday.
+pub fn weekday(day: Day) -> Int { (day + 3).floor_mod(7) }
+
+// A week runs from Monday to Sunday.
+pub fn week_of(day: Day) -> Span {
+  monday = day - weekday(day)
+  Span { first: monday, last: monday + 6 }
+}
+
+pub fn Span.has(self, day: Int) -> Bool { @first <= day <= @last }
+
+pub spec fn works_on(calendar: Calendar, day: Int) -> Bool {
+  first_day <= day <= last_day
+    and calendar.workdays[(day + 3).floor_mod(7)]
+    and every blocked in calendar.breaks { day < blocked.span.first or day > blocked.span.last }
+}
+
+// The number of working days from `first` through `last`.
+pub spec fn work_between(calendar: Calendar, first: Int, last: Int) -> Int {
+  decreases last - first + 1
+  claim 0 <= result <= max(last - first + 1, 0)
+
+  if last < first { return 0 }
+  work_between(calendar, first, last - 1) + Int(works_on(calendar, last))
+}
+
+// The span starts and ends on working days, and has exactly `work` of them.
+pub spec fn holds_exactly(calendar: Calendar, span: Span, work: Int) -> Bool {
+  works_on(calendar, span.first)
+    and works_on(calendar, span.last)
+    and work_between(calendar, span.first, span.last) == work
+}
+
+pub fn Calendar.is_working(self, day: Day) -> Bool {
+  claim result == works_on(self, day)
+
+  @workdays[weekday(day)] and not @breaks.any(blocked => blocked.span.has(day))
+}
+
+// Counts from `first` through `last`, which gives 0 if `last` comes before `first`.
+pub fn Calendar.working_days(self, first: Day, last: Day) -> Int {
+  claim result == work_between(self, first, last)
+
+  var count = 0
+  for day in first..last + 1 {
+    invariant count == work_between(self, first, day - 1)
+
+    if @is_working(day) { count += 1 }
+  }
+
+  count
+}
+
+// Returns the first `work` working days on or after `ready`.
+pub fn Calendar.span_from(self, ready: Day, work: Work) -> Span {
+  claim if succeeds { holds_exactly(self, result, work) and result.first >= ready }
+  claim if succeeds {
+    every day in ready..result.first { not works_on(self, day) }
+  }
+
+  var first: Day = ready
+  while not @is_working(first) {
+    invariant first >= ready and every day in ready..first { not works_on(self, day) }
+
+    first = checked_day(first + 1)
+  }
+
+  var last: Day = first, done = 1
+  while done < work {
+    invariant first <= last and done <= work and done == work_between(self, first, last)
+    invariant done < work or works_on(self, last)
+
+    last = checked_day(last + 1)
+    if @is_working(last) { done += 1 }
+  }
+
+  Span { first, last }
+}
+
+// Returns the last `work` working days on or before `due`.
+pub fn Calendar.span_until(self, due: Day, work: Work) -> Span {
+  claim if succeeds { holds_exactly(self, result, work) and result.last <= due }
+  claim if succeeds {
+    every day in result.last + 1..due + 1 { not works_on(self, day) }
+  }
+
+  var last: Day = due
+  while not @is_working(last) {
+    invariant last <= due and every day in last + 1..due + 1 { not works_on(self, day) }
+
+    last = checked_day(last - 1)
+  }
+
+  var first: Day = last, done = 1
+  while done < work {
+    invariant first <= last and done <= work and done == work_between(self, first, last)
+    invariant done < work or works_on(self, first)
+
+    first = checked_day(first - 1)
+    proof count_from_the_front(self, first, last)
+    if @is_working(first) { done += 1 }
+  }
+
+  Span { first, last }
+}
+
+pub fn checked_day(number: Int) -> Day { Day.of(number) else fail OutOfRange {} }
+
+proof fn count_from_the_front(calendar: Calendar, first: Int, last: Int) {
+  require first <= last
+  decreases last - first
+  claim work_between(calendar, first, last)
+    == Int(works_on(calendar, first)) + work_between(calendar, first + 1, last)
+
+  if first < last { count_from_the_front(calendar, first, last - 1) }
+}
