@@ -1,0 +1,71 @@
+import ./helpers { during, on }
+
+fn complaint(text: Str) -> Text {
+  _ = parse(text) catch mistake { return "{mistake.line else 0}: {mistake.message}" }
+  "accepted"
+}
+
+test "reads every kind of line" {
+  outline = parse("""
+    # A comment
+    Project: Bridge: phase 1
+    start: 2027-03-01
+    workdays: mon, Sat
+    team: Ana,  José   Luis
+    exams: Midterms | on: 2027-03-08 to 2027-03-12
+    holiday: Good Friday | on: 2027-03-26
+
+    - Pour #2 | work: 2 days | owner: Ana | after: Dig + 7d, Learn C++ | id: pour
+    presentation: Review | on: 2027-04-01
+    """)
+
+  expect outline.title == "Bridge: phase 1" and outline.start == on("03-01")
+  expect outline.calendar.workdays == [true, false, false, false, false, true, false]
+  expect outline.team.map(member => member.name) == ["Ana", "José Luis"]
+  expect outline.calendar.breaks.map(blocked => blocked.span)
+    == [during("03-08", "03-12"), during("03-26", "03-26")]
+  expect outline.presentations == [Event { line: 10, title: "Review", day: on("04-01"), after: [] }]
+  expect outline.items == [
+    Item {
+      line: 9,
+      parent: none,
+      title: "Pour #2",
+      id: "pour",
+      work: 2,
+      owners: ["Ana"],
+      after: [Prerequisite { name: "Dig", wait: 7 }, Prerequisite { name: "Learn C++", wait: 0 }],
+    },
+  ]
+}
+
+test "indents nest tasks, with spaces or tabs, and as Windows saves them" {
+  step = each("  ", "\t", "\u{a0}")
+  outline = parse("\u{feff}- A\r\n{step}- B\r\n{step}{step}- C\r\n{step}- D\r\n- E\r\n")
+  expect outline.items.map(item => item.parent else -1) == [-1, 0, 1, 0, -1]
+}
+
+test "a mistake is reported with its line" {
+  expect complaint("- A\n    - B\n  - C").starts_with("3: this task's indent doesn't line up")
+  expect complaint("- A\n\t- B\n  - C").starts_with("3: this task's indent doesn't line up")
+  expect complaint("\nDig | work: 1 day").starts_with("2: a line starts with '-' for a task")
+  expect complaint("- | work: 1 day") == "1: a name or a value is missing"
+  expect complaint("- A | afer: B")
+    == "1: 'afer: B' isn't a detail of this line, which can have work: owner: after: id:"
+  expect complaint("- A | after: B | after: C") == "1: 'after:' is given twice"
+  expect complaint("- A | after:") == "1: 'after:' needs a value"
+  expect complaint("- A | owner: Ana,") == "1: 'Ana,' has a comma too many"
+  expect complaint("project: A | B") == "1: this line can't have a '|'"
+  expect complaint("start: 2027-03-01\nstart: 2027-03-02") == "2: 'start:' is given twice"
+  expect complaint("workdays: Lun") == "1: 'Lun' isn't one of Mon, Tue, Wed, Thu, Fri, Sat, Sun"
+}
+
+test "a duration or a date is never guessed" {
+  days = each("3", "1.5 days", "-2 days", "2 weeks", "days")
+  expect complaint("- A | work: {days}")
+    == "1: expected whole days, such as '3 days', but found '{days}'"
+  expect complaint("- A | work: 0 days") == "1: a task takes at least 1 day"
+  expect complaint("- A | after: B + 99999999999999999999d").ends_with("the whole calendar")
+  expect complaint("start: 2027-02-30").starts_with("1: expected a date")
+  expect complaint("exams: Finals").starts_with("1: the date is missing")
+  expect complaint("exams: Finals | on: 2027-03-02 to 2027-03-01").ends_with("before it begins")
+}
