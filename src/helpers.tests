@@ -1,5 +1,8 @@
 // Helpers that the other tests share.
 import ./calendar { Day, Span }
+import ./outline
+import ./project { Project }
+import ./resolve
 
 // Reads a month and a day of 2027, such as "03-01", which is a Monday.
 pub fn on(date: Str) -> Day {
@@ -7,3 +10,10 @@ pub fn on(date: Str) -> Day {
 }
 
 pub fn during(first: Str, last: Str) -> Span { Span { first: on(first), last: on(last) } }
+
+// The heading goes last, so that the lines that a test gives keep their numbers.
+pub fn with_heading(lines: Str) -> Text {
+  "{lines}\nproject: Bridge\nstart: 2027-03-01\nteam: Ana, José\n"
+}
+
+pub fn project_of(lines: Str) -> Project { resolve.resolve(outline.parse(with_heading(lines))) }

@@ -1,0 +1,48 @@
+// An outline whose names have been looked up: a network of tasks, and the numbered rows above it.
+import ./calendar { Calendar, Day, DayCount, Work }
+
+// What a task or a presentation waits for: the task at index `from`, and then `wait` calendar days.
+// `is_named` is false if the link only comes from an `after` that names a summary or is on one.
+pub data Link { from: Size, wait: DayCount, is_named: Bool }
+
+// An item that has no subtasks. `owners` are indexes into the project's students.
+pub data Task { number: Text, title: Text, work: Work, owners: List<Size>, after: List<Link> }
+
+// An item of the outline. `tasks` has its own task, or for a summary every task below it.
+// `after` has the number and the wait of each prerequisite that its line names.
+pub data Row {
+  number: Text,
+  title: Text,
+  depth: Size,
+  is_summary: Bool,
+  tasks: List<Size>,
+  after: List<(Text, DayCount)>,
+} where not tasks.is_empty()
+
+pub data Presentation { title: Text, day: Day, after: List<Link> }
+
+// `slug` is unique in the team, and is safe in a file's name.
+pub data Student { name: Text, slug: Text }
+
+// The rows are in the outline's order. The tasks aren't: each comes after its prerequisites.
+pub data Project {
+  title: Text,
+  start: Day,
+  calendar: Calendar,
+  students: List<Student>,
+  tasks: List<Task>,
+  rows: List<Row>,
+  presentations: List<Presentation>,
+}
+  where not tasks.is_empty(),
+    every at, task in tasks {
+      every link in task.after { link.from < at }
+    },
+    every event in presentations {
+      every link in event.after { link.from < tasks.size }
+    },
+    every row in rows {
+      every task in row.tasks { task < tasks.size }
+    }
+
+pub fn Task.label(self) -> Text { "{@number} {@title}" }

@@ -1,0 +1,214 @@
+// Turns an outline into a project: numbers its items, looks up its names and orders its tasks.
+import graph { Graph }
+import text_search
+import unicode
+import ./outline { Item, Member, Mistake, Outline, Prerequisite }
+import ./project { Link, Presentation, Project, Row, Student, Task }
+
+// Where an item stands in the outline. `lineage` has the item and then each summary above it, and
+// `leaves` has the items at or below it that have no subtasks.
+type Place { number: Text, lineage: List<Size>, children: Size = 0, leaves: List<Size> = [] }
+
+// `named` has the items that answer to each title, or to each id.
+type Tree { items: [Item], places: List<Place>, named: Map<Text, List<Size>> }
+
+pub fn resolve(outline: Outline) -> Project {
+  title = outline.title else fail missing("a title, such as 'project: Fog collector'")
+  start = outline.start else fail missing("a first day, such as 'start: 2027-03-15'")
+  if outline.items.is_empty() {
+    fail missing("a task, such as '- Site survey | work: 3 days'")
+  }
+
+  students = enroll(outline.team)
+  tree = Tree.new(outline.items)
+  links = List.filled_by(outline.items.size, at => tree.links_of(at))
+  order = tree.dependency_order(links)
+  var task_of = Map<Size, Size>()
+  for task, at in order { task_of[at] = task }
+
+  tasks = order.map(at => Task {
+    number: tree.places[at].number,
+    title: tree.items[at].title,
+    work: tree.items[at].work else panic("Tree.new checked that every leaf has work"),
+    owners: tree.owners_of(at, students),
+    after: renumbered(links[at], task_of),
+  })
+
+  presentations = outline.presentations.sorted_by(event => event.day).map(event => Presentation {
+    title: event.title,
+    day: event.day,
+    after: renumbered(merged(tree.expand(event.after, event.line)), task_of),
+  })
+
+  rows = List.filled_by(outline.items.size, at => tree.row(at, task_of))
+  Project { title, start, calendar: outline.calendar, students, tasks, rows, presentations }
+}
+
+fn missing(what: Str) -> Mistake { Mistake { line: none, message: "the outline needs {what}" } }
+
+fn slug_of(name: Str) -> Text {
+  folded = text_search.fold(name)
+  words = unicode.split_where(folded, c => not unicode.is_letter(c) and not unicode.is_digit(c))
+  words.filter(word => not word.is_empty()).join("-")
+}
+
+fn enroll(team: [Member]) -> List<Student> {
+  var students = List<Student>()
+  for member in team {
+    slug = slug_of(member.name)
+    if slug.is_empty() {
+      fail Mistake { line: member.line, message: "'{member.name}' isn't a name" }
+    }
+
+    if students.first_where(student => student.slug == slug) is some(other) {
+      message = "'{member.name}' can't be told from '{other.name}', so add a surname"
+      fail Mistake { line: member.line, message }
+    }
+
+    students.push(Student { name: member.name, slug })
+  }
+
+  students
+}
+
+fn Tree.new(items: [Item]) -> Tree {
+  var places = List<Place>(), named = Map<Text, List<Size>>(), top_count = 0
+  for at, item in items {
+    if item.parent is some(parent) {
+      places[parent].children += 1
+      number = "{places[parent].number}.{places[parent].children}"
+      places.push(Place { number, lineage: [at] + places[parent].lineage })
+    } else {
+      top_count += 1
+      places.push(Place { number: "{top_count}", lineage: [at] })
+    }
+
+    named.get_or_insert(text_search.fold(item.title), []).push(at)
+    if item.id is some(id) {
+      named.get_or_insert(text_search.fold(id), []).push_unique(at)
+    }
+  }
+
+  for at, item in items {
+    is_summary = places[at].children > 0
+    check_work(item, is_summary)
+    if is_summary { continue }
+    for above in copy places[at].lineage { places[above].leaves.push(at) }
+  }
+
+  Tree { items, places, named }
+}
+
+fn check_work(item: Item, is_summary: Bool) {
+  if is_summary and item.work is not none {
+    message = "'{item.title}' spans its subtasks, so it can't have 'work:' of its own"
+    fail Mistake { line: item.line, message }
+  }
+
+  if not is_summary and item.work is none {
+    message = "'{item.title}' needs subtasks or a duration, such as '| work: 3 days'"
+    fail Mistake { line: item.line, message }
+  }
+}
+
+fn Tree.is_summary(self, at: Size) -> Bool { @places[at].children > 0 }
+
+fn Tree.find(self, name: Str, line: Int) -> Size {
+  found = @named.get(text_search.fold(name))
+    else fail Mistake { line, message: "no task is called '{name}'" }
+  if found.size > 1 {
+    lines = found.map(at => "{@items[at].line}").join(" and ")
+    fail Mistake {
+      line,
+      message: "'{name}' is on lines {lines}, so give one an 'id:' and use that",
+    }
+  }
+
+  found[0]
+}
+
+// Waiting for a summary means waiting for every task below it. Until they're renumbered, these
+// links are from items and not from tasks.
+fn Tree.expand(self, after: [Prerequisite], line: Int) -> List<Link> {
+  after.flat_map(prerequisite => {
+    named = @find(prerequisite.name, line)
+    @places[named].leaves.map(from => Link {
+      from,
+      wait: prerequisite.wait,
+      is_named: from == named,
+    })
+  })
+}
+
+// A task also waits for the prerequisites of each summary above it.
+fn Tree.links_of(self, at: Size) -> List<Link> {
+  if @is_summary(at) { return [] }
+  merged(@places[at].lineage.flat_map(holder => {
+    links = @expand(@items[holder].after, @items[holder].line)
+    links.map(link => Link { ..link, is_named: link.is_named and holder == at })
+  }))
+}
+
+// Keeps one link from each prerequisite, with the longest of its waits.
+fn merged(links: [Link]) -> List<Link> {
+  var by_source = Map<Size, Link>()
+  for link in links {
+    edit kept = by_source.get_or_insert(link.from, link)
+    kept.wait = max(kept.wait, link.wait)
+    kept.is_named = kept.is_named or link.is_named
+  }
+
+  by_source.values()
+}
+
+// Returns the items that have no subtasks, each after its prerequisites.
+fn Tree.dependency_order(self, links: [List<Link>]) -> List<Size> {
+  needs = Graph.of_lists(links.map(after => after.map(link => Int(link.from))))
+  order = needs.reverse_toposort() catch cycle {
+    circle = (cycle.nodes + [cycle.nodes[0]]).map(at => "'{@items[at].title}'").join(" after ")
+    message = "these tasks wait for each other: {circle}"
+    fail Mistake { line: @items[cycle.nodes[0]].line, message }
+  }
+
+  order.map(at => Size(at)).filter(at => not @is_summary(at))
+}
+
+// A task that names no owner has those of the nearest summary that does. Every summary's names are
+// looked up, so that a misspelled one is reported even if nothing inherits it.
+fn Tree.owners_of(self, at: Size, students: [Student]) -> List<Size> {
+  named = @places[at].lineage.map(holder => named_owners(@items[holder], students))
+  named.first_where(owners => not owners.is_empty()) else []
+}
+
+fn named_owners(item: Item, students: [Student]) -> List<Size> {
+  var owners = List<Size>()
+  for name in item.owners {
+    slug = slug_of(name)
+    owner = students.find_where(student => student.slug == slug)
+      else fail Mistake { line: item.line, message: "'{name}' isn't on a 'team:' line" }
+    owners.push_unique(owner)
+  }
+
+  owners
+}
+
+fn Tree.row(self, at: Size, task_of: Map<Size, Size>) -> Row {
+  item = @items[at]
+  place = @places[at]
+  Row {
+    number: place.number,
+    title: item.title,
+    depth: place.lineage.size - 1,
+    is_summary: @is_summary(at),
+    tasks: place.leaves.map(leaf => task_at(leaf, task_of)),
+    after: item.after.map(each => (@places[@find(each.name, item.line)].number, each.wait)),
+  }
+}
+
+fn renumbered(links: [Link], task_of: Map<Size, Size>) -> List<Link> {
+  links.map(link => Link { ..link, from: task_at(link.from, task_of) })
+}
+
+fn task_at(leaf: Size, task_of: Map<Size, Size>) -> Size {
+  task_of.get(leaf) else panic("every leaf is in the dependency order")
+}

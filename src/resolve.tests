@@ -1,0 +1,73 @@
+import ./helpers { project_of }
+
+fn complaint(tasks: Str) -> Text {
+  _ = project_of(tasks) catch mistake { return "{mistake.line else 0}: {mistake.message}" }
+  "accepted"
+}
+
+fn task_called(project: Project, title: Str) -> Task {
+  project.tasks.first_where(task => task.title == title) else panic("it's in the outline")
+}
+
+fn waits_of(project: Project, title: Str) -> List<Text> {
+  after = task_called(project, title).after
+  after.map(link => "{project.tasks[link.from].title}+{link.wait}").sorted()
+}
+
+const nested = """
+  - Build | after: diseno + 1 day | owner: ana
+    - Frame | work: 1d | after: Draw + 3 days
+    - Finish
+      - Paint | work: 1d | owner: JOSE, José
+  - Diseño
+    - Draw | work: 1d
+    - Check, twice | work: 1d | id: check
+  - Report | work: 1d | after: check
+  """
+
+test "items are numbered as they're nested" {
+  project = project_of(nested)
+  expect project.rows.map(row => row.number) == ["1", "1.1", "1.2", "1.2.1", "2", "2.1", "2.2", "3"]
+  expect project.rows[0].tasks.map(at => project.tasks[at].label()) == ["1.1 Frame", "1.2.1 Paint"]
+}
+
+test "a summary's prerequisites and owners pass to the tasks below it" {
+  project = project_of(nested)
+  expect waits_of(project, "Frame") == ["Check, twice+1", "Draw+3"]
+  expect waits_of(project, "Paint") == ["Check, twice+1", "Draw+1"]
+  expect waits_of(project, "Report") == ["Check, twice+0"]
+  expect task_called(project, "Frame").owners == [0]
+  expect task_called(project, "Paint").owners == [1]
+  expect task_called(project, "Draw").owners == []
+}
+
+test "a name has to mean exactly one thing" {
+  expect complaint("- A | work: 1d | after: B") == "1: no task is called 'B'"
+  expect complaint("- A | work: 1d\npresentation: P | on: 2027-04-01 | after: B")
+    == "2: no task is called 'B'"
+  expect complaint("- A | work: 1d\n- a | work: 1d") == "accepted"
+  expect complaint("- A | work: 1d\n- B | work: 1d | id: a\n- C | work: 1d | after: A")
+    == "3: 'A' is on lines 1 and 2, so give one an 'id:' and use that"
+  expect complaint("- A | owner: Anna\n  - B | work: 1d | owner: Ana")
+    == "1: 'Anna' isn't on a 'team:' line"
+  expect complaint("- A | work: 1d\nteam: Peña, pena")
+    == "2: 'pena' can't be told from 'Peña', so add a surname"
+  expect complaint("- A | work: 1d\nteam: ..") == "2: '..' isn't a name"
+}
+
+test "a circle is refused, even through a summary" {
+  expect complaint("- A | work: 1d | after: B\n- B | work: 1d | after: A")
+    == "1: these tasks wait for each other: 'A' after 'B' after 'A'"
+  expect complaint("- A\n  - B | work: 1d | after: A")
+    == "2: these tasks wait for each other: 'B' after 'B'"
+  expect complaint("- A | after: B\n  - B | work: 1d")
+    == "2: these tasks wait for each other: 'B' after 'B'"
+}
+
+test "only a task without subtasks has a duration" {
+  expect complaint("- A").starts_with("1: 'A' needs subtasks or a duration")
+  expect complaint("- A | work: 1d\n  - B | work: 1d").starts_with("1: 'A' spans its subtasks")
+  expect complaint("").starts_with("0: the outline needs a task")
+}
+
+expect slug_of("../María José O'Higgins") == "maria-jose-o-higgins"
