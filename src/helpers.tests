@@ -3,6 +3,7 @@ import ./calendar { Day, Span }
 import ./outline
 import ./project { Project }
 import ./resolve
+import ./schedule { Schedule }
 
 // Reads a month and a day of 2027, such as "03-01", which is a Monday.
 pub fn on(date: Str) -> Day {
@@ -17,3 +18,5 @@ pub fn with_heading(lines: Str) -> Text {
 }
 
 pub fn project_of(lines: Str) -> Project { resolve.resolve(outline.parse(with_heading(lines))) }
+
+pub fn schedule_of(lines: Str) -> Schedule { Schedule.new(project_of(lines)) }

@@ -1,0 +1,193 @@
+// The critical path method: a pass forward for each task's earliest days, and a pass backward for
+// its latest. Every chart is drawn from the one Schedule.
+import ./calendar { Day, Span, checked_day, holds_exactly, work_between, works_on }
+import ./project { Link, Project, Row }
+
+// `earliest` and `latest` have a span for each of the project's tasks.
+pub type Schedule {
+  pub readonly project: Project,
+  pub readonly earliest: List<Span>,
+  pub readonly latest: List<Span>,
+  pub readonly finish: Day,
+}
+  claim @earliest.size == @project.tasks.size and @latest.size == @project.tasks.size
+  claim every at in 0..@earliest.size { is_earliest(@project, @earliest, at) }
+  claim every at in 0..@latest.size { is_latest(@project, @latest, @finish, at) }
+  claim every span in @earliest { span.last <= @finish }
+  claim any span in @earliest { span.last == @finish }
+
+// The project has begun by this day, and the task's prerequisites and their waits are over.
+pub spec fn may_start(project: Project, spans: [Span], at: Int, day: Int) -> Bool {
+  day >= project.start
+    and every link in project.tasks[at].after { day > spans[link.from].last + link.wait }
+}
+
+// The task gets exactly its working days, from the first one on which it may start.
+pub spec fn is_earliest(project: Project, spans: [Span], at: Int) -> Bool {
+  holds_exactly(project.calendar, spans[at], project.tasks[at].work)
+    and may_start(project, spans, at, spans[at].first)
+    and every day in project.start..spans[at].first {
+      not (works_on(project.calendar, day) and may_start(project, spans, at, day))
+    }
+}
+
+// If task `at` ends on `day`, it doesn't hold up something that has these links and begins on
+// `next`.
+pub spec fn is_in_time(after: [Link], next: Int, at: Int, day: Int) -> Bool {
+  every link in after { link.from != at or day + link.wait < next }
+}
+
+// Ending the task on this day delays neither the project, nor a presentation, nor another task.
+pub spec fn may_end(project: Project, spans: [Span], finish: Int, at: Int, day: Int) -> Bool {
+  day <= finish
+    and (every event in project.presentations { is_in_time(event.after, event.day, at, day) })
+    and every next, task in project.tasks { is_in_time(task.after, spans[next].first, at, day) }
+}
+
+// The task gets exactly its working days, up to the last one on which it may end.
+pub spec fn is_latest(project: Project, spans: [Span], finish: Int, at: Int) -> Bool {
+  holds_exactly(project.calendar, spans[at], project.tasks[at].work)
+    and may_end(project, spans, finish, at, spans[at].last)
+    and every day in spans[at].last + 1..finish + 1 {
+      not (works_on(project.calendar, day) and may_end(project, spans, finish, at, day))
+    }
+}
+
+pub fn Schedule.new(take project: Project) -> Schedule {
+  claim if succeeds { result.project == old project }
+
+  earliest = earliest_spans(project)
+  finish = cover(earliest).last
+  latest = latest_spans(project, finish)
+  Schedule { project, earliest, latest, finish }
+}
+
+fn earliest_spans(project: Project) -> List<Span> {
+  claim if succeeds { result.size == project.tasks.size }
+  claim if succeeds {
+    every at in 0..result.size { is_earliest(project, result, at) }
+  }
+
+  var spans = List<Span>()
+  for at, task in project.tasks {
+    invariant spans.size == at
+    invariant every done in 0..at { is_earliest(project, spans, done) }
+
+    ready = ready_day(project.start, task.after, spans)
+    spans.push(project.calendar.span_from(checked_day(ready), task.work))
+  }
+
+  spans
+}
+
+// Returns the first day, working or not, after all these prerequisites and their waits.
+fn ready_day(start: Day, after: [Link], spans: [Span]) -> Int {
+  require every link in after { link.from < spans.size }
+  claim result >= start and every link in after { result > spans[link.from].last + link.wait }
+  claim result == start or any link in after { result == spans[link.from].last + link.wait + 1 }
+
+  var ready: Int = start
+  for link in after { ready = max(ready, spans[link.from].last + link.wait + 1) }
+  ready
+}
+
+fn latest_spans(project: Project, finish: Day) -> List<Span> {
+  claim if succeeds { result.size == project.tasks.size }
+  claim if succeeds {
+    every at in 0..result.size { is_latest(project, result, finish, at) }
+  }
+
+  count = project.tasks.size
+  var due = due_days(project, finish)
+  spec fixed = due
+  var spans = List.filled(count, Span { first: finish, last: finish })
+  for at in reverse 0..count {
+    invariant spans.size == count and due.size == count
+    invariant every task in 0..count {
+      every day: Day {
+        (day <= due[task])
+          == (day <= fixed[task] and every next in at..count {
+            is_in_time(project.tasks[next].after, spans[next].first, task, day)
+          })
+      }
+    }
+
+    invariant every done in at..count {
+      holds_exactly(project.calendar, spans[done], project.tasks[done].work)
+        and spans[done].last <= due[done]
+        and every day in spans[done].last + 1..due[done] + 1 { not works_on(project.calendar, day) }
+    }
+
+    spans[at] = project.calendar.span_until(checked_day(due[at]), project.tasks[at].work)
+    tighten(edit due, project.tasks[at].after, spans[at].first)
+  }
+
+  spans
+}
+
+// Returns the day by which each task has to end, going only by the finish and the presentations.
+fn due_days(project: Project, finish: Day) -> List<Int> {
+  claim result.size == project.tasks.size
+  claim every task in 0..result.size {
+    every day: Day {
+      (day <= result[task])
+        == (day <= finish and every event in project.presentations {
+          is_in_time(event.after, event.day, task, day)
+        })
+    }
+  }
+
+  var due = List.filled(project.tasks.size, Int(finish))
+  for at, event in project.presentations {
+    invariant due.size == project.tasks.size
+    invariant every task in 0..due.size {
+      every day: Day {
+        (day <= due[task])
+          == (day <= finish and every done in project.presentations[..at] {
+            is_in_time(done.after, done.day, task, day)
+          })
+      }
+    }
+
+    tighten(edit due, event.after, event.day)
+  }
+
+  due
+}
+
+// Brings forward the due days of these prerequisites, just enough for what begins on `next`.
+fn tighten(edit due: List<Int>, after: [Link], next: Day) {
+  require every link in after { link.from < due.size }
+  claim due.size == (old due).size
+  claim every task in 0..due.size {
+    every day: Int {
+      (day <= due[task]) == (day <= (old due)[task] and is_in_time(after, next, task, day))
+    }
+  }
+
+  for at, link in after {
+    invariant due.size == (old due).size
+    invariant every task in 0..due.size {
+      every day: Int {
+        (day <= due[task]) == (day <= (old due)[task] and is_in_time(after[..at], next, task, day))
+      }
+    }
+
+    due[link.from] = min(due[link.from], next - link.wait - 1)
+  }
+}
+
+// Returns the shortest span that has all of these in it.
+pub fn cover(spans: [Span]) -> Span {
+  require not spans.is_empty()
+  claim every span in spans { result.first <= span.first and span.last <= result.last }
+  claim any span in spans { span.first == result.first }
+  claim any span in spans { span.last == result.last }
+
+  var whole = spans[0]
+  for span in spans {
+    whole = Span { first: min(whole.first, span.first), last: max(whole.last, span.last) }
+  }
+
+  whole
+}
