@@ -88,6 +88,11 @@ pub fn Calendar.working_days(self, first: Day, last: Day) -> Int {
   count
 }
 
+// Returns how many working days later one working day is than another, or earlier if it's negative.
+pub fn Calendar.working_distance(self, from: Day, to: Day) -> Int {
+  if from <= to { @working_days(from, to) - 1 } else { 1 - @working_days(to, from) }
+}
+
 // Returns the first `work` working days on or after `ready`.
 pub fn Calendar.span_from(self, ready: Day, work: Work) -> Span {
   claim if succeeds { holds_exactly(self, result, work) and result.first >= ready }

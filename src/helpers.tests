@@ -20,3 +20,5 @@ pub fn with_heading(lines: Str) -> Text {
 pub fn project_of(lines: Str) -> Project { resolve.resolve(outline.parse(with_heading(lines))) }
 
 pub fn schedule_of(lines: Str) -> Schedule { Schedule.new(project_of(lines)) }
+
+pub fn schedule_from(text: Str) -> Schedule { Schedule.new(resolve.resolve(outline.parse(text))) }

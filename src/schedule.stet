@@ -3,11 +3,14 @@
 import ./calendar { Day, Span, checked_day, holds_exactly, work_between, works_on }
 import ./project { Link, Project, Row }
 
-// `earliest` and `latest` have a span for each of the project's tasks.
+// `earliest`, `latest` and `slack` have an item for each of the project's tasks. Slack is the
+// working days from a task's earliest start to its latest, and is negative if it's too late
+// already.
 pub type Schedule {
   pub readonly project: Project,
   pub readonly earliest: List<Span>,
   pub readonly latest: List<Span>,
+  pub readonly slack: List<Int>,
   pub readonly finish: Day,
 }
   claim @earliest.size == @project.tasks.size and @latest.size == @project.tasks.size
@@ -15,6 +18,13 @@ pub type Schedule {
   claim every at in 0..@latest.size { is_latest(@project, @latest, @finish, at) }
   claim every span in @earliest { span.last <= @finish }
   claim any span in @earliest { span.last == @finish }
+  claim @slack.size == @project.tasks.size
+
+// A late task is one that can't be done in time for a presentation.
+pub type Standing = late | critical | flexible
+
+// The days of one task, or of a summary. A summary has the least slack of its tasks.
+pub data Timing { earliest: Span, latest: Span, slack: Int }
 
 // The project has begun by this day, and the task's prerequisites and their waits are over.
 pub spec fn may_start(project: Project, spans: [Span], at: Int, day: Int) -> Bool {
@@ -59,7 +69,50 @@ pub fn Schedule.new(take project: Project) -> Schedule {
   earliest = earliest_spans(project)
   finish = cover(earliest).last
   latest = latest_spans(project, finish)
-  Schedule { project, earliest, latest, finish }
+  slack = List.filled_by(earliest.size, at => {
+    project.calendar.working_distance(earliest[at].first, latest[at].first)
+  })
+
+  Schedule { project, earliest, latest, slack, finish }
+}
+
+pub fn Schedule.task_timing(self, at: Size) -> Timing {
+  Timing { earliest: @earliest[at], latest: @latest[at], slack: @slack[at] }
+}
+
+pub fn Schedule.row_timing(self, row: Row) -> Timing {
+  require every at in row.tasks { at < @earliest.size }
+  claim spans_exactly(result.earliest, @earliest, row.tasks)
+  claim spans_exactly(result.latest, @latest, row.tasks)
+
+  Timing {
+    earliest: cover(row.tasks.map(at => @earliest[at])),
+    latest: cover(row.tasks.map(at => @latest[at])),
+    slack: row.tasks.map(at => @slack[at]).min() else panic("a row has a task"),
+  }
+}
+
+// None of these tasks sticks out of `whole`, and it begins and ends with one of them.
+pub spec fn spans_exactly(whole: Span, spans: [Span], tasks: [Size]) -> Bool {
+  (every at in tasks {
+    whole.first <= spans[at].first and spans[at].last <= whole.last
+  })
+    and (any at in tasks { spans[at].first == whole.first })
+    and any at in tasks { spans[at].last == whole.last }
+}
+
+pub fn Timing.standing(self) -> Standing {
+  if @slack < 0 { :late } else if @slack == 0 { :critical } else { :flexible }
+}
+
+// Returns the indexes of all the tasks, by their earliest start.
+pub fn Schedule.in_start_order(self) -> List<Size> {
+  List.filled_by(@earliest.size, at => Size(at)).sorted_by(at => @earliest[at].first)
+}
+
+// Returns the tasks that can't slip, in the order that they start.
+pub fn Schedule.critical_chain(self) -> List<Size> {
+  @in_start_order().filter(at => @task_timing(at).standing() is not :flexible)
 }
 
 fn earliest_spans(project: Project) -> List<Span> {

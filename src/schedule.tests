@@ -1,4 +1,5 @@
-import ./helpers { during, on, schedule_of }
+import ./helpers { during, on, schedule_from, schedule_of }
+import ./model { Sample, last_of, model_day, number_in }
 
 test "the shorter of two branches can start later" {
   plan = schedule_of("""
@@ -35,4 +36,48 @@ test "a plan that outlasts the calendar is refused" {
   expect schedule_of(
     "- A | work: 1d\n- B | work: 1d | after: A + 3000000d"
   ) fails calendar.OutOfRange {}
+}
+
+test "every task and summary has the model's days" (sample: Sample) {
+  plan = schedule_from(sample.outline())
+  worked = sample.worked_days()
+  for row in plan.project.rows {
+    var days = List<Int>()
+    for at, task in sample.tasks() {
+      if number_in(row.title) == (if row.is_summary { task.phase } else { at }) {
+        days += worked[at]
+      }
+    }
+
+    span = plan.row_timing(row).earliest
+    expect days.min() == model_day(span.first) and days.max() == model_day(span.last)
+  }
+}
+
+test "a task can slip by its slack without harm, and not a day more" (sample: Sample) {
+  // A review that's missed anyway would hide any harm, so it loses its prerequisites.
+  on_time = if sample.makes_review(sample.worked_days()) {
+    sample
+  } else {
+    Sample { ..sample, review_needs: [] }
+  }
+
+  plan = schedule_from(on_time.outline())
+  expect not plan.critical_chain().is_empty()
+  for at, task in plan.project.tasks {
+    number = number_in(task.title)
+    expect is_harmless(on_time, number, plan.slack[at])
+    expect not is_harmless(on_time, number, plan.slack[at] + 1)
+    expect plan.critical_chain().has(at) == not is_harmless(on_time, number, 1)
+
+    days = on_time.worked_days(number, plan.slack[at])[number]
+    expect days.min() == model_day(plan.latest[at].first)
+    expect days.max() == model_day(plan.latest[at].last)
+  }
+}
+
+fn is_harmless(sample: Sample, idler: Int, idle: Int) -> Bool {
+  slipped = sample.worked_days(idler, idle)
+  sample.makes_review(slipped)
+    and slipped.map(last_of).max() == sample.worked_days().map(last_of).max()
 }
