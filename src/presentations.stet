@@ -1,0 +1,80 @@
+// Whether the work for a presentation can be ready, and if not, which chain of tasks is to blame.
+import ./calendar { Day, checked_day, works_on }
+import ./project { Link, Presentation }
+import ./schedule { Schedule }
+
+// `ready` is the first day on which the team could present. `chain` leads from a task that starts
+// with the project to a prerequisite of the presentation.
+pub data Miss { ready: Day, chain: List<Link> }
+
+pub type Verdict = needs_nothing | reachable(spare_working_days: Int) | unreachable(Miss)
+
+pub fn verdict(plan: Schedule, event: Presentation) -> Verdict {
+  require every link in event.after { link.from < plan.earliest.size }
+  claim if succeeds {
+    (result is :unreachable(_))
+      == any link in event.after { plan.earliest[link.from].last + link.wait >= event.day }
+  }
+
+  claim if succeeds and result is :unreachable(miss) { is_to_blame(plan, event, miss) }
+
+  last = last_to_clear(plan, event.after) else return :needs_nothing
+  ready = checked_day(clears_on(plan, last))
+  if ready > event.day {
+    return :unreachable(Miss { ready, chain: chain_to(plan, last) })
+  }
+
+  :reachable(plan.project.calendar.working_days(ready, event.day - 1))
+}
+
+// The chain has no idle day from the project's start until it clears, which is after the
+// presentation, and no sooner than anything else that the presentation needs.
+pub spec fn is_to_blame(plan: Schedule, event: Presentation, miss: Miss) -> Bool {
+  last = miss.chain.last() else return false
+  is_unbroken(plan, miss.chain)
+    and starts_at_once(plan, miss.chain[0].from, plan.project.start)
+    and event.after.has(last)
+    and miss.ready == plan.earliest[last.from].last + last.wait + 1
+    and miss.ready > event.day
+    and every link in event.after { plan.earliest[link.from].last + link.wait < miss.ready }
+}
+
+// Each task is a prerequisite of the next, which starts as soon as that one and its wait are over.
+pub spec fn is_unbroken(plan: Schedule, chain: [Link]) -> Bool {
+  (every link in chain { link.from < plan.earliest.size })
+    and every at in 1..chain.size { holds_up(plan, chain[at - 1], chain[at].from) }
+}
+
+pub spec fn holds_up(plan: Schedule, link: Link, task: Int) -> Bool {
+  plan.project.tasks[task].after.has(link)
+    and starts_at_once(plan, task, plan.earliest[link.from].last + link.wait + 1)
+}
+
+pub spec fn starts_at_once(plan: Schedule, task: Int, ready: Int) -> Bool {
+  every day in ready..plan.earliest[task].first { not works_on(plan.project.calendar, day) }
+}
+
+// Returns the first day after a prerequisite and its wait.
+fn clears_on(plan: Schedule, link: Link) -> Int { plan.earliest[link.from].last + link.wait + 1 }
+
+fn last_to_clear(plan: Schedule, after: [Link]) -> Link? {
+  require every link in after { link.from < plan.earliest.size }
+
+  after.max_by(link => clears_on(plan, link))
+}
+
+fn chain_to(plan: Schedule, last: Link) -> List<Link> {
+  require last.from < plan.earliest.size
+  claim result.last() == last and is_unbroken(plan, result)
+  claim starts_at_once(plan, result[0].from, plan.project.start)
+
+  var chain: List<Link> = [last]
+  loop {
+    invariant chain.last() == last and is_unbroken(plan, chain)
+
+    task = chain[0].from
+    before = last_to_clear(plan, plan.project.tasks[task].after) else return chain
+    prove holds_up(plan, before, task)
+    chain.insert(0, before)
+  }
+}

@@ -1,0 +1,33 @@
+import ./helpers { on, schedule_from, schedule_of }
+import ./model { Sample }
+
+fn verdict_on(date: Str) -> Verdict {
+  plan = schedule_of("""
+    - Order | work: 1d
+    - Draw | work: 4d
+    - Build | work: 2d | after: Draw, Order + 7 days
+    presentation: Demo | on: 2027-{date} | after: Draw, Build
+    """)
+  verdict(plan, plan.project.presentations[0])
+}
+
+test "the work has to be over the day before" {
+  expect verdict_on("03-16") == :reachable(3)
+  expect verdict_on("03-11") == :reachable(0)
+  expect verdict_on("03-10") is :unreachable(_)
+}
+
+test "the chain follows the wait, and not the prerequisite that ends last" {
+  :unreachable(miss) = verdict_on(each("03-10", "01-01")) else panic("it's too soon")
+  expect miss.ready == on("03-11")
+  expect miss.chain.map(link => "{link.from}+{link.wait}") == ["0+7", "2+0"]
+}
+
+test "the verdict is the model's, and every task to blame is marked late" (sample: Sample) {
+  plan = schedule_from(sample.outline())
+  found = verdict(plan, plan.project.presentations[0])
+  is_missed = not sample.makes_review(sample.worked_days())
+  expect (found is :unreachable(_)) == is_missed
+  expect plan.slack.any(slack => slack < 0) == is_missed
+  if found is :unreachable(miss) { expect miss.chain.all(link => plan.slack[link.from] < 0) }
+}
