@@ -78,3 +78,7 @@ fn chain_to(plan: Schedule, last: Link) -> List<Link> {
     chain.insert(0, before)
   }
 }
+
+pub fn is_any_unreachable(plan: Schedule) -> Bool {
+  plan.project.presentations.any(event => verdict(plan, event) is :unreachable(_))
+}

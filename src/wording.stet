@@ -1,0 +1,64 @@
+// The phrases that the charts share, so that each says a thing in the same words.
+import time
+import ./calendar { Day, Span, date_of }
+import ./presentations { Miss, Verdict }
+import ./project { Presentation, Project, Task }
+import ./schedule { Schedule, Timing }
+
+// As in "15 Mar".
+pub fn short_date(day: Day) -> Text { "{date_of(day).day} {month(day)}" }
+
+// As in "Mon 15 Mar 2027".
+pub fn date(day: Day) -> Text {
+  "{calendar.weekday_names[calendar.weekday(day)]} {short_date(day)} {date_of(day).year}"
+}
+
+pub fn month(day: Day) -> Text { time.month_names[date_of(day).month - 1].first_bytes(3) }
+
+pub fn dates(span: Span) -> Text {
+  if span.first == span.last { date(span.first) } else { "{date(span.first)} – {date(span.last)}" }
+}
+
+pub fn short_dates(span: Span) -> Text {
+  if span.first == span.last { return short_date(span.first) }
+  "{short_date(span.first)} – {short_date(span.last)}"
+}
+
+pub fn days(count: Int) -> Text { count.with_noun("day", "days") }
+
+pub fn slack(timing: Timing) -> Text {
+  match timing.standing() {
+    :late => "{days(-timing.slack)} late"
+    :critical => "can't slip"
+    :flexible => "can slip {days(timing.slack)}"
+  }
+}
+
+pub fn owners(project: Project, task: Task) -> Text {
+  if task.owners.is_empty() { return "no owner" }
+  task.owners.map(owner => project.students[owner].name).join(", ")
+}
+
+pub fn extent(plan: Schedule) -> Text {
+  "Starts {date(plan.project.start)}, earliest finish {date(plan.finish)}"
+}
+
+pub fn outlook(event: Presentation, verdict: Verdict) -> Text {
+  outcome = match verdict {
+    :needs_nothing => "no task is listed for it."
+    :reachable(spare) =>
+      "reachable, with {spare.with_noun("working day", "working days")} to spare."
+    :unreachable(miss) => "UNREACHABLE before {date(miss.ready)}, because of this chain:"
+  }
+
+  "{event.title}, {date(event.day)}: {outcome}"
+}
+
+// Returns a line for each task in the chain.
+pub fn chain(plan: Schedule, miss: Miss) -> List<Text> {
+  miss.chain.map(link => {
+    task = plan.project.tasks[link.from]
+    wait = if link.wait > 0 { ", then a wait of {days(link.wait)}" } else { "" }
+    "{task.label()}: {days(task.work)}, {short_dates(plan.earliest[link.from])}{wait}"
+  })
+}
