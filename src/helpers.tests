@@ -22,3 +22,19 @@ pub fn project_of(lines: Str) -> Project { resolve.resolve(outline.parse(with_he
 pub fn schedule_of(lines: Str) -> Schedule { Schedule.new(project_of(lines)) }
 
 pub fn schedule_from(text: Str) -> Schedule { Schedule.new(resolve.resolve(outline.parse(text))) }
+
+// Returns the text of each row in a page's tables, with a bar between its cells.
+pub fn table_rows(html: Str) -> List<Text> {
+  var rows = List<Text>()
+  for row in html.split_text("<tr").list()[1..] {
+    cells = row.split_text("<td").list()[1..].map(cell => between(cell, ">", "</td>"))
+    if not cells.is_empty() { rows.push(cells.join("|")) }
+  }
+
+  rows
+}
+
+pub fn between(text: Str, opening: Str, closing: Str) -> Text {
+  rest = text.cut_text(opening).1 else panic("the opening is there")
+  rest.cut_text(closing).0
+}

@@ -2,6 +2,8 @@
 import cli
 import io
 import ./calendar { OutOfRange }
+import ./charts
+import ./folder { Chart, InTheWay }
 import ./outline { Mistake }
 import ./presentations
 import ./resolve
@@ -10,11 +12,15 @@ import ./summary
 
 const exit_unreachable: u8 = 1
 const exit_bad_outline: u8 = 2
+const exit_not_saved: u8 = 3
 
 // Turns an outline of tasks into planning charts.
-data Options { outline: cli.File }
+data Options {
+  outline: cli.File,
+  out: cli.File?,  // the folder to write them in (default: charts)
+}
 
-Options is cli.Cli { outline as "OUTLINE" }
+Options is cli.Cli { outline as "OUTLINE", out as "-o --out FOLDER" }
 
 // Why a run can't go on.
 type Stop { exit_code: u8, message: Text }
@@ -25,8 +31,22 @@ fn run(options: Options) -> u8 {
   }
 
   plan = Schedule.new(resolve.resolve(outline.parse(text)))
+  out: Path = if options.out is some(named) { named.path() } else { "charts" }
+  save(out, charts.render(plan, text))
   Console.print(summary.render(plan))
+  Console.print("\nThe charts are in the folder {options.out?.text() else "charts"}.")
   if presentations.is_any_unreachable(plan) { exit_unreachable } else { 0 }
+}
+
+fn save(out: Path, drawn: [Chart]) {
+  folder.publish(out, drawn) catch e {
+    message = match e {
+      InTheWay(file) => "{file.name} wasn't written by taskcharts, so move it or use another --out"
+      io.Error(error) => "{error.unquoted()}, so the charts may be out of date"
+    }
+
+    fail Stop { exit_code: exit_not_saved, message }
+  }
 }
 
 fn report(exit_code: u8, message: Str) -> u8 {

@@ -1,5 +1,5 @@
 // These tests run the real main on a simulated machine.
-import server/scenarios { CommandResult, run_command, write_file }
+import server/scenarios { CommandResult, check_concurrent, read_file, run_command, write_file }
 import ./helpers { with_heading }
 
 const bridge = """
@@ -27,6 +27,8 @@ test "prints the chain that can't slip" with scenarios {
 
       Demo, Mon 15 Mar 2027: reachable, with 1 working day to spare.
 
+      The charts are in the folder charts.
+
       """
     expect run_command("plan.txt") == CommandResult { stdout }
   })
@@ -40,6 +42,8 @@ test "an unreachable presentation is shown with its chain" with scenarios {
       Demo, Thu 11 Mar 2027: UNREACHABLE before Fri 12 Mar 2027, because of this chain:
         1 Order: 1 day, 1 Mar, then a wait of 7 days
         3 Build: 3 days, 9 Mar – 11 Mar
+
+      The charts are in the folder charts.
 
       """)
   })
@@ -59,5 +63,32 @@ test "an outline that can't be used is refused" with scenarios {
     write_file("plan.txt", "project: P\nstart: 9999-12-01\n- A | work: 99d")
     expect run_command("plan.txt")
       == refusal("plan.txt: the plan doesn't fit in the years 1 to 9999")
+  })
+}
+
+test "a second run replaces the charts, unless its outline is refused" with scenarios {
+  with_outline(bridge, () => {
+    expect run_command("plan.txt --out review").exit_code == 0
+    write_file("plan.txt", with_heading("- Demolish | work: 1d"))
+    expect run_command("plan.txt --out review").exit_code == 0
+    write_file("plan.txt", with_heading("- Rebuild"))
+    expect run_command("plan.txt --out review").exit_code == 2
+    expect read_file("review/breakdown.html") is some(html) and html.contains("Demolish")
+  })
+}
+
+test "a file of the user's own is never overwritten" with scenarios {
+  with_outline(bridge, () => {
+    write_file("charts/breakdown.html", "mine")
+    message = "charts/breakdown.html wasn't written by taskcharts, so move it or use another --out"
+    expect run_command("plan.txt") == refusal(message, 3)
+    expect read_file("charts/breakdown.html") == "mine"
+  })
+}
+
+test "two runs at once leave the charts of just one outline" with scenarios {
+  with_outline(bridge, () => {
+    write_file("other.txt", with_heading("team: Lucía\n- Demolish | work: 1d"))
+    check_concurrent("plan.txt", "other.txt")
   })
 }

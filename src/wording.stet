@@ -62,3 +62,7 @@ pub fn chain(plan: Schedule, miss: Miss) -> List<Text> {
     "{task.label()}: {days(task.work)}, {short_dates(plan.earliest[link.from])}{wait}"
   })
 }
+
+pub fn footnote(version: Str) -> Text {
+  "Work and slack are in working days, and waits in calendar days. Outline version {version}."
+}

@@ -1,0 +1,13 @@
+// The set of files that a run writes.
+import codec
+import sha256
+import ./breakdown
+import ./folder { Chart }
+import ./schedule { Schedule }
+
+// Each chart shows a short hash of the outline, so that printouts from different drafts can be told
+// apart.
+pub fn render(plan: Schedule, outline_text: Str) -> List<Chart> {
+  version = codec.hex(sha256.sha256(outline_text)[..4])
+  [Chart { name: "breakdown.html", contents: breakdown.render(plan, version) }]
+}
