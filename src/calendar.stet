@@ -46,6 +46,8 @@ pub fn week_of(day: Day) -> Span {
 
 pub fn Span.has(self, day: Int) -> Bool { @first <= day <= @last }
 
+pub fn Span.overlaps(self, other: Span) -> Bool { @first <= other.last and other.first <= @last }
+
 pub spec fn works_on(calendar: Calendar, day: Int) -> Bool {
   first_day <= day <= last_day
     and calendar.workdays[(day + 3).floor_mod(7)]
@@ -72,6 +74,11 @@ pub fn Calendar.is_working(self, day: Day) -> Bool {
   claim result == works_on(self, day)
 
   @workdays[weekday(day)] and not @breaks.any(blocked => blocked.span.has(day))
+}
+
+// Returns the names of the exams and holidays that have a day in this span.
+pub fn Calendar.break_names(self, span: Span) -> List<Text> {
+  @breaks.filter(blocked => blocked.span.overlaps(span)).map(blocked => blocked.name)
 }
 
 // Counts from `first` through `last`, which gives 0 if `last` comes before `first`.

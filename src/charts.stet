@@ -4,10 +4,14 @@ import sha256
 import ./breakdown
 import ./folder { Chart }
 import ./schedule { Schedule }
+import ./timeline
 
 // Each chart shows a short hash of the outline, so that printouts from different drafts can be told
 // apart.
 pub fn render(plan: Schedule, outline_text: Str) -> List<Chart> {
   version = codec.hex(sha256.sha256(outline_text)[..4])
-  [Chart { name: "breakdown.html", contents: breakdown.render(plan, version) }]
+  [
+    Chart { name: "timeline.svg", contents: timeline.render(plan, version) },
+    Chart { name: "breakdown.html", contents: breakdown.render(plan, version) },
+  ]
 }

@@ -1,0 +1,196 @@
+// The bar timeline: a line for each item of the outline, and then one for each presentation.
+import markup
+import ./calendar { Calendar, Day, Span, date_of, week_of }
+import ./drawing { Color, Figure, Font, Key, color_of, rectangle, small, text, text_width }
+import ./presentations
+import ./project { Presentation, Row }
+import ./schedule { Schedule }
+import ./wording
+
+const header_height = 34
+const line_height = 32
+const middle = line_height / 2
+const indent = 14
+
+// The days share this width, as long as each is neither too thin to see nor absurdly wide.
+const preferred_width = 1000
+
+// The days that are shown, which are whole weeks.
+type Axis { days: Span, day_width: Int }
+
+// `shapes` are placed along the axis, and down from the top of the line.
+type Line { depth: Int, label: Text, font: Font, detail: Text, shapes: List<Html> }
+
+pub fn render(plan: Schedule, version: Str) -> Text {
+  axis = Axis.new(plan)
+  lines = plan.project.rows.map(row => row_line(plan, axis, row))
+    + plan.project.presentations.map(event => presentation_line(plan, axis, event))
+  left = 16 + (lines.map(line => line.label_width()).max() else panic("a project has a task"))
+  width = left + axis.width(axis.days)
+  height = header_height + lines.size * line_height
+
+  var shapes: List<Html> = [drawing.moved(left, 0, background(plan, axis, height))]
+  for at, line in lines {
+    shapes.push(drawing.moved(0, header_height + at * line_height, [
+      rectangle(0, 0, width, 1, :rule),
+      text(line.depth * indent, 14, line.label, line.font),
+      text(line.depth * indent, 27, line.detail, small),
+      drawing.moved(left, 0, line.shapes),
+    ]))
+  }
+
+  labels = break_labels(plan.project.calendar, axis)
+  shapes += [rectangle(0, height, width, 1, :rule), drawing.moved(left, height, labels.shapes)]
+  figure = Figure { width: max(width, left + labels.width), height: height + labels.height, shapes }
+  drawing.document(plan, "Timeline", version, figure, keys(plan))
+}
+
+fn Line.label_width(self) -> Int {
+  @depth * indent + max(text_width(@label, @font), text_width(@detail, small))
+}
+
+fn Axis.new(plan: Schedule) -> Axis {
+  var spans = plan.earliest + plan.latest + [week_of(plan.project.start)]
+  for event in plan.project.presentations {
+    spans.push(week_of(event.day))
+    if presentations.verdict(plan, event) is :unreachable(miss) { spans.push(week_of(miss.ready)) }
+  }
+
+  used = schedule.cover(spans)
+  days = Span { first: week_of(used.first).first, last: week_of(used.last).last }
+  Axis { days, day_width: (preferred_width / (days.last - days.first + 1)).clamp(3, 24) }
+}
+
+fn Axis.left(self, day: Day) -> Int { (day - @days.first) * @day_width }
+
+fn Axis.center(self, day: Day) -> Int { @left(day) + @day_width / 2 }
+
+fn Axis.width(self, span: Span) -> Int { (span.last - span.first + 1) * @day_width }
+
+fn Axis.bar(self, span: Span, top: Int, height: Int, color: Color) -> Html {
+  rectangle(@left(span.first), top, @width(span), height, color)
+}
+
+fn row_line(plan: Schedule, axis: Axis, row: Row) -> Line {
+  timing = plan.row_timing(row)
+  var detail = wording.short_dates(timing.earliest), shapes = List<Html>()
+  if row.is_summary {
+    shapes.push(axis.bar(timing.earliest, middle - 3, 6, :ink))
+  } else {
+    owners = wording.owners(plan.project, plan.project.tasks[row.tasks[0]])
+    detail += " · {wording.slack(timing)} · {owners}"
+    color = color_of(timing.standing())
+    shapes.push(axis.bar(timing.earliest, middle - 1, 2, color))
+    for run in runs(timing.earliest, day => plan.project.calendar.is_working(day)) {
+      shapes.push(axis.bar(run, middle - 7, 14, color))
+    }
+
+    if timing.slack != 0 { shapes.push(axis.bar(timing.latest, middle + 9, 3, :muted)) }
+  }
+
+  font = Font { is_bold: row.is_summary }
+  Line { depth: row.depth, label: "{row.number} {row.title}", font, detail, shapes }
+}
+
+fn presentation_line(plan: Schedule, axis: Axis, event: Presentation) -> Line {
+  x = axis.center(event.day)
+  var detail = wording.date(event.day), color = Color.ink, shapes = List<Html>()
+  if presentations.verdict(plan, event) is :unreachable(miss) {
+    color = :red
+    detail += " · unreachable before {wording.short_date(miss.ready)}"
+    shapes.push(rectangle(x, middle - 1, axis.center(miss.ready) - x, 2, color))
+    shapes.push(diamond(axis.center(miss.ready), middle, :paper, color))
+  }
+
+  shapes.push(diamond(x, middle, color, color))
+  Line { depth: 0, label: event.title, font: Font { color, is_bold: true }, detail, shapes }
+}
+
+fn diamond(x: Int, y: Int, fill: Color, edge: Color) -> Html {
+  "<path d='M{x} {y - 6}l6 6l-6 6l-6 -6z' fill='{fill.code}' stroke='{edge.code}' stroke-width='1.5'/>\n"
+}
+
+// Returns each unbroken stretch of the span's days that pass the test.
+fn runs(span: Span, passes: fn(Day) -> Bool) -> List<Span> {
+  var found = List<Span>()
+  for day in span.first..=span.last {
+    if not passes(day) { continue }
+    if edit found.last() is some(run) and run.last == day - 1 {
+      run.last = day
+    } else {
+      found.push(Span { first: day, last: day })
+    }
+  }
+
+  found
+}
+
+fn background(plan: Schedule, axis: Axis, height: Int) -> List<Html> {
+  var shapes = blocked_days(plan.project.calendar, axis, height - header_height) + header(axis)
+  for event in plan.project.presentations {
+    x = axis.center(event.day)
+    shapes.push(
+      "<path d='M{x} {header_height}V{height}' stroke='{Color.muted.code}' stroke-dasharray='3 3'/>\n"
+    )
+  }
+
+  shapes
+}
+
+fn blocked_days(days: Calendar, axis: Axis, height: Int) -> List<Html> {
+  days_off = runs(axis.days, day => not days.is_working(day))
+  days_off.map(run => axis.bar(run, header_height, height, :day_off))
+    + breaks_shown(days, axis).map(run => axis.bar(run, header_height, height, :blocked))
+}
+
+fn breaks_shown(days: Calendar, axis: Axis) -> List<Span> {
+  runs(axis.days, day => days.breaks.any(blocked => blocked.span.has(day)))
+}
+
+// Each name goes under its days, on the first line that has room for it.
+fn break_labels(days: Calendar, axis: Axis) -> Figure {
+  var labels = Figure { width: 0, height: 0, shapes: [] }, line_ends = List<Int>()
+  for run in breaks_shown(days, axis) {
+    x = axis.left(run.first)
+    name = days.break_names(run).join(", ")
+    line = line_ends.find_where(end => end < x) else line_ends.size
+    line_ends.grow_to(line + 1, 0)
+    line_ends[line] = x + text_width(name, small)
+    labels.shapes.push(text(x, 13 * (line + 1), name, small))
+    labels.width = max(labels.width, line_ends[line])
+    labels.height = 13 * line_ends.size
+  }
+
+  labels
+}
+
+// Names each month that has room for its name, and gives each Monday's date.
+fn header(axis: Axis) -> List<Html> {
+  font = Font { size: 11, is_bold: true }
+  var shapes = List<Html>()
+  for day in axis.days.first..=axis.days.last {
+    date = date_of(day)
+    x = axis.left(day)
+    if calendar.weekday(day) == 0 {
+      shapes += [rectangle(x, 20, 1, 14, :rule), text(x + 3, 30, "{date.day}", small)]
+    }
+
+    if date.day != 1 and day != axis.days.first { continue }
+    name = "{wording.month(day)} {date.year}"
+    days_shown = min(date.year_month().last_day().day_number(), axis.days.last) - day + 1
+    if text_width(name, font) < days_shown * axis.day_width {
+      shapes += [rectangle(x, 2, 1, 14, :muted), text(x + 4, 13, name, font)]
+    }
+  }
+
+  shapes
+}
+
+fn keys(plan: Schedule) -> List<Key> {
+  drawing.standing_keys(plan) + [
+    Key { symbol: rectangle(0, 5, 24, 3, :muted), meaning: "latest days" },
+    Key { symbol: rectangle(0, 3, 24, 6, :ink), meaning: "summary" },
+    Key { symbol: diamond(16, 6, :ink, :ink), meaning: "presentation" },
+    drawing.swatch(:blocked, "exams or holiday"),
+  ]
+}
