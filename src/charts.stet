@@ -2,6 +2,7 @@
 import codec
 import sha256
 import ./breakdown
+import ./diagram
 import ./folder { Chart }
 import ./schedule { Schedule }
 import ./timeline
@@ -12,6 +13,7 @@ pub fn render(plan: Schedule, outline_text: Str) -> List<Chart> {
   version = codec.hex(sha256.sha256(outline_text)[..4])
   [
     Chart { name: "timeline.svg", contents: timeline.render(plan, version) },
+    Chart { name: "dependencies.svg", contents: diagram.render(plan, version) },
     Chart { name: "breakdown.html", contents: breakdown.render(plan, version) },
   ]
 }

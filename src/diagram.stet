@@ -1,0 +1,220 @@
+// The dependency diagram: a box for each task and presentation, and an arrow from each
+// prerequisite.
+import markup
+import unicode/wrapping
+import ./calendar { Day }
+import ./drawing { Color, Figure, Font, color_of, small, text, text_width }
+import ./layout { Layout, Node }
+import ./presentations
+import ./project { Link, Presentation, Project }
+import ./schedule { Schedule, Standing }
+import ./wording
+
+const inner_width = 180
+const padding = 10
+const line_height = 15
+const layer_gap = 60
+
+// The straight end of an arrow, which has its head and the label for its wait.
+const stem = 22
+
+// `begins` is the task's earliest start, or the presentation's day.
+type Card {
+  lines: List<(Text, Font)>,
+  standing: Standing,
+  is_presentation: Bool,
+  begins: Day,
+  arrows: List<Link>,
+}
+
+// The top of a layer, and the height of its cards.
+type Band { top: Int, height: Int }
+
+type Board { cards: List<Card>, placed: Layout, bands: List<Band> }
+
+pub fn render(plan: Schedule, version: Str) -> Text {
+  // The tasks come first, so that a link's `from` is also the index of its card.
+  board = Board.new(
+    List.filled_by(plan.project.tasks.size, at => task_card(plan, at))
+      + plan.project.presentations.map(event => presentation_card(plan, event))
+  )
+
+  // Arrows can share a lane, and the colored ones have to be on top.
+  var plain = List<Html>(), colored = List<Html>(), boxes = List<Html>()
+  for at, card in board.cards {
+    boxes.push(board.box(at))
+    for place, link in card.arrows.sorted_by(each => board.route(each, at).reversed()[0]) {
+      color = arrow_color(plan, link, card)
+      edit arrows = if color is :muted { plain } else { colored }
+      arrows.push(board.arrow(link, at, place, color))
+    }
+  }
+
+  last = board.bands[board.bands.size - 1]
+  figure = Figure {
+    width: board.placed.width,
+    height: last.bottom(),
+    shapes: plain + colored + boxes,
+  }
+
+  drawing.document(plan, "Dependencies", version, figure, drawing.standing_keys(plan))
+}
+
+fn task_card(plan: Schedule, at: Size) -> Card {
+  task = plan.project.tasks[at]
+  timing = plan.task_timing(at)
+  Card {
+    lines: card_lines(task.label(), [
+      wording.owners(plan.project, task),
+      "{wording.days(task.work)} · {wording.slack(timing)}",
+      "Earliest: {wording.short_dates(timing.earliest)}",
+      "Latest: {wording.short_dates(timing.latest)}",
+    ]),
+    standing: timing.standing(),
+    is_presentation: false,
+    begins: timing.earliest.first,
+    arrows: worth_drawing(plan.project, task.after),
+  }
+}
+
+fn presentation_card(plan: Schedule, event: Presentation) -> Card {
+  var details: List<Text> = [wording.date(event.day)], standing = Standing.critical
+  if presentations.verdict(plan, event) is :unreachable(miss) {
+    details.push("unreachable before {wording.short_date(miss.ready)}")
+    standing = :late
+  }
+
+  Card {
+    lines: card_lines("◆ {event.title}", details),
+    standing,
+    is_presentation: true,
+    begins: event.day,
+    arrows: worth_drawing(plan.project, event.after),
+  }
+}
+
+fn card_lines(title: Str, details: [Text]) -> List<(Text, Font)> {
+  wrapped(title, Font { is_bold: true })
+    + details.flat_map(detail => wrapped(detail, Font { size: 10 }))
+}
+
+fn wrapped(words: Str, font: Font) -> List<(Text, Font)> {
+  lines = wrapping.at_spaces(words, F64(inner_width), part => F64(text_width(part, font)))
+  lines.map(line => (line, font))
+}
+
+// One summary after another links every task of one to every task of the other. Of such links, this
+// drops those that go without saying, since a path through another prerequisite waits as long.
+fn worth_drawing(project: Project, after: [Link]) -> List<Link> {
+  var implied_wait = Map<Size, Int>()
+  for near in after {
+    for far in project.tasks[near.from].after {
+      edit wait = implied_wait.get_or_insert(far.from, 0)
+      wait = max(wait, far.wait + near.wait)
+    }
+  }
+
+  after.filter(
+    link => link.is_named or not (implied_wait.get(link.from) is some(wait) and wait >= link.wait)
+  )
+}
+
+// An arrow is colored if neither of its ends can slip, and no working day is spare between them.
+fn arrow_color(plan: Schedule, link: Link, card: Card) -> Color {
+  source = plan.task_timing(link.from)
+  if source.standing() is :flexible or card.standing is :flexible { return :muted }
+
+  clears = source.earliest.last + link.wait + 1
+  if clears < card.begins and plan.project.calendar.working_days(clears, card.begins - 1) > 0 {
+    return :muted
+  }
+
+  color_of(if source.standing() is :late { card.standing } else { :critical })
+}
+
+fn Card.width(self) -> Int {
+  widest = @lines.map(((words, font)) => text_width(words, font)).max() else panic("it has a title")
+  max(widest, inner_width) + 2 * padding
+}
+
+// Returns the colors of a card's edge and of its inside.
+table colors(standing: Standing, is_presentation: Bool) -> (Color, Color) {
+  :late     | _     => (:red, :pale_red)
+  _         | true  => (:ink, :paper)
+  :critical | false => (:amber, :pale_amber)
+  :flexible | false => (:blue, :pale_blue)
+}
+
+fn Band.bottom(self) -> Int { @top + @height }
+
+fn Board.new(take cards: List<Card>) -> Board {
+  nodes =
+    cards.map(card => Node { width: card.width(), sources: card.arrows.map(link => link.from) })
+  placed = layout.arrange(nodes)
+  var bands = List.filled(placed.layer_count, Band { top: 0, height: 0 })
+  for at, card in cards {
+    edit band = bands[placed.positions[at].layer]
+    band.height = max(band.height, card.lines.size * line_height + 2 * padding)
+  }
+
+  for layer in 1..bands.size { bands[layer].top = bands[layer - 1].bottom() + layer_gap }
+  Board { cards, placed, bands }
+}
+
+fn Board.box(self, at: Size) -> Html {
+  card = @cards[at]
+  position = @placed.positions[at]
+  band = @bands[position.layer]
+  (edge, inside) = colors(card.standing, card.is_presentation)
+  radius = if card.is_presentation { 16 } else { 3 }
+  thickness = if card.standing is :flexible { 1 } else { 2 }
+  var shapes: List<Html> = [
+    """
+      <rect width='{card.width()}' height='{band.height}' rx='{radius}' fill='{inside.code}'
+        stroke='{edge.code}' stroke-width='{thickness}'/>
+      """,
+  ]
+  for line, (words, font) in card.lines {
+    shapes.push(text(padding, padding + 11 + line * line_height, words, font))
+  }
+
+  drawing.moved(position.x - card.width() / 2, band.top, shapes)
+}
+
+// Returns an arrow's x in each layer, from its source's to the one above its target's.
+fn Board.route(self, link: Link, target: Size) -> List<Int> {
+  source = @placed.positions[link.from]
+  [source.x] + source.lane[..@placed.positions[target].layer - source.layer - 1]
+}
+
+// A card's arrows arrive side by side, and `place` is this one's position from the left.
+fn Board.arrow(self, link: Link, target: Size, place: Int, color: Color) -> Html {
+  route = @route(link, target)
+  bands = @bands[@placed.positions[link.from].layer..]
+  var path = "M{route[0]} {bands[0].bottom()}"
+  for step in 1..route.size {
+    if route[step] != route[step - 1] {
+      path += bend(route[step - 1], bands[step - 1].bottom(), route[step], bands[step].top)
+    }
+  }
+
+  card = @cards[target]
+  left = @placed.positions[target].x - card.width() / 2
+  x = left + card.width() * (2 * place + 1) / (2 * card.arrows.size)
+  y = bands[route.size].top
+  path += bend(route[route.size - 1], y - layer_gap, x, y - stem)
+
+  thickness = if color is :muted { 1 } else { 2 }
+  label: Html = if link.wait == 0 { "" } else { text(x + 6, y - 10, "+{link.wait} d", small) }
+  """
+    <path d='{path}V{y - 8}' fill='none' stroke='{color.code}' stroke-width='{thickness}'/>
+    <path d='M{x} {y - 1}l-4 -8h8z' fill='{color.code}'/>
+    {label}
+    """
+}
+
+// Continues a path straight down to the first point, and then in an S curve to the second.
+fn bend(from_x: Int, from_y: Int, to_x: Int, to_y: Int) -> Text {
+  halfway = (from_y + to_y) / 2
+  "V{from_y}C{from_x} {halfway} {to_x} {halfway} {to_x} {to_y}"
+}
