@@ -92,3 +92,28 @@ test "two runs at once leave the charts of just one outline" with scenarios {
     check_concurrent("plan.txt", "other.txt")
   })
 }
+
+test "overbooked weeks and tasks without an owner are pointed out" with scenarios {
+  with_outline("{bridge}\n- Read | work: 5d | owner: Ana\n- Sweep | work: 1d", () => {
+    expect run_command("plan.txt").stdout
+      .contains("\nAna is overbooked: 1 Mar – 7 Mar\nOn nobody's sheet: 5 Sweep\n")
+  })
+}
+
+test "the sheet of a student who has left is removed, and nothing else is" with scenarios {
+  with_outline("{bridge}\nteam: Lucía", () => {
+    expect run_command("plan.txt").exit_code == 0
+    sheet = read_file("charts/student-lucia.html") else panic("she has a sheet")
+    write_file("charts/student-lucia-review-1.html", sheet)
+    write_file("charts/student-list.html", "mine")
+    write_file("charts/student-photos/ana.jpg", "mine")
+
+    write_file("plan.txt", with_heading(bridge))
+    expect run_command("plan.txt").exit_code == 0
+    expect read_file("charts/student-lucia.html") is none
+    expect read_file("charts/student-jose.html") is not none
+    expect read_file("charts/student-lucia-review-1.html") == sheet
+    expect read_file("charts/student-list.html") == "mine"
+    expect read_file("charts/student-photos/ana.jpg") == "mine"
+  })
+}

@@ -14,4 +14,5 @@ tr { break-inside: avoid }
 .summary { font-weight: bold; background: #f1f3f6 }
 .critical { color: #b45309; font-weight: bold }
 .late { color: #c0212f; font-weight: bold }
+.overbooked { color: #c0212f; font-weight: bold; background: #fde8ea }
 </style>

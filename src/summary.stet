@@ -4,6 +4,7 @@ import unicode
 import ./presentations
 import ./schedule { Schedule }
 import ./wording
+import ./workload
 
 pub fn render(plan: Schedule) -> Text {
   var lines: List<Text> = [
@@ -20,6 +21,9 @@ pub fn render(plan: Schedule) -> Text {
     if verdict is :unreachable(miss) { lines += indented(wording.chain(plan, miss)) }
   }
 
+  warnings = staffing_warnings(plan)
+  if not warnings.is_empty() { lines.push("") }
+  lines += warnings
   lines.map(line => printf.replace_control_chars(line)).join("\n")
 }
 
@@ -35,4 +39,19 @@ fn critical_table(plan: Schedule) -> List<Text> {
 
   aligned = unicode.format_table(rows, [:left, :left, :left])
   aligned.lines().map(line => "{line}")
+}
+
+fn staffing_warnings(plan: Schedule) -> List<Text> {
+  var warnings = List<Text>()
+  for at, student in plan.project.students {
+    weeks = workload.weeks(plan, at).filter(week => week.is_overbooked())
+    dates = weeks.map(week => wording.short_dates(week.span))
+    if not dates.is_empty() {
+      warnings.push("{student.name} is overbooked: {dates.join(", ")}")
+    }
+  }
+
+  unowned = plan.project.tasks.filter(task => task.owners.is_empty()).map(task => task.label())
+  if not unowned.is_empty() { warnings.push("On nobody's sheet: {unowned.join(", ")}") }
+  warnings
 }
