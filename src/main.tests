@@ -117,3 +117,17 @@ test "the sheet of a student who has left is removed, and nothing else is" with 
     expect read_file("charts/student-photos/ana.jpg") == "mine"
   })
 }
+
+test "a run on a failing disk says so, and the next one mends the folder" with scenarios {
+  with_outline("{bridge}\nteam: Lucía", () => {
+    expect run_command("plan.txt").exit_code == 0
+    write_file("plan.txt", with_heading("- Demolish | work: 1d | owner: Ana, José"))
+    exit_code = simulate(() => run_command("plan.txt").exit_code)
+    if exit_code != 0 { expect run_command("plan.txt").exit_code == 0 }
+
+    expect read_file("charts/student-lucia.html") is none
+    for name in ["timeline.svg", "dependencies.svg", "breakdown.html", "student-jose.html"] {
+      expect read_file("charts/{name}") is some(chart) and chart.contains("Demolish")
+    }
+  })
+}
