@@ -34,7 +34,7 @@ fn run(options: Options) -> u8 {
   out: Path = if options.out is some(named) { named.path() } else { "charts" }
   save(out, charts.render(plan, text))
   Console.print(summary.render(plan))
-  Console.print("\nThe charts are in the folder {options.out?.text() else "charts"}.")
+  Console.print("\nThe charts are in: {options.out?.text() else "charts"}")
   if presentations.is_any_unreachable(plan) { exit_unreachable } else { 0 }
 }
 

@@ -27,7 +27,7 @@ test "prints the chain that can't slip" with scenarios {
 
       Demo, Mon 15 Mar 2027: reachable, with 1 working day to spare.
 
-      The charts are in the folder charts.
+      The charts are in: charts
 
       """
     expect run_command("plan.txt") == CommandResult { stdout }
@@ -43,7 +43,7 @@ test "an unreachable presentation is shown with its chain" with scenarios {
         1 Order: 1 day, 1 Mar, then a wait of 7 days
         3 Build: 3 days, 9 Mar – 11 Mar
 
-      The charts are in the folder charts.
+      The charts are in: charts
 
       """)
   })

@@ -186,7 +186,7 @@ fn parse_prerequisite(text: Str) -> Prerequisite {
 
 fn parse_days(text: Str) -> DayCount {
   (digits, unit) = unicode.split_prefix_where(text, c => c is '0'..='9')
-  if digits.is_empty() or unit.trim().lower_ascii() is not ("d" | "day" | "days") {
+  if digits.is_empty() or unit.trim() is not ("d" | "day" | "days") {
     fail bad_line("expected whole days, such as '3 days', but found '{text}'")
   }
 

@@ -60,7 +60,7 @@ test "a mistake is reported with its line" {
 }
 
 test "a duration or a date is never guessed" {
-  days = each("3", "1.5 days", "-2 days", "2 weeks", "days")
+  days = each("3", "1.5 days", "-2 days", "2 weeks", "days", "3D")
   expect complaint("- A | work: {days}")
     == "1: expected whole days, such as '3 days', but found '{days}'"
   expect complaint("- A | work: 0 days") == "1: a task takes at least 1 day"
