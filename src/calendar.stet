@@ -163,3 +163,18 @@ proof fn count_from_the_front(calendar: Calendar, first: Int, last: Int) {
 
   if first < last { count_from_the_front(calendar, first, last - 1) }
 }
+
+pub proof fn more_days_hold_more_work(calendar: Calendar, inner: Span, first: Int, last: Int) {
+  require first <= inner.first, inner.last <= last
+  decreases last - first
+  claim work_between(calendar, first, last)
+    >= work_between(calendar, inner.first, inner.last)
+      + Int(first < inner.first and works_on(calendar, first))
+
+  if inner.last < last {
+    more_days_hold_more_work(calendar, inner, first, last - 1)
+  } else if first < inner.first {
+    count_from_the_front(calendar, first, last)
+    more_days_hold_more_work(calendar, inner, first + 1, last)
+  }
+}

@@ -244,3 +244,43 @@ pub fn cover(spans: [Span]) -> Span {
 
   whole
 }
+
+// Nobody is given a deadline that they can't meet, unless a presentation is out of reach.
+pub proof fn deadlines_can_be_met(plan: Schedule) {
+  require makes_every_presentation(plan)
+  claim every at in 0..plan.earliest.size { has_room(plan, at) }
+
+  has_room_from(plan, 0)
+}
+
+pub spec fn makes_every_presentation(plan: Schedule) -> Bool {
+  every event in plan.project.presentations {
+    every link in event.after { plan.earliest[link.from].last + link.wait < event.day }
+  }
+}
+
+pub spec fn has_room(plan: Schedule, at: Int) -> Bool {
+  plan.earliest[at].first <= plan.latest[at].first
+    and plan.earliest[at].last <= plan.latest[at].last
+}
+
+proof fn has_room_from(plan: Schedule, at: Int) {
+  require makes_every_presentation(plan), 0 <= at <= plan.earliest.size
+  decreases plan.earliest.size - at
+  claim every task in at..plan.earliest.size { has_room(plan, task) }
+
+  if at < plan.earliest.size {
+    has_room_from(plan, at + 1)
+    early = plan.earliest[at]
+    late = plan.latest[at]
+
+    // Every later task has room, so this one may end on its earliest day.
+    prove may_end(plan.project, plan.latest, plan.finish, at, early.last)
+    prove early.last <= late.last
+
+    // If the latest days began sooner too, they would hold more work than the task has.
+    if late.first < early.first {
+      calendar.more_days_hold_more_work(plan.project.calendar, early, late.first, late.last)
+    }
+  }
+}

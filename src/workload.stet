@@ -24,10 +24,14 @@ pub spec fn task_demand(plan: Schedule, student: Size, span: Span, task: Int) ->
 }
 
 pub fn weeks(plan: Schedule, student: Size) -> List<Week> {
-  // The weeks follow each other from the project's start until its finish.
+  // The weeks follow each other from the project's start until its finish, and end on Sundays.
   claim result.size > 0 and result[0].span.first == plan.project.start
   claim every at in 1..result.size { result[at].span.first == result[at - 1].span.last + 1 }
   claim result[result.size - 1].span.last >= plan.finish
+  claim every week in result {
+    calendar.weekday(week.span.last) == 6 and week.span.last - week.span.first < 7
+  }
+
   claim every week in result {
     week.is_overbooked()
       == (demand(plan, student, week.span)
