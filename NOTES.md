@@ -21,3 +21,30 @@
 5. If we can't make a presentation, we're told, and shown the chain that's responsible.
 6. Every week in which I'm overbooked is marked on my sheet, and no other is.
 7. All the charts tell the same story, and writing them never costs us a file of our own.
+
+## Other rules
+- A task can't slip if losing one working day would delay the finish or miss a presentation. The
+  chain lists all such tasks, so it may have parallel branches.
+- A wait that ends on a blocked day gives the tasks before it a little real slack, so the chain that
+  can't slip may begin after that wait.
+- A task that's too late for a presentation shows as "2 days late". Its latest days then come before
+  its earliest, and may be before the project's start.
+- An unreachable presentation is shown with the one chain that ends last. Tasks on other chains that
+  miss it are marked late too.
+- A presentation takes no working time, may be on a blocked day, and can't be a prerequisite. One with
+  no `after:` is only a mark on the charts.
+- Tasks are never moved to relieve a student. Weeks are judged by the earliest days.
+- A week that has room for its tasks, but has two of them on one day, says "tasks overlap".
+- A week runs from Monday to Sunday, and days before the project's start aren't available in it.
+- A task may have no owner. It's then on nobody's sheet, and the printed summary says so.
+- A summary shows the total work of its tasks, and the least slack among them.
+- Names match whatever their case and accents. Two students whose names differ only in those, or in
+  punctuation, are refused.
+- The diagram has no boxes for summaries. It leaves out an arrow that comes from a summary's link if
+  a path through another prerequisite implies it.
+- An outline is refused at its first mistake, and nothing is written. Dates run from 0001-01-01 to
+  9999-12-26.
+- A chart's first line names it. A file without that line is never replaced or removed, and nor is a
+  renamed copy. The sheet of a student who has left the team is removed.
+- Each chart shows a short hash of its outline. A crash while saving can leave some old charts and
+  some new, which that hash tells apart.
