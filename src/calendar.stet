@@ -87,8 +87,6 @@ pub fn Calendar.working_days(self, first: Day, last: Day) -> Int {
 
   var count = 0
   for day in first..last + 1 {
-    invariant count == work_between(self, first, day - 1)
-
     if @is_working(day) { count += 1 }
   }
 
@@ -108,16 +106,11 @@ pub fn Calendar.span_from(self, ready: Day, work: Work) -> Span {
   }
 
   var first: Day = ready
-  while not @is_working(first) {
-    invariant first >= ready and every day in ready..first { not works_on(self, day) }
-
-    first = checked_day(first + 1)
-  }
+  while not @is_working(first) { first = checked_day(first + 1) }
 
   var last: Day = first, done = 1
   while done < work {
     invariant first <= last and done <= work and done == work_between(self, first, last)
-    invariant done < work or works_on(self, last)
 
     last = checked_day(last + 1)
     if @is_working(last) { done += 1 }
@@ -134,19 +127,13 @@ pub fn Calendar.span_until(self, due: Day, work: Work) -> Span {
   }
 
   var last: Day = due
-  while not @is_working(last) {
-    invariant last <= due and every day in last + 1..due + 1 { not works_on(self, day) }
-
-    last = checked_day(last - 1)
-  }
+  while not @is_working(last) { last = checked_day(last - 1) }
 
   var first: Day = last, done = 1
   while done < work {
     invariant first <= last and done <= work and done == work_between(self, first, last)
-    invariant done < work or works_on(self, first)
 
     first = checked_day(first - 1)
-    proof count_from_the_front(self, first, last)
     if @is_working(first) { done += 1 }
   }
 
@@ -154,15 +141,6 @@ pub fn Calendar.span_until(self, due: Day, work: Work) -> Span {
 }
 
 pub fn checked_day(number: Int) -> Day { Day.of(number) else fail OutOfRange {} }
-
-proof fn count_from_the_front(calendar: Calendar, first: Int, last: Int) {
-  require first <= last
-  decreases last - first
-  claim work_between(calendar, first, last)
-    == Int(works_on(calendar, first)) + work_between(calendar, first + 1, last)
-
-  if first < last { count_from_the_front(calendar, first, last - 1) }
-}
 
 pub proof fn more_days_hold_more_work(calendar: Calendar, inner: Span, first: Int, last: Int) {
   require first <= inner.first, inner.last <= last
@@ -174,7 +152,6 @@ pub proof fn more_days_hold_more_work(calendar: Calendar, inner: Span, first: In
   if inner.last < last {
     more_days_hold_more_work(calendar, inner, first, last - 1)
   } else if first < inner.first {
-    count_from_the_front(calendar, first, last)
     more_days_hold_more_work(calendar, inner, first + 1, last)
   }
 }

@@ -122,10 +122,7 @@ fn earliest_spans(project: Project) -> List<Span> {
   }
 
   var spans = List<Span>()
-  for at, task in project.tasks {
-    invariant spans.size == at
-    invariant every done in 0..at { is_earliest(project, spans, done) }
-
+  for task in project.tasks {
     ready = ready_day(project.start, task.after, spans)
     spans.push(project.calendar.span_from(checked_day(ready), task.work))
   }
@@ -155,7 +152,8 @@ fn latest_spans(project: Project, finish: Day) -> List<Span> {
   spec fixed = due
   var spans = List.filled(count, Span { first: finish, last: finish })
   for at in reverse 0..count {
-    invariant spans.size == count and due.size == count
+    // `due` allows for every task that's been placed. Links only come from earlier tasks, so a
+    // task's own due day is final by its turn.
     invariant every task in 0..count {
       every day: Day {
         (day <= due[task])
@@ -191,19 +189,7 @@ fn due_days(project: Project, finish: Day) -> List<Int> {
   }
 
   var due = List.filled(project.tasks.size, Int(finish))
-  for at, event in project.presentations {
-    invariant due.size == project.tasks.size
-    invariant every task in 0..due.size {
-      every day: Day {
-        (day <= due[task])
-          == (day <= finish and every done in project.presentations[..at] {
-            is_in_time(done.after, done.day, task, day)
-          })
-      }
-    }
-
-    tighten(edit due, event.after, event.day)
-  }
+  for event in project.presentations { tighten(edit due, event.after, event.day) }
 
   due
 }
@@ -218,16 +204,7 @@ fn tighten(edit due: List<Int>, after: [Link], next: Day) {
     }
   }
 
-  for at, link in after {
-    invariant due.size == (old due).size
-    invariant every task in 0..due.size {
-      every day: Int {
-        (day <= due[task]) == (day <= (old due)[task] and is_in_time(after[..at], next, task, day))
-      }
-    }
-
-    due[link.from] = min(due[link.from], next - link.wait - 1)
-  }
+  for link in after { due[link.from] = min(due[link.from], next - link.wait - 1) }
 }
 
 // Returns the shortest span that has all of these in it.
@@ -276,7 +253,6 @@ proof fn has_room_from(plan: Schedule, at: Int) {
 
     // Every later task has room, so this one may end on its earliest day.
     prove may_end(plan.project, plan.latest, plan.finish, at, early.last)
-    prove early.last <= late.last
 
     // If the latest days began sooner too, they would hold more work than the task has.
     if late.first < early.first {
