@@ -1,5 +1,5 @@
 import ./helpers { between, schedule_from, table_rows }
-import ./model { Sample, last_of, number_in }
+import ./model { Model, Sample, last_of, number_in }
 import ./summary
 import ./wording
 import ./calendar
@@ -9,11 +9,12 @@ const example: Str = embed "../examples/fog-collector.txt"
 
 test "every chart gives the model's days, and its verdict" (sample: Sample) {
   set_time_limit(120s)
-  plan = schedule_from(sample.outline())
+  slow = Model(sample)
+  plan = schedule_from(slow.outline())
   [bars, network, listing, ana, jose] =
     render(plan, "").map(chart => chart.contents) else panic("there are two students")
 
-  worked = sample.worked_days()
+  worked = slow.worked_days()
   for task in plan.project.tasks {
     number = number_in(task.title)
     first = model.date(worked[number][0]).day_number()
@@ -24,16 +25,15 @@ test "every chart gives the model's days, and its verdict" (sample: Sample) {
 
     listed = cells_of(listing, task.number) else panic("every task is listed")
     expect listed[5] == wording.date(first) and listed[6] == wording.date(last)
-    job = sample.tasks()[number].job
-    for (page, is_owner) in [(ana, job.by_ana), (jose, job.by_jose)] {
+    for (page, name) in [(ana, "Ana"), (jose, "José")] {
       own = cells_of(page, task.label())
-      expect (own is not none) == is_owner
+      expect (own is not none) == slow.items[number].owners.has(name)
       if own is some(cells) { expect cells[3..] == listed[5..] }
     }
   }
 
   for chart in [bars, network, listing, ana, jose] {
-    expect chart.contains("UNREACHABLE") == not sample.makes_review(worked)
+    expect chart.contains("UNREACHABLE") == slow.reviews.any(review => not review.is_made(worked))
   }
 }
 

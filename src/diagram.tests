@@ -1,5 +1,5 @@
 import ./helpers { schedule_from, schedule_of }
-import ./model { Sample }
+import ./model { Model, Sample }
 
 fn arrows_into_last(lines: Str) -> List<Text> {
   plan = schedule_of("- Design\n  - A | work: 1d\n  - B | work: 1d | after: A\n{lines}")
@@ -15,7 +15,7 @@ test "a summary's implied arrows are left out, but not one that's named or waits
 }
 
 test "the arrows that are drawn account for every start" (sample: Sample) {
-  plan = schedule_from(sample.outline())
+  plan = schedule_from(Model(sample).outline())
   tasks = plan.project.tasks.map(task => project.Task {
     ..task,
     after: worth_drawing(plan.project, task.after),
@@ -24,6 +24,7 @@ test "the arrows that are drawn account for every start" (sample: Sample) {
   expect Schedule.new(Project { ..plan.project, tasks }).earliest == plan.earliest
 
   svg = render(plan, "v")
-  into_review = worth_drawing(plan.project, plan.project.presentations[0].after)
-  expect svg.count("fill='none'") == tasks.sum(task => task.after.size) + into_review.size
+  into_reviews =
+    plan.project.presentations.sum(event => worth_drawing(plan.project, event.after).size)
+  expect svg.count("fill='none'") == tasks.sum(task => task.after.size) + into_reviews
 }

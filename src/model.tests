@@ -1,72 +1,188 @@
 // Generated projects, and a slow model of them that lives through the days one at a time. It calls
 // none of the program's code. Its days count from Monday, 2027-03-01.
+import random
 import time
 
-pub type Few = Int where 0 <= it <= 4
-pub type Pick = Int where 0 <= it < 60
+pub type ItemCount = Int where 1 <= it <= 18
 
-// `pick` chooses among the tasks or the phases that come earlier, so there are no circles.
-pub data Need { pick: Pick, wait: Few }
-pub type Needs = List<Need> where it.size <= 3
-pub data Job { extra_days: Few, needs: Needs, by_ana: Bool, by_jose: Bool }
-pub type Jobs = List<Job> where 1 <= it.size <= 4
-pub data Phase { jobs: Jobs, need: Need? }
-pub type Phases = List<Phase> where 1 <= it.size <= 3
+// A project is drawn from a seed, since generated lists are too short and too alike to put one
+// summary after another, or a presentation on the very day that it's ready.
+pub data Sample { item_count: ItemCount, seed: u64 }
 
-pub data Sample {
-  phases: Phases,
-  start: Pick,
-  works_saturdays: Bool,
-  exams: Pick,
-  exam_days: Few,
-  review: Pick,
-  review_needs: Needs,
+// A wait for the item at index `pick`.
+pub data Need { pick: Int, wait: Int }
+
+// An exam period or a holiday.
+pub data Recess { name: Text, first: Int, last: Int }
+
+// `days` counts from 0 for Monday.
+pub table Workweek | days: [Int]           | line: Str {
+  usual            | [0, 1, 2, 3, 4]       | ""
+  long             | [0, 1, 2, 3, 4, 5]    | "workdays: Mon, Tue, Wed, Thu, Fri, Sat"
+  patchy           | [1, 3, 6]             | "workdays: Sun, Tue, Thu"
+  unbroken         | [0, 1, 2, 3, 4, 5, 6] | "workdays: Mon, Tue, Wed, Thu, Fri, Sat, Sun"
 }
 
-// A task, with its phase's prerequisites written out.
-pub data Flat { job: Job, phase: Int, needs: List<Need> }
-
-pub fn date(day: Int) -> time.Date {
-  time.Date { year: 2027, month: 3, day: 1 }.plus_days(day) else panic("it's near 2027")
+// A task or a summary. `needs` and `named_owners` are what its own line says, and `tasks` has the
+// tasks at or below it. Only a task has `work`, `owners` and `waits`, which are all for tasks.
+pub data Item {
+  title: Text,
+  parent: Int?,
+  has_id: Bool,
+  named_owners: List<Text>,
+  is_summary: Bool = false,
+  tasks: List<Int> = [],
+  needs: List<Need> = [],
+  work: Int = 0,
+  owners: List<Text> = [],
+  waits: List<Need> = [],
 }
 
-pub fn Sample.is_working(self, day: Int) -> Bool {
-  is_weekend = day % 7 == 6 or (day % 7 == 5 and not @works_saturdays)
-  day >= @start and not is_weekend and not (@exams <= day < @exams + @exam_days)
+pub data Review { title: Text, day: Int, needs: List<Need>, waits: List<Need> }
+
+// Item n is called "Tn", and a task only waits for those with lower numbers.
+pub data Model {
+  start: Int,
+  workweek: Workweek,
+  recesses: List<Recess> = [],
+  items: List<Item> = [],
+  reviews: List<Review> = [],
 }
 
-pub fn Sample.tasks(self) -> List<Flat> {
-  var tasks = List<Flat>()
-  for number, phase in @phases {
-    for job in phase.jobs {
-      var needs = among(job.needs, tasks.size)
-      if phase.need is some(need) and number > 0 {
-        for pick, task in tasks {
-          if task.phase == need.pick % number { needs.push(Need { pick, wait: need.wait }) }
-        }
-      }
+pub const team: List<Text> = ["Ana", "José"]
 
-      tasks.push(Flat { job, phase: number, needs })
-    }
+pub fn Model.new(sample: Sample) -> Model {
+  var rng = random.new(sample.seed *% 32 +% u64(sample.item_count))
+
+  // The starts reach past New Year and a leap day.
+  var model = Model { start: rng.below(370), workweek: Workweek.all[rng.below(Workweek.all.size)] }
+  for at in 0..rng.below(4) {
+    first = model.start - 10 + rng.below(60)
+    model.recesses.push(Recess { name: "E{at}", first, last: first + some_days(edit rng) })
   }
 
-  tasks
+  for _ in 0..sample.item_count { model.add_item(edit rng) }
+  for task in model.tasks() {
+    model.items[task].work = 1 + rng.below(7)
+    for holder in model.lineage(task) { model.items[holder].tasks.push(task) }
+  }
+
+  for at in model.indexes() {
+    model.items[at].needs = model.some_needs(edit rng, model.items[at].tasks[0])
+  }
+
+  for task in model.tasks() { model.inherit(task) }
+  for _ in 0..rng.below(4) { model.add_review(edit rng) }
+  model
 }
 
-pub fn among(needs: [Need], count: Int) -> List<Need> {
-  if count == 0 { [] } else { needs.map(need => Need { ..need, pick: need.pick % count }) }
+fn some_days(edit rng: random.Rng) -> Int {
+  limit = [1, 5, 17][rng.below(3)]
+  rng.below(limit)
+}
+
+fn Model.add_item(edit self, edit rng: random.Rng) {
+  at = @items.size
+  parent: Int? = if at == 0 or rng.below(4) == 0 {
+    none
+  } else if rng.below(6) == 0 {
+    rng.below(at)  // This lets two summaries each wait for a part of the other.
+  } else {
+    rng.choice(@lineage(at - 1))
+  }
+
+  if parent is some(above) { @items[above].is_summary = true }
+  named_owners = team.filter(_ => rng.below(3) == 0)
+  @items.push(Item { title: "T{at}", parent, has_id: rng.below(4) == 0, named_owners })
+}
+
+// Chooses among the items whose tasks all come before `first_task`, so there are no circles.
+fn Model.some_needs(self, edit rng: random.Rng, first_task: Int) -> List<Need> {
+  earlier = @indexes().filter(at => last_of(@items[at].tasks) < first_task)
+  var needs = List<Need>()
+  for _ in 0..rng.below(4) {
+    if rng.choice(earlier) is some(pick) { needs.push(Need { pick, wait: some_days(edit rng) }) }
+  }
+
+  needs
+}
+
+fn Model.inherit(edit self, task: Int) {
+  for holder in @lineage(task) {
+    @items[task].waits += @written_out(@items[holder].needs)
+    if @items[task].owners.is_empty() { @items[task].owners = @items[holder].named_owners }
+  }
+}
+
+// A review is near the day when it's ready, so that about half are missed, some by a single day.
+fn Model.add_review(edit self, edit rng: random.Rng) {
+  needs = @some_needs(edit rng, @items.size)
+  var review = Review { title: "R{@reviews.size}", day: 0, needs, waits: @written_out(needs) }
+  ready = review.ready_day(@worked_days()) else @start
+  gap = some_days(edit rng)
+  review.day = if rng.below(2) == 0 { ready + gap } else { ready - 1 - gap }
+  @reviews.push(review)
+}
+
+fn Model.written_out(self, needs: [Need]) -> List<Need> {
+  needs.flat_map(need => @items[need.pick].tasks.map(pick => Need { ..need, pick }))
+}
+
+// Keeps just the longest wait for each task.
+pub fn longest(waits: [Need]) -> List<Need> {
+  var kept = waits.sorted_by(need => (need.pick, -need.wait))
+  kept.dedup_by(need => need.pick)
+  kept
+}
+
+fn Model.indexes(self) -> List<Int> { List.filled_by(@items.size, at => Int(at)) }
+
+pub fn Model.tasks(self) -> List<Int> { @indexes().filter(at => not @items[at].is_summary) }
+
+// Returns the item, and then each summary above it.
+pub fn Model.lineage(self, at: Int) -> List<Int> {
+  if @items[at].parent is some(above) { [at] + @lineage(above) } else { [at] }
+}
+
+// Siblings are listed last first, so that the outline's order isn't the order of the work.
+fn Model.children(self, parent: Int?) -> List<Int> {
+  @indexes().filter(at => @items[at].parent == parent).reversed()
+}
+
+pub fn Model.outline_order(self, parent: Int? = none) -> List<Int> {
+  @children(parent).flat_map(at => [at] + @outline_order(at))
+}
+
+// As in "2.1.3".
+pub fn Model.number(self, at: Int) -> Text {
+  places = @lineage(at).map(each => @children(@items[each].parent).count(other => other >= each))
+  places.reversed().map(place => "{place}").join(".")
+}
+
+pub fn Model.reviews_by_day(self) -> List<Review> { @reviews.sorted_by(review => review.day) }
+
+pub fn Model.is_in_recess(self, day: Int) -> Bool {
+  @recesses.any(recess => recess.first <= day <= recess.last)
+}
+
+// This goes by the calendar alone, so it may be true before the project's start.
+pub fn Model.is_working(self, day: Int) -> Bool {
+  @workweek.days.has(day.floor_mod(7)) and not @is_in_recess(day)
 }
 
 // Returns the days on which each task is worked. Task `idler` wastes its first `idle` chances.
-pub fn Sample.worked_days(self, idler: Int = 0, idle: Int = 0) -> List<List<Int>> {
+pub fn Model.worked_days(self, idler: Int = 0, idle: Int = 0) -> List<List<Int>> {
   tasks = @tasks()
-  var worked = List.filled(tasks.size, List<Int>()), ended = Map<Int, Int>(), wasted = 0, day = 0
+  var worked = List.filled(@items.size, List<Int>()), ended = Map<Int, Int>()
+  var wasted = 0, day: Int = @start
   while ended.size < tasks.size {
-    for at, task in tasks {
-      is_ready = task.needs.all(need => ended.get(need.pick) is some(end) and day > end + need.wait)
-      if ended.has(at) or not is_ready or not @is_working(day) { continue }
+    for at in tasks {
+      if ended.has(at) or not @is_working(day) { continue }
+      task = @items[at]
+      is_ready = task.waits.all(need => ended.get(need.pick) is some(end) and day > end + need.wait)
+      if not is_ready { continue }
       if at == idler and wasted < idle { wasted += 1 } else { worked[at].push(day) }
-      if worked[at].size == task.job.extra_days + 1 { ended[at] = day }
+      if worked[at].size == task.work { ended[at] = day }
     }
 
     day += 1
@@ -77,48 +193,64 @@ pub fn Sample.worked_days(self, idler: Int = 0, idle: Int = 0) -> List<List<Int>
 
 pub fn last_of(days: [Int]) -> Int { days.max() else panic("a task takes a day") }
 
-pub fn Sample.makes_review(self, worked: [List<Int>]) -> Bool {
-  among(@review_needs, worked.size).all(need => last_of(worked[need.pick]) + need.wait < @review)
+pub fn finish_of(worked: [List<Int>]) -> Int { last_of(worked.flat_map(days => days)) }
+
+// Returns the first day after all that the review waits for, or none if it waits for nothing.
+pub fn Review.ready_day(self, worked: [List<Int>]) -> Int? {
+  @waits.map(need => last_of(worked[need.pick]) + need.wait + 1).max()
 }
 
-// Task n is called "Tn" and phase n "Pn". The phases are listed last first, so that the outline's
-// order isn't the order of the work.
-pub fn Sample.outline(self) -> Text {
-  var text = "", count = 0
-  for number, phase in @phases {
-    var lines = "- P{number}"
-    if phase.need is some(need) { lines += after_detail("P", among([need], number)) }
-    for job in phase.jobs {
-      lines += "\n  - T{count} | work: {job.extra_days + 1}d{owner_detail(job.by_ana, job.by_jose)}"
-      lines += after_detail("T", among(job.needs, count))
-      count += 1
-    }
-
-    text = "{lines}\n{text}"
-  }
-
-  text += "project: Sample\nstart: {date(@start)}\nteam: Ana, José\n"
-  if @works_saturdays { text += "workdays: Mon, Tue, Wed, Thu, Fri, Sat\n" }
-  if @exam_days > 0 {
-    text += "exams: E | on: {date(@exams)} to {date(@exams + @exam_days - 1)}\n"
-  }
-
-  "{text}presentation: R | on: {date(@review)}{after_detail("T", among(@review_needs, count))}\n"
+pub fn Review.is_made(self, worked: [List<Int>]) -> Bool {
+  @waits.all(need => last_of(worked[need.pick]) + need.wait < @day)
 }
 
-fn after_detail(prefix: Str, needs: [Need]) -> Text {
+pub fn Model.outline(self) -> Text {
+  var lines: List<Text> = [
+    "project: Sample",
+    "start: {date(@start)}",
+    "team: {team.join(", ")}",
+    @workweek.line,
+  ]
+  for recess in @recesses {
+    lines.push(
+      if recess.first == recess.last {
+        "holiday: {recess.name} | on: {date(recess.first)}"
+      } else {
+        "exams: {recess.name} | on: {date(recess.first)} to {date(recess.last)}"
+      }
+    )
+  }
+
+  for review in @reviews {
+    lines.push("presentation: {review.title} | on: {date(review.day)}{@after_detail(review.needs)}")
+  }
+
+  (lines + @outline_order().map(at => @item_line(at))).join("\n")
+}
+
+fn Model.item_line(self, at: Int) -> Text {
+  item = @items[at]
+  var line = "{"  ".repeat(@lineage(at).size - 1)}- {item.title}{@after_detail(item.needs)}"
+  if not item.is_summary { line += " | work: {item.work}d" }
+  if not item.named_owners.is_empty() { line += " | owner: {item.named_owners.join(", ")}" }
+  if item.has_id { line += " | id: Ítem {at}" }
+  line
+}
+
+fn Model.after_detail(self, needs: [Need]) -> Text {
   if needs.is_empty() { return "" }
-  " | after: " + needs.map(need => "{prefix}{need.pick} + {need.wait}d").join(", ")
+  " | after: " + needs.map(need => "{@name(need.pick)} + {need.wait}d").join(", ")
 }
 
-table owner_detail(by_ana: Bool, by_jose: Bool) -> Str {
-  true  | true  => " | owner: Ana, José"
-  true  | false => " | owner: Ana"
-  false | true  => " | owner: José"
-  false | false => ""
+fn Model.name(self, at: Int) -> Text {
+  if @items[at].has_id { "item {at}" } else { @items[at].title }
 }
 
-// Returns the model's number for a task or a phase.
+pub fn date(day: Int) -> time.Date {
+  time.Date { year: 2027, month: 3, day: 1 }.plus_days(day) else panic("it's near 2027")
+}
+
+// Returns the model's index for a task or a summary.
 pub fn number_in(title: Str) -> Int { title[1..].to_int() else panic("it's a generated title") }
 
 // Converts one of the program's days.

@@ -1,5 +1,5 @@
 import ./helpers { on, schedule_from, schedule_of }
-import ./model { Sample }
+import ./model { Model, Sample }
 
 fn verdict_on(date: Str) -> Verdict {
   plan = schedule_of("""
@@ -24,10 +24,14 @@ test "the chain follows the wait, and not the prerequisite that ends last" {
 }
 
 test "the verdict is the model's, and every task to blame is marked late" (sample: Sample) {
-  plan = schedule_from(sample.outline())
-  found = verdict(plan, plan.project.presentations[0])
-  is_missed = not sample.makes_review(sample.worked_days())
-  expect (found is :unreachable(_)) == is_missed
-  expect plan.slack.any(slack => slack < 0) == is_missed
-  if found is :unreachable(miss) { expect miss.chain.all(link => plan.slack[link.from] < 0) }
+  slow = Model(sample)
+  plan = schedule_from(slow.outline())
+  worked = slow.worked_days()
+  expect plan.slack.any(slack => slack < 0)
+    == slow.reviews.any(review => not review.is_made(worked))
+  for at, review in slow.reviews_by_day() {
+    found = verdict(plan, plan.project.presentations[at])
+    expect (found is :unreachable(_)) == not review.is_made(worked)
+    if found is :unreachable(miss) { expect miss.chain.all(link => plan.slack[link.from] < 0) }
+  }
 }

@@ -1,4 +1,5 @@
 import ./helpers { project_of }
+import ./model { Model, Need, Sample, number_in }
 
 fn complaint(tasks: Str) -> Text {
   _ = project_of(tasks) catch mistake { return "{mistake.line else 0}: {mistake.message}" }
@@ -9,9 +10,12 @@ fn task_called(project: Project, title: Str) -> Task {
   project.tasks.first_where(task => task.title == title) else panic("it's in the outline")
 }
 
-fn waits_of(project: Project, title: Str) -> List<Text> {
-  after = task_called(project, title).after
+fn described(project: Project, after: [Link]) -> List<Text> {
   after.map(link => "{project.tasks[link.from].title}+{link.wait}").sorted()
+}
+
+fn waits_of(project: Project, title: Str) -> List<Text> {
+  described(project, task_called(project, title).after)
 }
 
 const nested = """
@@ -39,6 +43,46 @@ test "a summary's prerequisites and owners pass to the tasks below it" {
   expect task_called(project, "Frame").owners == [0]
   expect task_called(project, "Paint").owners == [1]
   expect task_called(project, "Draw").owners == []
+}
+
+test "an owner passes down any number of levels, until a nearer one is named" {
+  project = project_of("""
+    - Build | owner: Ana
+      - Deck
+        - Planks
+          - Saw | work: 1d
+      - Rails | owner: José
+        - Posts
+          - Drill | work: 1d
+    """)
+
+  expect task_called(project, "Saw").owners == [0]
+  expect task_called(project, "Drill").owners == [1]
+}
+
+fn longest_waits(waits: [Need]) -> List<Text> {
+  model.longest(waits).map(need => "T{need.pick}+{need.wait}").sorted()
+}
+
+test "the rows, owners and links are the model's" (sample: Sample) {
+  slow = Model(sample)
+  project = resolve(outline.parse(slow.outline()))
+  expect project.rows.map(row => number_in(row.title)) == slow.outline_order()
+  for row in project.rows {
+    at = number_in(row.title)
+    expect row.number == slow.number(at) and row.depth == slow.lineage(at).size - 1
+    expect row.tasks.map(task => number_in(project.tasks[task].title)).sorted()
+      == slow.items[at].tasks
+  }
+
+  for task in project.tasks {
+    item = slow.items[number_in(task.title)]
+    expect task.owners.map(owner => project.students[owner].name) == item.owners
+    expect described(project, task.after) == longest_waits(item.waits)
+  }
+
+  expect project.presentations.map(event => (event.title, described(project, event.after)))
+    == slow.reviews_by_day().map(review => (review.title, longest_waits(review.waits)))
 }
 
 test "a name has to mean exactly one thing" {

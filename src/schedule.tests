@@ -1,5 +1,5 @@
 import ./helpers { during, on, schedule_from, schedule_of }
-import ./model { Sample, last_of, model_day, number_in }
+import ./model { Model, Sample, last_of, model_day, number_in }
 
 test "the shorter of two branches can start later" {
   plan = schedule_of("""
@@ -39,28 +39,21 @@ test "a plan that outlasts the calendar is refused" {
 }
 
 test "every task and summary has the model's days" (sample: Sample) {
-  plan = schedule_from(sample.outline())
-  worked = sample.worked_days()
+  slow = Model(sample)
+  plan = schedule_from(slow.outline())
+  worked = slow.worked_days()
   for row in plan.project.rows {
-    var days = List<Int>()
-    for at, task in sample.tasks() {
-      if number_in(row.title) == (if row.is_summary { task.phase } else { at }) {
-        days += worked[at]
-      }
-    }
-
+    days = slow.items[number_in(row.title)].tasks.flat_map(task => worked[task])
     span = plan.row_timing(row).earliest
     expect days.min() == model_day(span.first) and days.max() == model_day(span.last)
   }
 }
 
 test "a task can slip by its slack without harm, and not a day more" (sample: Sample) {
-  // A review that's missed anyway would hide any harm, so it loses its prerequisites.
-  on_time = if sample.makes_review(sample.worked_days()) {
-    sample
-  } else {
-    Sample { ..sample, review_needs: [] }
-  }
+  // A review that's missed anyway would hide any harm, so it's called off.
+  var on_time = Model(sample)
+  worked = on_time.worked_days()
+  on_time.reviews.retain(review => review.is_made(worked))
 
   plan = schedule_from(on_time.outline())
   expect not plan.critical_chain().is_empty()
@@ -76,8 +69,8 @@ test "a task can slip by its slack without harm, and not a day more" (sample: Sa
   }
 }
 
-fn is_harmless(sample: Sample, idler: Int, idle: Int) -> Bool {
-  slipped = sample.worked_days(idler, idle)
-  sample.makes_review(slipped)
-    and slipped.map(last_of).max() == sample.worked_days().map(last_of).max()
+fn is_harmless(slow: Model, idler: Int, idle: Int) -> Bool {
+  slipped = slow.worked_days(idler, idle)
+  slow.reviews.all(review => review.is_made(slipped))
+    and model.finish_of(slipped) == model.finish_of(slow.worked_days())
 }

@@ -1,5 +1,5 @@
 import ./helpers { between, schedule_from, schedule_of }
-import ./model { Sample, last_of, model_day, number_in }
+import ./model { Model, Sample, last_of, model_day, number_in }
 
 // Reads back from the SVG the days that are under a row's bars of this height.
 fn days_drawn(svg: Str, axis: Axis, row: Row, height: Int) -> List<Int> {
@@ -17,21 +17,18 @@ fn days_drawn(svg: Str, axis: Axis, row: Row, height: Int) -> List<Int> {
 }
 
 test "bars cover just the days worked, and a summary's spans just its subtasks" (sample: Sample) {
-  plan = schedule_from(sample.outline())
+  slow = Model(sample)
+  plan = schedule_from(slow.outline())
   svg = render(plan, "v")
   axis = Axis.new(plan)
-  worked = sample.worked_days()
+  worked = slow.worked_days()
   for row in plan.project.rows {
     if not row.is_summary {
       expect days_drawn(svg, axis, row, 14) == worked[number_in(row.title)]
       continue
     }
 
-    var below = List<Int>()
-    for at, task in sample.tasks() {
-      if task.phase == number_in(row.title) { below += worked[at] }
-    }
-
+    below = slow.items[number_in(row.title)].tasks.flat_map(task => worked[task])
     drawn = days_drawn(svg, axis, row, 6)
     expect drawn.min() == below.min() and last_of(drawn) == last_of(below)
   }

@@ -1,5 +1,5 @@
 import ./helpers { schedule_from, schedule_of }
-import ./model { Sample, model_day }
+import ./model { Model, Sample, model_day }
 
 test "a full week isn't overbooked, and a holiday makes a week smaller" {
   plan = schedule_of("""
@@ -14,11 +14,12 @@ test "a full week isn't overbooked, and a holiday makes a week smaller" {
 }
 
 test "each week's load is the model's, and no day of work is left out" (sample: Sample) {
-  plan = schedule_from(sample.outline())
-  worked = sample.worked_days()
+  slow = Model(sample)
+  plan = schedule_from(slow.outline())
+  worked = slow.worked_days()
   var days = List<Int>()
-  for at, task in sample.tasks() {
-    if task.job.by_jose { days += worked[at] }
+  for at, item in slow.items {
+    if item.owners.has("José") { days += worked[at] }
   }
 
   found = weeks(plan, 1)
@@ -26,7 +27,8 @@ test "each week's load is the model's, and no day of work is left out" (sample: 
   for week in found {
     number = model_day(week.span.first) / 7
     booked = days.filter(day => day / 7 == number)
-    available = [0, 1, 2, 3, 4, 5, 6].count(day => sample.is_working(number * 7 + day))
+    whole_week = List.filled_by(7, day => number * 7 + day)
+    available = whole_week.count(day => day >= slow.start and slow.is_working(day))
     expect week.is_overbooked() == (booked.size > available)
     expect has_overlap(plan, week) == (Set.of(booked).size < booked.size)
   }
