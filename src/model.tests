@@ -40,6 +40,9 @@ pub data Item {
 
 pub data Review { title: Text, day: Int, needs: List<Need>, waits: List<Need> }
 
+pub data Ends { first: Int, last: Int }
+pub data Timing { earliest: Ends, latest: Ends, slack: Int }
+
 // Item n is called "Tn", and a task only waits for those with lower numbers.
 pub data Model {
   start: Int,
@@ -189,6 +192,66 @@ pub fn Model.worked_days(self, idler: Int = 0, idle: Int = 0) -> List<List<Int>>
   }
 
   worked
+}
+
+// Returns the timing of each item. A task's latest days are found by moving it one working day at a
+// time, as far as the last place where it's in time.
+pub fn Model.timings(self) -> List<Timing> {
+  worked = @worked_days()
+  finish = finish_of(worked)
+  var latest = copy worked, slack = List.filled(@items.size, 0)
+  for at in @tasks() {
+    var first = worked[at][0]
+    while @is_in_time(at, first, finish) {
+      first = @next_working_day(first, 1)
+      slack[at] += 1
+    }
+
+    while not @is_in_time(at, first, finish) {
+      first = @next_working_day(first, -1)
+      slack[at] -= 1
+    }
+
+    latest[at] = [first, @last_day(at, first)]
+  }
+
+  @items.map(item => Timing {
+    earliest: ends_of(item.tasks.flat_map(at => worked[at])),
+    latest: ends_of(item.tasks.flat_map(at => latest[at])),
+    slack: ends_of(item.tasks.map(at => slack[at])).first,
+  })
+}
+
+// Whether the finish and the reviews are met if this task begins on `first`, and nothing else holds
+// up the tasks that follow it. So it doesn't matter whether another chain misses a review.
+fn Model.is_in_time(self, task: Int, first: Int, finish: Int) -> Bool {
+  var ended = Map.of_pairs([(task, @last_day(task, first))])
+  for at in task + 1..@items.size {
+    if day_after(@items[at].waits, ended) is some(ready) { ended[at] = @last_day(at, ready) }
+  }
+
+  ended.values().all(end => end <= finish)
+    and not @reviews.any(review => day_after(review.waits, ended) is some(day) and day > review.day)
+}
+
+fn day_after(waits: [Need], ended: Map<Int, Int>) -> Int? {
+  waits.filter_map(need => ended.get(need.pick).map(end => end + need.wait + 1)).max()
+}
+
+fn Model.last_day(self, task: Int, ready: Int) -> Int {
+  var day = ready - 1
+  for _ in 0..@items[task].work { day = @next_working_day(day, 1) }
+  day
+}
+
+fn Model.next_working_day(self, from: Int, step: Int) -> Int {
+  var day = from + step
+  while not @is_working(day) { day += step }
+  day
+}
+
+fn ends_of(days: [Int]) -> Ends {
+  Ends { first: days.min() else panic("a task takes a day"), last: last_of(days) }
 }
 
 pub fn last_of(days: [Int]) -> Int { days.max() else panic("a task takes a day") }

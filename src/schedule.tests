@@ -38,15 +38,42 @@ test "a plan that outlasts the calendar is refused" {
   ) fails calendar.OutOfRange {}
 }
 
-test "every task and summary has the model's days" (sample: Sample) {
+test "each chain that misses a presentation is late by its own working days" {
+  plan = schedule_of("""
+    exams: Midterms | on: 2027-03-08 to 2027-03-12
+    - Build
+      - Long | work: 7d
+      - Medium | work: 5d
+      - Exact | work: 4d
+      - Short | work: 1d
+    presentation: Demo | on: 2027-03-05 | after: Build
+    """)
+
+  expect plan.project.rows.map(row => plan.row_timing(row).slack) == [-3, -3, -1, 0, 3]
+  expect plan.critical_chain().map(at => plan.project.tasks[at].title)
+    == ["Long", "Medium", "Exact"]
+}
+
+fn ends(span: Span) -> model.Ends {
+  model.Ends { first: model_day(span.first), last: model_day(span.last) }
+}
+
+test "every task and summary has the model's days and slack, even if it's late" (sample: Sample) {
   slow = Model(sample)
   plan = schedule_from(slow.outline())
-  worked = slow.worked_days()
+  timings = slow.timings()
   for row in plan.project.rows {
-    days = slow.items[number_in(row.title)].tasks.flat_map(task => worked[task])
-    span = plan.row_timing(row).earliest
-    expect days.min() == model_day(span.first) and days.max() == model_day(span.last)
+    found = plan.row_timing(row)
+    expect timings[number_in(row.title)] == model.Timing {
+      earliest: ends(found.earliest),
+      latest: ends(found.latest),
+      slack: found.slack,
+    }
   }
+
+  chain = plan.critical_chain().map(at => number_in(plan.project.tasks[at].title))
+  expect chain.sorted() == slow.tasks().filter(at => timings[at].slack <= 0)
+  expect chain.map(at => timings[at].earliest.first).is_sorted()
 }
 
 test "a task can slip by its slack without harm, and not a day more" (sample: Sample) {
