@@ -77,5 +77,27 @@ fn chain_to(plan: Schedule, last: Link) -> List<Link> {
 }
 
 pub fn is_any_unreachable(plan: Schedule) -> Bool {
+  claim if succeeds { result == not schedule.makes_every_presentation(plan) }
+
   plan.project.presentations.any(event => verdict(plan, event) is :unreachable(_))
+}
+
+// No task is blamed for a presentation and yet shown as being in time.
+pub proof fn blamed_tasks_are_late(plan: Schedule, event: Presentation, miss: Miss) {
+  require plan.project.presentations.has(event), is_to_blame(plan, event, miss)
+  claim every link in miss.chain { plan.slack[link.from] < 0 }
+
+  prove every at in 0..miss.chain.size { plan.slack[miss.chain[at].from] < 0 } by {
+    step_is_late(plan, event, miss, at)
+  }
+}
+
+proof fn step_is_late(plan: Schedule, event: Presentation, miss: Miss, at: Int) {
+  require plan.project.presentations.has(event), is_to_blame(plan, event, miss)
+  require 0 <= at < miss.chain.size
+  decreases miss.chain.size - at
+  claim plan.slack[miss.chain[at].from] < 0
+
+  if at + 1 < miss.chain.size { step_is_late(plan, event, miss, at + 1) }
+  schedule.missed_deadline_is_late(plan, miss.chain[at].from)
 }

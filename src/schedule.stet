@@ -1,6 +1,6 @@
 // The critical path method: a pass forward for each task's earliest days, and a pass backward for
 // its latest. Every chart is drawn from the one Schedule.
-import ./calendar { Day, Span, checked_day, holds_exactly, work_between, works_on }
+import ./calendar { Calendar, Day, Span, checked_day, holds_exactly, work_between, works_on }
 import ./project { Link, Project, Row }
 
 // `earliest`, `latest` and `slack` have an item for each of the project's tasks. Slack is the
@@ -19,6 +19,9 @@ pub type Schedule {
   claim every span in @earliest { span.last <= @finish }
   claim any span in @earliest { span.last == @finish }
   claim @slack.size == @project.tasks.size
+  claim every at in 0..@slack.size {
+    is_slack(@slack[at], @project.calendar, @earliest[at].first, @latest[at].first)
+  }
 
 // A late task is one that can't be done in time for a presentation.
 pub type Standing = late | critical | flexible
@@ -63,6 +66,16 @@ pub spec fn is_latest(project: Project, spans: [Span], finish: Int, at: Int) -> 
     }
 }
 
+// Slack is the working days that can go by before the latest start. If that's too early to meet,
+// it's minus those that have gone by since.
+pub spec fn is_slack(slack: Int, days: Calendar, earliest: Int, latest: Int) -> Bool {
+  if earliest <= latest {
+    slack == work_between(days, earliest, latest - 1)
+  } else {
+    slack == -work_between(days, latest, earliest - 1)
+  }
+}
+
 pub fn Schedule.new(take project: Project) -> Schedule {
   claim if succeeds { result.project == old project }
 
@@ -84,6 +97,8 @@ pub fn Schedule.row_timing(self, row: Row) -> Timing {
   require every at in row.tasks { at < @earliest.size }
   claim spans_exactly(result.earliest, @earliest, row.tasks)
   claim spans_exactly(result.latest, @latest, row.tasks)
+  claim every at in row.tasks { result.slack <= @slack[at] }
+  claim any at in row.tasks { result.slack == @slack[at] }
 
   Timing {
     earliest: cover(row.tasks.map(at => @earliest[at])),
@@ -101,18 +116,27 @@ pub spec fn spans_exactly(whole: Span, spans: [Span], tasks: [Size]) -> Bool {
     and any at in tasks { spans[at].last == whole.last }
 }
 
-pub fn Timing.standing(self) -> Standing {
-  if @slack < 0 { :late } else if @slack == 0 { :critical } else { :flexible }
+pub fn Timing.standing(self) -> Standing { standing_of(@slack) }
+
+fn standing_of(slack: Int) -> Standing {
+  if slack < 0 { :late } else if slack == 0 { :critical } else { :flexible }
 }
 
 // Returns the indexes of all the tasks, by their earliest start.
 pub fn Schedule.in_start_order(self) -> List<Size> {
-  List.filled_by(@earliest.size, at => Size(at)).sorted_by(at => @earliest[at].first)
+  claim every at in result { at < @earliest.size }
+  claim every at in 0..@earliest.size { result.has(at) }
+
+  tasks = List.filled_by(@earliest.size, at => Size(at))
+  prove every at in 0..@earliest.size { tasks[at] == at and tasks.has(at) }
+  tasks.sorted_by(at => @earliest[at].first)
 }
 
 // Returns the tasks that can't slip, in the order that they start.
 pub fn Schedule.critical_chain(self) -> List<Size> {
-  @in_start_order().filter(at => @task_timing(at).standing() is not :flexible)
+  claim every at in 0..@slack.size { result.has(at) == (@slack[at] <= 0) }
+
+  @in_start_order().filter(at => standing_of(@slack[at]) is not :flexible)
 }
 
 fn earliest_spans(project: Project) -> List<Span> {
@@ -225,7 +249,7 @@ pub fn cover(spans: [Span]) -> Span {
 // Nobody is given a deadline that they can't meet, unless a presentation is out of reach.
 pub proof fn deadlines_can_be_met(plan: Schedule) {
   require makes_every_presentation(plan)
-  claim every at in 0..plan.earliest.size { has_room(plan, at) }
+  claim every at in 0..plan.earliest.size { has_room(plan, at) and plan.slack[at] >= 0 }
 
   has_room_from(plan, 0)
 }
@@ -258,5 +282,33 @@ proof fn has_room_from(plan: Schedule, at: Int) {
     if late.first < early.first {
       calendar.more_days_hold_more_work(plan.project.calendar, early, late.first, late.last)
     }
+  }
+}
+
+// There's always a chain that can't slip, since it has each task that ends with the project.
+pub proof fn last_task_cannot_slip(plan: Schedule, at: Size) {
+  require at < plan.earliest.size, plan.earliest[at].last == plan.finish
+  claim plan.slack[at] <= 0
+
+  early = plan.earliest[at]
+  late = plan.latest[at]
+  if early.first < late.first {
+    calendar.more_days_hold_more_work(plan.project.calendar, late, early.first, early.last)
+  }
+}
+
+// A deadline that can't be met always shows as lateness.
+pub proof fn missed_deadline_is_late(plan: Schedule, at: Size) {
+  require at < plan.earliest.size, plan.latest[at].last < plan.earliest[at].last
+  claim plan.latest[at].first < plan.earliest[at].first and plan.slack[at] < 0
+
+  days = plan.project.calendar
+  early = plan.earliest[at]
+  late = plan.latest[at]
+  if early.first <= late.first {
+    calendar.more_days_hold_more_work(days, late, early.first, early.last - 1)
+  } else {
+    first_day = Span { first: late.first, last: late.first }
+    calendar.more_days_hold_more_work(days, first_day, late.first, early.first - 1)
   }
 }
