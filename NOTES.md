@@ -6,6 +6,10 @@
 - **What is "latest" measured against?** The day on which all the work can first be finished, and
   every presentation date. So some chain can't slip even if the last presentation has days to spare.
 - **Can work for a presentation end on the day itself?** No: it has to be over the day before.
+- **Should "working days to spare" mean days that the team can lose?** For now it counts the free
+  days before the presentation, and a wait can make the two differ. Work that ends on Friday and cures
+  for 2 days leaves 1 day to spare before a Tuesday review, yet ending it on Monday misses the review.
+  That task does show as "can't slip", so its slack is the number to trust.
 - **When is a student overbooked?** When their tasks need more days in a week than that week has
   working days. A task takes the whole day of each of its owners.
 - **Do teammates have different exam weeks?** For now a blocked day is blocked for everyone.
@@ -21,6 +25,9 @@
 5. If we can't make a presentation, we're told, and shown the chain that's responsible.
 6. Every week in which I'm overbooked is marked on my sheet, and no other is.
 7. All the charts tell the same story, and writing them never costs us a file of our own.
+8. A task's slack, or its lateness, is the working days between its earliest and latest starts.
+9. A presentation's "working days to spare" are those after all its work and waits are over, and
+   before its own day.
 
 ## Other rules
 - A task can't slip if losing one working day would delay the finish or miss a presentation. The
@@ -28,7 +35,8 @@
 - A wait that ends on a blocked day gives the tasks before it a little real slack, so the chain that
   can't slip may begin after that wait.
 - A task that's too late for a presentation shows as "2 days late". Its latest days then come before
-  its earliest, and may be before the project's start.
+  its earliest, and may be before the project's start. Each task is judged as if nothing else were
+  late, so one missed chain gives the others no extra slack.
 - An unreachable presentation is shown with the one chain that ends last. Tasks on other chains that
   miss it are marked late too.
 - A presentation takes no working time, may be on a blocked day, and can't be a prerequisite. One with

@@ -263,6 +263,10 @@ pub fn Review.ready_day(self, worked: [List<Int>]) -> Int? {
   @waits.map(need => last_of(worked[need.pick]) + need.wait + 1).max()
 }
 
+pub fn Model.spare_days(self, review: Review, ready: Int) -> Int {
+  List.filled_by(review.day - ready, passed => ready + passed).count(day => @is_working(day))
+}
+
 pub fn Review.is_made(self, worked: [List<Int>]) -> Bool {
   @waits.all(need => last_of(worked[need.pick]) + need.wait < @day)
 }

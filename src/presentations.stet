@@ -1,5 +1,5 @@
 // Whether the work for a presentation can be ready, and if not, which chain of tasks is to blame.
-import ./calendar { Day, checked_day, works_on }
+import ./calendar { Day, checked_day, work_between, works_on }
 import ./project { Link, Presentation }
 import ./schedule { Schedule }
 
@@ -17,6 +17,8 @@ pub fn verdict(plan: Schedule, event: Presentation) -> Verdict {
   }
 
   claim if succeeds and result is :unreachable(miss) { is_to_blame(plan, event, miss) }
+  claim if succeeds and result is :reachable(spare) { has_to_spare(plan, event, spare) }
+  claim if succeeds { (result is :needs_nothing) == event.after.is_empty() }
 
   last = last_to_clear(plan, event.after) else return :needs_nothing
   ready = checked_day(clears_on(plan, last))
@@ -25,6 +27,15 @@ pub fn verdict(plan: Schedule, event: Presentation) -> Verdict {
   }
 
   :reachable(plan.project.calendar.working_days(ready, event.day - 1))
+}
+
+// These are the working days before the presentation, once the last of its work and waits is over.
+pub spec fn has_to_spare(plan: Schedule, event: Presentation, spare: Int) -> Bool {
+  any last in event.after {
+    ready = plan.earliest[last.from].last + last.wait + 1
+    spare == work_between(plan.project.calendar, ready, event.day - 1)
+      and every link in event.after { plan.earliest[link.from].last + link.wait < ready }
+  }
 }
 
 // The chain has no idle day from the project's start until it clears, which is after the
