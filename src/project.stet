@@ -5,8 +5,16 @@ import ./calendar { Calendar, Day, DayCount, Work }
 // `is_named` is false if the link only comes from an `after` that names a summary or is on one.
 pub data Link { from: Size, wait: DayCount, is_named: Bool }
 
-// An item that has no subtasks. `owners` are indexes into the project's students.
-pub data Task { number: Text, title: Text, work: Work, owners: List<Size>, after: List<Link> }
+// An item that has no subtasks. `item` is its index in the outline, and so in the project's rows.
+// `owners` are indexes into the project's students.
+pub data Task {
+  item: Size,
+  number: Text,
+  title: Text,
+  work: Work,
+  owners: List<Size>,
+  after: List<Link>,
+}
 
 // An item of the outline. `tasks` has its own task, or for a summary every task below it.
 // `after` has the number and the wait of each prerequisite that its line names.

@@ -2,6 +2,7 @@
 import graph { Graph }
 import text_search
 import unicode
+import ./meaning { is_leaf, is_leaf_of, is_within, keeps_subtasks }
 import ./outline { Item, Member, Mistake, Outline, Prerequisite }
 import ./project { Link, Presentation, Project, Row, Student, Task }
 
@@ -11,8 +12,45 @@ type Place { number: Text, lineage: List<Size>, children: Size = 0, leaves: List
 
 // `named` has the items that answer to each title, or to each id.
 type Tree { items: [Item], places: List<Place>, named: Map<Text, List<Size>> }
+  claim is_nested(@places, @items) and has_leaves(@places, @items, @items.size)
+
+// The leaves in the order that they become tasks, and the way back from a leaf to its task.
+type Order { leaves: List<Size>, task_of: Map<Size, Size> }
+  claim @leaves.all_distinct(leaf => leaf)
+  claim every leaf: Size {
+    if @task_of.get(leaf) is some(task) { @leaves.get(task) == leaf }
+  }
+
+spec fn is_nested(places: [Place], items: [Item]) -> Bool {
+  places.size == items.size and every at, place in places {
+    (place.children == 0) == is_leaf(items, at) and is_lineage(place.lineage, items, at)
+  }
+}
+
+spec fn is_lineage(lineage: [Size], items: [Item], at: Int) -> Bool {
+  every above: Size { lineage.has(above) == is_within(items, at, above) }
+}
+
+// Each place has those of its leaves that are among the first `count` items.
+spec fn has_leaves(places: [Place], items: [Item], count: Int) -> Bool {
+  every at, place in places {
+    every leaf: Size {
+      place.leaves.has(leaf) == (leaf < count and is_leaf_of(items, leaf, at))
+    }
+  }
+}
 
 pub fn resolve(outline: Outline) -> Project {
+  claim if succeeds {
+    outline.start == result.start and result.calendar == outline.calendar
+  }
+
+  claim if succeeds { meaning.keeps_tasks(result.tasks, outline.items) }
+  claim if succeeds {
+    result.rows.size == outline.items.size
+      and every at, row in result.rows { keeps_subtasks(row, result.tasks, outline.items, at) }
+  }
+
   title = outline.title else fail missing("a title, such as 'project: Fog collector'")
   start = outline.start else fail missing("a first day, such as 'start: 2027-03-15'")
   if outline.items.is_empty() {
@@ -22,25 +60,15 @@ pub fn resolve(outline: Outline) -> Project {
   students = enroll(outline.team)
   tree = Tree.new(outline.items)
   links = List.filled_by(outline.items.size, at => tree.links_of(at))
-  order = tree.dependency_order(links)
-  var task_of = Map<Size, Size>()
-  for task, at in order { task_of[at] = task }
-
-  tasks = order.map(at => Task {
-    number: tree.places[at].number,
-    title: tree.items[at].title,
-    work: tree.items[at].work else panic("Tree.new checked that every leaf has work"),
-    owners: tree.owners_of(at, students),
-    after: renumbered(links[at], task_of),
-  })
-
+  order = Order.new(tree.dependency_order(links))
+  tasks = order.leaves.map(at => tree.task(at, order.renumbered(links[at]), students))
   presentations = outline.presentations.sorted_by(event => event.day).map(event => Presentation {
     title: event.title,
     day: event.day,
-    after: renumbered(merged(tree.expand(event.after, event.line)), task_of),
+    after: order.renumbered(merged(tree.expand(event.after, event.line))),
   })
 
-  rows = List.filled_by(outline.items.size, at => tree.row(at, task_of))
+  rows = List.filled_by(outline.items.size, at => tree.row(at, order))
   Project { title, start, calendar: outline.calendar, students, tasks, rows, presentations }
 }
 
@@ -72,8 +100,36 @@ fn enroll(team: [Member]) -> List<Student> {
 }
 
 fn Tree.new(items: [Item]) -> Tree {
-  var places = List<Place>(), named = Map<Text, List<Size>>(), top_count = 0
+  claim if succeeds { identical(result.items, items) }
+
+  var places = nest(items)
   for at, item in items {
+    invariant is_nested(places, items) and has_leaves(places, items, at)
+
+    is_summary = places[at].children > 0
+    check_work(item, is_summary)
+    if not is_summary { add_leaf(edit places, at) }
+  }
+
+  Tree { items, places, named: index_names(items) }
+}
+
+// Returns each item's place, without its leaves.
+fn nest(items: [Item]) -> List<Place> {
+  claim is_nested(result, items) and every place in result { place.leaves.is_empty() }
+
+  var places = List<Place>(), top_count = 0
+  for at, item in items {
+    invariant places.size == at
+    invariant every done, place in places { is_lineage(place.lineage, items, done) }
+    invariant every done in 0..at {
+      if items[done].parent is some(parent) { parent < done }
+    }
+
+    invariant every done, place in places {
+      (place.children == 0) == every other in 0..at { items[other].parent != done }
+    }
+
     if item.parent is some(parent) {
       places[parent].children += 1
       number = "{places[parent].number}.{places[parent].children}"
@@ -82,21 +138,44 @@ fn Tree.new(items: [Item]) -> Tree {
       top_count += 1
       places.push(Place { number: "{top_count}", lineage: [at] })
     }
+  }
 
+  places
+}
+
+fn add_leaf(edit places: List<Place>, leaf: Size) {
+  claim places.size == (old places).size
+  claim every at, place in places {
+    gains(place, (old places)[at], leaf, (old places)[leaf].lineage.has(at))
+  }
+
+  lineage = copy places[leaf].lineage
+  for done, above in lineage {
+    invariant places.size == (old places).size
+    invariant every at, place in places {
+      gains(place, (old places)[at], leaf, lineage[..done].has(at))
+    }
+
+    places[above].leaves.push(leaf)
+  }
+}
+
+spec fn gains(place: Place, before: Place, leaf: Size, is_added: Bool) -> Bool {
+  place.children == before.children and place.lineage == before.lineage and every each: Size {
+    place.leaves.has(each) == (before.leaves.has(each) or (is_added and each == leaf))
+  }
+}
+
+fn index_names(items: [Item]) -> Map<Text, List<Size>> {
+  var named = Map<Text, List<Size>>()
+  for at, item in items {
     named.get_or_insert(text_search.fold(item.title), []).push(at)
     if item.id is some(id) {
       named.get_or_insert(text_search.fold(id), []).push_unique(at)
     }
   }
 
-  for at, item in items {
-    is_summary = places[at].children > 0
-    check_work(item, is_summary)
-    if is_summary { continue }
-    for above in copy places[at].lineage { places[above].leaves.push(at) }
-  }
-
-  Tree { items, places, named }
+  named
 }
 
 fn check_work(item: Item, is_summary: Bool) {
@@ -163,6 +242,13 @@ fn merged(links: [Link]) -> List<Link> {
 
 // Returns the items that have no subtasks, each after its prerequisites.
 fn Tree.dependency_order(self, links: [List<Link>]) -> List<Size> {
+  require links.size == @items.size
+  claim if succeeds {
+    every at: Size { result.has(at) == is_leaf(@items, at) }
+  }
+
+  claim if succeeds { result.all_distinct(at => at) }
+
   needs = Graph.of_lists(links.map(after => after.map(link => Int(link.from))))
   order = needs.reverse_toposort() catch cycle {
     circle = (cycle.nodes + [cycle.nodes[0]]).map(at => "'{@items[at].title}'").join(" after ")
@@ -170,7 +256,11 @@ fn Tree.dependency_order(self, links: [List<Link>]) -> List<Size> {
     fail Mistake { line: @items[cycle.nodes[0]].line, message }
   }
 
-  order.map(at => Size(at)).filter(at => not @is_summary(at))
+  // The order is as long as the outline and has every item, so it has none twice.
+  sorted = order.map(at => Size(at))
+  proof pigeonhole(range_list(0, @items.size), at => at, sorted.map(at => Int(at)))
+  prove sorted.all_distinct(at => at)
+  sorted.filter(at => not @is_summary(at))
 }
 
 // A task that names no owner has those of the nearest summary that does. Every summary's names are
@@ -192,7 +282,28 @@ fn named_owners(item: Item, students: [Student]) -> List<Size> {
   owners
 }
 
-fn Tree.row(self, at: Size, task_of: Map<Size, Size>) -> Row {
+fn Tree.task(self, at: Size, take after: List<Link>, students: [Student]) -> Task {
+  claim if succeeds { result.item == at and result.after == old after }
+  claim if succeeds {
+    result.title == @items[at].title and @items[at].work == result.work
+  }
+
+  Task {
+    item: at,
+    number: @places[at].number,
+    title: @items[at].title,
+    work: @items[at].work else panic("Tree.new checked that every leaf has work"),
+    owners: @owners_of(at, students),
+    after,
+  }
+}
+
+fn Tree.row(self, at: Size, order: Order) -> Row {
+  claim if succeeds { result.is_summary == not is_leaf(@items, at) }
+  claim if succeeds {
+    every task, leaf in order.leaves { result.tasks.has(task) == is_leaf_of(@items, leaf, at) }
+  }
+
   item = @items[at]
   place = @places[at]
   Row {
@@ -200,15 +311,27 @@ fn Tree.row(self, at: Size, task_of: Map<Size, Size>) -> Row {
     title: item.title,
     depth: place.lineage.size - 1,
     is_summary: @is_summary(at),
-    tasks: place.leaves.map(leaf => task_at(leaf, task_of)),
+    tasks: place.leaves.map(leaf => order.task_at(leaf)),
     after: item.after.map(each => (@places[@find(each.name, item.line)].number, each.wait)),
   }
 }
 
-fn renumbered(links: [Link], task_of: Map<Size, Size>) -> List<Link> {
-  links.map(link => Link { ..link, from: task_at(link.from, task_of) })
+fn Order.new(take leaves: List<Size>) -> Order {
+  proved require leaves.all_distinct(leaf => leaf)
+  claim result.leaves == old leaves
+
+  var task_of = Map<Size, Size>()
+  for task, leaf in leaves { task_of[leaf] = task }
+  Order { leaves, task_of }
 }
 
-fn task_at(leaf: Size, task_of: Map<Size, Size>) -> Size {
-  task_of.get(leaf) else panic("every leaf is in the dependency order")
+fn Order.renumbered(self, links: [Link]) -> List<Link> {
+  links.map(link => Link { ..link, from: @task_at(link.from) })
+}
+
+fn Order.task_at(self, leaf: Size) -> Size {
+  claim result < @leaves.size
+  claim every task, each in @leaves { (each == leaf) == (task == result) }
+
+  @task_of.get(leaf) else panic("every leaf is in the dependency order")
 }
