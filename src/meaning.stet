@@ -1,6 +1,7 @@
 // What an outline asks for, and what it takes for a project to say the same. Only claims use these.
-import ./outline { Item }
-import ./project { Row, Task }
+import text_search
+import ./outline { Event, Item, Prerequisite }
+import ./project { Link, Presentation, Row, Task }
 
 // Item `at` is `above`, or is indented under it by any number of levels.
 pub spec fn is_within(items: [Item], at: Int, above: Int) -> Bool {
@@ -41,4 +42,70 @@ pub spec fn keeps_tasks(tasks: [Task], items: [Item]) -> Bool {
 pub spec fn keeps_subtasks(row: Row, tasks: [Task], items: [Item], at: Int) -> Bool {
   row.is_summary == not is_leaf(items, at)
     and every index, task in tasks { row.tasks.has(index) == is_within(items, task.item, at) }
+}
+
+// `key` is the item's title or its id, without case or accents.
+pub spec fn answers_to(item: Item, key: Str) -> Bool {
+  text_search.fold(item.title) == key or (item.id is some(id) and text_search.fold(id) == key)
+}
+
+pub spec fn is_called(item: Item, name: Str) -> Bool { answers_to(item, text_search.fold(name)) }
+
+// None of these prerequisites names something that isn't there.
+pub spec fn are_known(items: [Item], after: [Prerequisite]) -> Bool {
+  every prerequisite in after {
+    any item in items { is_called(item, prerequisite.name) }
+  }
+}
+
+// One of these prerequisites has this wait, and names the leaf or a summary above it.
+pub spec fn asks_for(items: [Item], after: [Prerequisite], leaf: Int, wait: Int) -> Bool {
+  any prerequisite in after {
+    prerequisite.wait == wait and any named, item in items {
+      is_called(item, prerequisite.name) and is_leaf_of(items, leaf, named)
+    }
+  }
+}
+
+// The line of item `at` asks for this wait, or that of a summary above it does.
+pub spec fn waits_for(items: [Item], at: Int, leaf: Int, wait: Int) -> Bool {
+  any holder, item in items {
+    is_within(items, at, holder) and asks_for(items, item.after, leaf, wait)
+  }
+}
+
+pub spec fn waits_at_least(links: [Link], from: Int, wait: Int) -> Bool {
+  any link in links { link.from == from and link.wait >= wait }
+}
+
+// The leaf that each task came from.
+pub spec fn leaves_of(tasks: [Task]) -> [Size] { tasks.map(task => task.item) }
+
+// The task has a link for every wait that the outline gives it, and no other links.
+pub spec fn keeps_prerequisites(task: Task, leaves: [Size], items: [Item]) -> Bool {
+  opaque
+  (every from, leaf in leaves {
+    every wait: Int {
+      if waits_for(items, task.item, leaf, wait) { waits_at_least(task.after, from, wait) }
+    }
+  })
+    and every link in task.after {
+      link.from < leaves.size and waits_for(items, task.item, leaves[link.from], link.wait)
+    }
+}
+
+// The same goes for a presentation, which keeps its title and its day too.
+pub spec fn keeps_event(kept: Presentation, event: Event, leaves: [Size], items: [Item]) -> Bool {
+  opaque
+  kept.title == event.title
+    and kept.day == event.day
+    and are_known(items, event.after)
+    and (every from, leaf in leaves {
+      every wait: Int {
+        if asks_for(items, event.after, leaf, wait) { waits_at_least(kept.after, from, wait) }
+      }
+    })
+    and every link in kept.after {
+      link.from < leaves.size and asks_for(items, event.after, leaves[link.from], link.wait)
+    }
 }

@@ -2,9 +2,10 @@
 import graph { Graph }
 import text_search
 import unicode
-import ./meaning { is_leaf, is_leaf_of, is_within, keeps_subtasks }
-import ./outline { Item, Member, Mistake, Outline, Prerequisite }
+import ./meaning { are_known, asks_for, is_leaf, is_leaf_of, is_within, waits_at_least, waits_for }
+import ./outline { Event, Item, Member, Mistake, Outline, Prerequisite }
 import ./project { Link, Presentation, Project, Row, Student, Task }
+import ./schedule { Schedule }
 
 // Where an item stands in the outline. `lineage` has the item and then each summary above it, and
 // `leaves` has the items at or below it that have no subtasks.
@@ -13,6 +14,7 @@ type Place { number: Text, lineage: List<Size>, children: Size = 0, leaves: List
 // `named` has the items that answer to each title, or to each id.
 type Tree { items: [Item], places: List<Place>, named: Map<Text, List<Size>> }
   claim is_nested(@places, @items) and has_leaves(@places, @items, @items.size)
+  claim has_names(@named, @items, @items.size)
 
 // The leaves in the order that they become tasks, and the way back from a leaf to its task.
 type Order { leaves: List<Size>, task_of: Map<Size, Size> }
@@ -40,6 +42,16 @@ spec fn has_leaves(places: [Place], items: [Item], count: Int) -> Bool {
   }
 }
 
+// Each name leads to those of the first `count` items that answer to it.
+spec fn has_names(named: Map<Text, List<Size>>, items: [Item], count: Int) -> Bool {
+  every key: Text {
+    every at: Size {
+      (named.get(key) is some(found) and found.has(at))
+        == (at < count and at < items.size and meaning.answers_to(items[at], key))
+    }
+  }
+}
+
 pub fn resolve(outline: Outline) -> Project {
   claim if succeeds {
     outline.start == result.start and result.calendar == outline.calendar
@@ -47,8 +59,28 @@ pub fn resolve(outline: Outline) -> Project {
 
   claim if succeeds { meaning.keeps_tasks(result.tasks, outline.items) }
   claim if succeeds {
-    result.rows.size == outline.items.size
-      and every at, row in result.rows { keeps_subtasks(row, result.tasks, outline.items, at) }
+    result.rows.size == outline.items.size and every at, row in result.rows {
+      meaning.keeps_subtasks(row, result.tasks, outline.items, at)
+    }
+  }
+
+  claim if succeeds {
+    every item in outline.items { are_known(outline.items, item.after) }
+  }
+
+  claim if succeeds {
+    every task in result.tasks {
+      meaning.keeps_prerequisites(task, meaning.leaves_of(result.tasks), outline.items)
+    }
+  }
+
+  claim if succeeds {
+    result.presentations.size == outline.presentations.size
+      and every event in outline.presentations {
+        any kept in result.presentations {
+          meaning.keeps_event(kept, event, meaning.leaves_of(result.tasks), outline.items)
+        }
+      }
   }
 
   title = outline.title else fail missing("a title, such as 'project: Fog collector'")
@@ -60,14 +92,21 @@ pub fn resolve(outline: Outline) -> Project {
   students = enroll(outline.team)
   tree = Tree.new(outline.items)
   links = List.filled_by(outline.items.size, at => tree.links_of(at))
-  order = Order.new(tree.dependency_order(links))
-  tasks = order.leaves.map(at => tree.task(at, order.renumbered(links[at]), students))
-  presentations = outline.presentations.sorted_by(event => event.day).map(event => Presentation {
-    title: event.title,
-    day: event.day,
-    after: order.renumbered(merged(tree.expand(event.after, event.line))),
-  })
+  prove every at in 0..links.size {
+    if is_leaf(tree.items, at) { are_links_of(links[at], tree.items, at) }
+  }
 
+  order = Order.new(tree.dependency_order(links))
+  prove every at in order.leaves { are_links_of(links[at], tree.items, at) }
+  tasks = order.leaves.map(at => tree.task(at, links[at], order, students))
+  prove every index, task in tasks { task.item == order.leaves[index] }
+  prove every index in 0..tasks.size {
+    meaning.keeps_prerequisites(tasks[index], order.leaves, tree.items)
+  }
+
+  prove meaning.leaves_of(tasks) == order.leaves
+  events = outline.presentations.sorted_by(event => event.day)
+  presentations = events.map(event => tree.presentation(event, order))
   rows = List.filled_by(outline.items.size, at => tree.row(at, order))
   Project { title, start, calendar: outline.calendar, students, tasks, rows, presentations }
 }
@@ -167,8 +206,12 @@ spec fn gains(place: Place, before: Place, leaf: Size, is_added: Bool) -> Bool {
 }
 
 fn index_names(items: [Item]) -> Map<Text, List<Size>> {
+  claim has_names(result, items, items.size)
+
   var named = Map<Text, List<Size>>()
   for at, item in items {
+    invariant has_names(named, items, at)
+
     named.get_or_insert(text_search.fold(item.title), []).push(at)
     if item.id is some(id) {
       named.get_or_insert(text_search.fold(id), []).push_unique(at)
@@ -193,6 +236,11 @@ fn check_work(item: Item, is_summary: Bool) {
 fn Tree.is_summary(self, at: Size) -> Bool { @places[at].children > 0 }
 
 fn Tree.find(self, name: Str, line: Int) -> Size {
+  claim if succeeds {
+    result < @items.size
+      and every at, item in @items { meaning.is_called(item, name) == (at == result) }
+  }
+
   found = @named.get(text_search.fold(name))
     else fail Mistake { line, message: "no task is called '{name}'" }
   if found.size > 1 {
@@ -209,6 +257,10 @@ fn Tree.find(self, name: Str, line: Int) -> Size {
 // Waiting for a summary means waiting for every task below it. Until they're renumbered, these
 // links are from items and not from tasks.
 fn Tree.expand(self, after: [Prerequisite], line: Int) -> List<Link> {
+  claim if succeeds {
+    are_known(@items, after) and are_links_for(result, @items, after)
+  }
+
   after.flat_map(prerequisite => {
     named = @find(prerequisite.name, line)
     @places[named].leaves.map(from => Link {
@@ -219,19 +271,72 @@ fn Tree.expand(self, after: [Prerequisite], line: Int) -> List<Link> {
   })
 }
 
+spec fn are_links_for(links: [Link], items: [Item], after: [Prerequisite]) -> Bool {
+  covers(links, items, after)
+    and every link in links { asks_for(items, after, link.from, link.wait) }
+}
+
+spec fn covers(links: [Link], items: [Item], after: [Prerequisite]) -> Bool {
+  every leaf: Size {
+    every wait: Int {
+      if asks_for(items, after, leaf, wait) { waits_at_least(links, leaf, wait) }
+    }
+  }
+}
+
 // A task also waits for the prerequisites of each summary above it.
 fn Tree.links_of(self, at: Size) -> List<Link> {
+  claim if succeeds and is_leaf(@items, at) { are_links_of(result, @items, at) }
+
   if @is_summary(at) { return [] }
-  merged(@places[at].lineage.flat_map(holder => {
-    links = @expand(@items[holder].after, @items[holder].line)
-    links.map(link => Link { ..link, is_named: link.is_named and holder == at })
-  }))
+  lineage = @places[at].lineage
+  var links = List<Link>()
+  for done, holder in lineage {
+    invariant every link in links { waits_for(@items, at, link.from, link.wait) }
+    invariant every step in 0..done { covers(links, @items, @items[lineage[step]].after) }
+
+    links += @links_on_line(holder, at)
+  }
+
+  prove are_links_of(links, @items, at)
+  merged(links)
+}
+
+spec fn are_links_of(links: [Link], items: [Item], at: Int) -> Bool {
+  opaque
+  (every link in links { waits_for(items, at, link.from, link.wait) }) and every leaf: Size {
+    every wait: Int {
+      if waits_for(items, at, leaf, wait) { waits_at_least(links, leaf, wait) }
+    }
+  }
+}
+
+// Returns the links that task `at` gets from its own line, or from that of one summary above it.
+fn Tree.links_on_line(self, holder: Size, at: Size) -> List<Link> {
+  claim if succeeds { are_links_for(result, @items, @items[holder].after) }
+
+  links = @expand(@items[holder].after, @items[holder].line)
+  links.map(link => Link { ..link, is_named: link.is_named and holder == at })
 }
 
 // Keeps one link from each prerequisite, with the longest of its waits.
 fn merged(links: [Link]) -> List<Link> {
+  claim every link in links { waits_at_least(result, link.from, link.wait) }
+  claim every kept in result {
+    any link in links { link.from == kept.from and link.wait == kept.wait }
+  }
+
   var by_source = Map<Size, Link>()
-  for link in links {
+  for at, link in links {
+    invariant every done in links[..at] {
+      by_source.get(done.from) is some(longest) and longest.wait >= done.wait
+    }
+
+    invariant every from, longest in by_source {
+      longest.from == from
+        and any given in links { given.from == from and given.wait == longest.wait }
+    }
+
     edit kept = by_source.get_or_insert(link.from, link)
     kept.wait = max(kept.wait, link.wait)
     kept.is_named = kept.is_named or link.is_named
@@ -282,11 +387,13 @@ fn named_owners(item: Item, students: [Student]) -> List<Size> {
   owners
 }
 
-fn Tree.task(self, at: Size, take after: List<Link>, students: [Student]) -> Task {
-  claim if succeeds { result.item == at and result.after == old after }
-  claim if succeeds {
-    result.title == @items[at].title and @items[at].work == result.work
+fn Tree.task(self, at: Size, links: [Link], order: Order, students: [Student]) -> Task {
+  claim if succeeds and are_links_of(links, @items, at) {
+    meaning.keeps_prerequisites(result, order.leaves, @items)
   }
+
+  claim if succeeds { result.item == at and result.title == @items[at].title }
+  claim if succeeds { @items[at].work == result.work }
 
   Task {
     item: at,
@@ -294,11 +401,19 @@ fn Tree.task(self, at: Size, take after: List<Link>, students: [Student]) -> Tas
     title: @items[at].title,
     work: @items[at].work else panic("Tree.new checked that every leaf has work"),
     owners: @owners_of(at, students),
-    after,
+    after: order.renumbered(links),
   }
 }
 
+fn Tree.presentation(self, event: Event, order: Order) -> Presentation {
+  claim if succeeds { meaning.keeps_event(result, event, order.leaves, @items) }
+
+  after = order.renumbered(merged(@expand(event.after, event.line)))
+  Presentation { title: event.title, day: event.day, after }
+}
+
 fn Tree.row(self, at: Size, order: Order) -> Row {
+  claim if succeeds { are_known(@items, @items[at].after) }
   claim if succeeds { result.is_summary == not is_leaf(@items, at) }
   claim if succeeds {
     every task, leaf in order.leaves { result.tasks.has(task) == is_leaf_of(@items, leaf, at) }
@@ -326,6 +441,11 @@ fn Order.new(take leaves: List<Size>) -> Order {
 }
 
 fn Order.renumbered(self, links: [Link]) -> List<Link> {
+  claim result.size == links.size
+  claim every at, link in links {
+    @leaves.get(result[at].from) == link.from and result[at].wait == link.wait
+  }
+
   links.map(link => Link { ..link, from: @task_at(link.from) })
 }
 
@@ -334,4 +454,30 @@ fn Order.task_at(self, leaf: Size) -> Size {
   claim every task, each in @leaves { (each == leaf) == (task == result) }
 
   @task_of.get(leaf) else panic("every leaf is in the dependency order")
+}
+
+// From the outline to the days: nobody is told to start before what they were to wait for is over,
+// whether they go by the earliest days or by the latest.
+pub proof fn nothing_starts_too_soon(
+  outline: Outline,
+  plan: Schedule,
+  task: Size,
+  before: Size,
+  wait: Int,
+) {
+  require resolve(outline) returns project and identical(project, plan.project)
+  require task < plan.earliest.size, before < plan.earliest.size
+  require waits_for(
+    outline.items,
+    plan.project.tasks[task].item,
+    plan.project.tasks[before].item,
+    wait,
+  )
+  claim plan.earliest[task].first > plan.earliest[before].last + wait
+  claim plan.latest[task].first > plan.latest[before].last + wait
+
+  tasks = plan.project.tasks
+  prove meaning.keeps_prerequisites(tasks[task], meaning.leaves_of(tasks), outline.items)
+  prove meaning.leaves_of(tasks)[before] == tasks[before].item
+  prove waits_at_least(tasks[task].after, before, wait)
 }
