@@ -1,7 +1,7 @@
 // What an outline asks for, and what it takes for a project to say the same. Only claims use these.
 import text_search
 import ./outline { Event, Item, Prerequisite }
-import ./project { Link, Presentation, Row, Task }
+import ./project { Link, Presentation, Row, Student, Task }
 
 // Item `at` is `above`, or is indented under it by any number of levels.
 pub spec fn is_within(items: [Item], at: Int, above: Int) -> Bool {
@@ -108,4 +108,25 @@ pub spec fn keeps_event(kept: Presentation, event: Event, leaves: [Size], items:
     and every link in kept.after {
       link.from < leaves.size and asks_for(items, event.after, leaves[link.from], link.wait)
     }
+}
+
+// `holder` is the nearest item, of item `at` and the summaries above it, that names an owner.
+pub spec fn gives_owners(items: [Item], holder: Int, at: Int) -> Bool {
+  is_within(items, at, holder) and every nearer, item in items {
+    if is_within(items, at, nearer) and nearer > holder { item.owners.is_empty() }
+  }
+}
+
+pub spec fn names_owner(item: Item, student: Student) -> Bool {
+  any name in item.owners { project.slug_of(name) == student.slug }
+}
+
+// These are the students whom the outline makes owners of item `at`, and no others.
+pub spec fn keeps_owners(owners: [Size], students: [Student], items: [Item], at: Int) -> Bool {
+  opaque
+  every index, student in students {
+    owners.has(index) == any holder, item in items {
+      gives_owners(items, holder, at) and names_owner(item, student)
+    }
+  }
 }

@@ -1,4 +1,6 @@
 // An outline whose names have been looked up: a network of tasks, and the numbered rows above it.
+import text_search
+import unicode
 import ./calendar { Calendar, Day, DayCount, Work }
 
 // What a task or a presentation waits for: the task at index `from`, and then `wait` calendar days.
@@ -54,3 +56,9 @@ pub data Project {
     }
 
 pub fn Task.label(self) -> Text { "{@number} {@title}" }
+
+pub fn slug_of(name: Str) -> Text {
+  folded = text_search.fold(name)
+  words = unicode.split_where(folded, c => not unicode.is_letter(c) and not unicode.is_digit(c))
+  words.filter(word => not word.is_empty()).join("-")
+}

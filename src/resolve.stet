@@ -1,10 +1,9 @@
 // Turns an outline into a project: numbers its items, looks up its names and orders its tasks.
 import graph { Graph }
 import text_search
-import unicode
 import ./meaning { are_known, asks_for, is_leaf, is_leaf_of, is_within, waits_at_least, waits_for }
 import ./outline { Event, Item, Member, Mistake, Outline, Prerequisite }
-import ./project { Link, Presentation, Project, Row, Student, Task }
+import ./project { Link, Presentation, Project, Row, Student, Task, slug_of }
 import ./schedule { Schedule }
 
 // Where an item stands in the outline. `lineage` has the item and then each summary above it, and
@@ -30,7 +29,10 @@ spec fn is_nested(places: [Place], items: [Item]) -> Bool {
 }
 
 spec fn is_lineage(lineage: [Size], items: [Item], at: Int) -> Bool {
-  every above: Size { lineage.has(above) == is_within(items, at, above) }
+  (every above: Size { lineage.has(above) == is_within(items, at, above) })
+    and every far in 0..lineage.size {
+      every near in 0..far { lineage[near] > lineage[far] }
+    }
 }
 
 // Each place has those of its leaves that are among the first `count` items.
@@ -83,6 +85,12 @@ pub fn resolve(outline: Outline) -> Project {
       }
   }
 
+  claim if succeeds {
+    every task in result.tasks {
+      meaning.keeps_owners(task.owners, result.students, outline.items, task.item)
+    }
+  }
+
   title = outline.title else fail missing("a title, such as 'project: Fog collector'")
   start = outline.start else fail missing("a first day, such as 'start: 2027-03-15'")
   if outline.items.is_empty() {
@@ -113,13 +121,9 @@ pub fn resolve(outline: Outline) -> Project {
 
 fn missing(what: Str) -> Mistake { Mistake { line: none, message: "the outline needs {what}" } }
 
-fn slug_of(name: Str) -> Text {
-  folded = text_search.fold(name)
-  words = unicode.split_where(folded, c => not unicode.is_letter(c) and not unicode.is_digit(c))
-  words.filter(word => not word.is_empty()).join("-")
-}
-
 fn enroll(team: [Member]) -> List<Student> {
+  claim if succeeds { result.all_distinct(student => student.slug) }
+
   var students = List<Student>()
   for member in team {
     slug = slug_of(member.name)
@@ -371,11 +375,20 @@ fn Tree.dependency_order(self, links: [List<Link>]) -> List<Size> {
 // A task that names no owner has those of the nearest summary that does. Every summary's names are
 // looked up, so that a misspelled one is reported even if nothing inherits it.
 fn Tree.owners_of(self, at: Size, students: [Student]) -> List<Size> {
+  claim if succeeds and students.all_distinct(student => student.slug) {
+    meaning.keeps_owners(result, students, @items, at)
+  }
+
   named = @places[at].lineage.map(holder => named_owners(@items[holder], students))
   named.first_where(owners => not owners.is_empty()) else []
 }
 
 fn named_owners(item: Item, students: [Student]) -> List<Size> {
+  claim if succeeds { result.is_empty() == item.owners.is_empty() }
+  claim if succeeds and students.all_distinct(student => student.slug) {
+    every index, student in students { result.has(index) == meaning.names_owner(item, student) }
+  }
+
   var owners = List<Size>()
   for name in item.owners {
     slug = slug_of(name)
@@ -394,6 +407,9 @@ fn Tree.task(self, at: Size, links: [Link], order: Order, students: [Student]) -
 
   claim if succeeds { result.item == at and result.title == @items[at].title }
   claim if succeeds { @items[at].work == result.work }
+  claim if succeeds and students.all_distinct(student => student.slug) {
+    meaning.keeps_owners(result.owners, students, @items, at)
+  }
 
   Task {
     item: at,
