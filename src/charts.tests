@@ -1,5 +1,6 @@
-import ./helpers { between, schedule_from, table_rows }
-import ./model { Model, Sample, last_of, number_in }
+import ./helpers { between, schedule_from, table_rows, texts_in }
+import ./model { Model, Review, Sample, last_of, number_in }
+import ./phrases
 import ./summary
 import ./wording
 import ./calendar
@@ -41,6 +42,75 @@ fn cells_of(html: Str, first_cell: Str) -> List<Text>? {
   rows = table_rows(html)
   row = try rows.first_where(each => each.starts_with("{first_cell}|"))
   row.split('|').map(cell => "{cell}")
+}
+
+test "every chart lists each presentation, with the chain to blame if it's missed" (
+  sample: Sample,
+) {
+  set_time_limit(120s)
+  slow = Model(sample)
+  plan = schedule_from(slow.outline())
+  printed = summary.render(plan).split_text("\n\n").list()
+  listed: List<Text> = if slow.reviews.is_empty() {
+    []
+  } else {
+    printed[2].lines().map(line => "{line.trim()}")
+  }
+
+  var next = 0
+  for review in slow.reviews_by_day() {
+    expect listed[next] == phrases.outlook(slow, review)
+    chain = listed[next + 1..].split_where(line => line.starts_with("R"))[0]
+    expect if review.is_made(slow.worked_days()) {
+      chain.is_empty()
+    } else {
+      explains(slow, review, chain)
+    }
+
+    next += 1 + chain.size
+  }
+
+  expect next == listed.size
+  finish = model.finish_of(slow.worked_days())
+  for chart in render(plan, "") {
+    texts = texts_in(chart.contents)
+    expect texts.has("Starts {phrases.date(slow.start)}, earliest finish {phrases.date(finish)}")
+
+    // Only the footnote comes after the presentations.
+    expect texts[..texts.size - 1].last_items(listed.size) == listed
+  }
+}
+
+// Whether these lines lead back from the review to a task that waits for nothing, always by a wait
+// that ends last. There may be several such chains, and any will do.
+fn explains(slow: Model, review: Review, chain: [Text]) -> Bool {
+  timings = slow.timings()
+  var waits = copy review.waits
+  for line in reverse chain {
+    at = phrases.labeled(line.cut(':').0)
+    days = timings[at].earliest
+    end = waits.map(need => timings[need.pick].earliest.last + need.wait).max() else return false
+    wait = end - days.last
+
+    var expected = "{phrases.label(slow, at)}: {phrases.days(slow.items[at].work)}"
+    expected += ", {phrases.short_dates(days)}"
+    if wait > 0 { expected += ", then a wait of {phrases.days(wait)}" }
+    if line != expected or not waits.has(model.Need { pick: at, wait }) { return false }
+    waits = slow.items[at].waits
+  }
+
+  waits.is_empty()
+}
+
+test "the charts of one outline share a version, which changes with the outline" {
+  expect versions(example).size == 1
+  expect versions(example) != versions(example.replace("3 days", "4 days"))
+}
+
+fn versions(text: Str) -> Set<Text> {
+  Set.of(
+    render(schedule_from(text), text).map(chart => between(chart.contents, "Outline version ", "."))
+  )
 }
 
 test "a damaged outline is either drawn or refused" (position: u16, typed: Char?) {

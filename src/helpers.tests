@@ -38,3 +38,12 @@ pub fn between(text: Str, opening: Str, closing: Str) -> Text {
   rest = text.cut_text(opening).1 else panic("the opening is there")
   rest.cut_text(closing).0
 }
+
+// Generated projects have no other character that's escaped.
+pub fn unescaped(text: Str) -> Text { text.replace("&#39;", "'") }
+
+// Returns each piece of text in a page or a drawing.
+pub fn texts_in(markup: Str) -> List<Text> {
+  pieces = markup.split('>').map(piece => unescaped(piece.cut('<').0.trim()))
+  pieces.filter(piece => not piece.is_empty())
+}

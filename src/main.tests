@@ -1,6 +1,6 @@
 // These tests run the real main on a simulated machine.
 import server/scenarios { CommandResult, check_concurrent, read_file, run_command, write_file }
-import ./helpers { with_heading }
+import ./helpers { texts_in, with_heading }
 
 const bridge = """
   - Order | work: 1 day | owner: Ana
@@ -46,6 +46,15 @@ test "an unreachable presentation is shown with its chain" with scenarios {
       The charts are in: charts
 
       """)
+
+    for name in ["timeline.svg", "dependencies.svg", "breakdown.html", "student-jose.html"] {
+      chart = read_file("charts/{name}") else panic("it's written all the same")
+      expect texts_in(chart).last_items(4)[..3] == [
+        "Demo, Thu 11 Mar 2027: UNREACHABLE before Fri 12 Mar 2027, because of this chain:",
+        "1 Order: 1 day, 1 Mar, then a wait of 7 days",
+        "3 Build: 3 days, 9 Mar – 11 Mar",
+      ]
+    }
   })
 }
 

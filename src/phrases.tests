@@ -1,0 +1,39 @@
+// What the charts should say about a model. Like the model, this calls none of the program's code.
+import ./model { Ends, Model, Review }
+
+const weekdays: [Str] = ["Mon", "Tue", "Wed", "Thu", "Fri", "Sat", "Sun"]
+
+pub const months: [Str] = [
+  "Jan", "Feb", "Mar", "Apr", "May", "Jun", "Jul", "Aug", "Sep", "Oct", "Nov", "Dec",
+]
+
+pub fn short_date(day: Int) -> Text { "{model.date(day).day} {months[model.date(day).month - 1]}" }
+
+pub fn date(day: Int) -> Text {
+  "{weekdays[day.floor_mod(7)]} {short_date(day)} {model.date(day).year}"
+}
+
+pub fn short_dates(ends: Ends) -> Text {
+  first = short_date(ends.first)
+  if ends.first == ends.last { first } else { "{first} – {short_date(ends.last)}" }
+}
+
+pub fn days(count: Int) -> Text {
+  if count == 1 { "1 day" } else { "{count} days" }
+}
+
+pub fn label(slow: Model, at: Int) -> Text { "{slow.number(at)} {slow.items[at].title}" }
+
+// Returns the model's index for a label such as "1.2 T7".
+pub fn labeled(words: Str) -> Int { model.number_in(words.cut(' ').1 else panic("it's a label")) }
+
+pub fn outlook(slow: Model, review: Review) -> Text {
+  heading = "{review.title}, {date(review.day)}:"
+  ready = review.ready_day(slow.worked_days()) else return "{heading} no task is listed for it."
+  if ready > review.day {
+    return "{heading} UNREACHABLE before {date(ready)}, because of this chain:"
+  }
+
+  spare = days(slow.spare_days(review, ready)).replace(" ", " working ")
+  "{heading} reachable, with {spare} to spare."
+}
