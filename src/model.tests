@@ -43,6 +43,9 @@ pub data Review { title: Text, day: Int, needs: List<Need>, waits: List<Need> }
 pub data Ends { first: Int, last: Int }
 pub data Timing { earliest: Ends, latest: Ends, slack: Int }
 
+// One week of a student's. `booked` has a task and a day for each day of work.
+pub data Load { week: Ends, available: Int, booked: List<(Int, Int)> }
+
 // Item n is called "Tn", and a task only waits for those with lower numbers.
 pub data Model {
   start: Int,
@@ -270,6 +273,27 @@ pub fn Model.spare_days(self, review: Review, ready: Int) -> Int {
 pub fn Review.is_made(self, worked: [List<Int>]) -> Bool {
   @waits.all(need => last_of(worked[need.pick]) + need.wait < @day)
 }
+
+// Returns a load for each week from the project's start to its finish.
+pub fn Model.loads(self, student: Str) -> List<Load> {
+  worked = @worked_days()
+  owned = @tasks().filter(at => @items[at].owners.has(student))
+  var loads = List<Load>()
+  for day in @start..(finish_of(worked) + 1).round_up(7) {
+    if day == @start or day % 7 == 0 {
+      loads.push(Load { week: Ends { first: day, last: day }, available: 0, booked: [] })
+    }
+
+    edit load = loads[loads.size - 1]
+    load.week.last = day
+    if @is_working(day) { load.available += 1 }
+    load.booked += owned.filter(at => worked[at].has(day)).map(at => (at, day))
+  }
+
+  loads
+}
+
+pub fn Load.excess(self) -> Int { @booked.size - @available }
 
 pub fn Model.outline(self) -> Text {
   var lines: List<Text> = [

@@ -1,5 +1,5 @@
 // What the charts should say about a model. Like the model, this calls none of the program's code.
-import ./model { Ends, Model, Review }
+import ./model { Ends, Model, Review, Timing }
 
 const weekdays: [Str] = ["Mon", "Tue", "Wed", "Thu", "Fri", "Sat", "Sun"]
 
@@ -22,10 +22,26 @@ pub fn days(count: Int) -> Text {
   if count == 1 { "1 day" } else { "{count} days" }
 }
 
+pub fn slack(count: Int) -> Text {
+  if count > 0 { return "can slip {days(count)}" }
+  if count < 0 { "{days(-count)} late" } else { "can't slip" }
+}
+
 pub fn label(slow: Model, at: Int) -> Text { "{slow.number(at)} {slow.items[at].title}" }
 
 // Returns the model's index for a label such as "1.2 T7".
 pub fn labeled(words: Str) -> Int { model.number_in(words.cut(' ').1 else panic("it's a label")) }
+
+pub fn owners(slow: Model, at: Int) -> Text {
+  names = slow.items[at].owners
+  if names.is_empty() { "no owner" } else { names.join(", ") }
+}
+
+// The last five cells of a table's row.
+pub fn timing_cells(timing: Timing) -> Text {
+  spans = [timing.earliest, timing.latest].map(ends => "{date(ends.first)}|{date(ends.last)}")
+  "{spans.join("|")}|{slack(timing.slack)}"
+}
 
 pub fn outlook(slow: Model, review: Review) -> Text {
   heading = "{review.title}, {date(review.day)}:"

@@ -1,4 +1,6 @@
-import ./helpers { schedule_of, table_rows }
+import ./helpers { between, schedule_from, schedule_of, table_rows, unescaped }
+import ./model { Load, Model, Sample }
+import ./phrases
 
 test "a sheet has its student's deadlines in order, and marks their weeks" {
   plan = schedule_of("""
@@ -20,3 +22,53 @@ test "a sheet has its student's deadlines in order, and marks their weeks" {
 }
 
 expect render(schedule_of("- A | work: 1d"), 0, "v").contains("You have no tasks.")
+
+test "a sheet has the model's deadlines, and marks just the overbooked weeks" (sample: Sample) {
+  slow = Model(sample)
+  plan = schedule_from(slow.outline())
+  for student, name in model.team {
+    (above, some(below)) =
+      render(plan, student, "v").cut_text("<h2>Weeks</h2>") else panic("a sheet has its weeks")
+    check_deadlines(slow, name, table_rows(unescaped(above)))
+
+    loads = slow.loads(name)
+    marks = below.split_text("<tr class=").list()[1..].map(row => between(row, "'", "'"))
+    expect marks.map(mark => mark == "overbooked") == loads.map(load => load.excess() > 0)
+    for at, row in table_rows(below) { check_week(slow, loads[at], row) }
+  }
+}
+
+fn check_deadlines(slow: Model, name: Str, rows: [Text]) {
+  timings = slow.timings()
+  listed = rows.map(row => phrases.labeled(row.cut('|').0))
+  expect listed.sorted() == slow.tasks().filter(at => slow.items[at].owners.has(name))
+  expect listed.map(at => timings[at].latest.last).is_sorted()
+  expect rows == listed.map(at => {
+    work = phrases.days(slow.items[at].work)
+    "{phrases.label(slow, at)}|{phrases.owners(slow, at)}|{work}|{phrases.timing_cells(timings[at])}"
+  })
+}
+
+fn check_week(slow: Model, load: Load, row: Str) {
+  [dates, booked, mark, tasks, notes] = row.split('|').list() else panic("a week has five cells")
+  expect dates == phrases.short_dates(load.week)
+  expect booked == "{load.booked.size} of {load.available}"
+  expect mark == expected_warning(load)
+
+  shares = Set.of(load.booked.map(((at, _)) => {
+    "{phrases.label(slow, at)} ({phrases.days(load.booked.count(((other, _)) => other == at))})"
+  }))
+
+  expect tasks.split_text(", ").list().sorted().join(", ") == shares.keys().sorted().join(", ")
+
+  week = load.week
+  recesses = slow.recesses.filter(each => each.first <= week.last and week.first <= each.last)
+  reviews = slow.reviews_by_day().filter(each => week.first <= each.day <= week.last)
+  expect notes == (recesses.map(each => each.name) + reviews.map(each => each.title)).join(", ")
+}
+
+fn expected_warning(load: Load) -> Text {
+  if load.excess() > 0 { return "OVERBOOKED by {phrases.days(load.excess())}" }
+  busy_days = Set.of(load.booked.map(((_, day)) => day))
+  if busy_days.size < load.booked.size { "tasks overlap" } else { "" }
+}
