@@ -1,37 +1,158 @@
-import ./helpers { between, schedule_from, schedule_of }
-import ./model { Model, Sample, last_of, model_day, number_in }
+import time
+import ./helpers { schedule_from, schedule_of }
+import ./model { Ends, Model, Review, Sample, Timing, model_day }
+import ./phrases
+import ./picture { Shape }
 
-// Reads back from the SVG the days that are under a row's bars of this height.
-fn days_drawn(svg: Str, axis: Axis, row: Row, height: Int) -> List<Int> {
-  var days = List<Int>()
-  for shape in between(svg, ">{row.number} {row.title}<", "</g>").lines() {
-    if not shape.contains(" height='{height}'") { continue }
-    left = between(shape, " x='", "'").to_int() else panic("it's a number")
-    width = between(shape, " width='", "'").to_int() else panic("it's a number")
-    for x in left..left + width by axis.day_width {
-      days.push(model_day(axis.days.first + x / axis.day_width))
-    }
-  }
-
-  days
+// A timeline as its reader sees it, who knows the days only from the dates along its top. `lines`
+// has the shapes between each pair of rules.
+type Seen {
+  monday: Int,
+  left: Int,
+  right: Int,
+  day_width: Int,
+  header: List<Shape>,
+  backdrop: List<Shape>,
+  lines: List<List<Shape>>,
 }
 
-test "bars cover just the days worked, and a summary's spans just its subtasks" (sample: Sample) {
-  slow = Model(sample)
-  plan = schedule_from(slow.outline())
-  svg = render(plan, "v")
-  axis = Axis.new(plan)
-  worked = slow.worked_days()
-  for row in plan.project.rows {
-    if not row.is_summary {
-      expect days_drawn(svg, axis, row, 14) == worked[number_in(row.title)]
-      continue
-    }
+fn Seen.new(slow: Model) -> Seen {
+  shapes = picture.shapes_in(render(schedule_from(slow.outline()), "v"))
+  rules = shapes.filter(shape => shape.fill == :rule and shape.height == 1)
+  header = band(shapes, rules[0].y - header_height, rules[0].y)
+  ticks = header.filter(shape => shape.fill == :rule)
+  day_width = (rules[0].right() - ticks[0].x) / (7 * ticks.size)
 
-    below = slow.items[number_in(row.title)].tasks.flat_map(task => worked[task])
-    drawn = days_drawn(svg, axis, row, 6)
-    expect drawn.min() == below.min() and last_of(drawn) == last_of(below)
+  // A month's name is at its 1st, unless that's before the first Monday.
+  mark = header.first_where(shape => is_month_mark(shape)) else panic("a month is named")
+  [month, year] = caption(header, mark).words().map(word => "{word}") else panic("it has a year")
+  named = time.Date {
+    year: year.to_int() else panic("it's a year"),
+    month: 1 + (phrases.months.find(month) else panic("it's a month")),
+    day: if mark.x > ticks[0].x {
+      1
+    } else {
+      caption(header, ticks[0]).to_int() else panic("it's a day")
+    },
   }
+
+  Seen {
+    monday: model_day(named.day_number()) - (mark.x - ticks[0].x) / day_width,
+    left: ticks[0].x,
+    right: rules[0].right(),
+    day_width,
+    header,
+    backdrop: shapes.filter(shape => shape.y == rules[0].y),
+    lines: List.filled_by(rules.size - 1, at => band(shapes, rules[at].y, rules[at + 1].y)),
+  }
+}
+
+fn band(shapes: [Shape], top: Int, bottom: Int) -> List<Shape> {
+  shapes.filter(shape => top < shape.y < bottom)
+}
+
+fn is_month_mark(shape: Shape) -> Bool { shape.kind is :rectangle and shape.fill == :muted }
+
+// Returns the words that are just to the right of a tick.
+fn caption(header: [Shape], tick: Shape) -> Text {
+  beside = band(header, tick.y, tick.bottom()).first_where(shape => 0 < shape.x - tick.x < 6)
+  beside?.words() else panic("a tick has a caption")
+}
+
+// Returns the day that begins at x.
+fn Seen.day_at(self, x: Int) -> Int {
+  expect @left <= x <= @right and (x - @left) % @day_width == 0
+  @monday + (x - @left) / @day_width
+}
+
+fn Seen.day_around(self, x: Int) -> Int { @day_at(x - @day_width / 2) }
+
+fn Seen.days_under(self, bars: [Shape]) -> List<Int> {
+  bars.flat_map(bar => days_in(Ends { first: @day_at(bar.x), last: @day_at(bar.right()) - 1 }))
+}
+
+fn days_in(ends: Ends) -> List<Int> {
+  List.filled_by(ends.last - ends.first + 1, passed => ends.first + passed)
+}
+
+test "the dates along the top agree with each other, and with the shaded days" (sample: Sample) {
+  slow = Model(sample)
+  seen = Seen(slow)
+  shown = days_in(Ends { first: seen.monday, last: seen.day_at(seen.right) - 1 })
+  ticks = seen.header.filter(shape => shape.fill == :rule)
+  expect ticks.map(tick => (seen.day_at(tick.x), caption(seen.header, tick)))
+    == shown.filter(day => day % 7 == 0).map(day => (day, "{model.date(day).day}"))
+  for mark in seen.header.filter(is_month_mark) {
+    day = seen.day_at(mark.x)
+    expect model.date(day).day == 1 or day == seen.monday
+    expect phrases.date(day).ends_with(" {caption(seen.header, mark)}")
+  }
+
+  expect seen.days_under(seen.backdrop.filter(shape => shape.fill == :day_off))
+    == shown.filter(day => not slow.is_working(day))
+  expect seen.days_under(seen.backdrop.filter(shape => shape.fill == :blocked))
+    == shown.filter(day => slow.is_in_recess(day))
+  expect seen.backdrop.filter(shape => shape.kind is :line(_)).map(line => seen.day_around(line.x))
+    == slow.reviews_by_day().map(review => review.day)
+}
+
+test "by those dates, every bar and diamond is on the model's days" (sample: Sample) {
+  slow = Model(sample)
+  seen = Seen(slow)
+  timings = slow.timings()
+  expect seen.lines.size == slow.items.size + slow.reviews.size
+  for line, at in slow.outline_order() { seen.check_item(seen.lines[line], slow, at, timings[at]) }
+  for line, review in slow.reviews_by_day() {
+    seen.check_review(seen.lines[slow.items.size + line], slow, review)
+  }
+}
+
+fn Seen.check_item(self, shapes: [Shape], slow: Model, at: Int, timing: Timing) {
+  [label, detail] = shapes.filter_map(shape => shape.words()) else panic("a line has two texts")
+  bars = shapes.filter(shape => shape.kind is :rectangle)
+  dates = phrases.short_dates(timing.earliest)
+  expect label == phrases.label(slow, at)
+  if slow.items[at].is_summary {
+    expect detail == dates
+    expect @days_under(bars) == days_in(timing.earliest)
+    return
+  }
+
+  expect detail == "{dates} · {phrases.slack(timing.slack)} · {phrases.owners(slow, at)}"
+
+  // Thick bars cover just the days worked, and a thin one joins them.
+  colored = bars.filter(bar => bar.fill == picture.slack_color(timing.slack))
+  expect @days_under(colored.filter(bar => bar.height == 14)) == slow.worked_days()[at]
+  expect @days_under(colored.filter(bar => bar.height != 14)) == days_in(timing.earliest)
+
+  latest: List<Int> = if timing.latest == timing.earliest { [] } else { days_in(timing.latest) }
+  expect @days_under(bars.filter(bar => bar.fill == :muted)) == latest
+}
+
+fn Seen.check_review(self, shapes: [Shape], slow: Model, review: Review) {
+  var detail = phrases.date(review.day), expected: List<(Int, Color?)> = [(review.day, :ink)]
+  if review.ready_day(slow.worked_days()) is some(ready) and ready > review.day {
+    detail += " · unreachable before {phrases.short_date(ready)}"
+    expected = [(ready, :paper), (review.day, :red)]
+  }
+
+  expect shapes.filter_map(shape => shape.words()) == [review.title, detail]
+  diamonds = shapes.filter(shape => shape.kind is :diamond)
+  expect diamonds.map(shape => (@day_around(shape.x), shape.fill)) == expected
+}
+
+test "the legend says what each color means" {
+  plan = schedule_of("- A | work: 1d\npresentation: P | on: 2027-03-01 | after: A")
+  shapes = picture.shapes_in(render(plan, "v"))
+  (meaning, color) = each(
+    ("can slip", Color.blue),
+    ("can't slip", Color.amber),
+    ("too late for a presentation", Color.red),
+    ("latest days", Color.muted),
+    ("exams or holiday", Color.blocked),
+  )
+  at = shapes.find_where(shape => shape.words() == meaning) else panic("it's in the legend")
+  expect shapes[at - 1].fill == color
 }
 
 test "the axis reaches a presentation that's before the start, and the end of its wait" {
