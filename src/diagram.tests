@@ -1,5 +1,7 @@
 import ./helpers { schedule_from, schedule_of }
-import ./model { Model, Sample }
+import ./model { Model, Need, Sample, Timing }
+import ./phrases
+import ./picture { Shape }
 
 fn arrows_into_last(lines: Str) -> List<Text> {
   plan = schedule_of("- Design\n  - A | work: 1d\n  - B | work: 1d | after: A\n{lines}")
@@ -27,4 +29,123 @@ test "the arrows that are drawn account for every start" (sample: Sample) {
   into_reviews =
     plan.project.presentations.sum(event => worth_drawing(plan.project, event.after).size)
   expect svg.count("fill='none'") == tasks.sum(task => task.after.size) + into_reviews
+}
+
+// A box as its reader sees it, with the words inside it and the arrows that touch its top.
+type SeenBox { edge: Color?, words: Text, arrows: List<SeenArrow> }
+
+// `from` is the model's index for the box that the arrow leaves.
+type SeenArrow { from: Int, label: Text?, color: Color? }
+
+fn boxes_of(slow: Model) -> List<SeenBox> {
+  shapes = picture.shapes_in(render(schedule_from(slow.outline()), "v"))
+  lines = shapes.filter(shape => shape.kind is :line(_))
+  boxes = shapes.filter(is_frame).map(frame => SeenBox {
+    edge: frame.edge,
+    words: words_in(shapes, frame).join(" "),
+    arrows: lines.filter(line => points_at(line, frame)).map(line => arrow_of(shapes, line)),
+  })
+
+  expect boxes.sum(box => box.arrows.size) == lines.size
+  boxes
+}
+
+fn is_frame(shape: Shape) -> Bool { shape.kind is :rectangle and shape.edge is not none }
+
+fn words_in(shapes: [Shape], frame: Shape) -> List<Text> {
+  inside =
+    shapes.filter(each => frame.x < each.x < frame.right() and frame.y < each.y < frame.bottom())
+  inside.filter_map(shape => shape.words())
+}
+
+// A line stops short of its box, to leave room for its head.
+fn points_at(line: Shape, frame: Shape) -> Bool {
+  line.kind is :line((x, y)) and frame.x < x < frame.right() and 0 < frame.y - y < 10
+}
+
+fn arrow_of(shapes: [Shape], line: Shape) -> SeenArrow {
+  :line((x, y)) = line.kind else panic("it's a line")
+  source = shapes.first_where(
+    each => is_frame(each) and each.bottom() == line.y and each.x < line.x < each.right()
+  ) else panic("an arrow leaves a box")
+  near = shapes.filter(shape => 0 <= shape.x - x < 10 and (shape.y - y).abs() < 10)
+  expect near.any(shape => shape.kind is :arrowhead and shape.fill == line.edge)
+  SeenArrow {
+    from: phrases.labeled(words_in(shapes, source)[0]),
+    label: near.filter_map(shape => shape.words()).first(),
+    color: line.edge,
+  }
+}
+
+fn box_titled(boxes: [SeenBox], title: Str) -> SeenBox {
+  boxes.first_where(box => box.words.starts_with("{title} ")) else panic("it has a box")
+}
+
+test "every box and arrow says what the model does" (sample: Sample) {
+  slow = Model(sample)
+  boxes = boxes_of(slow)
+  timings = slow.timings()
+  expect boxes.size == slow.tasks().size + slow.reviews.size
+  for at in slow.tasks() {
+    timing = timings[at]
+    box = box_titled(boxes, phrases.label(slow, at))
+    expect box.words == task_words(slow, at, timing)
+    expect box.edge == picture.slack_color(timing.slack)
+    box.check_waits(slow, slow.items[at].needs, slow.items[at].waits)
+    box.check_colors(slow, timings, slow.items[at].waits, timing.earliest.first)
+  }
+
+  for review in slow.reviews {
+    var words = "◆ {review.title} {phrases.date(review.day)}", edge = Color.ink
+    if review.ready_day(slow.worked_days()) is some(ready) and ready > review.day {
+      words += " unreachable before {phrases.short_date(ready)}"
+      edge = :red
+    }
+
+    box = box_titled(boxes, "◆ {review.title}")
+    expect box.words == words and box.edge == edge
+    box.check_waits(slow, review.needs, review.waits)
+    box.check_colors(slow, timings, review.waits, review.day)
+  }
+}
+
+fn task_words(slow: Model, at: Int, timing: Timing) -> Text {
+  "{phrases.label(slow, at)} {phrases.owners(slow, at)}"
+    + " {phrases.days(slow.items[at].work)} · {phrases.slack(timing.slack)}"
+    + " Earliest: {phrases.short_dates(timing.earliest)}"
+    + " Latest: {phrases.short_dates(timing.latest)}"
+}
+
+// Each prerequisite has one arrow with its longest wait, unless the box's own line doesn't name it,
+// and the way through another prerequisite waits as long.
+fn SeenBox.check_waits(self, slow: Model, named: [Need], waits: [Need]) {
+  var expected = List<(Int, Text?)>()
+  for need in model.longest(waits) {
+    is_implied = waits.any(near => {
+      slow.items[near.pick].waits.any(
+        far => far.pick == need.pick and far.wait + near.wait >= need.wait
+      )
+    })
+
+    if is_implied and not named.any(each => each.pick == need.pick) { continue }
+    expected.push((need.pick, if need.wait > 0 { "+{need.wait} d" } else { none }))
+  }
+
+  expect @arrows.sorted_by(arrow => arrow.from).map(arrow => (arrow.from, arrow.label)) == expected
+}
+
+// An arrow is colored if it's what holds up a box that can't slip, and its source can't slip
+// either.
+fn SeenBox.check_colors(self, slow: Model, timings: [Timing], waits: [Need], begins: Int) {
+  for need in model.longest(waits) {
+    arrow = @arrows.first_where(each => each.from == need.pick) else continue
+    source = timings[need.pick]
+    var is_tight = source.slack <= 0 and @edge != :blue
+    for day in source.earliest.last + need.wait + 1..begins {
+      if slow.is_working(day) { is_tight = false }
+    }
+
+    color: Color = if source.slack < 0 and @edge == :red { :red } else { :amber }
+    expect arrow.color == if is_tight { color } else { :muted }
+  }
 }
