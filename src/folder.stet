@@ -13,6 +13,18 @@ pub const sheet_prefix = "student-"
 // Replaces the charts of an earlier run, and removes the sheets of students who have left the team.
 pub fn publish(path: Path, charts: [Chart]) {
   claim before io.Folder.remove(_, removed, _) { is_ours(name: removed) returned true }
+  claim before file_changes.SaveBatch.stage(_, _, saved, _, _) {
+    io.Folder.exists(path: saved) returned false or is_ours(name: saved) returned true
+  }
+
+  claim never uses files except [
+    files.read,
+    io.Folder.open_or_create,
+    io.Folder.lock,
+    io.Folder.remove,
+    file_changes.save_many,
+    file_changes.SaveBatch.stage,
+  ]
 
   folder = io.Folder.open_or_create(path)
   _lock = folder.lock()

@@ -22,6 +22,9 @@ data Options {
 
 Options is cli.Cli { outline as "OUTLINE", out as "-o --out FOLDER" }
 
+// Files are only changed by `publish`, whose claims keep the team's own files safe.
+claim never uses files except [files.read, folder.publish]
+
 // Why a run can't go on.
 type Stop { exit_code: u8, message: Text }
 

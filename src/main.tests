@@ -69,6 +69,9 @@ test "an outline that can't be used is refused" with scenarios {
     write_file("plan.txt", "")
     expect run_command("plan.txt")
       == refusal("plan.txt: the outline needs a title, such as 'project: Fog collector'")
+    write_file("plan.txt", "project: P\n- A | work: 1d")
+    expect run_command("plan.txt")
+      == refusal("plan.txt: the outline needs a first day, such as 'start: 2027-03-15'")
     write_file("plan.txt", "project: P\nstart: 9999-12-01\n- A | work: 99d")
     expect run_command("plan.txt")
       == refusal("plan.txt: the plan doesn't fit in the years 1 to 9999")
@@ -88,10 +91,13 @@ test "a second run replaces the charts, unless its outline is refused" with scen
 
 test "a file of the user's own is never overwritten" with scenarios {
   with_outline(bridge, () => {
-    write_file("charts/breakdown.html", "mine")
-    message = "charts/breakdown.html wasn't written by taskcharts, so move it or use another --out"
+    name = each("timeline.svg", "dependencies.svg", "breakdown.html", "student-jose.html")
+    mine =
+      each("", "mine", "<!-- {name} is written by us, and is longer than a chart's first line. -->")
+    write_file("charts/{name}", mine)
+    message = "charts/{name} wasn't written by taskcharts, so move it or use another --out"
     expect run_command("plan.txt") == refusal(message, 3)
-    expect read_file("charts/breakdown.html") == "mine"
+    expect read_file("charts/{name}") == mine
   })
 }
 
