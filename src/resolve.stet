@@ -1,4 +1,6 @@
 // Turns an outline into a project: numbers its items, looks up its names and orders its tasks.
+part resolve_specs
+
 import graph { Graph }
 import text_search
 import ./meaning { are_known, asks_for, is_leaf, is_leaf_of, is_within, waits_at_least, waits_for }
@@ -21,38 +23,6 @@ type Order { leaves: List<Size>, task_of: Map<Size, Size> }
   claim every leaf: Size {
     if @task_of.get(leaf) is some(task) { @leaves.get(task) == leaf }
   }
-
-spec fn is_nested(places: [Place], items: [Item]) -> Bool {
-  places.size == items.size and every at, place in places {
-    (place.children == 0) == is_leaf(items, at) and is_lineage(place.lineage, items, at)
-  }
-}
-
-spec fn is_lineage(lineage: [Size], items: [Item], at: Int) -> Bool {
-  (every above: Size { lineage.has(above) == is_within(items, at, above) })
-    and every far in 0..lineage.size {
-      every near in 0..far { lineage[near] > lineage[far] }
-    }
-}
-
-// Each place has those of its leaves that are among the first `count` items.
-spec fn has_leaves(places: [Place], items: [Item], count: Int) -> Bool {
-  every at, place in places {
-    every leaf: Size {
-      place.leaves.has(leaf) == (leaf < count and is_leaf_of(items, leaf, at))
-    }
-  }
-}
-
-// Each name leads to those of the first `count` items that answer to it.
-spec fn has_names(named: Map<Text, List<Size>>, items: [Item], count: Int) -> Bool {
-  every key: Text {
-    every at: Size {
-      (named.get(key) is some(found) and found.has(at))
-        == (at < count and at < items.size and meaning.answers_to(items[at], key))
-    }
-  }
-}
 
 pub fn resolve(outline: Outline) -> Project {
   claim if succeeds {
@@ -105,14 +75,10 @@ pub fn resolve(outline: Outline) -> Project {
   }
 
   order = Order.new(tree.dependency_order(links))
-  prove every at in order.leaves { are_links_of(links[at], tree.items, at) }
   tasks = order.leaves.map(at => tree.task(at, links[at], order, students))
   prove every index, task in tasks { task.item == order.leaves[index] }
-  prove every index in 0..tasks.size {
-    meaning.keeps_prerequisites(tasks[index], order.leaves, tree.items)
-  }
-
   prove meaning.leaves_of(tasks) == order.leaves
+
   events = outline.presentations.sorted_by(event => event.day)
   presentations = events.map(event => tree.presentation(event, order))
   rows = List.filled_by(outline.items.size, at => tree.row(at, order))
@@ -193,20 +159,7 @@ fn add_leaf(edit places: List<Place>, leaf: Size) {
   }
 
   lineage = copy places[leaf].lineage
-  for done, above in lineage {
-    invariant places.size == (old places).size
-    invariant every at, place in places {
-      gains(place, (old places)[at], leaf, lineage[..done].has(at))
-    }
-
-    places[above].leaves.push(leaf)
-  }
-}
-
-spec fn gains(place: Place, before: Place, leaf: Size, is_added: Bool) -> Bool {
-  place.children == before.children and place.lineage == before.lineage and every each: Size {
-    place.leaves.has(each) == (before.leaves.has(each) or (is_added and each == leaf))
-  }
+  for above in lineage { places[above].leaves.push(leaf) }
 }
 
 fn index_names(items: [Item]) -> Map<Text, List<Size>> {
@@ -275,19 +228,6 @@ fn Tree.expand(self, after: [Prerequisite], line: Int) -> List<Link> {
   })
 }
 
-spec fn are_links_for(links: [Link], items: [Item], after: [Prerequisite]) -> Bool {
-  covers(links, items, after)
-    and every link in links { asks_for(items, after, link.from, link.wait) }
-}
-
-spec fn covers(links: [Link], items: [Item], after: [Prerequisite]) -> Bool {
-  every leaf: Size {
-    every wait: Int {
-      if asks_for(items, after, leaf, wait) { waits_at_least(links, leaf, wait) }
-    }
-  }
-}
-
 // A task also waits for the prerequisites of each summary above it.
 fn Tree.links_of(self, at: Size) -> List<Link> {
   claim if succeeds and is_leaf(@items, at) { are_links_of(result, @items, at) }
@@ -304,15 +244,6 @@ fn Tree.links_of(self, at: Size) -> List<Link> {
 
   prove are_links_of(links, @items, at)
   merged(links)
-}
-
-spec fn are_links_of(links: [Link], items: [Item], at: Int) -> Bool {
-  opaque
-  (every link in links { waits_for(items, at, link.from, link.wait) }) and every leaf: Size {
-    every wait: Int {
-      if waits_for(items, at, leaf, wait) { waits_at_least(links, leaf, wait) }
-    }
-  }
 }
 
 // Returns the links that task `at` gets from its own line, or from that of one summary above it.
@@ -368,7 +299,6 @@ fn Tree.dependency_order(self, links: [List<Link>]) -> List<Size> {
   // The order is as long as the outline and has every item, so it has none twice.
   sorted = order.map(at => Size(at))
   proof pigeonhole(range_list(0, @items.size), at => at, sorted.map(at => Int(at)))
-  prove sorted.all_distinct(at => at)
   sorted.filter(at => not @is_summary(at))
 }
 

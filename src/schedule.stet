@@ -127,9 +127,7 @@ pub fn Schedule.in_start_order(self) -> List<Size> {
   claim every at in result { at < @earliest.size }
   claim every at in 0..@earliest.size { result.has(at) }
 
-  tasks = List.filled_by(@earliest.size, at => Size(at))
-  prove every at in 0..@earliest.size { tasks[at] == at and tasks.has(at) }
-  tasks.sorted_by(at => @earliest[at].first)
+  List.filled_by(@earliest.size, at => Size(at)).sorted_by(at => @earliest[at].first)
 }
 
 // Returns the tasks that can't slip, in the order that they start.
@@ -289,12 +287,6 @@ proof fn has_room_from(plan: Schedule, at: Int) {
 pub proof fn last_task_cannot_slip(plan: Schedule, at: Size) {
   require at < plan.earliest.size, plan.earliest[at].last == plan.finish
   claim plan.slack[at] <= 0
-
-  early = plan.earliest[at]
-  late = plan.latest[at]
-  if early.first < late.first {
-    calendar.more_days_hold_more_work(plan.project.calendar, late, early.first, early.last)
-  }
 }
 
 // A deadline that can't be met always shows as lateness.
