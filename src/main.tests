@@ -1,6 +1,6 @@
 // These tests run the real main on a simulated machine.
 import server/scenarios { CommandResult, check_concurrent, read_file, run_command, write_file }
-import ./helpers { texts_in, with_heading }
+import ./helpers { between, table_rows, texts_in, with_heading }
 
 const bridge = """
   - Order | work: 1 day | owner: Ana
@@ -112,6 +112,23 @@ test "overbooked weeks and tasks without an owner are pointed out" with scenario
   with_outline("{bridge}\n- Read | work: 5d | owner: Ana\n- Sweep | work: 1d", () => {
     expect run_command("plan.txt").stdout
       .contains("\nAna is overbooked: 1 Mar – 7 Mar\nOn nobody's sheet: 5 Sweep\n")
+  })
+}
+
+test "a student's file has their own name, tasks and warnings" with scenarios {
+  lines = "team: Lucía\n- Read | work: 3d | owner: Lucía\n- Paint | work: 3d | owner: Lucía"
+  with_outline("{bridge}\n{lines}", () => {
+    expect run_command("plan.txt").exit_code == 0
+    (file, name, tasks) = each(
+      ("ana", "Ana", "1 Order, 3 Build"),
+      ("jose", "José", "2 Draw"),
+      ("lucia", "Lucía", "4 Read, 5 Paint"),
+    )
+    sheet = read_file("charts/student-{file}.html") else panic("everyone has a sheet")
+    deadlines = table_rows(between(sheet, "<h2>Deadlines", "<h2>Weeks"))
+    expect between(sheet, "<h1>", "</h1>") == "{name}: Bridge"
+    expect deadlines.map(row => "{row.cut('|').0}").join(", ") == tasks
+    expect sheet.contains("OVERBOOKED") == (name == "Lucía")
   })
 }
 

@@ -134,11 +134,32 @@ fn Seen.check_review(self, shapes: [Shape], slow: Model, review: Review) {
   if review.ready_day(slow.worked_days()) is some(ready) and ready > review.day {
     detail += " · unreachable before {phrases.short_date(ready)}"
     expected = [(ready, :paper), (review.day, :red)]
+    overrun = shapes.filter(shape => shape.kind is :rectangle)
+    expect overrun.map(bar => (@day_around(bar.x), @day_around(bar.right())))
+      == [(review.day, ready)]
   }
 
   expect shapes.filter_map(shape => shape.words()) == [review.title, detail]
   diamonds = shapes.filter(shape => shape.kind is :diamond)
   expect diamonds.map(shape => (@day_around(shape.x), shape.fill)) == expected
+}
+
+test "exams and holidays are named under their own days" {
+  plan = schedule_of("""
+    - A | work: 15d
+    holiday: Fiesta | on: 2027-03-25
+    exams: Midterms | on: 2027-03-08 to 2027-03-12
+    holiday: Flag day | on: 2027-03-10
+    """)
+
+  shapes = picture.shapes_in(render(plan, "v"))
+  names = shapes.filter(shape => shape.fill == :blocked)[..2].filter_map(shade => {
+    band(shapes, shade.bottom(), shade.bottom() + line_height)
+      .first_where(shape => shape.x == shade.x)
+      ?.words()
+  })
+
+  expect names == ["Midterms, Flag day", "Fiesta"]
 }
 
 test "the legend says what each color means" {
