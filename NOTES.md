@@ -49,7 +49,8 @@
 - Names match whatever their case and accents. Two students whose names differ only in those, or in
   punctuation, are refused.
 - The diagram has no boxes for summaries. It leaves out an arrow that comes from a summary's link if
-  a path through another prerequisite implies it.
+  another of the box's prerequisites waits directly for the same task, and their two waits add up to
+  as long.
 - An outline is refused at its first mistake, and nothing is written. Dates run from 0001-01-01 to
   9999-12-26.
 - A chart's first line names it. A file without that line is never replaced or removed, and nor is a

@@ -52,26 +52,64 @@ if you leave it out. A task starts with a dash, and is a *summary* if others are
 
 ## What's proved
 
-These hold for any network of tasks. Reading that network from the outline is only tested, and that
-includes which tasks are under a summary, and what they inherit from it.
+The proofs begin once the outline's lines have been parsed, and end at the days and verdicts that the
+charts are drawn from. They hold for every outline that's accepted, and don't say which ones are.
 
-- No task starts before its prerequisites and their waits are over.
+From the outline to the network of tasks:
+
+- Each item without subtasks becomes one task, with the work that it was given.
+- A summary has all the tasks under it, at any depth, and no others.
+- A task waits for everything that its own line names, or a summary above it does, with the longest
+  wait given, and for nothing else. So does a presentation. Naming a summary means all of its tasks,
+  and a prerequisite that names nothing is never accepted.
+- A task's owners are those on its own line, or else on the nearest summary that names any.
+
+From the network to the days:
+
+- No task starts before its prerequisites and their waits are over, on its earliest or latest days.
 - Every task gets exactly its working days, whatever the presentation dates. Days off, exams and
   holidays never count.
 - A task's earliest days can't be sooner, and its latest can't be later without delaying the finish
-  or missing a presentation. If every presentation is reachable, the latest days never come before
-  the earliest.
-- A summary's days span exactly its subtasks'.
+  or missing a presentation.
+- A task's slack, or its lateness, is the working days between its earliest and latest starts. The
+  chain that can't slip has just the tasks with no slack or that are late, and is never empty.
+- A summary's days span exactly its subtasks', and it has the least of their slack.
 - A presentation is judged unreachable just when some work or wait that it needs isn't over by the day
-  before. The chain that's blamed leads there from the project's start, and idles only in its waits.
+  before. The chain that's blamed leads there from the project's start, idles only in its waits, and
+  has only late tasks.
+- If every presentation is reachable, no task is late, and the latest days never come before the
+  earliest.
+- A presentation's days to spare are the working days after its last work or wait, and before its own
+  day. A task that's followed by a wait may have less slack than that.
 - A week is judged overbooked just when the student's tasks need more working days than it has.
-- A file is only removed after the check that this command wrote it. That check is only tested.
+
+In the folder:
+
+- A file is only replaced or removed after the check that this command wrote it. That check is only
+  tested, and doesn't notice another program changing the file just afterward.
+
+## What's checked as it runs
+
+- Tasks are put in an order where each comes after its prerequisites, every summary has a task, and
+  no span ends before it begins. A bug there would stop the command before it wrote anything.
 
 ## What's only tested
 
-- Slack, and so the chain that can't slip, is compared with a day-by-day model on generated projects.
-- So are the bars that are drawn, and the earliest days and the verdicts that each chart shows.
+Generated projects have nested summaries, prerequisites on summaries and naming them, four kinds of
+working week, long and overlapping breaks, and several presentations, both made and missed. Each has
+to be accepted, and what's written for it is read back and compared with a day-by-day model:
+
+- The timeline's bars, latest days, diamonds and shaded days, going by the dates along its top.
+- The diagram's boxes, and each arrow's ends, wait and color.
+- Every cell of the breakdown and the sheets, including the numbering and how a week is marked.
+- The presentations and the chains to blame, in every chart and in the printed summary.
+
+Other tests cover:
+
+- Parsing, how names are matched without case or accents, who is on the team, the messages for
+  mistakes, and the exit codes.
 - Boxes in the diagram don't overlap each other, or the lanes that long arrows take.
-- The wording, including how a sheet marks a week, and the messages for mistakes.
-- Your own files aren't overwritten, two runs at once don't mix their charts, and running again
-  mends a folder after a crash or a disk failure.
+- Two runs at once don't mix their charts, and running again mends a folder after a crash or a disk
+  failure.
+
+Nothing checks how the charts look in a browser or on paper.

@@ -55,7 +55,7 @@ spec fn covers(links: [Link], items: [Item], after: [Prerequisite]) -> Bool {
   }
 }
 
-// The same, for the line of item `at` and those of all the summaries above it.
+// These links are just what the line of item `at` asks for, with those of the summaries above it.
 spec fn are_links_of(links: [Link], items: [Item], at: Int) -> Bool {
   opaque
   (every link in links { waits_for(items, at, link.from, link.wait) }) and every leaf: Size {
