@@ -28,6 +28,20 @@ test "days to spare begin after the wait, so a task before it may have less slac
   expect plan.slack[0] == 0
 }
 
+test "there are no days to spare if losing one would miss the presentation" {
+  // The wait runs through the exams. One more day of pouring would make it begin after them.
+  work = each(5, 6)
+  plan = schedule_of("""
+    exams: Midterms | on: 2027-03-08 to 2027-03-12
+    - Pour | work: {work}d
+    - Load | work: 1d | after: Pour + 9 days
+    presentation: Demo | on: 2027-03-24 | after: Load
+    """)
+
+  found = verdict(plan, plan.project.presentations[0])
+  expect if work == 5 { found == :reachable(0) } else { found is :unreachable(_) }
+}
+
 test "the chain follows the wait, and not the prerequisite that ends last" {
   :unreachable(miss) = verdict_on(each("03-10", "01-01")) else panic("it's too soon")
   expect miss.ready == on("03-11")
