@@ -63,3 +63,13 @@ test "the verdict is the model's, and every task to blame is marked late" (sampl
     }
   }
 }
+
+test "any task can lose a presentation's days to spare, and some task no more" (sample: Sample) {
+  slow = Model(sample)
+  plan = schedule_from(slow.outline())
+  for at, review in slow.reviews_by_day() {
+    :reachable(spare) = verdict(plan, plan.project.presentations[at]) else continue
+    expect slow.tasks().all(task => review.is_made(slow.worked_days(task, spare)))
+    expect slow.tasks().any(task => not review.is_made(slow.worked_days(task, spare + 1)))
+  }
+}
