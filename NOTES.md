@@ -6,10 +6,9 @@
 - **What is "latest" measured against?** The day on which all the work can first be finished, and
   every presentation date. So some chain can't slip even if the last presentation has days to spare.
 - **Can work for a presentation end on the day itself?** No: it has to be over the day before.
-- **Should "working days to spare" mean days that the team can lose?** For now it counts the free
-  days before the presentation, and a wait can make the two differ. Work that ends on Friday and cures
-  for 2 days leaves 1 day to spare before a Tuesday review, yet ending it on Monday misses the review.
-  That task does show as "can't slip", so its slack is the number to trust.
+- **Should "working days to spare" cover delays to several tasks?** For now it's what any one task
+  can lose, like slack. Where there are waits, smaller delays to two tasks can cost more than their
+  sum, since the first can move a wait past a weekend or an exam week.
 - **When is a student overbooked?** When their tasks need more days in a week than that week has
   working days. A task takes the whole day of each of its owners.
 - **Do teammates have different exam weeks?** For now a blocked day is blocked for everyone.
@@ -26,8 +25,8 @@
 6. Every week in which I'm overbooked is marked on my sheet, and no other is.
 7. All the charts tell the same story, and writing them never costs us a file of our own.
 8. A task's slack, or its lateness, is the working days between its earliest and latest starts.
-9. A presentation's "working days to spare" are those after all its work and waits are over, and
-   before its own day.
+9. Any one task can lose a presentation's "working days to spare" without missing it, and some task
+   can't lose a day more.
 
 ## Other rules
 - A task can't slip if losing one working day would delay the finish or miss a presentation. The

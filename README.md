@@ -79,8 +79,8 @@ From the network to the days:
   has only late tasks.
 - If every presentation is reachable, no task is late, and the latest days never come before the
   earliest.
-- A presentation's days to spare are the working days after its last work or wait, and before its own
-  day. A task that's followed by a wait may have less slack than that.
+- A presentation's days to spare are the least slack that its tasks would have if it were the only
+  deadline.
 - A week is judged overbooked just when the student's tasks need more working days than it has.
 
 In the folder:
@@ -103,6 +103,7 @@ to be accepted, and what's written for it is read back and compared with a day-b
 - The diagram's boxes, and each arrow's ends, wait and color.
 - Every cell of the breakdown and the sheets, including the numbering and how a week is marked.
 - The presentations and the chains to blame, in every chart and in the printed summary.
+- That any one task can lose a presentation's days to spare, and that one more day can miss it.
 
 Other tests cover:
 

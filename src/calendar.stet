@@ -3,7 +3,7 @@ import time
 
 // Days are numbered from 1970-01-01. The range is the whole weeks of the years 1 to 9999.
 const first_day = -719_162
-const last_day = 2_932_891
+pub const last_day = 2_932_891
 
 pub type Day = Int where first_day <= it <= last_day
 
@@ -70,6 +70,16 @@ pub spec fn holds_exactly(calendar: Calendar, span: Span, work: Int) -> Bool {
     and work_between(calendar, span.first, span.last) == work
 }
 
+// Slack is the working days that can go by before the latest start. If that's too early to meet,
+// it's minus those that have gone by since.
+pub spec fn slack_between(calendar: Calendar, earliest: Int, latest: Int) -> Int {
+  if earliest <= latest {
+    work_between(calendar, earliest, latest - 1)
+  } else {
+    -work_between(calendar, latest, earliest - 1)
+  }
+}
+
 pub fn Calendar.is_working(self, day: Day) -> Bool {
   claim result == works_on(self, day)
 
@@ -95,6 +105,8 @@ pub fn Calendar.working_days(self, first: Day, last: Day) -> Int {
 
 // Returns how many working days later one working day is than another, or earlier if it's negative.
 pub fn Calendar.working_distance(self, from: Day, to: Day) -> Int {
+  claim if works_on(self, from) and works_on(self, to) { result == slack_between(self, from, to) }
+
   if from <= to { @working_days(from, to) - 1 } else { 1 - @working_days(to, from) }
 }
 

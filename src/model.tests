@@ -266,8 +266,11 @@ pub fn Review.ready_day(self, worked: [List<Int>]) -> Int? {
   @waits.map(need => last_of(worked[need.pick]) + need.wait + 1).max()
 }
 
-pub fn Model.spare_days(self, review: Review, ready: Int) -> Int {
-  List.filled_by(review.day - ready, passed => ready + passed).count(day => @is_working(day))
+// Returns the most days that any one task can waste with the review still made.
+pub fn Model.spare_days(self, review: Review) -> Int {
+  var spare = 0
+  while @tasks().all(task => review.is_made(@worked_days(task, spare + 1))) { spare += 1 }
+  spare
 }
 
 pub fn Review.is_made(self, worked: [List<Int>]) -> Bool {

@@ -50,6 +50,6 @@ pub fn outlook(slow: Model, review: Review) -> Text {
     return "{heading} UNREACHABLE before {date(ready)}, because of this chain:"
   }
 
-  spare = days(slow.spare_days(review, ready)).replace(" ", " working ")
+  spare = days(slow.spare_days(review)).replace(" ", " working ")
   "{heading} reachable, with {spare} to spare."
 }

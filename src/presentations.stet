@@ -1,5 +1,5 @@
 // Whether the work for a presentation can be ready, and if not, which chain of tasks is to blame.
-import ./calendar { Day, checked_day, work_between, works_on }
+import ./calendar { Day, checked_day, slack_between, works_on }
 import ./project { Link, Presentation }
 import ./schedule { Schedule }
 
@@ -26,16 +26,34 @@ pub fn verdict(plan: Schedule, event: Presentation) -> Verdict {
     return :unreachable(Miss { ready, chain: chain_to(plan, last) })
   }
 
-  :reachable(plan.project.calendar.working_days(ready, event.day - 1))
+  :reachable(days_to_spare(plan, event))
 }
 
-// These are the working days before the presentation, once the last of its work and waits is over.
+// Returns the working days that any one task can lose without missing the presentation. That isn't
+// the free days before it, since a lost day can move a wait past a weekend or an exam week.
+fn days_to_spare(plan: Schedule, event: Presentation) -> Int {
+  claim if succeeds { has_to_spare(plan, event, result) }
+
+  days = plan.project.calendar
+  latest = plan.latest_for(event)
+  needed = plan.in_start_order().filter(at => latest[at].last < event.day)
+  slacks = needed.map(at => days.working_distance(plan.earliest[at].first, latest[at].first))
+  slacks.min() else panic("the presentation waits for a task")
+}
+
+// With this presentation as the only deadline, `spare` is the least slack of the tasks that have to
+// end before it.
 pub spec fn has_to_spare(plan: Schedule, event: Presentation, spare: Int) -> Bool {
-  any last in event.after {
-    ready = plan.earliest[last.from].last + last.wait + 1
-    spare == work_between(plan.project.calendar, ready, event.day - 1)
-      and every link in event.after { plan.earliest[link.from].last + link.wait < ready }
-  }
+  days = plan.project.calendar
+  plan.latest_for(event) returns latest
+    and (any at, span in latest {
+      span.last < event.day and spare == slack_between(days, plan.earliest[at].first, span.first)
+    })
+    and every at, span in latest {
+      if span.last < event.day {
+        spare <= slack_between(days, plan.earliest[at].first, span.first)
+      }
+    }
 }
 
 // The chain has no idle day from the project's start until it clears, which is after the

@@ -17,14 +17,14 @@ test "the work has to be over the day before" {
   expect verdict_on("03-10") is :unreachable(_)
 }
 
-test "days to spare begin after the wait, so a task before it may have less slack" {
+test "a free day after a wait is not a day to spare" {
   plan = schedule_of("""
     - Pour | work: 5d
     - Write | work: 20d
     presentation: Demo | on: 2027-03-09 | after: Pour + 2 days
     """)
 
-  expect verdict(plan, plan.project.presentations[0]) == :reachable(1)
+  expect verdict(plan, plan.project.presentations[0]) == :reachable(0)
   expect plan.slack[0] == 0
 }
 
@@ -59,7 +59,7 @@ test "the verdict is the model's, and every task to blame is marked late" (sampl
     expect (found is :unreachable(_)) == not review.is_made(worked)
     if found is :unreachable(miss) { expect miss.chain.all(link => plan.slack[link.from] < 0) }
     if review.ready_day(worked) is some(ready) and ready <= review.day {
-      expect found == :reachable(slow.spare_days(review, ready))
+      expect found == :reachable(slow.spare_days(review))
     }
   }
 }

@@ -1,7 +1,7 @@
 // The critical path method: a pass forward for each task's earliest days, and a pass backward for
 // its latest. Every chart is drawn from the one Schedule.
-import ./calendar { Calendar, Day, Span, checked_day, holds_exactly, work_between, works_on }
-import ./project { Link, Project, Row }
+import ./calendar { Day, Span, checked_day, holds_exactly, slack_between, works_on }
+import ./project { Link, Presentation, Project, Row }
 
 // `earliest`, `latest` and `slack` have an item for each of the project's tasks. Slack is the
 // working days from a task's earliest start to its latest, and is negative if it's too late
@@ -15,12 +15,14 @@ pub type Schedule {
 }
   claim @earliest.size == @project.tasks.size and @latest.size == @project.tasks.size
   claim every at in 0..@earliest.size { is_earliest(@project, @earliest, at) }
-  claim every at in 0..@latest.size { is_latest(@project, @latest, @finish, at) }
+  claim every at in 0..@latest.size {
+    is_latest(@project, @project.presentations, @latest, @finish, at)
+  }
   claim every span in @earliest { span.last <= @finish }
   claim any span in @earliest { span.last == @finish }
   claim @slack.size == @project.tasks.size
   claim every at in 0..@slack.size {
-    is_slack(@slack[at], @project.calendar, @earliest[at].first, @latest[at].first)
+    @slack[at] == slack_between(@project.calendar, @earliest[at].first, @latest[at].first)
   }
 
 // A late task is one that can't be done in time for a presentation.
@@ -50,30 +52,33 @@ pub spec fn is_in_time(after: [Link], next: Int, at: Int, day: Int) -> Bool {
   every link in after { link.from != at or day + link.wait < next }
 }
 
-// Ending the task on this day delays neither the project, nor a presentation, nor another task.
-pub spec fn may_end(project: Project, spans: [Span], finish: Int, at: Int, day: Int) -> Bool {
+// Ending the task on this day delays neither the finish, nor one of the events, nor another task.
+pub spec fn may_end(
+  project: Project,
+  events: [Presentation],
+  spans: [Span],
+  finish: Int,
+  at: Int,
+  day: Int,
+) -> Bool {
   day <= finish
-    and (every event in project.presentations { is_in_time(event.after, event.day, at, day) })
+    and (every event in events { is_in_time(event.after, event.day, at, day) })
     and every next, task in project.tasks { is_in_time(task.after, spans[next].first, at, day) }
 }
 
 // The task gets exactly its working days, up to the last one on which it may end.
-pub spec fn is_latest(project: Project, spans: [Span], finish: Int, at: Int) -> Bool {
+pub spec fn is_latest(
+  project: Project,
+  events: [Presentation],
+  spans: [Span],
+  finish: Int,
+  at: Int,
+) -> Bool {
   holds_exactly(project.calendar, spans[at], project.tasks[at].work)
-    and may_end(project, spans, finish, at, spans[at].last)
+    and may_end(project, events, spans, finish, at, spans[at].last)
     and every day in spans[at].last + 1..finish + 1 {
-      not (works_on(project.calendar, day) and may_end(project, spans, finish, at, day))
+      not (works_on(project.calendar, day) and may_end(project, events, spans, finish, at, day))
     }
-}
-
-// Slack is the working days that can go by before the latest start. If that's too early to meet,
-// it's minus those that have gone by since.
-pub spec fn is_slack(slack: Int, days: Calendar, earliest: Int, latest: Int) -> Bool {
-  if earliest <= latest {
-    slack == work_between(days, earliest, latest - 1)
-  } else {
-    slack == -work_between(days, latest, earliest - 1)
-  }
 }
 
 pub fn Schedule.new(take project: Project) -> Schedule {
@@ -81,12 +86,23 @@ pub fn Schedule.new(take project: Project) -> Schedule {
 
   earliest = earliest_spans(project)
   finish = cover(earliest).last
-  latest = latest_spans(project, finish)
+  latest = latest_spans(project, project.presentations, finish)
   slack = List.filled_by(earliest.size, at => {
     project.calendar.working_distance(earliest[at].first, latest[at].first)
   })
 
   Schedule { project, earliest, latest, slack, finish }
+}
+
+// Returns the latest days that the tasks would have if this presentation were the only deadline.
+// A task that it doesn't need can then be left until the calendar ends.
+pub fn Schedule.latest_for(self, event: Presentation) -> List<Span> {
+  claim if succeeds { result.size == @earliest.size }
+  claim if succeeds {
+    every at in 0..result.size { is_latest(@project, [event], result, calendar.last_day, at) }
+  }
+
+  latest_spans(@project, [event], calendar.last_day)
 }
 
 pub fn Schedule.task_timing(self, at: Size) -> Timing {
@@ -163,14 +179,14 @@ fn ready_day(start: Day, after: [Link], spans: [Span]) -> Int {
   ready
 }
 
-fn latest_spans(project: Project, finish: Day) -> List<Span> {
+fn latest_spans(project: Project, events: [Presentation], finish: Day) -> List<Span> {
   claim if succeeds { result.size == project.tasks.size }
   claim if succeeds {
-    every at in 0..result.size { is_latest(project, result, finish, at) }
+    every at in 0..result.size { is_latest(project, events, result, finish, at) }
   }
 
   count = project.tasks.size
-  var due = due_days(project, finish)
+  var due = due_days(project, events, finish)
   spec fixed = due
   var spans = List.filled(count, Span { first: finish, last: finish })
   for at in reverse 0..count {
@@ -198,20 +214,19 @@ fn latest_spans(project: Project, finish: Day) -> List<Span> {
   spans
 }
 
-// Returns the day by which each task has to end, going only by the finish and the presentations.
-fn due_days(project: Project, finish: Day) -> List<Int> {
+// Returns the day by which each task has to end, going only by the finish and the events.
+fn due_days(project: Project, events: [Presentation], finish: Day) -> List<Int> {
   claim result.size == project.tasks.size
   claim every task in 0..result.size {
     every day: Day {
       (day <= result[task])
-        == (day <= finish and every event in project.presentations {
-          is_in_time(event.after, event.day, task, day)
-        })
+        == (day <= finish
+          and every event in events { is_in_time(event.after, event.day, task, day) })
     }
   }
 
   var due = List.filled(project.tasks.size, Int(finish))
-  for event in project.presentations { tighten(edit due, event.after, event.day) }
+  for event in events { tighten(edit due, event.after, event.day) }
 
   due
 }
@@ -274,7 +289,9 @@ proof fn has_room_from(plan: Schedule, at: Int) {
     late = plan.latest[at]
 
     // Every later task has room, so this one may end on its earliest day.
-    prove may_end(plan.project, plan.latest, plan.finish, at, early.last)
+    prove may_end(
+      plan.project, plan.project.presentations, plan.latest, plan.finish, at, early.last,
+    )
 
     // If the latest days began sooner too, they would hold more work than the task has.
     if late.first < early.first {
