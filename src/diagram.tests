@@ -16,6 +16,17 @@ test "a summary's implied arrows are left out, but not one that's named or waits
     == ["B muted", "A amber"]
 }
 
+test "an arrow is colored if it's why its task can't slip, even with a free day after its wait" {
+  plan = schedule_of("""
+    - Pour | work: 5d
+    - Write | work: 20d
+    presentation: Demo | on: 2027-03-09 | after: Pour + 2 days
+    """)
+
+  card = presentation_card(plan, plan.project.presentations[0])
+  expect arrow_color(plan, card.arrows[0], card) == :amber
+}
+
 test "the arrows that are drawn account for every start" (sample: Sample) {
   plan = schedule_from(Model(sample).outline())
   tasks = plan.project.tasks.map(task => project.Task {
