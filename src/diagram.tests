@@ -145,17 +145,19 @@ fn SeenBox.check_waits(self, slow: Model, named: [Need], waits: [Need]) {
   expect @arrows.sorted_by(arrow => arrow.from).map(arrow => (arrow.from, arrow.label)) == expected
 }
 
-// An arrow is colored if it's what holds up a box that can't slip, and its source can't slip
-// either.
+// Between two boxes that can't slip, an arrow is colored if it's what holds its box up, or would be
+// if its source lost a day.
 fn SeenBox.check_colors(self, slow: Model, timings: [Timing], waits: [Need], begins: Int) {
   for need in model.longest(waits) {
     arrow = @arrows.first_where(each => each.from == need.pick) else continue
     source = timings[need.pick]
-    var is_tight = source.slack <= 0 and @edge != :blue
+    var holds_up = true
     for day in source.earliest.last + need.wait + 1..begins {
-      if slow.is_working(day) { is_tight = false }
+      if slow.is_working(day) { holds_up = false }
     }
 
+    would_delay = model.last_of(slow.worked_days(need.pick, 1)[need.pick]) + need.wait >= begins
+    is_tight = source.slack <= 0 and @edge != :blue and (holds_up or would_delay)
     color: Color = if source.slack < 0 and @edge == :red { :red } else { :amber }
     expect arrow.color == if is_tight { color } else { :muted }
   }
