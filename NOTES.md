@@ -50,6 +50,8 @@
 - The diagram has no boxes for summaries. It leaves out an arrow that comes from a summary's link if
   another of the box's prerequisites waits directly for the same task, and their two waits add up to
   as long.
+- An arrow between two boxes that can't slip is colored if it holds its box up, or would if its
+  source lost a day.
 - An outline is refused at its first mistake, and nothing is written. Dates run from 0001-01-01 to
   9999-12-26.
 - A chart's first line names it. A file without that line is never replaced or removed, and nor is a

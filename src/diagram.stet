@@ -119,13 +119,17 @@ fn worth_drawing(project: Project, after: [Link]) -> List<Link> {
   )
 }
 
-// An arrow is colored if neither of its ends can slip, and no working day is spare between them.
+// An arrow is colored if neither of its ends can slip, and either the card begins as soon as the
+// wait is over, or the wait has to begin before the source could work another day.
 fn arrow_color(plan: Schedule, link: Link, card: Card) -> Color {
   source = plan.task_timing(link.from)
   if source.standing() is :flexible or card.standing is :flexible { return :muted }
 
-  clears = source.earliest.last + link.wait + 1
-  if clears < card.begins and plan.project.calendar.working_days(clears, card.begins - 1) > 0 {
+  days = plan.project.calendar
+  ends = source.earliest.last
+  if ends + link.wait + 1 < card.begins
+      and days.working_days(ends + link.wait + 1, card.begins - 1) > 0
+      and days.working_days(ends + 1, card.begins - link.wait - 1) > 0 {
     return :muted
   }
 
