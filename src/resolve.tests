@@ -99,6 +99,13 @@ test "a name has to mean exactly one thing" {
   expect complaint("- A | work: 1d\nteam: ..") == "2: '..' isn't a name"
 }
 
+test "a title with a comma or a plus isn't taken for other tasks" {
+  (title, other) = each(("Design, test", "Test"), ("Design + 3d", "Print"))
+  lines = "- Design | work: 1d\n- {other} | work: 1d\n- {title} | work: 9d"
+  expect complaint("{lines}\n- Report | work: 1d | after: {title}")
+    == "4: 'after:' would split up '{title}' from line 3, so give that an 'id:' without a comma or a plus"
+}
+
 test "a circle is refused, even through a summary" {
   expect complaint("- A | work: 1d | after: B\n- B | work: 1d | after: A")
     == "1: these tasks wait for each other: 'A' after 'B' after 'A'"
