@@ -106,6 +106,36 @@ test "a title with a comma or a plus isn't taken for other tasks" {
     == "4: 'after:' would split up '{title}' from line 3, so give that an 'id:' without a comma or a plus"
 }
 
+test "a line that spells a task's name waits for that task, or is refused" {
+  name = each("A", "Z")
+    + each("", ", B", ",b", " , Á", " + 2d", "+2 days", "++")
+    + each("", ", C", " + 1d", " Z")
+  named = each("{name} | work: 9d", "Long | work: 9d | id: {name}")
+  after = each("", "C, ") + name.lower_ascii() + each("", " + 3d", ", B")
+  waiter = each("- Last | work: 1d", "presentation: Last | on: 2027-04-01")
+  others = "- A | work: 1d\n- B | work: 1d\n- C | work: 1d"
+  project = project_of("{others}\n- {named}\n{waiter} | after: {after}") catch _ {
+    // Only a name that's used twice, or that has a separator, needs an id.
+    expect name == "A" or name.has(',') or name.has('+')
+    return
+  }
+
+  links = project.presentations.first()?.after else task_called(project, "Last").after
+  expect links.any(link => project.tasks[link.from].work == 9)
+}
+
+test "a name with a comma or a plus doesn't stop its parts from being named another way" {
+  after = each("Test, Design", "Design + 1d, Test", "Design + 3 days", "both, late")
+  expect complaint("""
+    - Design | work: 1d
+    - Test | work: 1d
+    - Design, test | work: 1d | id: both
+    - Design + 3d | work: 1d | id: late
+    - Report | work: 1d | after: {after}
+    """)
+    == "accepted"
+}
+
 test "a circle is refused, even through a summary" {
   expect complaint("- A | work: 1d | after: B\n- B | work: 1d | after: A")
     == "1: these tasks wait for each other: 'A' after 'B' after 'A'"
