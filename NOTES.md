@@ -47,6 +47,8 @@
 - A summary shows the total work of its tasks, and the least slack among them.
 - Names match whatever their case and accents. Two students whose names differ only in those, or in
   punctuation, are refused.
+- An `after:` that spells out a title or an id, but would be split at a comma or a wait inside it, is
+  refused. To mean the parts, write them in another order, or spell the wait another way.
 - The diagram has no boxes for summaries. It leaves out an arrow that comes from a summary's link if
   another of the box's prerequisites waits directly for the same task, and their two waits add up to
   as long.

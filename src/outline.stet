@@ -5,8 +5,8 @@ import ./calendar { Break, Calendar, Day, DayCount, Span, Work }
 // Something that the outline's author has to mend.
 pub data Mistake { line: Int?, message: Text }
 
-// One item of an `after`, such as "Order parts + 10 days".
-pub data Prerequisite { name: Text, wait: DayCount }
+// One item of an `after`. `text` is all of it, such as "Order parts + 10 days".
+pub data Prerequisite { text: Text, name: Text, wait: DayCount }
 
 // A line that starts with a dash. `parent` is the index of the item that it's indented under.
 pub data Item {
@@ -178,10 +178,10 @@ fn parse_list(text: Str) -> List<Text> {
 // A plus only starts a wait if a number follows it, so that "Learn C++" can be a prerequisite.
 fn parse_prerequisite(text: Str) -> Prerequisite {
   if text.cut_last('+') is (name, some(wait)) and wait.trim().get(0) is some('0'..='9') {
-    return Prerequisite { name: name.trim(), wait: parse_days(wait.trim()) }
+    return Prerequisite { text, name: name.trim(), wait: parse_days(wait.trim()) }
   }
 
-  Prerequisite { name: text, wait: 0 }
+  Prerequisite { text, name: text, wait: 0 }
 }
 
 fn parse_days(text: Str) -> DayCount {

@@ -33,7 +33,10 @@ test "reads every kind of line" {
       id: "pour",
       work: 2,
       owners: ["Ana"],
-      after: [Prerequisite { name: "Dig", wait: 7 }, Prerequisite { name: "Learn C++", wait: 0 }],
+      after: [
+        Prerequisite { text: "Dig + 7d", name: "Dig", wait: 7 },
+        Prerequisite { text: "Learn C++", name: "Learn C++", wait: 0 },
+      ],
     },
   ]
 }

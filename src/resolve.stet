@@ -7,6 +7,7 @@ import ./meaning { are_known, asks_for, is_leaf, is_leaf_of, is_within, waits_at
 import ./outline { Event, Item, Member, Mistake, Outline, Prerequisite }
 import ./project { Link, Presentation, Project, Row, Student, Task, slug_of }
 import ./schedule { Schedule }
+import ./split_names
 
 // Where an item stands in the outline. `lineage` has the item and then each summary above it, and
 // `leaves` has the items at or below it that have no subtasks.
@@ -67,6 +68,7 @@ pub fn resolve(outline: Outline) -> Project {
     fail missing("a task, such as '- Site survey | work: 3 days'")
   }
 
+  split_names.refuse_any(outline)
   students = enroll(outline.team)
   tree = Tree.new(outline.items)
   links = List.filled_by(outline.items.size, at => tree.links_of(at))
