@@ -47,6 +47,11 @@ test "indents nest tasks, with spaces or tabs, and as Windows saves them" {
   expect outline.items.map(item => item.parent else -1) == [-1, 0, 1, 0, -1]
 }
 
+test "a comment ends at a line break that was pasted from a word processor" {
+  outline = parse("# From the syllabus\u{2028}exams: Midterms | on: 2027-03-08 to 2027-03-12")
+  expect outline.calendar.breaks.size == 1
+}
+
 test "a mistake is reported with its line" {
   expect complaint("- A\n    - B\n  - C").starts_with("3: this task's indent doesn't line up")
   expect complaint("- A\n\t- B\n  - C").starts_with("3: this task's indent doesn't line up")
