@@ -1,4 +1,6 @@
+import random
 import ./helpers { during, on }
+import ./model { Model, Sample }
 
 fn complaint(text: Str) -> Text {
   _ = parse(text) catch mistake { return "{mistake.line else 0}: {mistake.message}" }
@@ -50,6 +52,17 @@ test "indents nest tasks, with spaces or tabs, and as Windows saves them" {
 test "a comment ends at a line break that was pasted from a word processor" {
   outline = parse("# From the syllabus\u{2028}exams: Midterms | on: 2027-03-08 to 2027-03-12")
   expect outline.calendar.breaks.size == 1
+}
+
+// These are all the line breaks that Unicode has.
+const line_breaks: [Str] = ["\n", "\r\n", "\r", "\u{b}", "\u{c}", "\u{85}", "\u{2028}", "\u{2029}"]
+
+test "an outline reads the same whichever way each of its lines ends" (sample: Sample) {
+  // No line is quite empty, since a CR before it and an LF after it would be one break.
+  lines = Model(sample).outline().lines().flat_map(line => ["# A comment", "{line} ", " "])
+  var rng = random.new(sample.seed), mixed = ""
+  for line in lines { mixed += "{line}{line_breaks[rng.below(line_breaks.size)]}" }
+  expect parse(mixed) == parse(lines.join("\n"))
 }
 
 test "a mistake is reported with its line" {
