@@ -54,6 +54,7 @@
   as long.
 - An arrow between two boxes that can't slip is colored if it holds its box up, or would if its
   source lost a day.
+- Any of Unicode's line breaks ends a line, including those that Shift+Enter makes.
 - An outline is refused at its first mistake, and nothing is written. Dates run from 0001-01-01 to
   9999-12-26.
 - A chart's first line names it. A file without that line is never replaced or removed, and nor is a

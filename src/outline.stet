@@ -57,13 +57,20 @@ type Reader { outline: Outline = Outline {}, seen: List<Keyword> = [], levels: L
 
 pub fn parse(text: Str) -> Outline {
   var reader = Reader {}
-  for index, line in text.trim_prefix("\u{feff}").lines() {
+  for index, line in lines_of(text.trim_prefix("\u{feff}")) {
     reader.read_line(index + 1, line) catch bad {
       fail Mistake { line: index + 1, message: bad.message }
     }
   }
 
   reader.outline
+}
+
+// Text that's pasted from a word processor may have any of Unicode's line breaks.
+fn lines_of(text: Str) -> List<Text> {
+  unified = text.replace("\r\n", "\n")
+  lines = unicode.split_where(unified, c => c is '\n'..='\r' | '\u{85}' | '\u{2028}' | '\u{2029}')
+  lines.map(line => "{line}")
 }
 
 fn bad_line(message: Str) -> BadLine { BadLine { message } }
