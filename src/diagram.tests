@@ -162,3 +162,24 @@ fn SeenBox.check_colors(self, slow: Model, timings: [Timing], waits: [Need], beg
     expect arrow.color == if is_tight { color } else { :muted }
   }
 }
+
+// Returns the labels of waits that an arrow runs through on its way into a box.
+fn crossed_labels(plan: Schedule) -> List<Text> {
+  shapes = picture.shapes_in(render(plan, "v"))
+  shapes.filter_map(label => {
+    words = try label.words()
+    is_crossed = words.starts_with("+") and shapes.any(shape => {
+      shape.kind is :line((x, y))
+        and (y - label.y).abs() < 10
+        and label.x <= x <= label.x + text_width(words, small)
+    })
+
+    if is_crossed { words } else { none }
+  })
+}
+
+test "the waits after a summary of many tasks can be read" {
+  orders = "  - Order | work: 1d\n".repeat(12)
+  plan = schedule_of("- Orders\n{orders}- Build | work: 1d | after: Orders + 10 days")
+  expect crossed_labels(plan) == []
+}
