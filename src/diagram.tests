@@ -183,3 +183,11 @@ test "the waits after a summary of many tasks can be read" {
   plan = schedule_of("- Orders\n{orders}- Build | work: 1d | after: Orders + 10 days")
   expect crossed_labels(plan) == []
 }
+
+test "no arrow runs through a label, however many there are and however long their waits" {
+  orders = "  - Order | work: 1d\n".repeat(each(1..=20))
+  after = "Orders + {each(1, 10, 1000)} days{each("", ", Draw")}"
+  waiter = each("- Build | work: 1d", "presentation: Demo | on: 2027-04-01")
+  plan = schedule_of("- Draw | work: 1d\n- Orders\n{orders}{waiter} | after: {after}")
+  expect crossed_labels(plan) == []
+}
