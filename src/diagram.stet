@@ -18,6 +18,9 @@ const layer_gap = 60
 // The straight end of an arrow, which has its head and the label for its wait.
 const stem = 22
 
+// The space on each side of a wait's label.
+const label_gap = 6
+
 // `begins` is the task's earliest start, or the presentation's day.
 type Card {
   lines: List<(Text, Font)>,
@@ -136,10 +139,20 @@ fn arrow_color(plan: Schedule, link: Link, card: Card) -> Color {
   color_of(if source.standing() is :late { card.standing } else { :critical })
 }
 
+// A card is wide enough for its words, and for the label of a wait between any two of its arrows.
 fn Card.width(self) -> Int {
   widest = @lines.map(((words, font)) => text_width(words, font)).max() else panic("it has a title")
-  max(widest, inner_width) + 2 * padding
+  longest_wait = @arrows.map(link => link.wait).max() else 0
+  spacing = if longest_wait == 0 {
+    0
+  } else {
+    text_width(wait_label(longest_wait), small) + 2 * label_gap
+  }
+
+  max(max(widest, inner_width) + 2 * padding, @arrows.size * spacing)
 }
+
+fn wait_label(wait: Int) -> Text { "+{wait} d" }
 
 // Returns the colors of a card's edge and of its inside.
 table colors(standing: Standing, is_presentation: Bool) -> (Color, Color) {
@@ -209,7 +222,12 @@ fn Board.arrow(self, link: Link, target: Size, place: Int, color: Color) -> Html
   path += bend(route[route.size - 1], y - layer_gap, x, y - stem)
 
   thickness = if color is :muted { 1 } else { 2 }
-  label: Html = if link.wait == 0 { "" } else { text(x + 6, y - 10, "+{link.wait} d", small) }
+  label: Html = if link.wait == 0 {
+    ""
+  } else {
+    text(x + label_gap, y - 10, wait_label(link.wait), small)
+  }
+
   """
     <path d='{path}V{y - 8}' fill='none' stroke='{color.code}' stroke-width='{thickness}'/>
     <path d='M{x} {y - 1}l-4 -8h8z' fill='{color.code}'/>
