@@ -10,7 +10,14 @@
   can lose, like slack. Where there are waits, smaller delays to two tasks can cost more than their
   sum, since the first can move a wait past a weekend or an exam week.
 - **When is a student overbooked?** When their tasks need more days in a week than that week has
-  working days. A task takes the whole day of each of its owners.
+  working days. A task takes the whole day of each of its owners. So a presentation can be
+  "reachable" only because one student does two tasks on the same days. If that week has room for
+  both, the only warning is "tasks overlap" on their sheet.
+- **Should a forgotten bar be refused?** For now `- Build after: Design` is a title, and waits for
+  nothing. Refusing it would also refuse titles such as "Before and after: photos".
+- **Should a chart that someone has edited be kept?** For now it's replaced if it still has its name
+  and its first line. So is a file that another program saves under a chart's name during the moment
+  between our check and our save.
 - **Do teammates have different exam weeks?** For now a blocked day is blocked for everyone.
 - **Should the charts be in Spanish?** Their fixed words are in English, as the spec is. Titles and
   names can be in any language.

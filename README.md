@@ -63,6 +63,7 @@ From the outline to the network of tasks:
   wait given, and for nothing else. So does a presentation. Naming a summary means all of its tasks,
   and a prerequisite that names nothing is never accepted.
 - A task's owners are those on its own line, or else on the nearest summary that names any.
+  Refusing an owner who isn't on the team is only tested.
 
 From the network to the days:
 
@@ -109,7 +110,9 @@ Other tests cover:
 
 - Parsing, how names are matched without case or accents, who is on the team, the messages for
   mistakes, and the exit codes.
-- Boxes in the diagram don't overlap each other, or the lanes that long arrows take.
+- A title with a comma or a plus is never taken for other tasks.
+- Boxes in the diagram don't overlap each other, or the lanes that long arrows take. The label of a
+  wait fits between the arrows into its box.
 - Two runs at once don't mix their charts, and running again mends a folder after a crash or a disk
   failure.
 
