@@ -1,26 +1,10 @@
 # Notes
 
 ## Open questions
-- **Is a waiting period in calendar days or working days?** Calendar days for now, since parcels
-  travel and concrete cures through weekends and exams.
-- **What is "latest" measured against?** The day on which all the work can first be finished, and
-  every presentation date. So some chain can't slip even if the last presentation has days to spare.
-- **Can work for a presentation end on the day itself?** No: it has to be over the day before.
-- **Should "working days to spare" cover delays to several tasks?** For now it's what any one task
-  can lose, like slack. Where there are waits, smaller delays to two tasks can cost more than their
-  sum, since the first can move a wait past a weekend or an exam week.
-- **When is a student overbooked?** When their tasks need more days in a week than that week has
-  working days. A task takes the whole day of each of its owners. So a presentation can be
-  "reachable" only because one student does two tasks on the same days. If that week has room for
-  both, the only warning is "tasks overlap" on their sheet.
 - **Should a forgotten bar be refused?** For now `- Build after: Design` is a title, and waits for
   nothing. Refusing it would also refuse titles such as "Before and after: photos".
-- **Should a chart that someone has edited be kept?** For now it's replaced if it still has its name
-  and its first line. So is a file that another program saves under a chart's name during the moment
-  between our check and our save.
-- **Do teammates have different exam weeks?** For now a blocked day is blocked for everyone.
-- **Should the charts be in Spanish?** Their fixed words are in English, as the spec is. Titles and
-  names can be in any language.
+- **Is it acceptable to lose a file that's saved during a run?** For now, one that another program
+  saves under a chart's name, in the moment between our check and our save, is replaced.
 
 ## Rules that must always hold
 1. No task starts before its prerequisites and their waiting periods are over.
@@ -34,12 +18,26 @@
 8. A task's slack, or its lateness, is the working days between its earliest and latest starts.
 9. Any one task can lose a presentation's "working days to spare" without missing it, and some task
    can't lose a day more.
+10. The summary names a student's week as overbooked or overlapping just when their sheet does.
+11. From any task in the chain, I can follow what holds it up, through the two lists, back to a task
+    with no prerequisites.
 
 ## Other rules
+- Latest days are measured against the earliest finish and every presentation. So some chain can't
+  slip even if the last presentation has days to spare.
+- Work for a presentation has to be over the day before.
+- Days to spare are what any one task can lose. Where there are waits, smaller delays to two tasks
+  can cost more than their sum, since the first can move a wait past a weekend or an exam week.
+- A blocked day is blocked for the whole team. Waits run through blocked days.
+- The fixed words are in English. Titles and names can be in any language.
 - A task can't slip if losing one working day would delay the finish or miss a presentation. The
   chain lists all such tasks, so it may have parallel branches.
 - A wait that ends on a blocked day gives the tasks before it a little real slack, so the chain that
   can't slip may begin after that wait.
+- A prerequisite *holds up* a task if that task's earliest start is the first working day after the
+  prerequisite and its wait are over. "Leading up to it" follows the chain, and lists once each task
+  with slack that holds up a task in either list. It's left out if there's none.
+- Both lists go by earliest start, and then by the outline's order.
 - A task that's too late for a presentation shows as "2 days late". Its latest days then come before
   its earliest, and may be before the project's start. Each task is judged as if nothing else were
   late, so one missed chain gives the others no extra slack.
@@ -48,7 +46,12 @@
 - A presentation takes no working time, may be on a blocked day, and can't be a prerequisite. One with
   no `after:` is only a mark on the charts.
 - Tasks are never moved to relieve a student. Weeks are judged by the earliest days.
-- A week that has room for its tasks, but has two of them on one day, says "tasks overlap".
+- A student is overbooked in a week if their tasks need more days than it has working days. A task
+  takes the whole day of each of its owners.
+- A week that has room for its tasks, but has two of them on one day, says "tasks overlap". Neither
+  warning changes a verdict or the exit code, so a "reachable" presentation may rely on an overlap.
+- The summary warns of students in the team's order, each with their overbooked weeks and then their
+  overlapping ones. "On nobody's sheet" comes last, and goes by the outline's order.
 - A week runs from Monday to Sunday, and days before the project's start aren't available in it.
 - A task may have no owner. It's then on nobody's sheet, and the printed summary says so.
 - A summary shows the total work of its tasks, and the least slack among them.
@@ -65,6 +68,7 @@
 - An outline is refused at its first mistake, and nothing is written. Dates run from 0001-01-01 to
   9999-12-26.
 - A chart's first line names it. A file without that line is never replaced or removed, and nor is a
-  renamed copy. The sheet of a student who has left the team is removed.
+  renamed copy. The sheet of a student who has left the team is removed. A chart that was edited in
+  place is replaced.
 - Each chart shows a short hash of its outline. A crash while saving can leave some old charts and
   some new, which that hash tells apart.

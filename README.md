@@ -17,6 +17,9 @@ Open them in a browser to read or print them.
 | `breakdown.html` | The numbered work breakdown, with earliest and latest days |
 | `student-NAME.html` | One student's deadlines, and the weeks in which they're overbooked |
 
+**Each run replaces the charts, even one that you've edited in place.** To keep your edits, save them
+under another name.
+
 It exits with 0 if all is well, 1 if the charts were written but a presentation is unreachable, 2 if
 the outline or the command line has a mistake, and 3 if the charts couldn't be saved.
 
