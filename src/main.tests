@@ -78,6 +78,41 @@ test "an outline that can't be used is refused" with scenarios {
   })
 }
 
+// Runs the command on these lines, which start at line 4 of the outline.
+fn run_footbridge(lines: Str) -> CommandResult {
+  write_file("plan.txt", "project: Footbridge\nstart: 2027-03-15\nteam: Ana, José\n{lines}\n")
+  run_command("plan.txt")
+}
+
+test "a forgotten bar is refused, and nothing is written" with scenarios {
+  scenarios.run(main, autostart: false, () => {
+    expect run_footbridge("""
+      - Design | work: 5d | owner: Ana
+      - Build after: Design
+        - Weld | work: 3d | owner: José
+      presentation: Demo | on: 2027-03-22 | after: Weld
+      """)
+      == refusal("plan.txt:5: put a '|' before 'after:', or reword 'Build after: Design'")
+
+    expect run_footbridge("""
+      - Design | owner: Ana
+        - Drawings | work: 2d
+        - Survey (Owner : José) | work: 3d
+      """)
+      == refusal("plan.txt:6: put a '|' before 'owner:', or reword 'Survey (Owner : José)'")
+
+    expect run_footbridge("""
+      - Design | work: 9d | owner: Ana
+
+      # The first review
+      presentation: Demo after: Design | on: 2027-03-22
+      """)
+      == refusal("plan.txt:7: put a '|' before 'after:', or reword 'Demo after: Design'")
+
+    expect read_file("charts/timeline.svg") is none
+  })
+}
+
 test "a second run replaces the charts, unless its outline is refused" with scenarios {
   with_outline(bridge, () => {
     expect run_command("plan.txt --out review").exit_code == 0
