@@ -1,8 +1,6 @@
 # Notes
 
 ## Open questions
-- **Should a forgotten bar be refused?** For now `- Build after: Design` is a title, and waits for
-  nothing. Refusing it would also refuse titles such as "Before and after: photos".
 - **Is it acceptable to lose a file that's saved during a run?** For now, one that another program
   saves under a chart's name, in the moment between our check and our save, is replaced.
 
@@ -21,6 +19,8 @@
 10. The summary names a student's week as overbooked or overlapping just when their sheet does.
 11. From any task in the chain, I can follow what holds it up, through the two lists, back to a task
     with no prerequisites.
+12. An `after:` or `owner:` that I type on a task's line takes effect or is refused. It never becomes
+    part of a name.
 
 ## Other rules
 - Latest days are measured against the earliest finish and every presentation. So some chain can't

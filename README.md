@@ -53,6 +53,11 @@ if you leave it out. A task starts with a dash, and is a *summary* if others are
   all of its subtasks, and an `after:` on a summary holds for each of them.
 - `id:` gives a task another name, for a title that's long, is used twice, or has a comma or a plus.
 
+Each of these needs a `|` before it. So that a forgotten bar can't go unnoticed, no title, id or other
+name on a task's line may contain `after:` or `owner:`, and no presentation's name may contain
+`after:`. That holds in any case and with spaces before the colon, so "Before and after: photos" has
+to be reworded. It's fine if a letter or a digit comes just before the word, as in `Landowner:`.
+
 ## What's proved
 
 The proofs begin once the outline's lines have been parsed, and end at the days and verdicts that the
@@ -114,6 +119,7 @@ Other tests cover:
 - Parsing, how names are matched without case or accents, who is on the team, the messages for
   mistakes, and the exit codes.
 - A title with a comma or a plus is never taken for other tasks.
+- A forgotten bar before `after:` or `owner:` is refused.
 - Boxes in the diagram don't overlap each other, or the lanes that long arrows take. The label of a
   wait fits between the arrows into its box.
 - Two runs at once don't mix their charts, and running again mends a folder after a crash or a disk

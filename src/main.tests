@@ -113,6 +113,32 @@ test "a forgotten bar is refused, and nothing is written" with scenarios {
   })
 }
 
+test "a name that only resembles a forgotten bar is accepted" with scenarios {
+  scenarios.run(main, autostart: false, () => {
+    lines = """
+      - Landowner: permit | work: 2d | owner: Ana | id: permit
+      - Cleanup after testing | work: 1d | owner: José | after: permit
+      - Future work: ideas | work: 1d | owner: Ana | after: Cleanup after testing
+      presentation: Meet the owner: demo | on: 2027-03-22 | after: permit
+      """
+    stdout = """
+      Footbridge
+      Starts Mon 15 Mar 2027, earliest finish Thu 18 Mar 2027
+
+      The chain that can't slip:
+        1 Landowner: permit      15 Mar – 16 Mar  can't slip
+        2 Cleanup after testing  17 Mar           can't slip
+        3 Future work: ideas     18 Mar           can't slip
+
+      Meet the owner: demo, Mon 22 Mar 2027: reachable, with 3 working days to spare.
+
+      The charts are in: charts
+
+      """
+    expect run_footbridge(lines) == CommandResult { stdout }
+  })
+}
+
 test "a second run replaces the charts, unless its outline is refused" with scenarios {
   with_outline(bridge, () => {
     expect run_command("plan.txt --out review").exit_code == 0

@@ -105,6 +105,7 @@ fn Outline.apply(edit self, line: Int, keyword: Keyword, fields: Fields) {
       @calendar.breaks.push(Break { name: fields.head, span: parse_span(fields.dates()) })
     }
     :presentation => {
+      refuse_forgotten_bar(fields.head, ["after"])
       day = parse_date(fields.dates())
       @presentations.push(Event { line, title: fields.head, day, after: fields.prerequisites() })
     }
@@ -112,6 +113,10 @@ fn Outline.apply(edit self, line: Int, keyword: Keyword, fields: Fields) {
 }
 
 fn Reader.add_item(edit self, line: Int, indent: Str, fields: Fields) {
+  for text in [fields.head] + fields.details.values() {
+    refuse_forgotten_bar(text, ["after", "owner"])
+  }
+
   parent = @close_levels(indent)
   @levels.push(Level { indent, item: @outline.items.size })
   @outline.items.push(Item {
@@ -162,6 +167,23 @@ fn unknown_detail(part: Str, allowed: Str) -> BadLine {
   if allowed.is_empty() { return bad_line("this line can't have a '|'") }
   keys = allowed.words().map(key => "{key}:").join(" ")
   bad_line("'{part}' isn't a detail of this line, which can have {keys}")
+}
+
+// Without its bar, a detail would pass for a part of the name before it, and have no effect.
+fn refuse_forgotten_bar(text: Str, keys: [Str]) {
+  pieces = text.split(':').map(piece => piece.trim().lower_ascii())
+  for before_colon in pieces[..pieces.size - 1] {
+    if keys.first_where(key => ends_with_word(before_colon, key)) is some(key) {
+      fail bad_line("put a '|' before '{key}:', or reword '{text}'")
+    }
+  }
+}
+
+// This goes by graphemes, since a letter's accent may be a character of its own.
+fn ends_with_word(text: Str, word: Str) -> Bool {
+  before = text.strip_suffix(word) else return false
+  previous = unicode.graphemes(before).last() else return true
+  not previous.chars.any(c => unicode.is_letter(c) or unicode.is_digit(c))
 }
 
 fn Fields.dates(self) -> Text {
