@@ -112,6 +112,7 @@ to be accepted, and what's written for it is read back and compared with a day-b
 - The diagram's boxes, and each arrow's ends, wait and color.
 - Every cell of the breakdown and the sheets, including the numbering and how a week is marked.
 - The presentations and the chains to blame, in every chart and in the printed summary.
+- That the summary names a student's overbooked and overlapping weeks just as their sheet does.
 - That any one task can lose a presentation's days to spare, and that one more day can miss it.
 
 Other tests cover:

@@ -176,6 +176,36 @@ test "overbooked weeks and tasks without an owner are pointed out" with scenario
   })
 }
 
+test "weeks in which a student's tasks overlap follow their overbooked ones" with scenarios {
+  scenarios.run(main, autostart: false, () => {
+    lines = """
+      - Survey | work: 5d | owner: Ana
+      - Permits | work: 1d | owner: Ana, José
+      - Soil test | work: 2d | owner: José
+      - Drawings | work: 3d | owner: Ana, José | after: Survey
+      - Budget | work: 2d | owner: Ana, José | after: Survey
+      - Poster | work: 1d
+      """
+    stdout = """
+      Footbridge
+      Starts Mon 15 Mar 2027, earliest finish Wed 24 Mar 2027
+
+      The chain that can't slip:
+        1 Survey    15 Mar – 19 Mar  can't slip
+        4 Drawings  22 Mar – 24 Mar  can't slip
+
+      Ana is overbooked: 15 Mar – 21 Mar
+      Ana has tasks that overlap: 22 Mar – 28 Mar
+      José has tasks that overlap: 15 Mar – 21 Mar, 22 Mar – 28 Mar
+      On nobody's sheet: 6 Poster
+
+      The charts are in: charts
+
+      """
+    expect run_footbridge(lines) == CommandResult { stdout }
+  })
+}
+
 test "a student's file has their own name, tasks and warnings" with scenarios {
   lines = "team: Lucía\n- Read | work: 3d | owner: Lucía\n- Paint | work: 3d | owner: Lucía"
   with_outline("{bridge}\n{lines}", () => {

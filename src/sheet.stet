@@ -56,9 +56,9 @@ fn week_row(plan: Schedule, week: Week) -> Html {
 }
 
 fn warning(plan: Schedule, week: Week) -> Text {
-  if week.is_overbooked() {
-    return "OVERBOOKED by {wording.days(week.booked() - week.available)}"
+  match workload.warning(plan, week) {
+    some(:overbooked) => "OVERBOOKED by {wording.days(week.booked() - week.available)}"
+    some(:overlap) => "tasks overlap"
+    none => ""
   }
-
-  if workload.has_overlap(plan, week) { "tasks overlap" } else { "" }
 }

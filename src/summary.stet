@@ -4,7 +4,7 @@ import unicode
 import ./presentations
 import ./schedule { Schedule }
 import ./wording
-import ./workload
+import ./workload { Warning }
 
 pub fn render(plan: Schedule) -> Text {
   var lines: List<Text> = [
@@ -41,13 +41,21 @@ fn critical_table(plan: Schedule) -> List<Text> {
   aligned.lines().map(line => "{line}")
 }
 
+table trouble(kind: Warning) -> Str {
+  :overbooked => "is overbooked"
+  :overlap    => "has tasks that overlap"
+}
+
 fn staffing_warnings(plan: Schedule) -> List<Text> {
   var warnings = List<Text>()
   for at, student in plan.project.students {
-    weeks = workload.weeks(plan, at).filter(week => week.is_overbooked())
-    dates = weeks.map(week => wording.short_dates(week.span))
-    if not dates.is_empty() {
-      warnings.push("{student.name} is overbooked: {dates.join(", ")}")
+    weeks = workload.weeks(plan, at)
+    for kind in Warning.all {
+      marked = weeks.filter(week => workload.warning(plan, week) == kind)
+      dates = marked.map(week => wording.short_dates(week.span))
+      if not dates.is_empty() {
+        warnings.push("{student.name} {trouble(kind)}: {dates.join(", ")}")
+      }
     }
   }
 

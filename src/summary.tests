@@ -1,6 +1,7 @@
-import ./helpers { between, schedule_from }
+import ./helpers { between, schedule_from, table_rows }
 import ./model { Model, Sample }
 import ./phrases
+import ./sheet
 
 test "the printed chain has the model's tasks, days and lateness" (sample: Sample) {
   slow = Model(sample)
@@ -27,4 +28,22 @@ test "each student's overbooked weeks are printed, and no others" (sample: Sampl
   printed = render(schedule_from(slow.outline()))
   expect printed.lines().filter(line => line.contains("overbooked")).join("\n")
     == expected.join("\n")
+}
+
+test "each student's weeks are printed just as their sheet marks them" (sample: Sample) {
+  plan = schedule_from(Model(sample).outline())
+  var expected = List<Text>()
+  for student, name in model.team {
+    weeks = table_rows(between(sheet.render(plan, student, "v"), "<h2>Weeks", "</table>"))
+    for (mark, words) in [
+      ("|OVERBOOKED by ", "is overbooked"),
+      ("|tasks overlap|", "has tasks that overlap"),
+    ] {
+      dates = weeks.filter(row => row.contains(mark)).map(row => "{row.cut('|').0}")
+      if not dates.is_empty() { expected.push("{name} {words}: {dates.join(", ")}") }
+    }
+  }
+
+  printed = render(plan).lines().filter(line => model.team.any(name => line.starts_with(name)))
+  expect printed.join("\n") == expected.join("\n")
 }

@@ -70,8 +70,16 @@ fn tally(plan: Schedule, student: Size, span: Span) -> Week {
   Week { span, available: team_days.working_days(span.first, span.last), shares }
 }
 
+// What a student is told about a week, both on their sheet and in the summary.
+pub type Warning = overbooked | overlap
+
+pub fn warning(plan: Schedule, week: Week) -> Warning? {
+  if week.is_overbooked() { return :overbooked }
+  if has_overlap(plan, week) { :overlap } else { none }
+}
+
 // Two tasks can want the same day even in a week that has room for both.
-pub fn has_overlap(plan: Schedule, week: Week) -> Bool {
+fn has_overlap(plan: Schedule, week: Week) -> Bool {
   for day in week.span.first..=week.span.last {
     tasks = week.shares.count(share => plan.earliest[share.task].has(day))
     if tasks > 1 and plan.project.calendar.is_working(day) { return true }
