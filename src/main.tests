@@ -206,6 +206,37 @@ test "weeks in which a student's tasks overlap follow their overbooked ones" wit
   })
 }
 
+test "the outline's order settles ties in the chain, and orders unowned tasks" with scenarios {
+  scenarios.run(main, autostart: false, () => {
+    lines = """
+      - Report | work: 1d | after: Slides
+      - Drawings | work: 2d | owner: Ana
+      - Budget | work: 2d | owner: Ana
+      - Slides | work: 1d | after: Budget, Drawings
+      presentation: Demo | on: 2027-03-17 | after: Drawings, Budget
+      """
+    stdout = """
+      Footbridge
+      Starts Mon 15 Mar 2027, earliest finish Thu 18 Mar 2027
+
+      The chain that can't slip:
+        2 Drawings  15 Mar – 16 Mar  can't slip
+        3 Budget    15 Mar – 16 Mar  can't slip
+        4 Slides    17 Mar           can't slip
+        1 Report    18 Mar           can't slip
+
+      Demo, Wed 17 Mar 2027: reachable, with 0 working days to spare.
+
+      Ana has tasks that overlap: 15 Mar – 21 Mar
+      On nobody's sheet: 1 Report, 4 Slides
+
+      The charts are in: charts
+
+      """
+    expect run_footbridge(lines) == CommandResult { stdout }
+  })
+}
+
 test "a student's file has their own name, tasks and warnings" with scenarios {
   lines = "team: Lucía\n- Read | work: 3d | owner: Lucía\n- Paint | work: 3d | owner: Lucía"
   with_outline("{bridge}\n{lines}", () => {

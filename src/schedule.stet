@@ -146,11 +146,19 @@ pub fn Schedule.in_start_order(self) -> List<Size> {
   List.filled_by(@earliest.size, at => Size(at)).sorted_by(at => @earliest[at].first)
 }
 
-// Returns the tasks that can't slip, in the order that they start.
+// Returns the indexes of all the tasks, by their earliest start and then as the outline has them.
+pub fn Schedule.in_listing_order(self) -> List<Size> {
+  claim every at in result { at < @earliest.size }
+  claim every at in 0..@earliest.size { result.has(at) }
+
+  @in_start_order().sorted_by(at => (@earliest[at].first, @project.tasks[at].item))
+}
+
+// Returns the tasks that can't slip, in the order that they're listed.
 pub fn Schedule.critical_chain(self) -> List<Size> {
   claim every at in 0..@slack.size { result.has(at) == (@slack[at] <= 0) }
 
-  @in_start_order().filter(at => standing_of(@slack[at]) is not :flexible)
+  @in_listing_order().filter(at => standing_of(@slack[at]) is not :flexible)
 }
 
 fn earliest_spans(project: Project) -> List<Span> {

@@ -59,7 +59,8 @@ fn staffing_warnings(plan: Schedule) -> List<Text> {
     }
   }
 
-  unowned = plan.project.tasks.filter(task => task.owners.is_empty()).map(task => task.label())
-  if not unowned.is_empty() { warnings.push("On nobody's sheet: {unowned.join(", ")}") }
+  unowned = plan.project.tasks.filter(task => task.owners.is_empty())
+  labels = unowned.sorted_by(task => task.item).map(task => task.label())
+  if not labels.is_empty() { warnings.push("On nobody's sheet: {labels.join(", ")}") }
   warnings
 }

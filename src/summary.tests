@@ -3,17 +3,35 @@ import ./model { Model, Sample }
 import ./phrases
 import ./sheet
 
-test "the printed chain has the model's tasks, days and lateness" (sample: Sample) {
-  slow = Model(sample)
+// Returns the rows that these tasks should have, by earliest start and then in the outline's order.
+fn expected_rows(slow: Model, tasks: [Int]) -> List<Text> {
   timings = slow.timings()
-  printed = render(schedule_from(slow.outline()))
-  chain = between(printed, "The chain that can't slip:\n", "\n\n")
-  expected = slow.tasks().filter(at => timings[at].slack <= 0).map(at => {
+  listed = slow.outline_order().filter(at => tasks.has(at))
+  listed.sorted_by(at => timings[at].earliest.first).map(at => {
     days = phrases.short_dates(timings[at].earliest)
     "{phrases.label(slow, at)} {days} {phrases.slack(timings[at].slack)}"
   })
+}
 
-  expect chain.lines().map(line => line.words().list().join(" ")).sorted() == expected.sorted()
+// Returns the rows under a heading, without their padding.
+fn rows_under(printed: Str, heading: Str) -> List<Text> {
+  between(printed, "\n\n{heading}\n", "\n\n").lines().map(line => line.words().list().join(" "))
+}
+
+test "the printed chain has the model's tasks, days and lateness, in order" (sample: Sample) {
+  slow = Model(sample)
+  timings = slow.timings()
+  printed = render(schedule_from(slow.outline()))
+  expect rows_under(printed, "The chain that can't slip:")
+    == expected_rows(slow, slow.tasks().filter(at => timings[at].slack <= 0))
+}
+
+test "tasks without an owner are printed last, in the outline's order" (sample: Sample) {
+  slow = Model(sample)
+  tasks = slow.outline_order().filter(at => not slow.items[at].is_summary)
+  labels = tasks.filter(at => slow.items[at].owners.is_empty()).map(at => phrases.label(slow, at))
+  (_, listed) = render(schedule_from(slow.outline())).cut_text("\nOn nobody's sheet: ")
+  if labels.is_empty() { expect listed is none } else { expect listed == labels.join(", ") }
 }
 
 test "each student's overbooked weeks are printed, and no others" (sample: Sample) {
