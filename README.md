@@ -7,8 +7,10 @@ presentation can be reached.
     stet build -o tmp/taskcharts
     tmp/taskcharts examples/fog-collector.txt --out tmp/charts
 
-It prints a summary, and writes these files in the `--out` folder, which is `charts` by default.
-Open them in a browser to read or print them.
+It prints a summary: the chain, any tasks with slack that lead up to it, each presentation's verdict,
+the weeks in which a student is overbooked or has tasks that overlap, and the tasks without an owner.
+It also writes these files in the `--out` folder, which is `charts` by default. Open them in a browser
+to read or print them.
 
 | File | What it shows |
 |-|-|
@@ -82,6 +84,9 @@ From the network to the days:
   or missing a presentation.
 - A task's slack, or its lateness, is the working days between its earliest and latest starts. The
   chain that can't slip has just the tasks with no slack or that are late, and is never empty.
+- The tasks that lead up to the chain are just those with slack that hold up a task in the chain, or
+  another of them. A prerequisite holds up a task that starts on the first working day after it and
+  its wait. Every task in either list has no prerequisites, or is held up by another that's listed.
 - A summary's days span exactly its subtasks', and it has the least of their slack.
 - A presentation is judged unreachable just when some work or wait that it needs isn't over by the day
   before. The chain that's blamed leads there from the project's start, idles only in its waits, and
@@ -112,6 +117,8 @@ to be accepted, and what's written for it is read back and compared with a day-b
 - The diagram's boxes, and each arrow's ends, wait and color.
 - Every cell of the breakdown and the sheets, including the numbering and how a week is marked.
 - The presentations and the chains to blame, in every chart and in the printed summary.
+- The printed rows of the chain and of the tasks that lead up to it, each once and in order, and the
+  tasks that are on nobody's sheet.
 - That the summary names a student's overbooked and overlapping weeks just as their sheet does.
 - That any one task can lose a presentation's days to spare, and that one more day can miss it.
 

@@ -51,10 +51,11 @@ test "every chart lists each presentation, with the chain to blame if it's misse
   slow = Model(sample)
   plan = schedule_from(slow.outline())
   printed = summary.render(plan).split_text("\n\n").list()
+  section = if slow.lead_up().is_empty() { 2 } else { 3 }
   listed: List<Text> = if slow.reviews.is_empty() {
     []
   } else {
-    printed[2].lines().map(line => "{line.trim()}")
+    printed[section].lines().map(line => "{line.trim()}")
   }
 
   var next = 0

@@ -277,6 +277,28 @@ pub fn Review.is_made(self, worked: [List<Int>]) -> Bool {
   @waits.all(need => last_of(worked[need.pick]) + need.wait < @day)
 }
 
+// Returns the prerequisites for which the task starts on the first working day after their wait.
+pub fn Model.holders(self, task: Int, timings: [Timing]) -> List<Int> {
+  holding = @items[task].waits.filter(need => {
+    over = timings[need.pick].earliest.last + need.wait
+    @next_working_day(over, 1) == timings[task].earliest.first
+  })
+
+  holding.map(need => need.pick)
+}
+
+// Returns each task with slack that holds up one in the chain, or one that's been found already.
+pub fn Model.lead_up(self) -> List<Int> {
+  timings = @timings()
+  chain = @tasks().filter(at => timings[at].slack <= 0)
+  var found = List<Int>()
+  loop {
+    holding = (chain + found).flat_map(task => @holders(task, timings))
+    next = holding.first_where(at => timings[at].slack > 0 and not found.has(at)) else return found
+    found.push(next)
+  }
+}
+
 // Returns a load for each week from the project's start to its finish.
 pub fn Model.loads(self, student: Str) -> List<Load> {
   worked = @worked_days()

@@ -84,7 +84,9 @@ pub spec fn starts_at_once(plan: Schedule, task: Int, ready: Int) -> Bool {
 }
 
 // Returns the first day after a prerequisite and its wait.
-fn clears_on(plan: Schedule, link: Link) -> Int { plan.earliest[link.from].last + link.wait + 1 }
+pub fn clears_on(plan: Schedule, link: Link) -> Int {
+  plan.earliest[link.from].last + link.wait + 1
+}
 
 fn last_to_clear(plan: Schedule, after: [Link]) -> Link? {
   require every link in after { link.from < plan.earliest.size }

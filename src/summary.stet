@@ -1,6 +1,7 @@
 // What the command prints in the terminal.
 import printf
 import unicode
+import ./lead_up
 import ./presentations
 import ./schedule { Schedule }
 import ./wording
@@ -13,7 +14,13 @@ pub fn render(plan: Schedule) -> Text {
     "",
     "The chain that can't slip:",
   ]
-  lines += indented(critical_table(plan))
+  lines += indented(task_table(plan, plan.critical_chain()))
+  leading = lead_up.tasks(plan)
+  if not leading.is_empty() {
+    lines += ["", "Leading up to it:"]
+    lines += indented(task_table(plan, leading))
+  }
+
   if not plan.project.presentations.is_empty() { lines.push("") }
   for event in plan.project.presentations {
     verdict = presentations.verdict(plan, event)
@@ -29,9 +36,9 @@ pub fn render(plan: Schedule) -> Text {
 
 fn indented(lines: [Text]) -> List<Text> { lines.map(line => "  {line}") }
 
-fn critical_table(plan: Schedule) -> List<Text> {
+fn task_table(plan: Schedule, tasks: [Size]) -> List<Text> {
   var rows = List<List<Text>>()
-  for at in plan.critical_chain() {
+  for at in tasks {
     timing = plan.task_timing(at)
     label = plan.project.tasks[at].label()
     rows.push([label, wording.short_dates(timing.earliest), wording.slack(timing)])

@@ -26,6 +26,31 @@ test "the printed chain has the model's tasks, days and lateness, in order" (sam
     == expected_rows(slow, slow.tasks().filter(at => timings[at].slack <= 0))
 }
 
+test "the tasks that lead up to the chain are the model's, in order" (sample: Sample) {
+  slow = Model(sample)
+  printed = render(schedule_from(slow.outline()))
+  expected = expected_rows(slow, slow.lead_up())
+  if expected.is_empty() {
+    expect not printed.contains("Leading up")
+  } else {
+    expect rows_under(printed, "Leading up to it:") == expected
+  }
+}
+
+test "what holds up a printed task can be followed back to the start" (sample: Sample) {
+  slow = Model(sample)
+  timings = slow.timings()
+  rows = render(schedule_from(slow.outline())).lines().filter(line => {
+    line.starts_with("  ") and (line.contains(" slip") or line.ends_with(" late"))
+  })
+
+  listed = rows.map(row => phrases.labeled(row.trim().cut_text("  ").0))
+  for task in listed {
+    expect slow.items[task].waits.is_empty()
+      or slow.holders(task, timings).any(at => listed.has(at))
+  }
+}
+
 test "tasks without an owner are printed last, in the outline's order" (sample: Sample) {
   slow = Model(sample)
   tasks = slow.outline_order().filter(at => not slow.items[at].is_summary)

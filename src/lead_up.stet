@@ -1,0 +1,96 @@
+// The tasks that lead up to the chain that can't slip. They have slack, as when a wait ends on a
+// blocked day, but they still decide when the chain starts.
+import ./calendar { Day, works_on }
+import ./presentations { holds_up }
+import ./schedule { Schedule }
+
+// Returns the tasks with slack that hold up a task in the chain, or another of these.
+pub fn tasks(plan: Schedule) -> List<Size> {
+  claim every at in 0..plan.slack.size {
+    result.has(at)
+      == (plan.slack[at] > 0 and any next in 0..plan.slack.size {
+        (plan.slack[next] <= 0 or result.has(next)) and is_held_up_by(plan, next, at)
+      })
+  }
+
+  // A task comes after its prerequisites, so going backward settles each one before its turn.
+  var is_listed = plan.slack.map(slack => slack <= 0)
+  for next in reverse 0..is_listed.size {
+    invariant is_listed.size == plan.slack.size
+    invariant every at in 0..is_listed.size {
+      is_listed[at]
+        == (plan.slack[at] <= 0
+          or any done in next..is_listed.size { is_listed[done] and is_held_up_by(plan, done, at) })
+    }
+
+    if not is_listed[next] { continue }
+    spec before = is_listed
+    holding = holders(plan, next)
+    for done, holder in holding {
+      invariant is_listed.size == before.size
+      invariant every at in 0..is_listed.size {
+        is_listed[at] == (before[at] or holding[..done].has(at))
+      }
+
+      is_listed[holder] = true
+    }
+
+    prove every at in 0..is_listed.size {
+      is_listed[at] == (before[at] or is_held_up_by(plan, next, at))
+    }
+
+    prove every at in next..is_listed.size { is_listed[at] == before[at] }
+  }
+
+  plan.in_listing_order().filter(at => is_listed[at] and plan.slack[at] > 0)
+}
+
+spec fn is_held_up_by(plan: Schedule, task: Int, before: Int) -> Bool {
+  any link in plan.project.tasks[task].after { link.from == before and holds_up(plan, link, task) }
+}
+
+// Returns the prerequisites whose waits are over only after the last working day before the task.
+fn holders(plan: Schedule, task: Size) -> List<Size> {
+  require task < plan.earliest.size
+  claim every at: Size { result.has(at) == is_held_up_by(plan, task, at) }
+
+  var idle_since: Day = plan.earliest[task].first
+  while idle_since > plan.project.start and not plan.project.calendar.is_working(idle_since - 1) {
+    invariant plan.project.start <= idle_since <= plan.earliest[task].first
+    invariant every day in idle_since..plan.earliest[task].first {
+      not works_on(plan.project.calendar, day)
+    }
+
+    idle_since -= 1
+  }
+
+  after = plan.project.tasks[task].after
+  prove every link in after {
+    holds_up(plan, link, task) == (plan.earliest[link.from].last + link.wait + 1 >= idle_since)
+  }
+
+  after.filter(link => presentations.clears_on(plan, link) >= idle_since).map(link => link.from)
+}
+
+// The trail never goes cold: a task in either list has no prerequisites, or is held up by another
+// that's listed. That one has a lower index, so following them comes to an end.
+pub proof fn trail_leads_back(plan: Schedule, task: Size) {
+  require task < plan.slack.size, plan.critical_chain().has(task) or tasks(plan).has(task)
+  claim plan.project.tasks[task].after.is_empty() or any before in 0..task {
+    is_held_up_by(plan, task, before)
+      and (plan.critical_chain().has(before) or tasks(plan).has(before))
+  }
+
+  if not plan.project.tasks[task].after.is_empty() { is_held_up(plan, task) }
+}
+
+// Whichever prerequisite is over last holds a task up.
+proof fn is_held_up(plan: Schedule, task: Size) {
+  require task < plan.earliest.size, not plan.project.tasks[task].after.is_empty()
+  claim any before in 0..task { is_held_up_by(plan, task, before) }
+
+  after = plan.project.tasks[task].after
+  last = after.max_by(link => plan.earliest[link.from].last + link.wait) else return
+  prove holds_up(plan, last, task)
+  prove is_held_up_by(plan, task, last.from)
+}
