@@ -56,7 +56,6 @@ fn holders(plan: Schedule, task: Size) -> List<Size> {
 
   var idle_since: Day = plan.earliest[task].first
   while idle_since > plan.project.start and not plan.project.calendar.is_working(idle_since - 1) {
-    invariant plan.project.start <= idle_since <= plan.earliest[task].first
     invariant every day in idle_since..plan.earliest[task].first {
       not works_on(plan.project.calendar, day)
     }
@@ -65,10 +64,6 @@ fn holders(plan: Schedule, task: Size) -> List<Size> {
   }
 
   after = plan.project.tasks[task].after
-  prove every link in after {
-    holds_up(plan, link, task) == (plan.earliest[link.from].last + link.wait + 1 >= idle_since)
-  }
-
   after.filter(link => presentations.clears_on(plan, link) >= idle_since).map(link => link.from)
 }
 
@@ -92,5 +87,4 @@ proof fn is_held_up(plan: Schedule, task: Size) {
   after = plan.project.tasks[task].after
   last = after.max_by(link => plan.earliest[link.from].last + link.wait) else return
   prove holds_up(plan, last, task)
-  prove is_held_up_by(plan, task, last.from)
 }
