@@ -1,30 +1,37 @@
 # Notes
 
 ## Open questions
-- **Is it acceptable to lose a file that's saved during a run?** For now, one that another program
-  saves under a chart's name, in the moment between our check and our save, is replaced.
+- **May a late task's latest days begin before a done prerequisite and its wait are over?** For now
+  they may. Reported days never move, so that's the only way to show how late the task is. Rule 1
+  holds for all earliest days, and for all other latest days.
 
 ## Rules that must always hold
 1. No task starts before its prerequisites and their waiting periods are over.
-2. Every task gets exactly the working days that we gave it. Blocked days never count as work, and
-   nothing is shortened to meet a date.
-3. A task's earliest days can't be any sooner, and its latest days can't be any later.
+2. Every unfinished task gets exactly the working days that we gave it, or said that it has left.
+   Blocked days never count as work, and nothing is shortened to meet a date.
+3. The earliest days of the work that's left can't be any sooner, nor its latest days any later.
 4. A summary bar spans exactly its subtasks.
-5. If we can't make a presentation, we're told, and shown the chain that's responsible.
+5. If we can't make a presentation that isn't past, we're told, and shown the chain responsible.
 6. Every week in which I'm overbooked is marked on my sheet, and no other is.
 7. All the charts tell the same story, and writing them never costs us a file of our own.
-8. A task's slack, or its lateness, is the working days between its earliest and latest starts.
-9. Any one task can lose a presentation's "working days to spare" without missing it, and some task
-   can't lose a day more.
+8. A task's slack, or its lateness, is the working days between the earliest and latest starts of the
+   work that it has left. A done task has neither.
+9. Any one unfinished task can lose a presentation's "working days to spare" without missing it, and
+   some task can't lose a day more.
 10. The summary names a student's week as overbooked or overlapping just when their sheet does.
 11. From any task in the chain, I can follow what holds it up, through the two lists, back to a task
-    with no prerequisites.
-12. An `after:` or `owner:` that I type on a task's line takes effect or is refused. It never becomes
-    part of a name.
+    that has no prerequisites, is done, is begun, or starts on the first working day from the status
+    date.
+12. An `after:`, `owner:`, `done:` or `begun:` that I type on a task's line takes effect or is
+    refused. It never becomes part of a name.
+13. Days that I report never move, and no work that's left has earliest days before the status date.
+14. Reporting progress that went exactly as planned moves no task's earliest days.
+15. An accepted outline without `status:` gives the summary and charts of a plan from day one, with no
+    trace of progress in them.
 
 ## Other rules
-- Latest days are measured against the earliest finish and every presentation. So some chain can't
-  slip even if the last presentation has days to spare.
+- Latest days are measured against the earliest finish and every presentation that isn't past. So
+  until all tasks are done, some chain can't slip even if the last presentation has days to spare.
 - Work for a presentation has to be over the day before.
 - Days to spare are what any one task can lose. Where there are waits, smaller delays to two tasks
   can cost more than their sum, since the first can move a wait past a weekend or an exam week.
@@ -36,13 +43,21 @@
   can't slip may begin after that wait.
 - A prerequisite *holds up* a task if that task's earliest start is the first working day after the
   prerequisite and its wait are over. "Leading up to it" follows the chain, and lists once each task
-  with slack that holds up a task in either list. It's left out if there's none.
-- Both lists go by earliest start, and then by the outline's order.
+  that has slack or is done, and holds up a task in either list. It's left out if there's none.
+- Nothing holds up a task that's done, is begun, or starts on the first working day from the status
+  date. So "Leading up to it" and a chain to blame go back no further.
+- Both lists go by earliest start, which for a begun task is its reported date, and then by the
+  outline's order.
 - A task that's too late for a presentation shows as "2 days late". Its latest days then come before
-  its earliest, and may be before the project's start. Each task is judged as if nothing else were
-  late, so one missed chain gives the others no extra slack.
+  its earliest, and may be before the project's start or the status date. Each task is judged as if
+  nothing else were late, so one missed chain gives the others no extra slack.
 - An unreachable presentation is shown with the one chain that ends last. Tasks on other chains that
-  miss it are marked late too.
+  miss it are marked late too. A done task's wait can make it unreachable with no task late.
+- A presentation is past if it's before the status date. It's then "past, with its work ready", or
+  "past, without" the tasks in its `after:` that weren't over, with their waits, by the day before.
+  Those go by the outline's order, and a summary stands for its tasks.
+- A presentation that isn't past, and whose tasks and waits will be over in time, is "reachable, with
+  all its work done" if those tasks are all done.
 - A presentation takes no working time, may be on a blocked day, and can't be a prerequisite. One with
   no `after:` is only a mark on the charts.
 - Tasks are never moved to relieve a student. Weeks are judged by the earliest days.
@@ -52,9 +67,18 @@
   warning changes a verdict or the exit code, so a "reachable" presentation may rely on an overlap.
 - The summary warns of students in the team's order, each with their overbooked weeks and then their
   overlapping ones. "On nobody's sheet" comes last, and goes by the outline's order.
-- A week runs from Monday to Sunday, and days before the project's start aren't available in it.
-- A task may have no owner. It's then on nobody's sheet, and the printed summary says so.
-- A summary shows the total work of its tasks, and the least slack among them.
+- A week runs from Monday to Sunday. The first begins on the status date, or without one on the
+  project's start, and only work that's left counts. A sheet has that week even if all tasks are done.
+- A sheet lists done tasks last.
+- A task may have no owner. It's then on nobody's sheet, and the printed summary says so until it's
+  done.
+- A summary shows the total `work:` of its tasks, and the least slack among the unfinished ones, or
+  "done". Its days span those of its done tasks too.
+- A task that's done or begun still needs its `work:`, which the charts still show. Its reported days
+  and its `left:` may add up to more or less than that.
+- A task can only be reported as done or begun if all its prerequisites are reported as done.
+- The timeline marks the status date with a line where that day begins. Reported days that are blocked
+  get the thin bar, like any others.
 - Names match whatever their case and accents. Two students whose names differ only in those, or in
   punctuation, are refused.
 - An `after:` that spells out a title or an id, but would be split at a comma or a wait inside it, is
@@ -63,7 +87,7 @@
   another of the box's prerequisites waits directly for the same task, and their two waits add up to
   as long.
 - An arrow between two boxes that can't slip is colored if it holds its box up, or would if its
-  source lost a day.
+  source lost a day. One from a done task, or to a past presentation, never is.
 - Any of Unicode's line breaks ends a line, including those that Shift+Enter makes.
 - An outline is refused at its first mistake, and nothing is written. Dates run from 0001-01-01 to
   9999-12-26.

@@ -20,7 +20,7 @@ to read or print them.
 | `student-NAME.html` | One student's deadlines, and the weeks in which they're overbooked |
 
 **Each run replaces the charts, even one that you've edited in place.** To keep your edits, save them
-under another name.
+under another name. A file that another program saves under a chart's name during a run may be lost.
 
 It exits with 0 if all is well, 1 if the charts were written but a presentation is unreachable, 2 if
 the outline or the command line has a mistake, and 3 if the charts couldn't be saved.
