@@ -6,8 +6,9 @@ import time
 pub type ItemCount = Int where 1 <= it <= 18
 
 // A project is drawn from a seed, since generated lists are too short and too alike to put one
-// summary after another, or a presentation on the very day that it's ready.
-pub data Sample { item_count: ItemCount, seed: u64 }
+// summary after another, or a presentation on the very day that it's ready. An update has a status
+// date.
+pub data Sample { item_count: ItemCount, seed: u64, is_update: Bool }
 
 // A wait for the item at index `pick`.
 pub data Need { pick: Int, wait: Int }
@@ -50,6 +51,7 @@ pub data Load { week: Ends, available: Int, booked: List<(Int, Int)> }
 pub data Model {
   start: Int,
   workweek: Workweek,
+  status: Int? = none,
   recesses: List<Recess> = [],
   items: List<Item> = [],
   reviews: List<Review> = [],
@@ -78,6 +80,7 @@ pub fn Model.new(sample: Sample) -> Model {
   }
 
   for task in model.tasks() { model.inherit(task) }
+  if sample.is_update { model.status = model.start + rng.below(60) }
   for _ in 0..rng.below(4) { model.add_review(edit rng) }
   model
 }
@@ -167,6 +170,8 @@ pub fn Model.number(self, at: Int) -> Text {
 
 pub fn Model.reviews_by_day(self) -> List<Review> { @reviews.sorted_by(review => review.day) }
 
+pub fn Model.resumes(self) -> Int { @status else @start }
+
 pub fn Model.is_in_recess(self, day: Int) -> Bool {
   @recesses.any(recess => recess.first <= day <= recess.last)
 }
@@ -180,7 +185,7 @@ pub fn Model.is_working(self, day: Int) -> Bool {
 pub fn Model.worked_days(self, idler: Int = 0, idle: Int = 0) -> List<List<Int>> {
   tasks = @tasks()
   var worked = List.filled(@items.size, List<Int>()), ended = Map<Int, Int>()
-  var wasted = 0, day: Int = @start
+  var wasted = 0, day = @resumes()
   while ended.size < tasks.size {
     for at in tasks {
       if ended.has(at) or not @is_working(day) { continue }
@@ -299,13 +304,13 @@ pub fn Model.lead_up(self) -> List<Int> {
   }
 }
 
-// Returns a load for each week from the project's start to its finish.
+// Returns a load for each week from the day when work resumes to the finish.
 pub fn Model.loads(self, student: Str) -> List<Load> {
   worked = @worked_days()
   owned = @tasks().filter(at => @items[at].owners.has(student))
   var loads = List<Load>()
-  for day in @start..(finish_of(worked) + 1).round_up(7) {
-    if day == @start or day % 7 == 0 {
+  for day in @resumes()..(finish_of(worked) + 1).round_up(7) {
+    if day == @resumes() or day % 7 == 0 {
       loads.push(Load { week: Ends { first: day, last: day }, available: 0, booked: [] })
     }
 
@@ -341,6 +346,7 @@ pub fn Model.outline(self) -> Text {
     lines.push("presentation: {review.title} | on: {date(review.day)}{@after_detail(review.needs)}")
   }
 
+  if @status is some(day) { lines.push("status: {date(day)}") }
   (lines + @outline_order().map(at => @item_line(at))).join("\n")
 }
 

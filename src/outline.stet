@@ -21,10 +21,12 @@ pub data Item {
 
 pub data Event { line: Int, title: Text, day: Day, after: List<Prerequisite> }
 pub data Member { line: Int, name: Text }
+pub data Status { line: Int, day: Day }
 
 pub data Outline {
   title: Text? = none,
   start: Day? = none,
+  status: Status? = none,
   calendar: Calendar = Calendar {},
   team: List<Member> = [],
   items: List<Item> = [],
@@ -35,6 +37,7 @@ pub data Outline {
 table Keyword  | repeats: Bool | details: Str {
   project      | false         | ""
   start        | false         | ""
+  status       | false         | ""
   workdays     | false         | ""
   team         | true          | ""
   exams        | true          | "on"
@@ -99,6 +102,7 @@ fn Outline.apply(edit self, line: Int, keyword: Keyword, fields: Fields) {
   match keyword {
     :project => @title = fields.head
     :start => @start = parse_date(fields.head)
+    :status => @status = Status { line, day: parse_date(fields.head) }
     :workdays => @calendar.workdays = parse_workdays(fields.head)
     :team => @team += parse_list(fields.head).map(name => Member { line, name })
     :exams | :holiday => {

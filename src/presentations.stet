@@ -4,7 +4,7 @@ import ./project { Link, Presentation }
 import ./schedule { Schedule }
 
 // `ready` is the first day on which the team could present. `chain` leads from a task that starts
-// with the project to a prerequisite of the presentation.
+// as soon as work resumes to a prerequisite of the presentation.
 pub data Miss { ready: Day, chain: List<Link> }
 
 pub type Verdict = needs_nothing | reachable(spare_working_days: Int) | unreachable(Miss)
@@ -56,12 +56,12 @@ pub spec fn has_to_spare(plan: Schedule, event: Presentation, spare: Int) -> Boo
     }
 }
 
-// The chain has no idle day from the project's start until it clears, which is after the
+// The chain has no idle day from when work resumes until it clears, which is after the
 // presentation, and no sooner than anything else that the presentation needs.
 pub spec fn is_to_blame(plan: Schedule, event: Presentation, miss: Miss) -> Bool {
   last = miss.chain.last() else return false
   is_unbroken(plan, miss.chain)
-    and starts_at_once(plan, miss.chain[0].from, plan.project.start)
+    and starts_at_once(plan, miss.chain[0].from, plan.project.resumes())
     and event.after.has(last)
     and miss.ready == plan.earliest[last.from].last + last.wait + 1
     and miss.ready > event.day
@@ -97,7 +97,7 @@ fn last_to_clear(plan: Schedule, after: [Link]) -> Link? {
 fn chain_to(plan: Schedule, last: Link) -> List<Link> {
   require last.from < plan.earliest.size
   claim result.last() == last and is_unbroken(plan, result)
-  claim starts_at_once(plan, result[0].from, plan.project.start)
+  claim starts_at_once(plan, result[0].from, plan.project.resumes())
 
   var chain: List<Link> = [last]
   loop {

@@ -38,6 +38,7 @@ pub data Student { name: Text, slug: Text }
 pub data Project {
   title: Text,
   start: Day,
+  status: Day?,
   calendar: Calendar,
   students: List<Student>,
   tasks: List<Task>,
@@ -45,6 +46,7 @@ pub data Project {
   presentations: List<Presentation>,
 }
   where not tasks.is_empty(),
+    start <= (status else start),
     every at, task in tasks {
       every link in task.after { link.from < at }
     },
@@ -54,6 +56,9 @@ pub data Project {
     every row in rows {
       every task in row.tasks { task < tasks.size }
     }
+
+// Returns the day from which the work that's left is planned.
+pub fn Project.resumes(self) -> Day { @status else @start }
 
 pub fn Task.label(self) -> Text { "{@number} {@title}" }
 

@@ -6,6 +6,7 @@ import text_search
 import ./meaning { are_known, asks_for, is_leaf, is_leaf_of, is_within, waits_at_least, waits_for }
 import ./outline { Event, Item, Member, Mistake, Outline, Prerequisite }
 import ./project { Link, Presentation, Project, Row, Student, Task, slug_of }
+import ./reports
 import ./schedule { Schedule }
 import ./split_names
 
@@ -29,6 +30,8 @@ pub fn resolve(outline: Outline) -> Project {
   claim if succeeds {
     outline.start == result.start and result.calendar == outline.calendar
   }
+
+  claim if succeeds { result.status == outline.status?.day }
 
   claim if succeeds { meaning.keeps_tasks(result.tasks, outline.items) }
   claim if succeeds {
@@ -69,6 +72,7 @@ pub fn resolve(outline: Outline) -> Project {
   }
 
   split_names.refuse_any(outline)
+  reports.check_dates(outline, start)
   students = enroll(outline.team)
   tree = Tree.new(outline.items)
   links = List.filled_by(outline.items.size, at => tree.links_of(at))
@@ -84,7 +88,8 @@ pub fn resolve(outline: Outline) -> Project {
   events = outline.presentations.sorted_by(event => event.day)
   presentations = events.map(event => tree.presentation(event, order))
   rows = List.filled_by(outline.items.size, at => tree.row(at, order))
-  Project { title, start, calendar: outline.calendar, students, tasks, rows, presentations }
+  status = outline.status?.day
+  Project { title, start, status, calendar: outline.calendar, students, tasks, rows, presentations }
 }
 
 fn missing(what: Str) -> Mistake { Mistake { line: none, message: "the outline needs {what}" } }

@@ -152,3 +152,10 @@ test "only a task without subtasks has a duration" {
 }
 
 expect slug_of("../María José O'Higgins") == "maria-jose-o-higgins"
+
+test "there's one status date, which isn't before the start" {
+  expect complaint("- A | work: 1d\nstatus: 2027-03-01") == "accepted"
+  expect complaint("- A | work: 1d\nstatus: 2027-02-28")
+    == "2: the status date is before the project's start"
+  expect complaint("status: 2027-03-02\nstatus: 2027-03-02") == "2: 'status:' is given twice"
+}

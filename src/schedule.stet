@@ -31,9 +31,9 @@ pub type Standing = late | critical | flexible
 // The days of one task, or of a summary. A summary has the least slack of its tasks.
 pub data Timing { earliest: Span, latest: Span, slack: Int }
 
-// The project has begun by this day, and the task's prerequisites and their waits are over.
+// Work has begun or resumed by this day, and the task's prerequisites and their waits are over.
 pub spec fn may_start(project: Project, spans: [Span], at: Int, day: Int) -> Bool {
-  day >= project.start
+  day >= project.resumes()
     and every link in project.tasks[at].after { day > spans[link.from].last + link.wait }
 }
 
@@ -41,7 +41,7 @@ pub spec fn may_start(project: Project, spans: [Span], at: Int, day: Int) -> Boo
 pub spec fn is_earliest(project: Project, spans: [Span], at: Int) -> Bool {
   holds_exactly(project.calendar, spans[at], project.tasks[at].work)
     and may_start(project, spans, at, spans[at].first)
-    and every day in project.start..spans[at].first {
+    and every day in project.resumes()..spans[at].first {
       not (works_on(project.calendar, day) and may_start(project, spans, at, day))
     }
 }
@@ -169,7 +169,7 @@ fn earliest_spans(project: Project) -> List<Span> {
 
   var spans = List<Span>()
   for task in project.tasks {
-    ready = ready_day(project.start, task.after, spans)
+    ready = ready_day(project.resumes(), task.after, spans)
     spans.push(project.calendar.span_from(checked_day(ready), task.work))
   }
 

@@ -101,3 +101,8 @@ fn is_harmless(slow: Model, idler: Int, idle: Int) -> Bool {
   slow.reviews.all(review => review.is_made(slipped))
     and model.finish_of(slipped) == model.finish_of(slow.worked_days())
 }
+
+test "work resumes on the first working day from the status date" {
+  plan = schedule_of("status: 2027-03-{each("06", "07", "08")}\n- A | work: 2d")
+  expect plan.earliest == [during("03-08", "03-09")]
+}

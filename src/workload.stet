@@ -5,7 +5,8 @@ import ./schedule { Schedule }
 // The working days that one task has in a week.
 pub data Share { task: Size, days: Int }
 
-// `span` runs from Monday, or the project's start, to Sunday. `available` is its working days.
+// `span` runs from Monday, or the day when work resumes, to Sunday. `available` is its working
+// days.
 pub data Week { span: Span, available: Int, shares: List<Share> }
 
 pub fn Week.booked(self) -> Int { @shares.sum(share => share.days) }
@@ -24,8 +25,9 @@ pub spec fn task_demand(plan: Schedule, student: Size, span: Span, task: Int) ->
 }
 
 pub fn weeks(plan: Schedule, student: Size) -> List<Week> {
-  // The weeks follow each other from the project's start until its finish, and end on Sundays.
-  claim result.size > 0 and result[0].span.first == plan.project.start
+  // The weeks follow each other from the day when work resumes until the finish, and end on
+  // Sundays.
+  claim result.size > 0 and result[0].span.first == plan.project.resumes()
   claim every at in 1..result.size { result[at].span.first == result[at - 1].span.last + 1 }
   claim result[result.size - 1].span.last >= plan.finish
   claim every week in result {
@@ -38,7 +40,8 @@ pub fn weeks(plan: Schedule, student: Size) -> List<Week> {
         > work_between(plan.project.calendar, week.span.first, week.span.last))
   }
 
-  var span = Span { first: plan.project.start, last: week_of(plan.project.start).last }
+  resumes = plan.project.resumes()
+  var span = Span { first: resumes, last: week_of(resumes).last }
   var found: List<Week> = [tally(plan, student, span)]
   while span.last < plan.finish {
     invariant found.size > 0 and found[found.size - 1].span == span

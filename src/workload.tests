@@ -28,7 +28,7 @@ test "each week's load is the model's, and no day of work is left out" (sample: 
     number = model_day(week.span.first) / 7
     booked = days.filter(day => day / 7 == number)
     whole_week = List.filled_by(7, day => number * 7 + day)
-    available = whole_week.count(day => day >= slow.start and slow.is_working(day))
+    available = whole_week.count(day => day >= slow.resumes() and slow.is_working(day))
     expect week.is_overbooked() == (booked.size > available)
     expect has_overlap(plan, week) == (Set.of(booked).size < booked.size)
   }
