@@ -34,7 +34,7 @@ test "every chart gives the model's days, and its verdict" (sample: Sample) {
   }
 
   for chart in [bars, network, listing, ana, jose] {
-    expect chart.contains("UNREACHABLE") == slow.reviews.any(review => not review.is_made(worked))
+    expect chart.contains("UNREACHABLE") == slow.reviews.any(review => slow.misses(review))
   }
 }
 
@@ -62,11 +62,7 @@ test "every chart lists each presentation, with the chain to blame if it's misse
   for review in slow.reviews_by_day() {
     expect listed[next] == phrases.outlook(slow, review)
     chain = listed[next + 1..].split_where(line => line.starts_with("R"))[0]
-    expect if review.is_made(slow.worked_days()) {
-      chain.is_empty()
-    } else {
-      explains(slow, review, chain)
-    }
+    expect if slow.misses(review) { explains(slow, review, chain) } else { chain.is_empty() }
 
     next += 1 + chain.size
   }

@@ -82,6 +82,7 @@ fn task_card(plan: Schedule, at: Size) -> Card {
 
 fn presentation_card(plan: Schedule, event: Presentation) -> Card {
   var details: List<Text> = [wording.date(event.day)], standing = Standing.critical
+  if plan.project.is_past(event) { standing = :flexible }  // It no longer holds any task to a date.
   if presentations.verdict(plan, event) is :unreachable(miss) {
     details.push("unreachable before {wording.short_date(miss.ready)}")
     standing = :late

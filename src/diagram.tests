@@ -108,7 +108,7 @@ test "every box and arrow says what the model does" (sample: Sample) {
 
   for review in slow.reviews {
     var words = "◆ {review.title} {phrases.date(review.day)}", edge = Color.ink
-    if review.ready_day(slow.worked_days()) is some(ready) and ready > review.day {
+    if review.ready_day(slow.worked_days()) is some(ready) and slow.misses(review) {
       words += " unreachable before {phrases.short_date(ready)}"
       edge = :red
     }
@@ -116,7 +116,11 @@ test "every box and arrow says what the model does" (sample: Sample) {
     box = box_titled(boxes, "◆ {review.title}")
     expect box.words == words and box.edge == edge
     box.check_waits(slow, review.needs, review.waits)
-    box.check_colors(slow, timings, review.waits, review.day)
+    if slow.is_past(review) {
+      expect box.arrows.all(arrow => arrow.color == :muted)
+    } else {
+      box.check_colors(slow, timings, review.waits, review.day)
+    }
   }
 }
 

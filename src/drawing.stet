@@ -128,7 +128,7 @@ fn presentation_list(plan: Schedule) -> Figure {
   var list = Figure { width: 0, height: 0, shapes: [] }
   for event in plan.project.presentations {
     verdict = presentations.verdict(plan, event)
-    outlook = wording.outlook(event, verdict)
+    outlook = wording.outlook(plan.project, event, verdict)
     if verdict is :unreachable(miss) {
       list.add_line(outlook, Font { color: :red, is_bold: true })
       for step in wording.chain(plan, miss) { list.add_line(step, Font {}, indent: 16) }

@@ -172,6 +172,13 @@ pub fn Model.reviews_by_day(self) -> List<Review> { @reviews.sorted_by(review =>
 
 pub fn Model.resumes(self) -> Int { @status else @start }
 
+pub fn Model.is_past(self, review: Review) -> Bool { @status is some(day) and review.day < day }
+
+// Whether the review is still to come, and can't be made.
+pub fn Model.misses(self, review: Review) -> Bool {
+  not @is_past(review) and not review.is_made(@worked_days())
+}
+
 pub fn Model.is_in_recess(self, day: Int) -> Bool {
   @recesses.any(recess => recess.first <= day <= recess.last)
 }
@@ -238,8 +245,9 @@ fn Model.is_in_time(self, task: Int, first: Int, finish: Int) -> Bool {
     if day_after(@items[at].waits, ended) is some(ready) { ended[at] = @last_day(at, ready) }
   }
 
-  ended.values().all(end => end <= finish)
-    and not @reviews.any(review => day_after(review.waits, ended) is some(day) and day > review.day)
+  ended.values().all(end => end <= finish) and not @reviews.any(review => {
+    not @is_past(review) and day_after(review.waits, ended) is some(day) and day > review.day
+  })
 }
 
 fn day_after(waits: [Need], ended: Map<Int, Int>) -> Int? {
@@ -280,6 +288,14 @@ pub fn Model.spare_days(self, review: Review) -> Int {
 
 pub fn Review.is_made(self, worked: [List<Int>]) -> Bool {
   @waits.all(need => last_of(worked[need.pick]) + need.wait < @day)
+}
+
+// Returns the tasks that aren't over, with their waits, by the day before the review.
+pub fn Model.not_ready_for(self, review: Review) -> List<Int> {
+  worked = @worked_days()
+  @outline_order().filter(at => {
+    review.waits.any(need => need.pick == at and last_of(worked[at]) + need.wait > review.day - 1)
+  })
 }
 
 // Returns the prerequisites for which the task starts on the first working day after their wait.

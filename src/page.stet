@@ -35,7 +35,7 @@ fn presentation_list(plan: Schedule) -> Html {
   var parts = List<Html>()
   for event in plan.project.presentations {
     verdict = presentations.verdict(plan, event)
-    outlook = wording.outlook(event, verdict)
+    outlook = wording.outlook(plan.project, event, verdict)
     if verdict is :unreachable(miss) {
       steps: List<Html> = wording.chain(plan, miss).map(step => "<li>{step}</li>\n")
       parts.push("<p class='late'>{outlook}</p>\n<ul>{steps}</ul>\n")

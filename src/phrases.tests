@@ -46,6 +46,12 @@ pub fn timing_cells(timing: Timing) -> Text {
 pub fn outlook(slow: Model, review: Review) -> Text {
   heading = "{review.title}, {date(review.day)}:"
   ready = review.ready_day(slow.worked_days()) else return "{heading} no task is listed for it."
+  if slow.is_past(review) {
+    without = slow.not_ready_for(review).map(at => label(slow, at))
+    if without.is_empty() { return "{heading} past, with its work ready." }
+    return "{heading} past, without {without.join(", ")}."
+  }
+
   if ready > review.day {
     return "{heading} UNREACHABLE before {date(ready)}, because of this chain:"
   }

@@ -7,26 +7,57 @@ import ./schedule { Schedule }
 // as soon as work resumes to a prerequisite of the presentation.
 pub data Miss { ready: Day, chain: List<Link> }
 
-pub type Verdict = needs_nothing | reachable(spare_working_days: Int) | unreachable(Miss)
+// `without` has the tasks that weren't over in time, with their waits, in the outline's order.
+pub type Verdict =
+  | needs_nothing
+  | past(without: List<Size>)
+  | reachable(spare_working_days: Int)
+  | unreachable(Miss)
 
 pub fn verdict(plan: Schedule, event: Presentation) -> Verdict {
   require every link in event.after { link.from < plan.earliest.size }
   claim if succeeds {
     (result is :unreachable(_))
-      == any link in event.after { plan.earliest[link.from].last + link.wait >= event.day }
+      == (not plan.project.is_past(event)
+        and any link in event.after { plan.earliest[link.from].last + link.wait >= event.day })
   }
+
+  claim if succeeds {
+    (result is :past(_)) == (plan.project.is_past(event) and not event.after.is_empty())
+  }
+
+  claim if succeeds and result is :past(without) { went_without(plan, event, without) }
 
   claim if succeeds and result is :unreachable(miss) { is_to_blame(plan, event, miss) }
   claim if succeeds and result is :reachable(spare) { has_to_spare(plan, event, spare) }
   claim if succeeds { (result is :needs_nothing) == event.after.is_empty() }
 
   last = last_to_clear(plan, event.after) else return :needs_nothing
+  if plan.project.is_past(event) { return :past(not_ready_for(plan, event)) }
+
   ready = checked_day(clears_on(plan, last))
   if ready > event.day {
     return :unreachable(Miss { ready, chain: chain_to(plan, last) })
   }
 
   :reachable(days_to_spare(plan, event))
+}
+
+fn not_ready_for(plan: Schedule, event: Presentation) -> List<Size> {
+  require every link in event.after { link.from < plan.earliest.size }
+  claim went_without(plan, event, result)
+
+  missed = event.after.filter(link => clears_on(plan, link) > event.day)
+  missed.map(link => link.from).sorted_by(at => plan.project.tasks[at].item)
+}
+
+// These are just the presentation's tasks that weren't over, with their waits, by the day before.
+pub spec fn went_without(plan: Schedule, event: Presentation, tasks: [Size]) -> Bool {
+  every at: Size {
+    tasks.has(at) == any link in event.after {
+      link.from == at and plan.earliest[at].last + link.wait >= event.day
+    }
+  }
 }
 
 // Returns the working days that any one task can lose without missing the presentation. That isn't
@@ -60,7 +91,8 @@ pub spec fn has_to_spare(plan: Schedule, event: Presentation, spare: Int) -> Boo
 // presentation, and no sooner than anything else that the presentation needs.
 pub spec fn is_to_blame(plan: Schedule, event: Presentation, miss: Miss) -> Bool {
   last = miss.chain.last() else return false
-  is_unbroken(plan, miss.chain)
+  not plan.project.is_past(event)
+    and is_unbroken(plan, miss.chain)
     and starts_at_once(plan, miss.chain[0].from, plan.project.resumes())
     and event.after.has(last)
     and miss.ready == plan.earliest[last.from].last + last.wait + 1

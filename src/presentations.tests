@@ -52,13 +52,14 @@ test "the verdict is the model's, and every task to blame is marked late" (sampl
   slow = Model(sample)
   plan = schedule_from(slow.outline())
   worked = slow.worked_days()
-  expect plan.slack.any(slack => slack < 0)
-    == slow.reviews.any(review => not review.is_made(worked))
+  expect plan.slack.any(slack => slack < 0) == slow.reviews.any(review => slow.misses(review))
   for at, review in slow.reviews_by_day() {
     found = verdict(plan, plan.project.presentations[at])
-    expect (found is :unreachable(_)) == not review.is_made(worked)
+    expect (found is :unreachable(_)) == slow.misses(review)
     if found is :unreachable(miss) { expect miss.chain.all(link => plan.slack[link.from] < 0) }
-    if review.ready_day(worked) is some(ready) and ready <= review.day {
+    if review.ready_day(worked) is some(ready)
+        and ready <= review.day
+        and not slow.is_past(review) {
       expect found == :reachable(slow.spare_days(review))
     }
   }
@@ -72,4 +73,13 @@ test "any task can lose a presentation's days to spare, and some task no more" (
     expect slow.tasks().all(task => review.is_made(slow.worked_days(task, spare)))
     expect slow.tasks().any(task => not review.is_made(slow.worked_days(task, spare + 1)))
   }
+}
+
+test "a presentation is a deadline on the status date, and no longer on the day after" {
+  lines = "- A | work: 2d\npresentation: Demo | on: 2027-03-03 | after: A\nstatus: 2027-03-0"
+  expect is_any_unreachable(schedule_of("{lines}3"))
+
+  plan = schedule_of("{lines}4")
+  expect verdict(plan, plan.project.presentations[0]) == :past([0])
+  expect not is_any_unreachable(plan) and plan.latest == plan.earliest
 }

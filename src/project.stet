@@ -60,6 +60,13 @@ pub data Project {
 // Returns the day from which the work that's left is planned.
 pub fn Project.resumes(self) -> Day { @status else @start }
 
+// A presentation that's past is no longer a deadline.
+pub fn Project.is_past(self, event: Presentation) -> Bool {
+  claim result == (@status is not none and event.day < @resumes())
+
+  @status is some(day) and event.day < day
+}
+
 pub fn Task.label(self) -> Text { "{@number} {@title}" }
 
 pub fn slug_of(name: Str) -> Text {

@@ -52,7 +52,7 @@ pub spec fn is_in_time(after: [Link], next: Int, at: Int, day: Int) -> Bool {
   every link in after { link.from != at or day + link.wait < next }
 }
 
-// Ending the task on this day delays neither the finish, nor one of the events, nor another task.
+// Ending the task on this day delays neither the finish, nor an event to come, nor another task.
 pub spec fn may_end(
   project: Project,
   events: [Presentation],
@@ -62,7 +62,9 @@ pub spec fn may_end(
   day: Int,
 ) -> Bool {
   day <= finish
-    and (every event in events { is_in_time(event.after, event.day, at, day) })
+    and (every event in events {
+      project.is_past(event) or is_in_time(event.after, event.day, at, day)
+    })
     and every next, task in project.tasks { is_in_time(task.after, spans[next].first, at, day) }
 }
 
@@ -222,19 +224,22 @@ fn latest_spans(project: Project, events: [Presentation], finish: Day) -> List<S
   spans
 }
 
-// Returns the day by which each task has to end, going only by the finish and the events.
+// Returns the day by which each task has to end, going only by the finish and the events to come.
 fn due_days(project: Project, events: [Presentation], finish: Day) -> List<Int> {
   claim result.size == project.tasks.size
   claim every task in 0..result.size {
     every day: Day {
       (day <= result[task])
-        == (day <= finish
-          and every event in events { is_in_time(event.after, event.day, task, day) })
+        == (day <= finish and every event in events {
+          project.is_past(event) or is_in_time(event.after, event.day, task, day)
+        })
     }
   }
 
   var due = List.filled(project.tasks.size, Int(finish))
-  for event in events { tighten(edit due, event.after, event.day) }
+  for event in events {
+    if not project.is_past(event) { tighten(edit due, event.after, event.day) }
+  }
 
   due
 }
@@ -277,7 +282,8 @@ pub proof fn deadlines_can_be_met(plan: Schedule) {
 
 pub spec fn makes_every_presentation(plan: Schedule) -> Bool {
   every event in plan.project.presentations {
-    every link in event.after { plan.earliest[link.from].last + link.wait < event.day }
+    plan.project.is_past(event)
+      or every link in event.after { plan.earliest[link.from].last + link.wait < event.day }
   }
 }
 

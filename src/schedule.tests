@@ -78,9 +78,8 @@ test "every task and summary has the model's days and slack, even if it's late" 
 
 test "a task can slip by its slack without harm, and not a day more" (sample: Sample) {
   // A review that's missed anyway would hide any harm, so it's called off.
-  var on_time = Model(sample)
-  worked = on_time.worked_days()
-  on_time.reviews.retain(review => review.is_made(worked))
+  slow = Model(sample)
+  on_time = Model { ..slow, reviews: slow.reviews.filter(review => not slow.misses(review)) }
 
   plan = schedule_from(on_time.outline())
   expect not plan.critical_chain().is_empty()
@@ -98,7 +97,7 @@ test "a task can slip by its slack without harm, and not a day more" (sample: Sa
 
 fn is_harmless(slow: Model, idler: Int, idle: Int) -> Bool {
   slipped = slow.worked_days(idler, idle)
-  slow.reviews.all(review => review.is_made(slipped))
+  slow.reviews.all(review => slow.is_past(review) or review.is_made(slipped))
     and model.finish_of(slipped) == model.finish_of(slow.worked_days())
 }
 

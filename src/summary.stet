@@ -24,7 +24,7 @@ pub fn render(plan: Schedule) -> Text {
   if not plan.project.presentations.is_empty() { lines.push("") }
   for event in plan.project.presentations {
     verdict = presentations.verdict(plan, event)
-    lines.push(wording.outlook(event, verdict))
+    lines.push(wording.outlook(plan.project, event, verdict))
     if verdict is :unreachable(miss) { lines += indented(wording.chain(plan, miss)) }
   }
 

@@ -131,7 +131,7 @@ fn Seen.check_item(self, shapes: [Shape], slow: Model, at: Int, timing: Timing) 
 
 fn Seen.check_review(self, shapes: [Shape], slow: Model, review: Review) {
   var detail = phrases.date(review.day), expected: List<(Int, Color?)> = [(review.day, :ink)]
-  if review.ready_day(slow.worked_days()) is some(ready) and ready > review.day {
+  if review.ready_day(slow.worked_days()) is some(ready) and slow.misses(review) {
     detail += " · unreachable before {phrases.short_date(ready)}"
     expected = [(ready, :paper), (review.day, :red)]
     overrun = shapes.filter(shape => shape.kind is :rectangle)

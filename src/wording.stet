@@ -43,9 +43,11 @@ pub fn extent(plan: Schedule) -> Text {
   "Starts {date(plan.project.start)}, earliest finish {date(plan.finish)}"
 }
 
-pub fn outlook(event: Presentation, verdict: Verdict) -> Text {
+pub fn outlook(project: Project, event: Presentation, verdict: Verdict) -> Text {
   outcome = match verdict {
     :needs_nothing => "no task is listed for it."
+    :past([]) => "past, with its work ready."
+    :past(without) => "past, without {without.map(at => project.tasks[at].label()).join(", ")}."
     :reachable(spare) =>
       "reachable, with {spare.with_noun("working day", "working days")} to spare."
     :unreachable(miss) => "UNREACHABLE before {date(miss.ready)}, because of this chain:"
