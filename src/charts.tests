@@ -78,8 +78,8 @@ test "every chart lists each presentation, with the chain to blame if it's misse
   }
 }
 
-// Whether these lines lead back from the review to a task that waits for nothing, always by a wait
-// that ends last. There may be several such chains, and any will do.
+// Whether these lines lead back from the review to the first task that ends a trail, always by
+// a wait that ends last. There may be several such chains, and any will do.
 fn explains(slow: Model, review: Review, chain: [Text]) -> Bool {
   timings = slow.timings()
   var waits = copy review.waits
@@ -89,11 +89,11 @@ fn explains(slow: Model, review: Review, chain: [Text]) -> Bool {
     end = waits.map(need => timings[need.pick].earliest.last + need.wait).max() else return false
     wait = end - days.last
 
-    var expected = "{phrases.label(slow, at)}: {phrases.days(slow.items[at].work)}"
-    expected += ", {phrases.short_dates(days)}"
+    work = if slow.is_done(at) { "done" } else { phrases.days(slow.items[at].work) }
+    var expected = "{phrases.label(slow, at)}: {work}, {phrases.short_dates(days)}"
     if wait > 0 { expected += ", then a wait of {phrases.days(wait)}" }
     if line != expected or not waits.has(model.Need { pick: at, wait }) { return false }
-    waits = slow.items[at].waits
+    waits = if slow.ends_trail(at, timings) { [] } else { slow.items[at].waits }
   }
 
   waits.is_empty()

@@ -127,7 +127,7 @@ fn worth_drawing(project: Project, after: [Link]) -> List<Link> {
 // wait is over, or the wait has to begin before the source could work another day.
 fn arrow_color(plan: Schedule, link: Link, card: Card) -> Color {
   source = plan.task_timing(link.from)
-  if source.standing() is :flexible or card.standing is :flexible { return :muted }
+  if not source.standing().cannot_slip() or not card.standing.cannot_slip() { return :muted }
 
   days = plan.project.calendar
   ends = source.earliest.last
@@ -161,6 +161,7 @@ table colors(standing: Standing, is_presentation: Bool) -> (Color, Color) {
   _         | true  => (:ink, :paper)
   :critical | false => (:amber, :pale_amber)
   :flexible | false => (:blue, :pale_blue)
+  :done     | false => (:green, :pale_green)
 }
 
 fn Band.bottom(self) -> Int { @top + @height }
@@ -185,7 +186,7 @@ fn Board.box(self, at: Size) -> Html {
   band = @bands[position.layer]
   (edge, inside) = colors(card.standing, card.is_presentation)
   radius = if card.is_presentation { 16 } else { 3 }
-  thickness = if card.standing is :flexible { 1 } else { 2 }
+  thickness = if card.standing.cannot_slip() { 2 } else { 1 }
   var shapes: List<Html> = [
     """
       <rect width='{card.width()}' height='{band.height}' rx='{radius}' fill='{inside.code}'

@@ -161,8 +161,8 @@ fn SeenBox.check_colors(self, slow: Model, timings: [Timing], waits: [Need], beg
     }
 
     would_delay = model.last_of(slow.worked_days(need.pick, 1)[need.pick]) + need.wait >= begins
-    is_tight = source.slack <= 0 and @edge != :blue and (holds_up or would_delay)
-    color: Color = if source.slack < 0 and @edge == :red { :red } else { :amber }
+    is_tight = source.cannot_slip() and @edge != :blue and (holds_up or would_delay)
+    color: Color = if source.is_late() and @edge == :red { :red } else { :amber }
     expect arrow.color == if is_tight { color } else { :muted }
   }
 }

@@ -19,12 +19,15 @@ pub table Color | code: Literal {
   pale_amber    | "#fef3dc"
   red           | "#c0212f"
   pale_red      | "#fde8ea"
+  green         | "#2f855a"
+  pale_green    | "#e6f4ec"
 }
 
 pub table color_of(standing: Standing) -> Color {
   :late     => :red
   :critical => :amber
   :flexible => :blue
+  :done     => :green
 }
 
 pub data Font { size: Int = 12, color: Color = :ink, is_bold: Bool = false }

@@ -1,25 +1,26 @@
-// The tasks that lead up to the chain that can't slip. They have slack, as when a wait ends on a
-// blocked day, but they still decide when the chain starts.
+// The tasks that lead up to the chain that can't slip. They're done, or have slack, as when a wait
+// ends on a blocked day, but they still decide when the chain starts.
 import ./calendar { Day, works_on }
-import ./presentations { holds_up }
-import ./schedule { Schedule }
+import ./presentations { holds_up, starts_at_once }
+import ./schedule { Schedule, is_in_chain }
 
-// Returns the tasks with slack that hold up a task in the chain, or another of these.
+// Returns the tasks outside the chain that hold up a task in it, or another of these.
 pub fn tasks(plan: Schedule) -> List<Size> {
   claim every at in 0..plan.slack.size {
     result.has(at)
-      == (plan.slack[at] > 0 and any next in 0..plan.slack.size {
-        (plan.slack[next] <= 0 or result.has(next)) and is_held_up_by(plan, next, at)
+      == (not is_in_chain(plan, at) and any next in 0..plan.slack.size {
+        (is_in_chain(plan, next) or result.has(next)) and is_held_up_by(plan, next, at)
       })
   }
 
   // A task comes after its prerequisites, so going backward settles each one before its turn.
-  var is_listed = plan.slack.map(slack => slack <= 0)
+  in_chain = List.filled_by(plan.slack.size, at => plan.task_timing(at).standing().cannot_slip())
+  var is_listed = copy in_chain
   for next in reverse 0..is_listed.size {
     invariant is_listed.size == plan.slack.size
     invariant every at in 0..is_listed.size {
       is_listed[at]
-        == (plan.slack[at] <= 0
+        == (is_in_chain(plan, at)
           or any done in next..is_listed.size { is_listed[done] and is_held_up_by(plan, done, at) })
     }
 
@@ -42,7 +43,7 @@ pub fn tasks(plan: Schedule) -> List<Size> {
     prove every at in next..is_listed.size { is_listed[at] == before[at] }
   }
 
-  plan.in_listing_order().filter(at => is_listed[at] and plan.slack[at] > 0)
+  plan.in_listing_order().filter(at => is_listed[at] and not in_chain[at])
 }
 
 spec fn is_held_up_by(plan: Schedule, task: Int, before: Int) -> Bool {
@@ -54,8 +55,10 @@ fn holders(plan: Schedule, task: Size) -> List<Size> {
   require task < plan.earliest.size
   claim every at: Size { result.has(at) == is_held_up_by(plan, task, at) }
 
+  if not presentations.is_held_up(plan, task) { return [] }
+
   var idle_since: Day = plan.earliest[task].first
-  while idle_since > plan.project.start and not plan.project.calendar.is_working(idle_since - 1) {
+  while not plan.project.calendar.is_working(idle_since - 1) {
     invariant every day in idle_since..plan.earliest[task].first {
       not works_on(plan.project.calendar, day)
     }
@@ -67,21 +70,22 @@ fn holders(plan: Schedule, task: Size) -> List<Size> {
   after.filter(link => presentations.clears_on(plan, link) >= idle_since).map(link => link.from)
 }
 
-// The trail never goes cold: a task in either list has no prerequisites, or is held up by another
-// that's listed. That one has a lower index, so following them comes to an end.
+// The trail never goes cold: a task in either list has started by the first working day on which
+// work resumes, or is held up by another that's listed. That one has a lower index, so following
+// them comes to an end.
 pub proof fn trail_leads_back(plan: Schedule, task: Size) {
   require task < plan.slack.size, plan.critical_chain().has(task) or tasks(plan).has(task)
-  claim plan.project.tasks[task].after.is_empty() or any before in 0..task {
+  claim starts_at_once(plan, task, plan.project.resumes()) or any before in 0..task {
     is_held_up_by(plan, task, before)
       and (plan.critical_chain().has(before) or tasks(plan).has(before))
   }
 
-  if not plan.project.tasks[task].after.is_empty() { is_held_up(plan, task) }
+  if not starts_at_once(plan, task, plan.project.resumes()) { has_holder(plan, task) }
 }
 
 // Whichever prerequisite is over last holds a task up.
-proof fn is_held_up(plan: Schedule, task: Size) {
-  require task < plan.earliest.size, not plan.project.tasks[task].after.is_empty()
+proof fn has_holder(plan: Schedule, task: Size) {
+  require task < plan.earliest.size, not starts_at_once(plan, task, plan.project.resumes())
   claim any before in 0..task { is_held_up_by(plan, task, before) }
 
   after = plan.project.tasks[task].after

@@ -26,6 +26,7 @@ pub table Workweek | days: [Int]           | line: Str {
 
 // A task or a summary. `needs` and `named_owners` are what its own line says, and `tasks` has the
 // tasks at or below it. Only a task has `work`, `owners` and `waits`, which are all for tasks.
+// `done` has the dates that its line reports.
 pub data Item {
   title: Text,
   parent: Int?,
@@ -37,12 +38,15 @@ pub data Item {
   work: Int = 0,
   owners: List<Text> = [],
   waits: List<Need> = [],
+  done: Ends? = none,
 }
 
 pub data Review { title: Text, day: Int, needs: List<Need>, waits: List<Need> }
 
 pub data Ends { first: Int, last: Int }
-pub data Timing { earliest: Ends, latest: Ends, slack: Int }
+
+// What's done has no slack.
+pub data Timing { earliest: Ends, latest: Ends, slack: Int? }
 
 // One week of a student's. `booked` has a task and a day for each day of work.
 pub data Load { week: Ends, available: Int, booked: List<(Int, Int)> }
@@ -80,7 +84,7 @@ pub fn Model.new(sample: Sample) -> Model {
   }
 
   for task in model.tasks() { model.inherit(task) }
-  if sample.is_update { model.status = model.start + rng.below(60) }
+  if sample.is_update { model.add_progress(edit rng) }
   for _ in 0..rng.below(4) { model.add_review(edit rng) }
   model
 }
@@ -123,6 +127,25 @@ fn Model.inherit(edit self, task: Int) {
   }
 }
 
+// Teams range from having done little to having done all that they could. What they report has
+// nothing to do with the plan, or with which days are blocked.
+fn Model.add_progress(edit self, edit rng: random.Rng) {
+  status = @start + rng.below(60)
+  diligence = 1 + rng.below(4)
+  @status = status
+  var ended = Map<Int, Int>()
+  for at in @tasks() {
+    waits = @items[at].waits
+    if not waits.all(need => ended.has(need.pick)) or rng.below(4) >= diligence { continue }
+    first = (day_after(waits, ended) else @start) + some_days(edit rng)
+    last = first + some_days(edit rng)
+    if last < status {
+      @items[at].done = Ends { first, last }
+      ended[at] = last
+    }
+  }
+}
+
 // A review is near the day when it's ready, so that about half are missed, some by a single day.
 fn Model.add_review(edit self, edit rng: random.Rng) {
   needs = @some_needs(edit rng, @items.size)
@@ -147,6 +170,10 @@ pub fn longest(waits: [Need]) -> List<Need> {
 fn Model.indexes(self) -> List<Int> { List.filled_by(@items.size, at => Int(at)) }
 
 pub fn Model.tasks(self) -> List<Int> { @indexes().filter(at => not @items[at].is_summary) }
+
+pub fn Model.is_done(self, task: Int) -> Bool { @items[task].done is not none }
+
+pub fn Model.unfinished(self) -> List<Int> { @tasks().filter(at => not @is_done(at)) }
 
 // Returns the item, and then each summary above it.
 pub fn Model.lineage(self, at: Int) -> List<Int> {
@@ -188,10 +215,17 @@ pub fn Model.is_working(self, day: Int) -> Bool {
   @workweek.days.has(day.floor_mod(7)) and not @is_in_recess(day)
 }
 
-// Returns the days on which each task is worked. Task `idler` wastes its first `idle` chances.
+// Returns the days on which each task is worked. Reported days count here, even if they're
+// blocked. Task `idler` wastes its first `idle` chances.
 pub fn Model.worked_days(self, idler: Int = 0, idle: Int = 0) -> List<List<Int>> {
   tasks = @tasks()
   var worked = List.filled(@items.size, List<Int>()), ended = Map<Int, Int>()
+  for at in tasks {
+    days = @items[at].done else continue
+    worked[at] = days_in(days)
+    ended[at] = days.last
+  }
+
   var wasted = 0, day = @resumes()
   while ended.size < tasks.size {
     for at in tasks {
@@ -215,7 +249,7 @@ pub fn Model.timings(self) -> List<Timing> {
   worked = @worked_days()
   finish = finish_of(worked)
   var latest = copy worked, slack = List.filled(@items.size, 0)
-  for at in @tasks() {
+  for at in @unfinished() {
     var first = worked[at][0]
     while @is_in_time(at, first, finish) {
       first = @next_working_day(first, 1)
@@ -233,9 +267,13 @@ pub fn Model.timings(self) -> List<Timing> {
   @items.map(item => Timing {
     earliest: ends_of(item.tasks.flat_map(at => worked[at])),
     latest: ends_of(item.tasks.flat_map(at => latest[at])),
-    slack: ends_of(item.tasks.map(at => slack[at])).first,
+    slack: item.tasks.filter(at => not @is_done(at)).map(at => slack[at]).min(),
   })
 }
+
+pub fn Timing.cannot_slip(self) -> Bool { @slack is some(days) and days <= 0 }
+
+pub fn Timing.is_late(self) -> Bool { @slack is some(days) and days < 0 }
 
 // Whether the finish and the reviews are met if this task begins on `first`, and nothing else holds
 // up the tasks that follow it. So it doesn't matter whether another chain misses a review.
@@ -270,6 +308,10 @@ fn ends_of(days: [Int]) -> Ends {
   Ends { first: days.min() else panic("a task takes a day"), last: last_of(days) }
 }
 
+pub fn days_in(ends: Ends) -> List<Int> {
+  List.filled_by(ends.last - ends.first + 1, passed => ends.first + passed)
+}
+
 pub fn last_of(days: [Int]) -> Int { days.max() else panic("a task takes a day") }
 
 pub fn finish_of(worked: [List<Int>]) -> Int { last_of(worked.flat_map(days => days)) }
@@ -279,8 +321,10 @@ pub fn Review.ready_day(self, worked: [List<Int>]) -> Int? {
   @waits.map(need => last_of(worked[need.pick]) + need.wait + 1).max()
 }
 
-// Returns the most days that any one task can waste with the review still made.
-pub fn Model.spare_days(self, review: Review) -> Int {
+// Returns the most days that any one task can waste with the review still made, or none if it
+// waits for no work that's left.
+pub fn Model.spare_days(self, review: Review) -> Int? {
+  if review.waits.all(need => @is_done(need.pick)) { return none }
   var spare = 0
   while @tasks().all(task => review.is_made(@worked_days(task, spare + 1))) { spare += 1 }
   spare
@@ -298,8 +342,15 @@ pub fn Model.not_ready_for(self, review: Review) -> List<Int> {
   })
 }
 
+// Whether the lists go back no further than this task.
+pub fn Model.ends_trail(self, task: Int, timings: [Timing]) -> Bool {
+  status = @status else return @items[task].waits.is_empty()
+  @is_done(task) or timings[task].earliest.first == @next_working_day(status - 1, 1)
+}
+
 // Returns the prerequisites for which the task starts on the first working day after their wait.
 pub fn Model.holders(self, task: Int, timings: [Timing]) -> List<Int> {
+  if @ends_trail(task, timings) { return [] }
   holding = @items[task].waits.filter(need => {
     over = timings[need.pick].earliest.last + need.wait
     @next_working_day(over, 1) == timings[task].earliest.first
@@ -308,24 +359,24 @@ pub fn Model.holders(self, task: Int, timings: [Timing]) -> List<Int> {
   holding.map(need => need.pick)
 }
 
-// Returns each task with slack that holds up one in the chain, or one that's been found already.
+// Returns each task outside the chain that holds up one in it, or one that's been found already.
 pub fn Model.lead_up(self) -> List<Int> {
   timings = @timings()
-  chain = @tasks().filter(at => timings[at].slack <= 0)
+  chain = @tasks().filter(at => timings[at].cannot_slip())
   var found = List<Int>()
   loop {
     holding = (chain + found).flat_map(task => @holders(task, timings))
-    next = holding.first_where(at => timings[at].slack > 0 and not found.has(at)) else return found
+    next = holding.first_where(at => not chain.has(at) and not found.has(at)) else return found
     found.push(next)
   }
 }
 
-// Returns a load for each week from the day when work resumes to the finish.
+// Returns a load for each week from the day when work resumes to the finish, if that's later.
 pub fn Model.loads(self, student: Str) -> List<Load> {
   worked = @worked_days()
   owned = @tasks().filter(at => @items[at].owners.has(student))
   var loads = List<Load>()
-  for day in @resumes()..(finish_of(worked) + 1).round_up(7) {
+  for day in @resumes()..(max(finish_of(worked), @resumes()) + 1).round_up(7) {
     if day == @resumes() or day % 7 == 0 {
       loads.push(Load { week: Ends { first: day, last: day }, available: 0, booked: [] })
     }
@@ -371,6 +422,11 @@ fn Model.item_line(self, at: Int) -> Text {
   var line = "{"  ".repeat(@lineage(at).size - 1)}- {item.title}{@after_detail(item.needs)}"
   if not item.is_summary { line += " | work: {item.work}d" }
   if not item.named_owners.is_empty() { line += " | owner: {item.named_owners.join(", ")}" }
+  if item.done is some(days) {
+    line += " | done: {date(days.first)}"
+    if days.last > days.first { line += " to {date(days.last)}" }
+  }
+
   if item.has_id { line += " | id: Ítem {at}" }
   line
 }

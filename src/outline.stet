@@ -1,6 +1,7 @@
 // Reads the text of an outline. The names in it are left for the project module to look up.
 import unicode
 import ./calendar { Break, Calendar, Day, DayCount, Span, Work }
+import ./progress { Progress }
 
 // Something that the outline's author has to mend.
 pub data Mistake { line: Int?, message: Text }
@@ -17,6 +18,7 @@ pub data Item {
   work: Work?,
   owners: List<Text>,
   after: List<Prerequisite>,
+  progress: Progress,
 }
 
 pub data Event { line: Int, title: Text, day: Day, after: List<Prerequisite> }
@@ -45,7 +47,7 @@ table Keyword  | repeats: Bool | details: Str {
   presentation | true          | "on after"
 }
 
-const task_details = "work owner after id"
+const task_details = "work owner after id done"
 
 // A mistake whose line number isn't known yet.
 type BadLine { message: Text }
@@ -131,6 +133,7 @@ fn Reader.add_item(edit self, line: Int, indent: Str, fields: Fields) {
     work: if fields.details.get("work") is some(text) { parse_work(text) } else { none },
     owners: fields.list("owner"),
     after: fields.prerequisites(),
+    progress: fields.progress(),
   })
 }
 
@@ -200,6 +203,10 @@ fn Fields.list(self, key: Str) -> List<Text> {
 
 fn Fields.prerequisites(self) -> List<Prerequisite> {
   @list("after").map(text => parse_prerequisite(text))
+}
+
+fn Fields.progress(self) -> Progress {
+  if @details.get("done") is some(text) { :done(parse_span(text)) } else { :not_begun }
 }
 
 fn parse_list(text: Str) -> List<Text> {

@@ -39,6 +39,7 @@ test "reads every kind of line" {
         Prerequisite { text: "Dig + 7d", name: "Dig", wait: 7 },
         Prerequisite { text: "Learn C++", name: "Learn C++", wait: 0 },
       ],
+      progress: :not_begun,
     },
   ]
 }
@@ -71,7 +72,7 @@ test "a mistake is reported with its line" {
   expect complaint("\nDig | work: 1 day").starts_with("2: a line starts with '-' for a task")
   expect complaint("- | work: 1 day") == "1: a name or a value is missing"
   expect complaint("- A | afer: B")
-    == "1: 'afer: B' isn't a detail of this line, which can have work: owner: after: id:"
+    == "1: 'afer: B' isn't a detail of this line, which can have work: owner: after: id: done:"
   expect complaint("- A | after: B | after: C") == "1: 'after:' is given twice"
   expect complaint("- A | after:") == "1: 'after:' needs a value"
   expect complaint("- A | owner: Ana,") == "1: 'Ana,' has a comma too many"

@@ -22,7 +22,8 @@ pub fn days(count: Int) -> Text {
   if count == 1 { "1 day" } else { "{count} days" }
 }
 
-pub fn slack(count: Int) -> Text {
+pub fn slack(spare: Int?) -> Text {
+  count = spare else return "done"
   if count > 0 { return "can slip {days(count)}" }
   if count < 0 { "{days(-count)} late" } else { "can't slip" }
 }
@@ -56,6 +57,6 @@ pub fn outlook(slow: Model, review: Review) -> Text {
     return "{heading} UNREACHABLE before {date(ready)}, because of this chain:"
   }
 
-  spare = days(slow.spare_days(review)).replace(" ", " working ")
-  "{heading} reachable, with {spare} to spare."
+  spare = slow.spare_days(review) else return "{heading} reachable, with all its work done."
+  "{heading} reachable, with {days(spare).replace(" ", " working ")} to spare."
 }

@@ -83,6 +83,7 @@ pub fn Shape.right(self) -> Int { @x + @width }
 pub fn Shape.bottom(self) -> Int { @y + @height }
 
 // The color that the legend gives to a task with this slack.
-pub fn slack_color(slack: Int) -> Color {
-  if slack > 0 { :blue } else if slack < 0 { :red } else { :amber }
+pub fn slack_color(slack: Int?) -> Color {
+  days = slack else return :green
+  if days > 0 { :blue } else if days < 0 { :red } else { :amber }
 }

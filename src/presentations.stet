@@ -1,16 +1,17 @@
 // Whether the work for a presentation can be ready, and if not, which chain of tasks is to blame.
 import ./calendar { Day, checked_day, slack_between, works_on }
 import ./project { Link, Presentation }
-import ./schedule { Schedule }
+import ./schedule { Schedule, is_late }
 
-// `ready` is the first day on which the team could present. `chain` leads from a task that starts
-// as soon as work resumes to a prerequisite of the presentation.
+// `ready` is the first day on which the team could present. `chain` leads from a task that nothing
+// holds up to a prerequisite of the presentation.
 pub data Miss { ready: Day, chain: List<Link> }
 
 // `without` has the tasks that weren't over in time, with their waits, in the outline's order.
 pub type Verdict =
   | needs_nothing
   | past(without: List<Size>)
+  | all_done
   | reachable(spare_working_days: Int)
   | unreachable(Miss)
 
@@ -30,6 +31,10 @@ pub fn verdict(plan: Schedule, event: Presentation) -> Verdict {
 
   claim if succeeds and result is :unreachable(miss) { is_to_blame(plan, event, miss) }
   claim if succeeds and result is :reachable(spare) { has_to_spare(plan, event, spare) }
+  claim if succeeds and result is :all_done | :reachable(_) {
+    (result is :all_done) == every link in event.after { plan.project.tasks[link.from].is_done() }
+  }
+
   claim if succeeds { (result is :needs_nothing) == event.after.is_empty() }
 
   last = last_to_clear(plan, event.after) else return :needs_nothing
@@ -40,6 +45,7 @@ pub fn verdict(plan: Schedule, event: Presentation) -> Verdict {
     return :unreachable(Miss { ready, chain: chain_to(plan, last) })
   }
 
+  if event.after.all(link => plan.project.tasks[link.from].is_done()) { return :all_done }
   :reachable(days_to_spare(plan, event))
 }
 
@@ -67,21 +73,24 @@ fn days_to_spare(plan: Schedule, event: Presentation) -> Int {
 
   days = plan.project.calendar
   latest = plan.latest_for(event)
-  needed = plan.in_start_order().filter(at => latest[at].last < event.day)
+  needed = plan.in_start_order()
+    .filter(at => latest[at].last < event.day and not plan.project.tasks[at].is_done())
   slacks = needed.map(at => days.working_distance(plan.earliest[at].first, latest[at].first))
-  slacks.min() else panic("the presentation waits for a task")
+  slacks.min() else panic("the presentation waits for an unfinished task")
 }
 
-// With this presentation as the only deadline, `spare` is the least slack of the tasks that have to
-// end before it.
+// With this presentation as the only deadline, `spare` is the least slack of the unfinished tasks
+// that have to end before it.
 pub spec fn has_to_spare(plan: Schedule, event: Presentation, spare: Int) -> Bool {
   days = plan.project.calendar
   plan.latest_for(event) returns latest
     and (any at, span in latest {
-      span.last < event.day and spare == slack_between(days, plan.earliest[at].first, span.first)
+      span.last < event.day
+        and not plan.project.tasks[at].is_done()
+        and spare == slack_between(days, plan.earliest[at].first, span.first)
     })
     and every at, span in latest {
-      if span.last < event.day {
+      if span.last < event.day and not plan.project.tasks[at].is_done() {
         spare <= slack_between(days, plan.earliest[at].first, span.first)
       }
     }
@@ -108,11 +117,23 @@ pub spec fn is_unbroken(plan: Schedule, chain: [Link]) -> Bool {
 
 pub spec fn holds_up(plan: Schedule, link: Link, task: Int) -> Bool {
   plan.project.tasks[task].after.has(link)
+    and not starts_at_once(plan, task, plan.project.resumes())
     and starts_at_once(plan, task, plan.earliest[link.from].last + link.wait + 1)
 }
 
 pub spec fn starts_at_once(plan: Schedule, task: Int, ready: Int) -> Bool {
   every day in ready..plan.earliest[task].first { not works_on(plan.project.calendar, day) }
+}
+
+// Nothing holds up a task that has started already, or starts as soon as work resumes.
+pub fn is_held_up(plan: Schedule, task: Size) -> Bool {
+  claim result == not starts_at_once(plan, task, plan.project.resumes())
+
+  for day in plan.project.resumes()..plan.earliest[task].first {
+    if plan.project.calendar.is_working(day) { return true }
+  }
+
+  false
 }
 
 // Returns the first day after a prerequisite and its wait.
@@ -132,11 +153,12 @@ fn chain_to(plan: Schedule, last: Link) -> List<Link> {
   claim starts_at_once(plan, result[0].from, plan.project.resumes())
 
   var chain: List<Link> = [last]
-  loop {
-    task = chain[0].from
-    before = last_to_clear(plan, plan.project.tasks[task].after) else return chain
-    chain.insert(0, before)
+  while is_held_up(plan, chain[0].from) {
+    after = plan.project.tasks[chain[0].from].after
+    chain.insert(0, last_to_clear(plan, after) else panic("only a prerequisite holds a task up"))
   }
+
+  chain
 }
 
 pub fn is_any_unreachable(plan: Schedule) -> Bool {
@@ -148,19 +170,24 @@ pub fn is_any_unreachable(plan: Schedule) -> Bool {
 // No task is blamed for a presentation and yet shown as being in time.
 pub proof fn blamed_tasks_are_late(plan: Schedule, event: Presentation, miss: Miss) {
   require plan.project.presentations.has(event), is_to_blame(plan, event, miss)
-  claim every link in miss.chain { plan.slack[link.from] < 0 }
+  claim every link in miss.chain { is_late_or_done(plan, link.from) }
 
-  prove every at in 0..miss.chain.size { plan.slack[miss.chain[at].from] < 0 } by {
+  prove every at in 0..miss.chain.size { is_late_or_done(plan, miss.chain[at].from) } by {
     step_is_late(plan, event, miss, at)
   }
+}
+
+pub spec fn is_late_or_done(plan: Schedule, task: Int) -> Bool {
+  is_late(plan, task) or plan.project.tasks[task].is_done()
 }
 
 proof fn step_is_late(plan: Schedule, event: Presentation, miss: Miss, at: Int) {
   require plan.project.presentations.has(event), is_to_blame(plan, event, miss)
   require 0 <= at < miss.chain.size
   decreases miss.chain.size - at
-  claim plan.slack[miss.chain[at].from] < 0
+  claim is_late_or_done(plan, miss.chain[at].from)
 
   if at + 1 < miss.chain.size { step_is_late(plan, event, miss, at + 1) }
-  schedule.missed_deadline_is_late(plan, miss.chain[at].from)
+  task = miss.chain[at].from
+  if not plan.project.tasks[task].is_done() { schedule.missed_deadline_is_late(plan, task) }
 }

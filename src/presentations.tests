@@ -48,19 +48,28 @@ test "the chain follows the wait, and not the prerequisite that ends last" {
   expect miss.chain.map(link => "{link.from}+{link.wait}") == ["0+7", "2+0"]
 }
 
-test "the verdict is the model's, and every task to blame is marked late" (sample: Sample) {
+test "the verdict is the model's, and every task to blame is late or done" (sample: Sample) {
   slow = Model(sample)
   plan = schedule_from(slow.outline())
   worked = slow.worked_days()
-  expect plan.slack.any(slack => slack < 0) == slow.reviews.any(review => slow.misses(review))
+
+  // If a review is only missed for the wait after a done task, no task is late.
+  expect plan.slack.any(slack => slack is some(days) and days < 0) == slow.reviews.any(review => {
+    slow.misses(review) and slow.not_ready_for(review).any(at => not slow.is_done(at))
+  })
+
   for at, review in slow.reviews_by_day() {
     found = verdict(plan, plan.project.presentations[at])
     expect (found is :unreachable(_)) == slow.misses(review)
-    if found is :unreachable(miss) { expect miss.chain.all(link => plan.slack[link.from] < 0) }
+    if found is :unreachable(miss) {
+      expect miss.chain.all(link => plan.task_timing(link.from).standing() is :late | :done)
+    }
+
     if review.ready_day(worked) is some(ready)
         and ready <= review.day
         and not slow.is_past(review) {
-      expect found == :reachable(slow.spare_days(review))
+      expect found
+        == if slow.spare_days(review) is some(spare) { :reachable(spare) } else { :all_done }
     }
   }
 }
@@ -82,4 +91,18 @@ test "a presentation is a deadline on the status date, and no longer on the day 
   plan = schedule_of("{lines}4")
   expect verdict(plan, plan.project.presentations[0]) == :past([0])
   expect not is_any_unreachable(plan) and plan.latest == plan.earliest
+}
+
+test "the wait after a done task can miss a presentation, though no task is late" {
+  plan = schedule_of("""
+    status: 2027-03-04
+    - Dig | work: 1d | done: 2027-03-01
+    - Pour | work: 1d | after: Dig | done: 2027-03-02
+    presentation: Too soon | on: 2027-03-09 | after: Pour + 7 days
+    presentation: In time | on: 2027-03-10 | after: Pour + 7 days
+    """)
+
+  :unreachable(miss) = verdict(plan, plan.project.presentations[0]) else panic("it's too soon")
+  expect miss.ready == on("03-10") and miss.chain.map(link => link.from) == [1]
+  expect verdict(plan, plan.project.presentations[1]) == :all_done
 }

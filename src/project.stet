@@ -2,6 +2,7 @@
 import text_search
 import unicode
 import ./calendar { Calendar, Day, DayCount, Work }
+import ./progress { Progress }
 
 // What a task or a presentation waits for: the task at index `from`, and then `wait` calendar days.
 // `is_named` is false if the link only comes from an `after` that names a summary or is on one.
@@ -16,6 +17,7 @@ pub data Task {
   work: Work,
   owners: List<Size>,
   after: List<Link>,
+  progress: Progress,
 }
 
 // An item of the outline. `tasks` has its own task, or for a summary every task below it.
@@ -35,6 +37,7 @@ pub data Presentation { title: Text, day: Day, after: List<Link> }
 pub data Student { name: Text, slug: Text }
 
 // The rows are in the outline's order. The tasks aren't: each comes after its prerequisites.
+// Reported days are between the start and the status date, and follow those of the prerequisites.
 pub data Project {
   title: Text,
   start: Day,
@@ -49,6 +52,13 @@ pub data Project {
     start <= (status else start),
     every at, task in tasks {
       every link in task.after { link.from < at }
+    },
+    every task in tasks {
+      if task.progress.dates() is some(days) {
+        start <= days.first and days.last < (status else start) and every link in task.after {
+          tasks[link.from].progress is :done(before) and before.last + link.wait < days.first
+        }
+      }
     },
     every event in presentations {
       every link in event.after { link.from < tasks.size }
@@ -68,6 +78,8 @@ pub fn Project.is_past(self, event: Presentation) -> Bool {
 }
 
 pub fn Task.label(self) -> Text { "{@number} {@title}" }
+
+pub fn Task.is_done(self) -> Bool { @progress is :done(_) }
 
 pub fn slug_of(name: Str) -> Text {
   folded = text_search.fold(name)

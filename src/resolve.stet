@@ -84,6 +84,7 @@ pub fn resolve(outline: Outline) -> Project {
   tasks = order.leaves.map(at => tree.task(at, links[at], order, students))
   prove every index, task in tasks { task.item == order.leaves[index] }
   prove meaning.leaves_of(tasks) == order.leaves
+  reports.check_order(tasks, outline.items)
 
   events = outline.presentations.sorted_by(event => event.day)
   presentations = events.map(event => tree.presentation(event, order))
@@ -188,6 +189,11 @@ fn index_names(items: [Item]) -> Map<Text, List<Size>> {
 fn check_work(item: Item, is_summary: Bool) {
   if is_summary and item.work is not none {
     message = "'{item.title}' spans its subtasks, so it can't have 'work:' of its own"
+    fail Mistake { line: item.line, message }
+  }
+
+  if is_summary and item.progress is not :not_begun {
+    message = "'{item.title}' spans its subtasks, so report their progress instead"
     fail Mistake { line: item.line, message }
   }
 
@@ -343,7 +349,10 @@ fn Tree.task(self, at: Size, links: [Link], order: Order, students: [Student]) -
   }
 
   claim if succeeds { result.item == at and result.title == @items[at].title }
-  claim if succeeds { @items[at].work == result.work }
+  claim if succeeds {
+    @items[at].work == result.work and @items[at].progress == result.progress
+  }
+
   claim if succeeds and students.all_distinct(student => student.slug) {
     meaning.keeps_owners(result.owners, students, @items, at)
   }
@@ -355,6 +364,7 @@ fn Tree.task(self, at: Size, links: [Link], order: Order, students: [Student]) -
     work: @items[at].work else panic("Tree.new checked that every leaf has work"),
     owners: @owners_of(at, students),
     after: order.renumbered(links),
+    progress: @items[at].progress,
   }
 }
 
@@ -410,7 +420,8 @@ fn Order.task_at(self, leaf: Size) -> Size {
 }
 
 // From the outline to the days: nobody is told to start before what they were to wait for is over,
-// whether they go by the earliest days or by the latest.
+// whether they go by the earliest days or by the latest. But a done task's days can't move, so the
+// latest days of a late task may reach back over them.
 pub proof fn nothing_starts_too_soon(
   outline: Outline,
   plan: Schedule,
@@ -428,6 +439,7 @@ pub proof fn nothing_starts_too_soon(
   )
   claim plan.earliest[task].first > plan.earliest[before].last + wait
   claim plan.latest[task].first > plan.latest[before].last + wait
+    or (plan.project.tasks[before].is_done() and schedule.is_late(plan, task))
 
   tasks = plan.project.tasks
   prove meaning.keeps_prerequisites(tasks[task], meaning.leaves_of(tasks), outline.items)

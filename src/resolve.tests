@@ -159,3 +159,39 @@ test "there's one status date, which isn't before the start" {
     == "2: the status date is before the project's start"
   expect complaint("status: 2027-03-02\nstatus: 2027-03-02") == "2: 'status:' is given twice"
 }
+
+test "progress is reported on a task, from the start until the day before the status date" {
+  status = "status: 2027-03-10"
+  expect complaint("- A | work: 1d | done: 2027-03-01 to 2027-03-09\n{status}") == "accepted"
+  expect complaint("- A | work: 1d | done: 2027-03-02")
+    == "1: 'A' reports progress, so the outline needs a 'status:' date"
+  expect complaint("- A | done: 2027-03-02\n  - B | work: 1d\n{status}")
+    == "1: 'A' spans its subtasks, so report their progress instead"
+  expect complaint("- A | work: 1d | done: 2027-02-28 to 2027-03-02\n{status}")
+    == "1: 'A' has a date before the project's start"
+  expect complaint("- A | work: 1d | done: 2027-03-02 to 2027-03-10\n{status}")
+    == "1: 'A' has a date that isn't before the status date, when work resumes"
+  expect complaint("- A | work: 1d | done: 2027-03-03 to 2027-03-02\n{status}")
+    == "1: '2027-03-03 to 2027-03-02' ends before it begins"
+}
+
+test "a task can't be reported as starting before a prerequisite and its wait were over" {
+  others = "- A | work: 1d | done: 2027-03-02\n- Open | work: 1d\nstatus: 2027-03-10"
+  expect complaint("- B | work: 1d | after: A + 2d | done: 2027-03-05\n{others}") == "accepted"
+  expect complaint("- B | work: 1d | after: A + 2d | done: 2027-03-04\n{others}")
+    == "1: 'B' is reported as starting before '2 A' and its wait were over"
+  expect complaint("- B | work: 1d | after: A | done: 2027-03-02\n{others}")
+    == "1: 'B' is reported as starting before '2 A' was over"
+  expect complaint("- S | after: A, Open\n  - B | work: 1d | done: 2027-03-09\n{others}")
+    == "2: 'B' is reported as starting before '3 Open' was over"
+}
+
+test "of the tasks that are reported too soon, the first in the outline is named" {
+  expect complaint("""
+    - C | work: 1d | after: B | done: 2027-03-02
+    - B | work: 1d | after: A | done: 2027-03-02
+    - A | work: 1d
+    status: 2027-03-10
+    """)
+    .starts_with("1: 'C' ")
+}

@@ -5,12 +5,12 @@ import ./project { Link, Presentation, Project, Row }
 
 // `earliest`, `latest` and `slack` have an item for each of the project's tasks. Slack is the
 // working days from a task's earliest start to its latest, and is negative if it's too late
-// already.
+// already. A task that's done has none.
 pub type Schedule {
   pub readonly project: Project,
   pub readonly earliest: List<Span>,
   pub readonly latest: List<Span>,
-  pub readonly slack: List<Int>,
+  pub readonly slack: List<Int?>,
   pub readonly finish: Day,
 }
   claim @earliest.size == @project.tasks.size and @latest.size == @project.tasks.size
@@ -22,14 +22,19 @@ pub type Schedule {
   claim any span in @earliest { span.last == @finish }
   claim @slack.size == @project.tasks.size
   claim every at in 0..@slack.size {
-    @slack[at] == slack_between(@project.calendar, @earliest[at].first, @latest[at].first)
+    if @project.tasks[at].is_done() {
+      @slack[at] is none
+    } else {
+      @slack[at] is some(days)
+        and days == slack_between(@project.calendar, @earliest[at].first, @latest[at].first)
+    }
   }
 
 // A late task is one that can't be done in time for a presentation.
-pub type Standing = late | critical | flexible
+pub type Standing = late | critical | flexible | done
 
-// The days of one task, or of a summary. A summary has the least slack of its tasks.
-pub data Timing { earliest: Span, latest: Span, slack: Int }
+// The days of one task, or of a summary. A summary has the least slack of its unfinished tasks.
+pub data Timing { earliest: Span, latest: Span, slack: Int? }
 
 // Work has begun or resumed by this day, and the task's prerequisites and their waits are over.
 pub spec fn may_start(project: Project, spans: [Span], at: Int, day: Int) -> Bool {
@@ -37,8 +42,10 @@ pub spec fn may_start(project: Project, spans: [Span], at: Int, day: Int) -> Boo
     and every link in project.tasks[at].after { day > spans[link.from].last + link.wait }
 }
 
-// The task gets exactly its working days, from the first one on which it may start.
+// The task gets exactly its working days, from the first one on which it may start. If it's done,
+// it keeps the days that were reported.
 pub spec fn is_earliest(project: Project, spans: [Span], at: Int) -> Bool {
+  if project.tasks[at].progress is :done(days) { return spans[at] == days }
   holds_exactly(project.calendar, spans[at], project.tasks[at].work)
     and may_start(project, spans, at, spans[at].first)
     and every day in project.resumes()..spans[at].first {
@@ -68,7 +75,8 @@ pub spec fn may_end(
     and every next, task in project.tasks { is_in_time(task.after, spans[next].first, at, day) }
 }
 
-// The task gets exactly its working days, up to the last one on which it may end.
+// The task gets exactly its working days, up to the last one on which it may end. If it's done,
+// it keeps the days that were reported.
 pub spec fn is_latest(
   project: Project,
   events: [Presentation],
@@ -76,6 +84,7 @@ pub spec fn is_latest(
   finish: Int,
   at: Int,
 ) -> Bool {
+  if project.tasks[at].progress is :done(days) { return spans[at] == days }
   holds_exactly(project.calendar, spans[at], project.tasks[at].work)
     and may_end(project, events, spans, finish, at, spans[at].last)
     and every day in spans[at].last + 1..finish + 1 {
@@ -89,7 +98,8 @@ pub fn Schedule.new(take project: Project) -> Schedule {
   earliest = earliest_spans(project)
   finish = cover(earliest).last
   latest = latest_spans(project, project.presentations, finish)
-  slack = List.filled_by(earliest.size, at => {
+  slack: List<Int?> = List.filled_by(earliest.size, at => {
+    if project.tasks[at].is_done() { return none }
     project.calendar.working_distance(earliest[at].first, latest[at].first)
   })
 
@@ -115,13 +125,16 @@ pub fn Schedule.row_timing(self, row: Row) -> Timing {
   require every at in row.tasks { at < @earliest.size }
   claim spans_exactly(result.earliest, @earliest, row.tasks)
   claim spans_exactly(result.latest, @latest, row.tasks)
-  claim every at in row.tasks { result.slack <= @slack[at] }
+  claim every at in row.tasks {
+    if @slack[at] is some(days) { result.slack is some(least) and least <= days }
+  }
+
   claim any at in row.tasks { result.slack == @slack[at] }
 
   Timing {
     earliest: cover(row.tasks.map(at => @earliest[at])),
     latest: cover(row.tasks.map(at => @latest[at])),
-    slack: row.tasks.map(at => @slack[at]).min() else panic("a row has a task"),
+    slack: row.tasks.filter_map(at => @slack[at]).min(),
   }
 }
 
@@ -136,8 +149,17 @@ pub spec fn spans_exactly(whole: Span, spans: [Span], tasks: [Size]) -> Bool {
 
 pub fn Timing.standing(self) -> Standing { standing_of(@slack) }
 
-fn standing_of(slack: Int) -> Standing {
-  if slack < 0 { :late } else if slack == 0 { :critical } else { :flexible }
+fn standing_of(slack: Int?) -> Standing {
+  days = slack else return :done
+  if days < 0 { :late } else if days == 0 { :critical } else { :flexible }
+}
+
+pub fn Standing.cannot_slip(self) -> Bool { self is :late | :critical }
+
+pub spec fn is_late(plan: Schedule, at: Int) -> Bool { plan.slack[at] is some(days) and days < 0 }
+
+pub spec fn is_in_chain(plan: Schedule, at: Int) -> Bool {
+  plan.slack[at] is some(days) and days <= 0
 }
 
 // Returns the indexes of all the tasks, by their earliest start.
@@ -158,9 +180,9 @@ pub fn Schedule.in_listing_order(self) -> List<Size> {
 
 // Returns the tasks that can't slip, in the order that they're listed.
 pub fn Schedule.critical_chain(self) -> List<Size> {
-  claim every at in 0..@slack.size { result.has(at) == (@slack[at] <= 0) }
+  claim every at in 0..@slack.size { result.has(at) == is_in_chain(self, at) }
 
-  @in_listing_order().filter(at => standing_of(@slack[at]) is not :flexible)
+  @in_listing_order().filter(at => standing_of(@slack[at]).cannot_slip())
 }
 
 fn earliest_spans(project: Project) -> List<Span> {
@@ -171,8 +193,13 @@ fn earliest_spans(project: Project) -> List<Span> {
 
   var spans = List<Span>()
   for task in project.tasks {
-    ready = ready_day(project.resumes(), task.after, spans)
-    spans.push(project.calendar.span_from(checked_day(ready), task.work))
+    spans.push(match task.progress {
+      :done(days) => days
+      :not_begun => {
+        ready = ready_day(project.resumes(), task.after, spans)
+        project.calendar.span_from(checked_day(ready), task.work)
+      }
+    })
   }
 
   spans
@@ -212,12 +239,23 @@ fn latest_spans(project: Project, events: [Presentation], finish: Day) -> List<S
     }
 
     invariant every done in at..count {
-      holds_exactly(project.calendar, spans[done], project.tasks[done].work)
-        and spans[done].last <= due[done]
-        and every day in spans[done].last + 1..due[done] + 1 { not works_on(project.calendar, day) }
+      if project.tasks[done].progress is :done(days) {
+        spans[done] == days
+      } else {
+        holds_exactly(project.calendar, spans[done], project.tasks[done].work)
+          and spans[done].last <= due[done]
+          and every day in spans[done].last + 1..due[done] + 1 {
+            not works_on(project.calendar, day)
+          }
+      }
     }
 
-    spans[at] = project.calendar.span_until(checked_day(due[at]), project.tasks[at].work)
+    spans[at] = if project.tasks[at].progress is :done(days) {
+      days
+    } else {
+      project.calendar.span_until(checked_day(due[at]), project.tasks[at].work)
+    }
+
     tighten(edit due, project.tasks[at].after, spans[at].first)
   }
 
@@ -275,7 +313,7 @@ pub fn cover(spans: [Span]) -> Span {
 // Nobody is given a deadline that they can't meet, unless a presentation is out of reach.
 pub proof fn deadlines_can_be_met(plan: Schedule) {
   require makes_every_presentation(plan)
-  claim every at in 0..plan.earliest.size { has_room(plan, at) and plan.slack[at] >= 0 }
+  claim every at in 0..plan.earliest.size { has_room(plan, at) and not is_late(plan, at) }
 
   has_room_from(plan, 0)
 }
@@ -299,6 +337,7 @@ proof fn has_room_from(plan: Schedule, at: Int) {
 
   if at < plan.earliest.size {
     has_room_from(plan, at + 1)
+    if plan.project.tasks[at].is_done() { return }
     early = plan.earliest[at]
     late = plan.latest[at]
 
@@ -314,16 +353,18 @@ proof fn has_room_from(plan: Schedule, at: Int) {
   }
 }
 
-// There's always a chain that can't slip, since it has each task that ends with the project.
+// Until all tasks are done, there's a chain that can't slip, since it has each one that ends with
+// the project.
 pub proof fn last_task_cannot_slip(plan: Schedule, at: Size) {
   require at < plan.earliest.size, plan.earliest[at].last == plan.finish
-  claim plan.slack[at] <= 0
+  require any task in plan.project.tasks { not task.is_done() }
+  claim is_in_chain(plan, at)
 }
 
 // A deadline that can't be met always shows as lateness.
 pub proof fn missed_deadline_is_late(plan: Schedule, at: Size) {
   require at < plan.earliest.size, plan.latest[at].last < plan.earliest[at].last
-  claim plan.latest[at].first < plan.earliest[at].first and plan.slack[at] < 0
+  claim plan.latest[at].first < plan.earliest[at].first and is_late(plan, at)
 
   days = plan.project.calendar
   early = plan.earliest[at]

@@ -72,7 +72,7 @@ test "every task and summary has the model's days and slack, even if it's late" 
   }
 
   chain = plan.critical_chain().map(at => number_in(plan.project.tasks[at].title))
-  expect chain.sorted() == slow.tasks().filter(at => timings[at].slack <= 0)
+  expect chain.sorted() == slow.tasks().filter(at => timings[at].cannot_slip())
   expect chain.map(at => timings[at].earliest.first).is_sorted()
 }
 
@@ -82,14 +82,15 @@ test "a task can slip by its slack without harm, and not a day more" (sample: Sa
   on_time = Model { ..slow, reviews: slow.reviews.filter(review => not slow.misses(review)) }
 
   plan = schedule_from(on_time.outline())
-  expect not plan.critical_chain().is_empty()
+  expect plan.critical_chain().is_empty() == slow.unfinished().is_empty()
   for at, task in plan.project.tasks {
     number = number_in(task.title)
-    expect is_harmless(on_time, number, plan.slack[at])
-    expect not is_harmless(on_time, number, plan.slack[at] + 1)
+    slack = plan.slack[at] else continue
+    expect is_harmless(on_time, number, slack)
+    expect not is_harmless(on_time, number, slack + 1)
     expect plan.critical_chain().has(at) == not is_harmless(on_time, number, 1)
 
-    days = on_time.worked_days(number, plan.slack[at])[number]
+    days = on_time.worked_days(number, slack)[number]
     expect days.min() == model_day(plan.latest[at].first)
     expect days.max() == model_day(plan.latest[at].last)
   }

@@ -8,13 +8,14 @@ import ./wording
 import ./workload { Warning }
 
 pub fn render(plan: Schedule) -> Text {
-  var lines: List<Text> = [
-    plan.project.title,
-    wording.extent(plan),
-    "",
-    "The chain that can't slip:",
-  ]
-  lines += indented(task_table(plan, plan.critical_chain()))
+  var lines: List<Text> = [plan.project.title, wording.extent(plan), ""]
+  if plan.project.tasks.all(task => task.is_done()) {
+    lines.push("All tasks are done.")
+  } else {
+    lines.push("The chain that can't slip:")
+    lines += indented(task_table(plan, plan.critical_chain()))
+  }
+
   leading = lead_up.tasks(plan)
   if not leading.is_empty() {
     lines += ["", "Leading up to it:"]

@@ -22,8 +22,12 @@ test "the printed chain has the model's tasks, days and lateness, in order" (sam
   slow = Model(sample)
   timings = slow.timings()
   printed = render(schedule_from(slow.outline()))
-  expect rows_under(printed, "The chain that can't slip:")
-    == expected_rows(slow, slow.tasks().filter(at => timings[at].slack <= 0))
+  if slow.unfinished().is_empty() {
+    expect printed.split_text("\n\n").get(1) == "All tasks are done."
+  } else {
+    expect rows_under(printed, "The chain that can't slip:")
+      == expected_rows(slow, slow.tasks().filter(at => timings[at].cannot_slip()))
+  }
 }
 
 test "the tasks that lead up to the chain are the model's, in order" (sample: Sample) {
@@ -37,17 +41,17 @@ test "the tasks that lead up to the chain are the model's, in order" (sample: Sa
   }
 }
 
-test "what holds up a printed task can be followed back to the start" (sample: Sample) {
+test "what holds up a printed task can be followed back to where work resumes" (sample: Sample) {
   slow = Model(sample)
   timings = slow.timings()
   rows = render(schedule_from(slow.outline())).lines().filter(line => {
-    line.starts_with("  ") and (line.contains(" slip") or line.ends_with(" late"))
+    line.starts_with("  ")
+      and (line.contains(" slip") or line.ends_with(" late") or line.ends_with(" done"))
   })
 
   listed = rows.map(row => phrases.labeled(row.trim().cut_text("  ").0))
   for task in listed {
-    expect slow.items[task].waits.is_empty()
-      or slow.holders(task, timings).any(at => listed.has(at))
+    expect slow.ends_trail(task, timings) or slow.holders(task, timings).any(at => listed.has(at))
   }
 }
 

@@ -85,7 +85,9 @@ fn row_line(plan: Schedule, axis: Axis, row: Row) -> Line {
       shapes.push(axis.bar(run, middle - 7, 14, color))
     }
 
-    if timing.slack != 0 { shapes.push(axis.bar(timing.latest, middle + 9, 3, :muted)) }
+    if timing.standing() is :late | :flexible {
+      shapes.push(axis.bar(timing.latest, middle + 9, 3, :muted))
+    }
   }
 
   font = Font { is_bold: row.is_summary }

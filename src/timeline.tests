@@ -1,6 +1,6 @@
 import time
 import ./helpers { schedule_from, schedule_of }
-import ./model { Ends, Model, Review, Sample, Timing, model_day }
+import ./model { Ends, Model, Review, Sample, Timing, days_in, model_day }
 import ./phrases
 import ./picture { Shape }
 
@@ -71,10 +71,6 @@ fn Seen.days_under(self, bars: [Shape]) -> List<Int> {
   bars.flat_map(bar => days_in(Ends { first: @day_at(bar.x), last: @day_at(bar.right()) - 1 }))
 }
 
-fn days_in(ends: Ends) -> List<Int> {
-  List.filled_by(ends.last - ends.first + 1, passed => ends.first + passed)
-}
-
 test "the dates along the top agree with each other, and with the shaded days" (sample: Sample) {
   slow = Model(sample)
   seen = Seen(slow)
@@ -122,7 +118,8 @@ fn Seen.check_item(self, shapes: [Shape], slow: Model, at: Int, timing: Timing) 
 
   // Thick bars cover just the days worked, and a thin one joins them.
   colored = bars.filter(bar => bar.fill == picture.slack_color(timing.slack))
-  expect @days_under(colored.filter(bar => bar.height == 14)) == slow.worked_days()[at]
+  expect @days_under(colored.filter(bar => bar.height == 14))
+    == slow.worked_days()[at].filter(day => slow.is_working(day))
   expect @days_under(colored.filter(bar => bar.height != 14)) == days_in(timing.earliest)
 
   latest: List<Int> = if timing.latest == timing.earliest { [] } else { days_in(timing.latest) }

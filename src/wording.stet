@@ -27,10 +27,10 @@ pub fn short_dates(span: Span) -> Text {
 pub fn days(count: Int) -> Text { count.with_noun("day", "days") }
 
 pub fn slack(timing: Timing) -> Text {
-  match timing.standing() {
-    :late => "{days(-timing.slack)} late"
-    :critical => "can't slip"
-    :flexible => "can slip {days(timing.slack)}"
+  match timing.slack {
+    none => "done"
+    some(0) => "can't slip"
+    some(count) => if count < 0 { "{days(-count)} late" } else { "can slip {days(count)}" }
   }
 }
 
@@ -48,6 +48,7 @@ pub fn outlook(project: Project, event: Presentation, verdict: Verdict) -> Text 
     :needs_nothing => "no task is listed for it."
     :past([]) => "past, with its work ready."
     :past(without) => "past, without {without.map(at => project.tasks[at].label()).join(", ")}."
+    :all_done => "reachable, with all its work done."
     :reachable(spare) =>
       "reachable, with {spare.with_noun("working day", "working days")} to spare."
     :unreachable(miss) => "UNREACHABLE before {date(miss.ready)}, because of this chain:"
@@ -61,7 +62,12 @@ pub fn chain(plan: Schedule, miss: Miss) -> List<Text> {
   miss.chain.map(link => {
     task = plan.project.tasks[link.from]
     wait = if link.wait > 0 { ", then a wait of {days(link.wait)}" } else { "" }
-    "{task.label()}: {days(task.work)}, {short_dates(plan.earliest[link.from])}{wait}"
+    work = match task.progress {
+      :not_begun => days(task.work)
+      :done(_) => "done"
+    }
+
+    "{task.label()}: {work}, {short_dates(plan.earliest[link.from])}{wait}"
   })
 }
 

@@ -19,7 +19,7 @@ test "each week's load is the model's, and no day of work is left out" (sample: 
   worked = slow.worked_days()
   var days = List<Int>()
   for at, item in slow.items {
-    if item.owners.has("José") { days += worked[at] }
+    if item.owners.has("José") { days += worked[at].filter(day => day >= slow.resumes()) }
   }
 
   found = weeks(plan, 1)
