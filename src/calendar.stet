@@ -103,11 +103,11 @@ pub fn Calendar.working_days(self, first: Day, last: Day) -> Int {
   count
 }
 
-// Returns how many working days later one working day is than another, or earlier if it's negative.
+// Returns how many working days later `to` is than `from`, or earlier if it's negative.
 pub fn Calendar.working_distance(self, from: Day, to: Day) -> Int {
-  claim if works_on(self, from) and works_on(self, to) { result == slack_between(self, from, to) }
+  claim if works_on(self, to) { result == slack_between(self, from, to) }
 
-  if from <= to { @working_days(from, to) - 1 } else { 1 - @working_days(to, from) }
+  if from <= to { @working_days(from, to) - 1 } else { -@working_days(to, from - 1) }
 }
 
 // Returns the first `work` working days on or after `ready`.

@@ -89,7 +89,9 @@ fn explains(slow: Model, review: Review, chain: [Text]) -> Bool {
     end = waits.map(need => timings[need.pick].earliest.last + need.wait).max() else return false
     wait = end - days.last
 
-    work = if slow.is_done(at) { "done" } else { phrases.days(slow.items[at].work) }
+    var work = phrases.days(slow.items[at].work)
+    if slow.items[at].begun is some(begun) { work = "{phrases.days(begun.left)} left" }
+    if slow.is_done(at) { work = "done" }
     var expected = "{phrases.label(slow, at)}: {work}, {phrases.short_dates(days)}"
     if wait > 0 { expected += ", then a wait of {phrases.days(wait)}" }
     if line != expected or not waits.has(model.Need { pick: at, wait }) { return false }

@@ -13,6 +13,8 @@ pub data Sample { item_count: ItemCount, seed: u64, is_update: Bool }
 // A wait for the item at index `pick`.
 pub data Need { pick: Int, wait: Int }
 
+pub data Begun { day: Int, left: Int }
+
 // An exam period or a holiday.
 pub data Recess { name: Text, first: Int, last: Int }
 
@@ -26,7 +28,7 @@ pub table Workweek | days: [Int]           | line: Str {
 
 // A task or a summary. `needs` and `named_owners` are what its own line says, and `tasks` has the
 // tasks at or below it. Only a task has `work`, `owners` and `waits`, which are all for tasks.
-// `done` has the dates that its line reports.
+// `done` and `begun` have what its line reports.
 pub data Item {
   title: Text,
   parent: Int?,
@@ -39,6 +41,7 @@ pub data Item {
   owners: List<Text> = [],
   waits: List<Need> = [],
   done: Ends? = none,
+  begun: Begun? = none,
 }
 
 pub data Review { title: Text, day: Int, needs: List<Need>, waits: List<Need> }
@@ -139,11 +142,29 @@ fn Model.add_progress(edit self, edit rng: random.Rng) {
     if not waits.all(need => ended.has(need.pick)) or rng.below(4) >= diligence { continue }
     first = (day_after(waits, ended) else @start) + some_days(edit rng)
     last = first + some_days(edit rng)
-    if last < status {
+    if last < status and rng.below(4) > 0 {
       @items[at].done = Ends { first, last }
       ended[at] = last
+    } else if first < status {
+      @items[at].begun = Begun { day: first, left: 1 + rng.below(7) }
     }
   }
+}
+
+// Returns the update that a team would write if it had kept to its earliest days.
+pub fn Model.reported_as_planned(self, status: Int) -> Model {
+  var update = Model { ..self, status }
+  for at, days in @worked_days() {
+    if not days.any(day => day < status) { continue }
+    left = days.count(day => day >= status)
+    if left == 0 {
+      update.items[at].done = ends_of(days)
+    } else {
+      update.items[at].begun = Begun { day: days[0], left }
+    }
+  }
+
+  update
 }
 
 // A review is near the day when it's ready, so that about half are missed, some by a single day.
@@ -172,6 +193,8 @@ fn Model.indexes(self) -> List<Int> { List.filled_by(@items.size, at => Int(at))
 pub fn Model.tasks(self) -> List<Int> { @indexes().filter(at => not @items[at].is_summary) }
 
 pub fn Model.is_done(self, task: Int) -> Bool { @items[task].done is not none }
+
+fn Model.work_left(self, task: Int) -> Int { @items[task].begun?.left else @items[task].work }
 
 pub fn Model.unfinished(self) -> List<Int> { @tasks().filter(at => not @is_done(at)) }
 
@@ -221,6 +244,10 @@ pub fn Model.worked_days(self, idler: Int = 0, idle: Int = 0) -> List<List<Int>>
   tasks = @tasks()
   var worked = List.filled(@items.size, List<Int>()), ended = Map<Int, Int>()
   for at in tasks {
+    if @items[at].begun is some(begun) {
+      worked[at] = days_in(Ends { first: begun.day, last: @resumes() - 1 })
+    }
+
     days = @items[at].done else continue
     worked[at] = days_in(days)
     ended[at] = days.last
@@ -234,7 +261,7 @@ pub fn Model.worked_days(self, idler: Int = 0, idle: Int = 0) -> List<List<Int>>
       is_ready = task.waits.all(need => ended.get(need.pick) is some(end) and day > end + need.wait)
       if not is_ready { continue }
       if at == idler and wasted < idle { wasted += 1 } else { worked[at].push(day) }
-      if worked[at].size == task.work { ended[at] = day }
+      if worked[at].count(each => each >= @resumes()) == @work_left(at) { ended[at] = day }
     }
 
     day += 1
@@ -250,7 +277,7 @@ pub fn Model.timings(self) -> List<Timing> {
   finish = finish_of(worked)
   var latest = copy worked, slack = List.filled(@items.size, 0)
   for at in @unfinished() {
-    var first = worked[at][0]
+    var first = worked[at].first_where(day => day >= @resumes()) else panic("it has work left")
     while @is_in_time(at, first, finish) {
       first = @next_working_day(first, 1)
       slack[at] += 1
@@ -294,7 +321,7 @@ fn day_after(waits: [Need], ended: Map<Int, Int>) -> Int? {
 
 fn Model.last_day(self, task: Int, ready: Int) -> Int {
   var day = ready - 1
-  for _ in 0..@items[task].work { day = @next_working_day(day, 1) }
+  for _ in 0..@work_left(task) { day = @next_working_day(day, 1) }
   day
 }
 
@@ -345,7 +372,9 @@ pub fn Model.not_ready_for(self, review: Review) -> List<Int> {
 // Whether the lists go back no further than this task.
 pub fn Model.ends_trail(self, task: Int, timings: [Timing]) -> Bool {
   status = @status else return @items[task].waits.is_empty()
-  @is_done(task) or timings[task].earliest.first == @next_working_day(status - 1, 1)
+  @is_done(task)
+    or @items[task].begun is not none
+    or timings[task].earliest.first == @next_working_day(status - 1, 1)
 }
 
 // Returns the prerequisites for which the task starts on the first working day after their wait.
@@ -427,6 +456,7 @@ fn Model.item_line(self, at: Int) -> Text {
     if days.last > days.first { line += " to {date(days.last)}" }
   }
 
+  if item.begun is some(begun) { line += " | begun: {date(begun.day)} | left: {begun.left}d" }
   if item.has_id { line += " | id: Ítem {at}" }
   line
 }

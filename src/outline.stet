@@ -47,7 +47,7 @@ table Keyword  | repeats: Bool | details: Str {
   presentation | true          | "on after"
 }
 
-const task_details = "work owner after id done"
+const task_details = "work owner after id done begun left"
 
 // A mistake whose line number isn't known yet.
 type BadLine { message: Text }
@@ -206,7 +206,14 @@ fn Fields.prerequisites(self) -> List<Prerequisite> {
 }
 
 fn Fields.progress(self) -> Progress {
-  if @details.get("done") is some(text) { :done(parse_span(text)) } else { :not_begun }
+  match (@details.get("done"), @details.get("begun"), @details.get("left")) {
+    (none, none, none) => :not_begun
+    (some(dates), none, none) => :done(parse_span(dates))
+    (none, some(date), some(left)) => :begun(parse_date(date), parse_left(left))
+    (some(_), _, _) => fail bad_line("a task that's 'done:' can't have 'begun:' or 'left:'")
+    else =>
+      fail bad_line("'begun:' and 'left:' go together, as in '| begun: 2027-03-19 | left: 4d'")
+  }
 }
 
 fn parse_list(text: Str) -> List<Text> {
@@ -236,6 +243,10 @@ fn parse_days(text: Str) -> DayCount {
 
 fn parse_work(text: Str) -> Work {
   Work.of(parse_days(text)) else fail bad_line("a task takes at least 1 day")
+}
+
+fn parse_left(text: Str) -> Work {
+  Work.of(parse_days(text)) else fail bad_line("a task with no days left is 'done:', not 'begun:'")
 }
 
 fn parse_date(text: Str) -> Day {

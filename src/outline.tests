@@ -72,7 +72,7 @@ test "a mistake is reported with its line" {
   expect complaint("\nDig | work: 1 day").starts_with("2: a line starts with '-' for a task")
   expect complaint("- | work: 1 day") == "1: a name or a value is missing"
   expect complaint("- A | afer: B")
-    == "1: 'afer: B' isn't a detail of this line, which can have work: owner: after: id: done:"
+    == "1: 'afer: B' isn't a detail of this line, which can have work: owner: after: id: done: begun: left:"
   expect complaint("- A | after: B | after: C") == "1: 'after:' is given twice"
   expect complaint("- A | after:") == "1: 'after:' needs a value"
   expect complaint("- A | owner: Ana,") == "1: 'Ana,' has a comma too many"
@@ -141,4 +141,19 @@ test "a duration or a date is never guessed" {
   expect complaint("start: 2027-02-30").starts_with("1: expected a date")
   expect complaint("exams: Finals").starts_with("1: the date is missing")
   expect complaint("exams: Finals | on: 2027-03-02 to 2027-03-01").ends_with("before it begins")
+}
+
+test "a task is done, or is begun and has days left, or neither" {
+  expect parse("- A | done: 2027-03-02").items[0].progress == :done(during("03-02", "03-02"))
+  expect parse("- A | left: 4 days | Begun: 2027-03-02").items[0].progress == :begun(on("03-02"), 4)
+
+  extra = each("begun: 2027-03-01", "left: 1d", "begun: 2027-03-01 | left: 1d")
+  expect complaint("- A | done: 2027-03-02 | {extra}")
+    == "1: a task that's 'done:' can't have 'begun:' or 'left:'"
+  expect complaint("- A | {each("begun: 2027-03-01", "left: 1d")}")
+    .starts_with("1: 'begun:' and 'left:' go together")
+  expect complaint("- A | begun: 2027-03-01 | left: 0d")
+    == "1: a task with no days left is 'done:', not 'begun:'"
+  expect complaint("- A | begun: 2027-03-01 to 2027-03-02 | left: 1d")
+    .starts_with("1: expected a date")
 }

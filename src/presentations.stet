@@ -75,7 +75,9 @@ fn days_to_spare(plan: Schedule, event: Presentation) -> Int {
   latest = plan.latest_for(event)
   needed = plan.in_start_order()
     .filter(at => latest[at].last < event.day and not plan.project.tasks[at].is_done())
-  slacks = needed.map(at => days.working_distance(plan.earliest[at].first, latest[at].first))
+  slacks = needed.map(
+    at => days.working_distance(plan.project.work_start(plan.earliest[at]), latest[at].first)
+  )
   slacks.min() else panic("the presentation waits for an unfinished task")
 }
 
@@ -87,11 +89,11 @@ pub spec fn has_to_spare(plan: Schedule, event: Presentation, spare: Int) -> Boo
     and (any at, span in latest {
       span.last < event.day
         and not plan.project.tasks[at].is_done()
-        and spare == slack_between(days, plan.earliest[at].first, span.first)
+        and spare == slack_between(days, plan.project.work_start(plan.earliest[at]), span.first)
     })
     and every at, span in latest {
       if span.last < event.day and not plan.project.tasks[at].is_done() {
-        spare <= slack_between(days, plan.earliest[at].first, span.first)
+        spare <= slack_between(days, plan.project.work_start(plan.earliest[at]), span.first)
       }
     }
 }

@@ -1,7 +1,7 @@
 // An outline whose names have been looked up: a network of tasks, and the numbered rows above it.
 import text_search
 import unicode
-import ./calendar { Calendar, Day, DayCount, Work }
+import ./calendar { Calendar, Day, DayCount, Span, Work }
 import ./progress { Progress }
 
 // What a task or a presentation waits for: the task at index `from`, and then `wait` calendar days.
@@ -70,6 +70,9 @@ pub data Project {
 // Returns the day from which the work that's left is planned.
 pub fn Project.resumes(self) -> Day { @status else @start }
 
+// Returns the first of an unfinished task's earliest days that isn't behind it.
+pub fn Project.work_start(self, earliest: Span) -> Day { max(earliest.first, @resumes()) }
+
 // A presentation that's past is no longer a deadline.
 pub fn Project.is_past(self, event: Presentation) -> Bool {
   claim result == (@status is not none and event.day < @resumes())
@@ -80,6 +83,11 @@ pub fn Project.is_past(self, event: Presentation) -> Bool {
 pub fn Task.label(self) -> Text { "{@number} {@title}" }
 
 pub fn Task.is_done(self) -> Bool { @progress is :done(_) }
+
+// Returns the working days that an unfinished task still needs.
+pub fn Task.work_left(self) -> Work {
+  if @progress is :begun(_, left) { left } else { @work }
+}
 
 pub fn slug_of(name: Str) -> Text {
   folded = text_search.fold(name)

@@ -195,3 +195,19 @@ test "of the tasks that are reported too soon, the first in the outline is named
     """)
     .starts_with("1: 'C' ")
 }
+
+test "a begun task's date is checked as a done task's are" {
+  status = "status: 2027-03-10"
+  begun = "left: 1d | begun: 2027"
+  expect complaint("- A | work: 1d | {begun}-{each("03-01", "03-09")}\n{status}") == "accepted"
+  expect complaint("- A | work: 1d | {begun}-03-02").starts_with("1: 'A' reports progress")
+  expect complaint("- A | {begun}-03-02\n  - B | work: 1d\n{status}").starts_with("1: 'A' spans")
+  expect complaint("- A | work: 1d | {begun}-{each("02-28", "03-10")}\n{status}")
+    .starts_with("1: 'A' has a date")
+  expect complaint("""
+    - A | work: 1d | {begun}-03-01
+    - B | work: 1d | after: A | {begun}-03-09
+    {status}
+    """)
+    == "2: 'B' is reported as starting before '1 A' was over"
+}

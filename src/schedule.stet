@@ -1,11 +1,11 @@
 // The critical path method: a pass forward for each task's earliest days, and a pass backward for
 // its latest. Every chart is drawn from the one Schedule.
-import ./calendar { Day, Span, checked_day, holds_exactly, slack_between, works_on }
+import ./calendar { Day, Span, checked_day, holds_exactly, slack_between, work_between, works_on }
 import ./project { Link, Presentation, Project, Row }
 
 // `earliest`, `latest` and `slack` have an item for each of the project's tasks. Slack is the
-// working days from a task's earliest start to its latest, and is negative if it's too late
-// already. A task that's done has none.
+// working days from the earliest start of the work that a task has left to the latest, and is
+// negative if it's too late already. A task that's done has none.
 pub type Schedule {
   pub readonly project: Project,
   pub readonly earliest: List<Span>,
@@ -26,7 +26,8 @@ pub type Schedule {
       @slack[at] is none
     } else {
       @slack[at] is some(days)
-        and days == slack_between(@project.calendar, @earliest[at].first, @latest[at].first)
+        and days
+          == slack_between(@project.calendar, @project.work_start(@earliest[at]), @latest[at].first)
     }
   }
 
@@ -43,9 +44,16 @@ pub spec fn may_start(project: Project, spans: [Span], at: Int, day: Int) -> Boo
 }
 
 // The task gets exactly its working days, from the first one on which it may start. If it's done,
-// it keeps the days that were reported.
+// it keeps the days that were reported. If it's begun, it runs from its date until it has had its
+// days left, counted from the status date.
 pub spec fn is_earliest(project: Project, spans: [Span], at: Int) -> Bool {
   if project.tasks[at].progress is :done(days) { return spans[at] == days }
+  if project.tasks[at].progress is :begun(since, left) {
+    return spans[at].first == since
+      and works_on(project.calendar, spans[at].last)
+      and work_between(project.calendar, project.resumes(), spans[at].last) == left
+  }
+
   holds_exactly(project.calendar, spans[at], project.tasks[at].work)
     and may_start(project, spans, at, spans[at].first)
     and every day in project.resumes()..spans[at].first {
@@ -75,8 +83,8 @@ pub spec fn may_end(
     and every next, task in project.tasks { is_in_time(task.after, spans[next].first, at, day) }
 }
 
-// The task gets exactly its working days, up to the last one on which it may end. If it's done,
-// it keeps the days that were reported.
+// The task gets exactly the working days that it has left, up to the last one on which it may end.
+// If it's done, it keeps the days that were reported.
 pub spec fn is_latest(
   project: Project,
   events: [Presentation],
@@ -85,7 +93,7 @@ pub spec fn is_latest(
   at: Int,
 ) -> Bool {
   if project.tasks[at].progress is :done(days) { return spans[at] == days }
-  holds_exactly(project.calendar, spans[at], project.tasks[at].work)
+  holds_exactly(project.calendar, spans[at], project.tasks[at].work_left())
     and may_end(project, events, spans, finish, at, spans[at].last)
     and every day in spans[at].last + 1..finish + 1 {
       not (works_on(project.calendar, day) and may_end(project, events, spans, finish, at, day))
@@ -100,7 +108,7 @@ pub fn Schedule.new(take project: Project) -> Schedule {
   latest = latest_spans(project, project.presentations, finish)
   slack: List<Int?> = List.filled_by(earliest.size, at => {
     if project.tasks[at].is_done() { return none }
-    project.calendar.working_distance(earliest[at].first, latest[at].first)
+    project.calendar.working_distance(project.work_start(earliest[at]), latest[at].first)
   })
 
   Schedule { project, earliest, latest, slack, finish }
@@ -195,6 +203,10 @@ fn earliest_spans(project: Project) -> List<Span> {
   for task in project.tasks {
     spans.push(match task.progress {
       :done(days) => days
+      :begun(since, left) => Span {
+        first: since,
+        last: project.calendar.span_from(project.resumes(), left).last,
+      }
       :not_begun => {
         ready = ready_day(project.resumes(), task.after, spans)
         project.calendar.span_from(checked_day(ready), task.work)
@@ -242,7 +254,7 @@ fn latest_spans(project: Project, events: [Presentation], finish: Day) -> List<S
       if project.tasks[done].progress is :done(days) {
         spans[done] == days
       } else {
-        holds_exactly(project.calendar, spans[done], project.tasks[done].work)
+        holds_exactly(project.calendar, spans[done], project.tasks[done].work_left())
           and spans[done].last <= due[done]
           and every day in spans[done].last + 1..due[done] + 1 {
             not works_on(project.calendar, day)
@@ -253,7 +265,7 @@ fn latest_spans(project: Project, events: [Presentation], finish: Day) -> List<S
     spans[at] = if project.tasks[at].progress is :done(days) {
       days
     } else {
-      project.calendar.span_until(checked_day(due[at]), project.tasks[at].work)
+      project.calendar.span_until(checked_day(due[at]), project.tasks[at].work_left())
     }
 
     tighten(edit due, project.tasks[at].after, spans[at].first)

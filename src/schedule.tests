@@ -90,7 +90,7 @@ test "a task can slip by its slack without harm, and not a day more" (sample: Sa
     expect not is_harmless(on_time, number, slack + 1)
     expect plan.critical_chain().has(at) == not is_harmless(on_time, number, 1)
 
-    days = on_time.worked_days(number, slack)[number]
+    days = on_time.worked_days(number, slack)[number].filter(day => day >= slow.resumes())
     expect days.min() == model_day(plan.latest[at].first)
     expect days.max() == model_day(plan.latest[at].last)
   }
@@ -105,4 +105,24 @@ fn is_harmless(slow: Model, idler: Int, idle: Int) -> Bool {
 test "work resumes on the first working day from the status date" {
   plan = schedule_of("status: 2027-03-{each("06", "07", "08")}\n- A | work: 2d")
   expect plan.earliest == [during("03-08", "03-09")]
+}
+
+test "a begun task keeps its date, and has the latest days and slack of the days left" {
+  plan = schedule_of("""
+    status: 2027-03-13
+    - Draw | work: 1d | begun: 2027-03-07 | left: 2d
+    - Write | work: 5d
+    """)
+
+  expect plan.task_timing(0)
+    == Timing { earliest: during("03-07", "03-16"), latest: during("03-18", "03-19"), slack: 3 }
+}
+
+test "reporting progress that went as planned moves no task's earliest days" (sample: Sample) {
+  planned = Model(Sample { ..sample, is_update: false })
+  before = schedule_from(planned.outline())
+  for status in planned.start..=model_day(before.finish) + 1 {
+    after = schedule_from(planned.reported_as_planned(status).outline())
+    expect after.earliest == before.earliest
+  }
 }

@@ -122,7 +122,12 @@ fn Seen.check_item(self, shapes: [Shape], slow: Model, at: Int, timing: Timing) 
     == slow.worked_days()[at].filter(day => slow.is_working(day))
   expect @days_under(colored.filter(bar => bar.height != 14)) == days_in(timing.earliest)
 
-  latest: List<Int> = if timing.latest == timing.earliest { [] } else { days_in(timing.latest) }
+  latest: List<Int> = if timing.latest.last == timing.earliest.last {
+    []
+  } else {
+    days_in(timing.latest)
+  }
+
   expect @days_under(bars.filter(bar => bar.fill == :muted)) == latest
 }
 

@@ -64,6 +64,7 @@ pub fn chain(plan: Schedule, miss: Miss) -> List<Text> {
     wait = if link.wait > 0 { ", then a wait of {days(link.wait)}" } else { "" }
     work = match task.progress {
       :not_begun => days(task.work)
+      :begun(_, left) => "{days(left)} left"
       :done(_) => "done"
     }
 
