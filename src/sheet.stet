@@ -22,7 +22,8 @@ fn deadlines(plan: Schedule, student: Size) -> Html {
   owned = plan.in_start_order().filter(at => plan.project.tasks[at].owners.has(student))
   if owned.is_empty() { return "<p>You have no tasks.</p>" }
 
-  rows = owned.sorted_by(at => plan.latest[at].last).map(at => task_row(plan, at))
+  listed = owned.sorted_by(at => (plan.project.tasks[at].is_done(), plan.latest[at].last))
+  rows = listed.map(at => task_row(plan, at))
   """
     <p>A task's deadline is its latest finish. Missing it delays the project or a presentation.</p>
     <table>

@@ -21,6 +21,19 @@ test "a sheet has its student's deadlines in order, and marks their weeks" {
   expect not render(plan, 1, "v").contains("OVERBOOKED")
 }
 
+test "an update's sheet has the done tasks last, and weeks of just the work that's left" {
+  plan = schedule_of("""
+    status: 2027-03-10
+    - Survey | work: 9d | owner: Ana | done: 2027-03-01 to 2027-03-09
+    - Draw | work: 9d | owner: Ana | begun: 2027-03-02 | left: 4d
+    """)
+
+  rows = table_rows(render(plan, 0, "v"))
+  expect rows[..2].map(row => "{row.cut('|').0}") == ["2 Draw", "1 Survey"]
+  expect rows[2..]
+    == ["10 Mar – 14 Mar|3 of 3||2 Draw (3 days)|", "15 Mar – 21 Mar|1 of 5||2 Draw (1 day)|"]
+}
+
 expect render(schedule_of("- A | work: 1d"), 0, "v").contains("You have no tasks.")
 
 test "a sheet has the model's deadlines, and marks just the overbooked weeks" (sample: Sample) {
@@ -42,7 +55,7 @@ fn check_deadlines(slow: Model, name: Str, rows: [Text]) {
   timings = slow.timings()
   listed = rows.map(row => phrases.labeled(row.cut('|').0))
   expect listed.sorted() == slow.tasks().filter(at => slow.items[at].owners.has(name))
-  expect listed.map(at => timings[at].latest.last).is_sorted()
+  expect listed.map(at => (slow.is_done(at), timings[at].latest.last)).is_sorted()
   expect rows == listed.map(at => {
     work = phrases.days(slow.items[at].work)
     "{phrases.label(slow, at)}|{phrases.owners(slow, at)}|{work}|{phrases.timing_cells(timings[at])}"

@@ -67,7 +67,7 @@ fn staffing_warnings(plan: Schedule) -> List<Text> {
     }
   }
 
-  unowned = plan.project.tasks.filter(task => task.owners.is_empty())
+  unowned = plan.project.tasks.filter(task => task.owners.is_empty() and not task.is_done())
   labels = unowned.sorted_by(task => task.item).map(task => task.label())
   if not labels.is_empty() { warnings.push("On nobody's sheet: {labels.join(", ")}") }
   warnings

@@ -55,9 +55,9 @@ test "what holds up a printed task can be followed back to where work resumes" (
   }
 }
 
-test "tasks without an owner are printed last, in the outline's order" (sample: Sample) {
+test "unfinished tasks without an owner are printed last, in the outline's order" (sample: Sample) {
   slow = Model(sample)
-  tasks = slow.outline_order().filter(at => not slow.items[at].is_summary)
+  tasks = slow.outline_order().filter(at => slow.unfinished().has(at))
   labels = tasks.filter(at => slow.items[at].owners.is_empty()).map(at => phrases.label(slow, at))
   (_, listed) = render(schedule_from(slow.outline())).cut_text("\nOn nobody's sheet: ")
   if labels.is_empty() { expect listed is none } else { expect listed == labels.join(", ") }
