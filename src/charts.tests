@@ -101,6 +101,17 @@ fn explains(slow: Model, review: Review, chain: [Text]) -> Bool {
   waits.is_empty()
 }
 
+test "the summary and every chart count an update's tasks, and only an update's" (sample: Sample) {
+  set_time_limit(120s)
+  slow = Model(sample)
+  plan = schedule_from(slow.outline())
+  expect summary.render(plan).lines()[2] == (phrases.status(slow) else "")
+  for chart in render(plan, "") {
+    expect texts_in(chart.contents).first_where(text => text.starts_with("Status"))
+      == phrases.status(slow)
+  }
+}
+
 test "the charts of one outline share a version, which changes with the outline" {
   expect versions(example).size == 1
   expect versions(example) != versions(example.replace("3 days", "4 days"))

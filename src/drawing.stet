@@ -83,7 +83,7 @@ pub fn swatch(color: Color, meaning: Str) -> Key {
 pub fn document(plan: Schedule, heading: Str, version: Str, figure: Figure, keys: [Key]) -> Text {
   var sheet = Figure { width: 0, height: 0, shapes: [] }
   sheet.add_line("{heading}: {plan.project.title}", Font { size: 18, is_bold: true })
-  sheet.add_line(wording.extent(plan), Font { color: :muted })
+  for line in wording.overview(plan) { sheet.add_line(line, Font { color: :muted }) }
   sheet.add_below(figure)
   sheet.add_below(legend(keys))
   sheet.add_below(presentation_list(plan))

@@ -13,13 +13,19 @@ pub fn document(plan: Schedule, heading: Str, version: Str, body: Html) -> Text 
     <html><head><meta charset="utf-8"><title>{heading}: {plan.project.title}</title>
     {style}</head><body>
     <h1>{heading}: {plan.project.title}</h1>
-    <p>{wording.extent(plan)}</p>
+    <p>{overview(plan)}</p>
     {body}
     {presentation_list(plan)}
     <footer>{wording.footnote(version)}</footer>
     </body></html>
     """
   html.into_text()
+}
+
+fn overview(plan: Schedule) -> Html {
+  lines = wording.overview(plan)
+  others: List<Html> = lines[1..].map(line => "<br>\n{line}")
+  "{lines[0]}{others}"
 }
 
 pub const timing_headings: Html = "<th>Earliest start</th><th>Earliest finish</th><th>Latest start</th><th>Latest finish</th><th>Slack</th>"

@@ -44,6 +44,14 @@ pub fn timing_cells(timing: Timing) -> Text {
   "{spans.join("|")}|{slack(timing.slack)}"
 }
 
+pub fn status(slow: Model) -> Text? {
+  day = try slow.status
+  unfinished = slow.unfinished()
+  begun = unfinished.count(at => slow.items[at].begun is not none)
+  done = slow.tasks().size - unfinished.size
+  "Status on {date(day)}: {done} done, {begun} begun, {unfinished.size - begun} not begun"
+}
+
 pub fn outlook(slow: Model, review: Review) -> Text {
   heading = "{review.title}, {date(review.day)}:"
   ready = review.ready_day(slow.worked_days()) else return "{heading} no task is listed for it."

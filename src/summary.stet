@@ -8,7 +8,7 @@ import ./wording
 import ./workload { Warning }
 
 pub fn render(plan: Schedule) -> Text {
-  var lines: List<Text> = [plan.project.title, wording.extent(plan), ""]
+  var lines: List<Text> = [plan.project.title] + wording.overview(plan) + [""]
   if plan.project.tasks.all(task => task.is_done()) {
     lines.push("All tasks are done.")
   } else {

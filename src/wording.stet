@@ -39,8 +39,15 @@ pub fn owners(project: Project, task: Task) -> Text {
   task.owners.map(owner => project.students[owner].name).join(", ")
 }
 
-pub fn extent(plan: Schedule) -> Text {
-  "Starts {date(plan.project.start)}, earliest finish {date(plan.finish)}"
+// Returns the lines that go under the project's title.
+pub fn overview(plan: Schedule) -> List<Text> {
+  extent = "Starts {date(plan.project.start)}, earliest finish {date(plan.finish)}"
+  status = plan.project.status else return [extent]
+  tasks = plan.project.tasks
+  done = tasks.count(task => task.is_done())
+  begun = tasks.count(task => task.progress is :begun(_, _))
+  not_begun = tasks.count(task => task.progress is :not_begun)
+  [extent, "Status on {date(status)}: {done} done, {begun} begun, {not_begun} not begun"]
 }
 
 pub fn outlook(project: Project, event: Presentation, verdict: Verdict) -> Text {
