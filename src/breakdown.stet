@@ -17,7 +17,12 @@ pub fn render(plan: Schedule, version: Str) -> Text {
 fn table_row(plan: Schedule, row: Row) -> Html {
   tasks = plan.project.tasks
   owners = if row.is_summary { "" } else { wording.owners(plan.project, tasks[row.tasks[0]]) }
-  work = wording.days(row.tasks.sum(at => Int(tasks[at].work)))
+  work = if row.is_summary {
+    wording.days(row.tasks.sum(at => Int(tasks[at].work)))
+  } else {
+    wording.work(tasks[row.tasks[0]])
+  }
+
   after = row.after.map(((number, wait)) => {
     if wait == 0 { number } else { "{number} + {wording.days(wait)}" }
   })

@@ -66,13 +66,15 @@ pub fn render(plan: Schedule, version: Str) -> Text {
 fn task_card(plan: Schedule, at: Size) -> Card {
   task = plan.project.tasks[at]
   timing = plan.task_timing(at)
+  var details: List<Text> = [
+    wording.owners(plan.project, task),
+    "{wording.days(task.work)} · {wording.slack(timing)}",
+    "Earliest: {wording.short_dates(timing.earliest)}",
+    "Latest: {wording.short_dates(timing.latest)}",
+  ]
+  if wording.days_left(task) is some(left) { details.insert(2, left) }
   Card {
-    lines: card_lines(task.label(), [
-      wording.owners(plan.project, task),
-      "{wording.days(task.work)} · {wording.slack(timing)}",
-      "Earliest: {wording.short_dates(timing.earliest)}",
-      "Latest: {wording.short_dates(timing.latest)}",
-    ]),
+    lines: card_lines(task.label(), details),
     standing: timing.standing(),
     is_presentation: false,
     begins: timing.earliest.first,

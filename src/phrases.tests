@@ -22,6 +22,12 @@ pub fn days(count: Int) -> Text {
   if count == 1 { "1 day" } else { "{count} days" }
 }
 
+// Returns a begun task's days left between these two texts, and nothing for any other item.
+pub fn left(slow: Model, at: Int, before: Str, after: Str = "") -> Text {
+  begun = slow.items[at].begun else return ""
+  "{before}{days(begun.left)} left{after}"
+}
+
 pub fn slack(spare: Int?) -> Text {
   count = spare else return "done"
   if count > 0 { return "can slip {days(count)}" }

@@ -77,8 +77,9 @@ fn row_line(plan: Schedule, axis: Axis, row: Row) -> Line {
   if row.is_summary {
     shapes.push(axis.bar(timing.earliest, middle - 3, 6, :ink))
   } else {
-    owners = wording.owners(plan.project, plan.project.tasks[row.tasks[0]])
-    detail += " · {wording.slack(timing)} · {owners}"
+    task = plan.project.tasks[row.tasks[0]]
+    if wording.days_left(task) is some(left) { detail += " · {left}" }
+    detail += " · {wording.slack(timing)} · {wording.owners(plan.project, task)}"
     color = color_of(timing.standing())
     shapes.push(axis.bar(timing.earliest, middle - 1, 2, color))
     for run in runs(timing.earliest, day => plan.project.calendar.is_working(day)) {

@@ -114,7 +114,8 @@ fn Seen.check_item(self, shapes: [Shape], slow: Model, at: Int, timing: Timing) 
     return
   }
 
-  expect detail == "{dates} · {phrases.slack(timing.slack)} · {phrases.owners(slow, at)}"
+  left = phrases.left(slow, at, " · ")
+  expect detail == "{dates}{left} · {phrases.slack(timing.slack)} · {phrases.owners(slow, at)}"
 
   // Thick bars cover just the days worked, and a thin one joins them.
   colored = bars.filter(bar => bar.fill == picture.slack_color(timing.slack))

@@ -26,6 +26,15 @@ pub fn short_dates(span: Span) -> Text {
 
 pub fn days(count: Int) -> Text { count.with_noun("day", "days") }
 
+pub fn days_left(task: Task) -> Text? {
+  if task.progress is :begun(_, left) { "{days(left)} left" } else { none }
+}
+
+// As in "5 days", or "5 days (4 days left)" if the task is begun.
+pub fn work(task: Task) -> Text {
+  if days_left(task) is some(left) { "{days(task.work)} ({left})" } else { days(task.work) }
+}
+
 pub fn slack(timing: Timing) -> Text {
   match timing.slack {
     none => "done"
@@ -69,13 +78,8 @@ pub fn chain(plan: Schedule, miss: Miss) -> List<Text> {
   miss.chain.map(link => {
     task = plan.project.tasks[link.from]
     wait = if link.wait > 0 { ", then a wait of {days(link.wait)}" } else { "" }
-    work = match task.progress {
-      :not_begun => days(task.work)
-      :begun(_, left) => "{days(left)} left"
-      :done(_) => "done"
-    }
-
-    "{task.label()}: {work}, {short_dates(plan.earliest[link.from])}{wait}"
+    needs = if task.is_done() { "done" } else { days_left(task) else days(task.work) }
+    "{task.label()}: {needs}, {short_dates(plan.earliest[link.from])}{wait}"
   })
 }
 
