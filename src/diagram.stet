@@ -60,7 +60,13 @@ pub fn render(plan: Schedule, version: Str) -> Text {
     shapes: plain + colored + boxes,
   }
 
-  drawing.document(plan, "Dependencies", version, figure, drawing.standing_keys(plan))
+  drawing.document(
+    plan,
+    "Dependencies",
+    version,
+    figure,
+    drawing.standing_keys(plan, done_means: "done"),
+  )
 }
 
 fn task_card(plan: Schedule, at: Size) -> Card {

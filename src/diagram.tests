@@ -196,3 +196,13 @@ test "no arrow runs through a label, however many there are and however long the
   plan = schedule_of("- Draw | work: 1d\n- Orders\n{orders}{waiter} | after: {after}")
   expect crossed_labels(plan) == []
 }
+
+test "only an update's legend explains the color of a done box" {
+  expect not render(schedule_of("- A | work: 1d"), "v").contains("done")
+
+  plan = schedule_of("- A | work: 1d | done: 2027-03-01\nstatus: 2027-03-02")
+  shapes = picture.shapes_in(render(plan, "v"))
+  at = shapes.find_where(shape => shape.words() == "done") else panic("it's in the legend")
+  expect shapes[at - 1].fill == :green
+  expect shapes.filter(is_frame).map(box => (box.edge, box.fill)) == [(:green, :pale_green)]
+}

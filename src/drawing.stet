@@ -63,7 +63,7 @@ pub fn rectangle(x: Int, y: Int, width: Int, height: Int, color: Color) -> Html 
   "<rect x='{x}' y='{y}' width='{width}' height='{height}' fill='{color.code}'/>\n"
 }
 
-pub fn standing_keys(plan: Schedule) -> List<Key> {
+pub fn standing_keys(plan: Schedule, done_means: Str) -> List<Key> {
   var keys: List<Key> = [
     swatch(color_of(:flexible), "can slip"),
     swatch(color_of(:critical), "can't slip"),
@@ -72,6 +72,7 @@ pub fn standing_keys(plan: Schedule) -> List<Key> {
     keys.push(swatch(color_of(:late), "too late for a presentation"))
   }
 
+  if plan.project.status is not none { keys.push(swatch(color_of(:done), done_means)) }
   keys
 }
 

@@ -50,7 +50,8 @@ fn Line.label_width(self) -> Int {
 }
 
 fn Axis.new(plan: Schedule) -> Axis {
-  var spans = plan.earliest + plan.latest + [week_of(plan.project.start)]
+  var spans =
+    plan.earliest + plan.latest + [week_of(plan.project.start), week_of(plan.project.resumes())]
   for event in plan.project.presentations {
     spans.push(week_of(event.day))
     if presentations.verdict(plan, event) is :unreachable(miss) { spans.push(week_of(miss.ready)) }
@@ -80,12 +81,7 @@ fn row_line(plan: Schedule, axis: Axis, row: Row) -> Line {
     task = plan.project.tasks[row.tasks[0]]
     if wording.days_left(task) is some(left) { detail += " · {left}" }
     detail += " · {wording.slack(timing)} · {wording.owners(plan.project, task)}"
-    color = color_of(timing.standing())
-    shapes.push(axis.bar(timing.earliest, middle - 1, 2, color))
-    for run in runs(timing.earliest, day => plan.project.calendar.is_working(day)) {
-      shapes.push(axis.bar(run, middle - 7, 14, color))
-    }
-
+    shapes += work_bars(plan, axis, timing)
     if timing.standing() is :late | :flexible {
       shapes.push(axis.bar(timing.latest, middle + 9, 3, :muted))
     }
@@ -93,6 +89,24 @@ fn row_line(plan: Schedule, axis: Axis, row: Row) -> Line {
 
   font = Font { is_bold: row.is_summary }
   Line { depth: row.depth, label: "{row.number} {row.title}", font, detail, shapes }
+}
+
+// Thick bars cover the working days, and a thin one joins them. What's before the status date has
+// the color of done work, even if the task is only begun.
+fn work_bars(plan: Schedule, axis: Axis, timing: schedule.Timing) -> List<Html> {
+  resumes = plan.project.resumes()
+  behind = runs(timing.earliest, day => day < resumes).map(part => (part, color_of(:done)))
+  ahead =
+    runs(timing.earliest, day => day >= resumes).map(part => (part, color_of(timing.standing())))
+  var bars = List<Html>()
+  for (part, color) in behind + ahead {
+    bars.push(axis.bar(part, middle - 1, 2, color))
+    for run in runs(part, day => plan.project.calendar.is_working(day)) {
+      bars.push(axis.bar(run, middle - 7, 14, color))
+    }
+  }
+
+  bars
 }
 
 fn presentation_line(plan: Schedule, axis: Axis, event: Presentation) -> Line {
@@ -137,8 +151,14 @@ fn background(plan: Schedule, axis: Axis, height: Int) -> List<Html> {
     )
   }
 
+  if plan.project.status is some(day) {
+    shapes.push(status_mark(axis.left(day), header_height, height - header_height))
+  }
+
   shapes
 }
+
+fn status_mark(x: Int, top: Int, height: Int) -> Html { rectangle(x - 1, top, 2, height, :ink) }
 
 fn blocked_days(days: Calendar, axis: Axis, height: Int) -> List<Html> {
   days_off = runs(axis.days, day => not days.is_working(day))
@@ -190,7 +210,12 @@ fn header(axis: Axis) -> List<Html> {
 }
 
 fn keys(plan: Schedule) -> List<Key> {
-  drawing.standing_keys(plan) + [
+  var found = drawing.standing_keys(plan, done_means: "work before the status date")
+  if plan.project.status is not none {
+    found.push(Key { symbol: status_mark(20, 0, 12), meaning: "status date" })
+  }
+
+  found + [
     Key { symbol: rectangle(0, 5, 24, 3, :muted), meaning: "latest days" },
     Key { symbol: rectangle(0, 3, 24, 6, :ink), meaning: "summary" },
     Key { symbol: diamond(16, 6, :ink, :ink), meaning: "presentation" },

@@ -90,6 +90,10 @@ test "the dates along the top agree with each other, and with the shaded days" (
     == shown.filter(day => slow.is_in_recess(day))
   expect seen.backdrop.filter(shape => shape.kind is :line(_)).map(line => seen.day_around(line.x))
     == slow.reviews_by_day().map(review => review.day)
+
+  marks = seen.backdrop.filter(shape => shape.fill == :ink)
+  expect marks.map(mark => seen.day_at(mark.x + mark.width / 2))
+    == [slow.status].filter_map(day => day)
 }
 
 test "by those dates, every bar and diamond is on the model's days" (sample: Sample) {
@@ -118,10 +122,16 @@ fn Seen.check_item(self, shapes: [Shape], slow: Model, at: Int, timing: Timing) 
   expect detail == "{dates}{left} · {phrases.slack(timing.slack)} · {phrases.owners(slow, at)}"
 
   // Thick bars cover just the days worked, and a thin one joins them.
-  colored = bars.filter(bar => bar.fill == picture.slack_color(timing.slack))
-  expect @days_under(colored.filter(bar => bar.height == 14))
-    == slow.worked_days()[at].filter(day => slow.is_working(day))
-  expect @days_under(colored.filter(bar => bar.height != 14)) == days_in(timing.earliest)
+  thick = bars.filter(bar => bar.height == 14)
+  thin = bars.filter(bar => bar.height == 2)
+  expect @days_under(thick) == slow.worked_days()[at].filter(day => slow.is_working(day))
+  expect @days_under(thin) == days_in(timing.earliest)
+  for bar in thick + thin {
+    for day in @days_under([bar]) {
+      expect bar.fill
+        == if day < slow.resumes() { :green } else { picture.slack_color(timing.slack) }
+    }
+  }
 
   latest: List<Int> = if timing.latest.last == timing.earliest.last {
     []
@@ -177,6 +187,20 @@ test "the legend says what each color means" {
   )
   at = shapes.find_where(shape => shape.words() == meaning) else panic("it's in the legend")
   expect shapes[at - 1].fill == color
+}
+
+test "only an update's legend explains the status date, and the work before it" {
+  (meaning, color) = each(("status date", Color.ink), ("work before the status date", Color.green))
+  expect not render(schedule_of("- A | work: 1d"), "v").contains(meaning)
+
+  shapes = picture.shapes_in(render(schedule_of("- A | work: 1d\nstatus: 2027-03-02"), "v"))
+  at = shapes.find_where(shape => shape.words() == meaning) else panic("it's in the legend")
+  expect shapes[at - 1].fill == color
+}
+
+test "the axis reaches a status date that's after all the work" {
+  plan = schedule_of("- A | work: 1d | done: 2027-03-01\nstatus: 2027-03-15")
+  expect wording.dates(Axis.new(plan).days) == "Mon 1 Mar 2027 – Sun 21 Mar 2027"
 }
 
 test "the axis reaches a presentation that's before the start, and the end of its wait" {
