@@ -120,7 +120,7 @@ fn Outline.apply(edit self, line: Int, keyword: Keyword, fields: Fields) {
 
 fn Reader.add_item(edit self, line: Int, indent: Str, fields: Fields) {
   for text in [fields.head] + fields.details.values() {
-    refuse_forgotten_bar(text, ["after", "owner"])
+    refuse_forgotten_bar(text, ["after", "owner", "done", "begun"])
   }
 
   parent = @close_levels(indent)

@@ -81,10 +81,12 @@ test "a mistake is reported with its line" {
   expect complaint("workdays: Lun") == "1: 'Lun' isn't one of Mon, Tue, Wed, Thu, Fri, Sat, Sun"
 }
 
-test "an outline that lacks any bar before 'after:' or 'owner:' is refused" (sample: Sample) {
+test "an outline that lacks a bar before 'after:', 'owner:' or progress is refused" (
+  sample: Sample,
+) {
   lines = Model(sample).outline().lines()
   for at, line in lines {
-    for key in ["after:", "owner:"] {
+    for key in ["after:", "owner:", "done:", "begun:", "left:"] {
       if not line.contains("| {key}") { continue }
       damaged = lines[..at].join("\n") + "\n" + line.replace("| {key}", key)
       expect complaint(damaged).starts_with("{at + 1}: ")
@@ -104,8 +106,9 @@ const task_lines: [Str] = [
 
 const presentation_line = "presentation: * | on: 2027-04-01"
 
-test "'after:' or 'owner:' never becomes part of a name, however it's spelled" {
-  (key, word) = each(("after", "after"), ("after", "AFTER"), ("owner", "owner"), ("owner", "oWnEr"))
+test "'after:', 'owner:', 'done:' or 'begun:' never becomes part of a name, however it's spelled" {
+  word = each("after", "AFTER", "owner", "oWnEr", "done", "Done", "begun", "BEGUN")
+  key = word.lower_ascii()
   before = each("", "B ", "B\u{a0}", "B (", "B,", "B_", "¿", "Note:", "Land{word}: B ", "✔\u{fe0f}")
   name = before + word + each(":", ":C", " : C", "\t\u{a0}: C")
   for line in task_lines + if key == "after" { [presentation_line] } else { [] } {
@@ -114,20 +117,22 @@ test "'after:' or 'owner:' never becomes part of a name, however it's spelled" {
 }
 
 test "a name may have those words inside others, or without a colon" {
-  word = each("after", "Owner")
+  word = each("after", "Owner", "done", "Begun")
   endings = ["Land", "3", "ñ", "n\u{303}", "橋", "٣"].map(before => "{before}{word}: B")
-  for name in endings + ["{word}", "B: {word}", "{word} B: C", "{word}s: B", "B work: C id: D"] {
+  for name in endings
+      + ["{word}", "B: {word}", "{word} B: C", "{word}s: B", "B work: C id: D left: E"] {
     outline = parse("- {name} | id: {name}\n{presentation_line.replace("*", name)}")
     expect outline.items[0].title == name and outline.items[0].id == name
     expect outline.presentations[0].title == name
   }
 }
 
-test "a line that can't have 'after:' or 'owner:' may have it in its name" {
+test "a line that can't have one of those details may have it in its name" {
   expect complaint("""
     project: Before and after: the owner: a study
     holiday: The day after: rest | on: 2027-04-02
     presentation: Meet the owner: demo | on: 2027-04-01
+    presentation: Work done: and begun: demo | on: 2027-04-01
     """)
     == "accepted"
 }
