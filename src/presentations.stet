@@ -75,6 +75,7 @@ fn days_to_spare(plan: Schedule, event: Presentation) -> Int {
   latest = plan.latest_for(event)
   needed = plan.in_start_order()
     .filter(at => latest[at].last < event.day and not plan.project.tasks[at].is_done())
+  prove every at in needed { works_on(days, latest[at].first) }
   slacks = needed.map(
     at => days.working_distance(plan.project.work_start(plan.earliest[at]), latest[at].first)
   )

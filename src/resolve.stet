@@ -445,4 +445,7 @@ pub proof fn nothing_starts_too_soon(
   prove meaning.keeps_prerequisites(tasks[task], meaning.leaves_of(tasks), outline.items)
   prove meaning.leaves_of(tasks)[before] == tasks[before].item
   prove waits_at_least(tasks[task].after, before, wait)
+  link =
+    tasks[task].after.first_where(each => each.from == before and each.wait >= wait) else return
+  schedule.link_is_kept(plan, task, link)
 }

@@ -340,6 +340,7 @@ pub spec fn makes_every_presentation(plan: Schedule) -> Bool {
 pub spec fn has_room(plan: Schedule, at: Int) -> Bool {
   plan.earliest[at].first <= plan.latest[at].first
     and plan.earliest[at].last <= plan.latest[at].last
+    and (plan.project.tasks[at].is_done() or plan.project.resumes() <= plan.latest[at].first)
 }
 
 proof fn has_room_from(plan: Schedule, at: Int) {
@@ -350,7 +351,7 @@ proof fn has_room_from(plan: Schedule, at: Int) {
   if at < plan.earliest.size {
     has_room_from(plan, at + 1)
     if plan.project.tasks[at].is_done() { return }
-    early = plan.earliest[at]
+    early = Span { first: plan.project.work_start(plan.earliest[at]), last: plan.earliest[at].last }
     late = plan.latest[at]
 
     // Every later task has room, so this one may end on its earliest day.
@@ -376,15 +377,46 @@ pub proof fn last_task_cannot_slip(plan: Schedule, at: Size) {
 // A deadline that can't be met always shows as lateness.
 pub proof fn missed_deadline_is_late(plan: Schedule, at: Size) {
   require at < plan.earliest.size, plan.latest[at].last < plan.earliest[at].last
-  claim plan.latest[at].first < plan.earliest[at].first and is_late(plan, at)
+  claim plan.latest[at].first < plan.project.work_start(plan.earliest[at]) and is_late(plan, at)
 
-  days = plan.project.calendar
-  early = plan.earliest[at]
+  begins = plan.project.work_start(plan.earliest[at])
   late = plan.latest[at]
-  if early.first <= late.first {
-    calendar.more_days_hold_more_work(days, late, early.first, early.last - 1)
+  if begins <= late.first {
+    calendar.more_days_hold_more_work(
+      plan.project.calendar,
+      late,
+      begins,
+      plan.earliest[at].last - 1,
+    )
   } else {
-    first_day = Span { first: late.first, last: late.first }
-    calendar.more_days_hold_more_work(days, first_day, late.first, early.first - 1)
+    starting_sooner_is_late(plan, at)
+  }
+}
+
+proof fn starting_sooner_is_late(plan: Schedule, at: Size) {
+  require at < plan.earliest.size, not plan.project.tasks[at].is_done()
+  require plan.latest[at].first < plan.project.work_start(plan.earliest[at])
+  claim is_late(plan, at)
+
+  first = plan.latest[at].first
+  begins = plan.project.work_start(plan.earliest[at])
+  calendar.more_days_hold_more_work(
+    plan.project.calendar,
+    Span { first, last: first },
+    first,
+    begins - 1,
+  )
+}
+
+// Only lateness lets a task's days reach back over a prerequisite, and only over one that's done.
+pub proof fn link_is_kept(plan: Schedule, at: Size, link: Link) {
+  require at < plan.earliest.size, plan.project.tasks[at].after.has(link)
+  claim plan.earliest[at].first > plan.earliest[link.from].last + link.wait
+  claim plan.latest[at].first > plan.latest[link.from].last + link.wait
+    or (plan.project.tasks[link.from].is_done() and is_late(plan, at))
+
+  if not plan.project.tasks[at].is_done()
+      and plan.latest[at].first < plan.project.work_start(plan.earliest[at]) {
+    starting_sooner_is_late(plan, at)
   }
 }
