@@ -168,10 +168,12 @@ pub fn Model.reported_as_planned(self, status: Int) -> Model {
 }
 
 // A review is near the day when it's ready, so that about half are missed, some by a single day.
+// If its work is behind the team, it may be near the status date instead.
 fn Model.add_review(edit self, edit rng: random.Rng) {
   needs = @some_needs(edit rng, @items.size)
   var review = Review { title: "R{@reviews.size}", day: 0, needs, waits: @written_out(needs) }
-  ready = review.ready_day(@worked_days()) else @start
+  var ready = review.ready_day(@worked_days()) else @start
+  if ready < @resumes() and rng.below(2) == 0 { ready = @resumes() }
   gap = some_days(edit rng)
   review.day = if rng.below(2) == 0 { ready + gap } else { ready - 1 - gap }
   @reviews.push(review)
