@@ -76,7 +76,8 @@
   "done". Its days span those of its done tasks too.
 - A task that's done or begun still needs its `work:`, which the charts still show. Its reported days
   and its `left:` may add up to more or less than that.
-- A task can only be reported as done or begun if all its prerequisites are reported as done.
+- A task can only be reported as done or begun if all its prerequisites are reported as done. If one
+  that it starts too soon after is in a summary, the message names that task and not the summary.
 - The timeline marks the status date with a line where that day begins. Reported days that are blocked
   get the thin bar, like any others.
 - Names match whatever their case and accents. Two students whose names differ only in those, or in

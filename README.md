@@ -2,15 +2,15 @@
 
 Turns a team's outline of tasks into planning charts that all tell the same story. It works out each
 task's earliest and latest working days, finds the chain that can't slip, and says whether each
-presentation can be reached.
+presentation can be reached. Once work is under way, it plans the rest from a status date.
 
     stet build -o tmp/taskcharts
     tmp/taskcharts examples/fog-collector.txt --out tmp/charts
 
-It prints a summary: the chain, any tasks with slack that lead up to it, each presentation's verdict,
-the weeks in which a student is overbooked or has tasks that overlap, and the tasks without an owner.
-It also writes these files in the `--out` folder, which is `charts` by default. Open them in a browser
-to read or print them.
+It prints a summary: the chain, any other tasks that lead up to it, each presentation's verdict, the
+weeks in which a student is overbooked or has tasks that overlap, and the unfinished tasks without an
+owner. It also writes these files in the `--out` folder, which is `charts` by default. Open them in a
+browser to read or print them.
 
 | File | What it shows |
 |-|-|
@@ -56,9 +56,60 @@ if you leave it out. A task starts with a dash, and is a *summary* if others are
 - `id:` gives a task another name, for a title that's long, is used twice, or has a comma or a plus.
 
 Each of these needs a `|` before it. So that a forgotten bar can't go unnoticed, no title, id or other
-name on a task's line may contain `after:` or `owner:`, and no presentation's name may contain
-`after:`. That holds in any case and with spaces before the colon, so "Before and after: photos" has
-to be reworded. It's fine if a letter or a digit comes just before the word, as in `Landowner:`.
+name on a task's line may contain `after:`, `owner:`, `done:` or `begun:`, and no presentation's name
+may contain `after:`. That holds in any case and with spaces before the colon, so "Before and after:
+photos" has to be reworded. It's fine if a letter or a digit comes just before the word, as in
+`Landowner:`.
+
+## An update for a review
+
+Add a `status:` date, which is the day when work resumes, and report what happened before it.
+
+```
+project: Footbridge
+start: 2027-03-15
+team: Ana, José
+status: 2027-03-24
+
+presentation: Site report | on: 2027-03-19 | after: Survey
+presentation: Demo | on: 2027-04-06 | after: Build
+
+- Survey | work: 3d | owner: Ana | done: 2027-03-15 to 2027-03-18
+- Drawings | work: 5d | owner: Ana | after: Survey | begun: 2027-03-19 | left: 4d
+- Build | work: 3d | owner: José | after: Drawings
+```
+
+That prints:
+
+```
+Footbridge
+Starts Mon 15 Mar 2027, earliest finish Thu 1 Apr 2027
+Status on Wed 24 Mar 2027: 1 done, 1 begun, 1 not begun
+
+The chain that can't slip:
+  2 Drawings  19 Mar – 29 Mar  can't slip
+  3 Build     30 Mar – 1 Apr   can't slip
+
+Site report, Fri 19 Mar 2027: past, with its work ready.
+Demo, Tue 6 Apr 2027: reachable, with 2 working days to spare.
+
+The charts are in: charts
+```
+
+- `done:` gives the days that a task took, or one date. It keeps them whatever its `work:`, and waits
+  count from its real end.
+- `begun:` and `left:` go together. The task runs from that date until it has had its working days
+  left, counted from the status date. Its latest days and slack are those of the days left.
+- Other tasks start no sooner than the status date, and the students' weeks begin there.
+- A presentation before the status date is past. It's no longer a deadline, and doesn't affect the
+  exit code.
+
+Report progress on tasks, and not on summaries. A reported date may be any day, even a blocked one,
+from the start until the day before the status date. A task can't be reported as starting before its
+prerequisites and their waits were over, so if that's what happened, change its `after:`.
+
+The timeline marks the status date. Work before it is green, as are the diagram's done boxes, and
+every chart shows a begun task's days left.
 
 ## What's proved
 
@@ -67,7 +118,7 @@ charts are drawn from. They hold for every outline that's accepted, and don't sa
 
 From the outline to the network of tasks:
 
-- Each item without subtasks becomes one task, with the work that it was given.
+- Each item without subtasks becomes one task, with the work and the progress that it was given.
 - A summary has all the tasks under it, at any depth, and no others.
 - A task waits for everything that its own line names, or a summary above it does, with the longest
   wait given, and for nothing else. So does a presentation. Naming a summary means all of its tasks,
@@ -78,24 +129,37 @@ From the outline to the network of tasks:
 From the network to the days:
 
 - No task starts before its prerequisites and their waits are over, on its earliest or latest days.
-- Every task gets exactly its working days, whatever the presentation dates. Days off, exams and
-  holidays never count.
-- A task's earliest days can't be sooner, and its latest can't be later without delaying the finish
-  or missing a presentation.
-- A task's slack, or its lateness, is the working days between its earliest and latest starts. The
-  chain that can't slip has just the tasks with no slack or that are late, and is never empty.
-- The tasks that lead up to the chain are just those with slack that hold up a task in the chain, or
+  The one exception is that a late task's latest days may reach back over a prerequisite that's done.
+- A done task's earliest and latest days are those reported, and a begun task starts on its reported
+  date. No work that's left has earliest days before the status date.
+- If an update has the same network as a plan from day one, and reports just what was planned, every
+  task keeps its earliest days. That adding the reports leaves the network alone is only tested.
+- Every unfinished task gets exactly its working days, or its days left, whatever the presentation
+  dates. Days off, exams and holidays never count.
+- That work's earliest days can't be sooner, and its latest can't be later without delaying the
+  finish or missing a presentation that isn't past.
+- A task's slack, or its lateness, is the working days between the earliest and latest starts of the
+  work that it has left. The chain that can't slip has just the unfinished tasks with no slack or that
+  are late, and is never empty until all tasks are done.
+- The tasks that lead up to the chain are just those outside it that hold up a task in the chain, or
   another of them. A prerequisite holds up a task that starts on the first working day after it and
-  its wait. Every task in either list has no prerequisites, or is held up by another that's listed.
-- A summary's days span exactly its subtasks', and it has the least of their slack.
-- A presentation is judged unreachable just when some work or wait that it needs isn't over by the day
-  before. The chain that's blamed leads there from the project's start, idles only in its waits, and
-  has only late tasks.
-- If every presentation is reachable, no task is late, and the latest days never come before the
+  its wait, unless that task has started by the first working day from the status date, or from the
+  start if there's none. Every task in either list has started by then, or is held up by another
+  that's listed.
+- A summary's days span exactly its subtasks', and it has the least slack of the unfinished ones, or
+  is done if they all are.
+- A presentation is judged unreachable just when it isn't past, and some work or wait that it needs
+  isn't over by the day before. The chain that's blamed leads there from a task that nothing holds up,
+  idles only in its waits, and has only tasks that are late or done.
+- A past presentation went without just those of its tasks that weren't over, with their waits, by the
+  day before. Their order is only tested.
+- If no presentation is unreachable, no task is late, and the latest days never come before the
   earliest.
-- A presentation's days to spare are the least slack that its tasks would have if it were the only
-  deadline.
-- A week is judged overbooked just when the student's tasks need more working days than it has.
+- A reachable presentation has all its work done just when every task that it names is done.
+  Otherwise its days to spare are the least slack that its unfinished tasks would have if it were the
+  only deadline.
+- A student's weeks begin when work resumes. One is judged overbooked just when their tasks need more
+  working days in it than it has.
 
 In the folder:
 
@@ -106,28 +170,33 @@ In the folder:
 
 - Tasks are put in an order where each comes after its prerequisites, every summary has a task, and
   no span ends before it begins. A bug there would stop the command before it wrote anything.
+- So would accepting a reported date outside the start and the status date, or one that's before a
+  prerequisite and its wait were over. That these are refused with the right line is only tested.
 
 ## What's only tested
 
 Generated projects have nested summaries, prerequisites on summaries and naming them, four kinds of
-working week, long and overlapping breaks, and several presentations, both made and missed. Each has
-to be accepted, and what's written for it is read back and compared with a day-by-day model:
+working week, long and overlapping breaks, and several presentations, both made and missed. Some are
+updates, with tasks that are done or begun and presentations that are past. Each has to be accepted,
+and what's written for it is read back and compared with a day-by-day model:
 
-- The timeline's bars, latest days, diamonds and shaded days, going by the dates along its top.
+- The timeline's bars and their colors, latest days, diamonds, shaded days and status date, going by
+  the dates along its top.
 - The diagram's boxes, and each arrow's ends, wait and color.
 - Every cell of the breakdown and the sheets, including the numbering and how a week is marked.
-- The presentations and the chains to blame, in every chart and in the printed summary.
+- The status line, the presentations and the chains to blame, in every chart and in the summary.
 - The printed rows of the chain and of the tasks that lead up to it, each once and in order, and the
   tasks that are on nobody's sheet.
 - That the summary names a student's overbooked and overlapping weeks just as their sheet does.
 - That any one task can lose a presentation's days to spare, and that one more day can miss it.
+- That reporting the planned progress, on any status date up to the finish, moves no earliest days.
 
 Other tests cover:
 
 - Parsing, how names are matched without case or accents, who is on the team, the messages for
   mistakes, and the exit codes.
 - A title with a comma or a plus is never taken for other tasks.
-- A forgotten bar before `after:` or `owner:` is refused.
+- A forgotten bar before `after:`, `owner:`, `done:`, `begun:` or `left:` is refused.
 - Boxes in the diagram don't overlap each other, or the lanes that long arrows take. The label of a
   wait fits between the arrows into its box.
 - Two runs at once don't mix their charts, and running again mends a folder after a crash or a disk
