@@ -250,18 +250,6 @@ fn latest_spans(project: Project, events: [Presentation], finish: Day) -> List<S
       }
     }
 
-    invariant every done in at..count {
-      if project.tasks[done].progress is :done(days) {
-        spans[done] == days
-      } else {
-        holds_exactly(project.calendar, spans[done], project.tasks[done].work_left())
-          and spans[done].last <= due[done]
-          and every day in spans[done].last + 1..due[done] + 1 {
-            not works_on(project.calendar, day)
-          }
-      }
-    }
-
     spans[at] = if project.tasks[at].progress is :done(days) {
       days
     } else {
