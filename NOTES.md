@@ -1,15 +1,18 @@
 # Notes
 
 ## Open questions
-- **May a late task's latest days begin before a done prerequisite and its wait are over?** For now
-  they may. Reported days never move, so that's the only way to show how late the task is. Rule 1
-  holds for all earliest days, and for all other latest days.
+- **What should happen when a task's set date comes before its prerequisites and their waits are
+  over?** The ticket says that the task starts on its date, and rule 1 says that it can't. For now
+  rule 1 wins: the task starts as soon as it can, and the outline isn't refused. The charts show
+  "set for" beside its real days, but nothing warns that the date was missed.
 
 ## Rules that must always hold
-1. No task starts before its prerequisites and their waiting periods are over.
+1. No task starts before its prerequisites and their waiting periods are over, whatever date we set
+   for it. Only a late task's latest days may reach back, and only over a prerequisite that's done.
 2. Every unfinished task gets exactly the working days that we gave it, or said that it has left.
    Blocked days never count as work, and nothing is shortened to meet a date.
-3. The earliest days of the work that's left can't be any sooner, nor its latest days any later.
+3. The earliest days of the work that's left are never before its set date, and otherwise can't be
+   any sooner. Its latest days can't be any later.
 4. A summary bar spans exactly its subtasks.
 5. If we can't make a presentation that isn't past, we're told, and shown the chain responsible.
 6. Every week in which I'm overbooked is marked on my sheet, and no other is.
@@ -20,14 +23,17 @@
    some task can't lose a day more.
 10. The summary names a student's week as overbooked or overlapping just when their sheet does.
 11. From any task in the chain, I can follow what holds it up, through the two lists, back to a task
-    that has no prerequisites, is done, is begun, or starts on the first working day from the status
-    date.
-12. An `after:`, `owner:`, `done:` or `begun:` that I type on a task's line takes effect or is
-    refused. It never becomes part of a name.
+    that has no prerequisites, is done, is begun, starts on the first working day from the status
+    date, or is put off by its set date.
+12. An `after:`, `owner:`, `starts:`, `done:` or `begun:` that I type on a task's line is read as
+    that detail, or is refused. It never becomes part of a name.
 13. Days that I report never move, and no work that's left has earliest days before the status date.
 14. Reporting progress that went exactly as planned moves no task's earliest days.
 15. An accepted outline without `status:` gives the summary and charts of a plan from day one, with no
     trace of progress in them.
+16. Setting the date on which a task would start anyway moves no task's days, and changes no printed
+    line.
+17. An accepted outline without `starts:` has no trace of set dates in its summary or its charts.
 
 ## Other rules
 - Latest days are measured against the earliest finish and every presentation that isn't past. So
@@ -44,13 +50,20 @@
 - A prerequisite *holds up* a task if that task's earliest start is the first working day after the
   prerequisite and its wait are over. "Leading up to it" follows the chain, and lists once each task
   that has slack or is done, and holds up a task in either list. It's left out if there's none.
-- Nothing holds up a task that's done, is begun, or starts on the first working day from the status
-  date. So "Leading up to it" and a chain to blame go back no further.
+- A set date *puts off* a task if the task would start on an earlier working day without it, with
+  every other task's date left as it is. Only then does its row in a chain to blame say "from its set
+  date".
+- Nothing holds up a task that's done, is begun, starts on the first working day from the status
+  date, or is put off. So "Leading up to it" and a chain to blame go back no further.
+- A set date is no deadline. The tasks before it may slip past it, if its task has the slack.
+- "set for" gives the date as we wrote it, even if that's a blocked day. The tables have it beside
+  the task's work.
+- A set date before the project's start is refused even in an update, where it would have no effect.
 - Both lists go by earliest start, which for a begun task is its reported date, and then by the
   outline's order.
 - A task that's too late for a presentation shows as "2 days late". Its latest days then come before
-  its earliest, and may be before the project's start or the status date. Each task is judged as if
-  nothing else were late, so one missed chain gives the others no extra slack.
+  its earliest, and may be before the project's start, the status date or its set date. Each task is
+  judged as if nothing else were late, so one missed chain gives the others no extra slack.
 - An unreachable presentation is shown with the one chain that ends last. Tasks on other chains that
   miss it are marked late too. A done task's wait can make it unreachable with no task late.
 - A presentation is past if it's before the status date. It's then "past, with its work ready", or
