@@ -1,7 +1,7 @@
 // The tasks that lead up to the chain that can't slip. They're done, or have slack, as when a wait
 // ends on a blocked day, but they still decide when the chain starts.
 import ./calendar { Day, works_on }
-import ./presentations { holds_up, starts_at_once }
+import ./presentations { ends_trail, holds_up }
 import ./schedule { Schedule, is_in_chain }
 
 // Returns the tasks outside the chain that hold up a task in it, or another of these.
@@ -71,21 +71,21 @@ fn holders(plan: Schedule, task: Size) -> List<Size> {
 }
 
 // The trail never goes cold: a task in either list has started by the first working day on which
-// work resumes, or is held up by another that's listed. That one has a lower index, so following
-// them comes to an end.
+// work resumes, is put off by its set date, or is held up by another that's listed. That one has a
+// lower index, so following them comes to an end.
 pub proof fn trail_leads_back(plan: Schedule, task: Size) {
   require task < plan.slack.size, plan.critical_chain().has(task) or tasks(plan).has(task)
-  claim starts_at_once(plan, task, plan.project.resumes()) or any before in 0..task {
+  claim ends_trail(plan, task) or any before in 0..task {
     is_held_up_by(plan, task, before)
       and (plan.critical_chain().has(before) or tasks(plan).has(before))
   }
 
-  if not starts_at_once(plan, task, plan.project.resumes()) { has_holder(plan, task) }
+  if not ends_trail(plan, task) { has_holder(plan, task) }
 }
 
 // Whichever prerequisite is over last holds a task up.
 proof fn has_holder(plan: Schedule, task: Size) {
-  require task < plan.earliest.size, not starts_at_once(plan, task, plan.project.resumes())
+  require task < plan.earliest.size, not ends_trail(plan, task)
   claim any before in 0..task { is_held_up_by(plan, task, before) }
 
   after = plan.project.tasks[task].after

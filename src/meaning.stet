@@ -23,12 +23,13 @@ pub spec fn is_leaf_of(items: [Item], leaf: Int, above: Int) -> Bool {
   is_leaf(items, leaf) and is_within(items, leaf, above)
 }
 
-// Each leaf is one task, with its title, its work and its progress, and there are no other tasks.
+// Each leaf is one task, with its title, work, set date and progress, and there are no other tasks.
 pub spec fn keeps_tasks(tasks: [Task], items: [Item]) -> Bool {
   (every task in tasks {
     is_leaf(items, task.item)
       and task.title == items[task.item].title
       and items[task.item].work == task.work
+      and items[task.item].starts == task.starts
       and items[task.item].progress == task.progress
   })
     and (every at in 0..items.size {

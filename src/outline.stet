@@ -10,6 +10,7 @@ pub data Mistake { line: Int?, message: Text }
 pub data Prerequisite { text: Text, name: Text, wait: DayCount }
 
 // A line that starts with a dash. `parent` is the index of the item that it's indented under.
+// `starts` is the date that the team set for it.
 pub data Item {
   line: Int,
   parent: Size?,
@@ -18,6 +19,7 @@ pub data Item {
   work: Work?,
   owners: List<Text>,
   after: List<Prerequisite>,
+  starts: Day?,
   progress: Progress,
 }
 
@@ -47,7 +49,7 @@ table Keyword  | repeats: Bool | details: Str {
   presentation | true          | "on after"
 }
 
-const task_details = "work owner after id done begun left"
+const task_details = "work owner after starts id done begun left"
 
 // A mistake whose line number isn't known yet.
 type BadLine { message: Text }
@@ -133,6 +135,7 @@ fn Reader.add_item(edit self, line: Int, indent: Str, fields: Fields) {
     work: if fields.details.get("work") is some(text) { parse_work(text) } else { none },
     owners: fields.list("owner"),
     after: fields.prerequisites(),
+    starts: if fields.details.get("starts") is some(text) { parse_date(text) } else { none },
     progress: fields.progress(),
   })
 }

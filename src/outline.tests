@@ -39,6 +39,7 @@ test "reads every kind of line" {
         Prerequisite { text: "Dig + 7d", name: "Dig", wait: 7 },
         Prerequisite { text: "Learn C++", name: "Learn C++", wait: 0 },
       ],
+      starts: none,
       progress: :not_begun,
     },
   ]
@@ -72,7 +73,7 @@ test "a mistake is reported with its line" {
   expect complaint("\nDig | work: 1 day").starts_with("2: a line starts with '-' for a task")
   expect complaint("- | work: 1 day") == "1: a name or a value is missing"
   expect complaint("- A | afer: B")
-    == "1: 'afer: B' isn't a detail of this line, which can have work: owner: after: id: done: begun: left:"
+    == "1: 'afer: B' isn't a detail of this line, which can have work: owner: after: starts: id: done: begun: left:"
   expect complaint("- A | after: B | after: C") == "1: 'after:' is given twice"
   expect complaint("- A | after:") == "1: 'after:' needs a value"
   expect complaint("- A | owner: Ana,") == "1: 'Ana,' has a comma too many"
@@ -161,4 +162,12 @@ test "a task is done, or is begun and has days left, or neither" {
     == "1: a task with no days left is 'done:', not 'begun:'"
   expect complaint("- A | begun: 2027-03-01 to 2027-03-02 | left: 1d")
     .starts_with("1: expected a date")
+}
+
+test "a task is set for one date, and never for a range" {
+  expect parse("- A | Starts : 2027-03-29").items[0].starts == on("03-29")
+
+  dates = each("2027-03-29 to 2027-03-30", "2027-03-29 to 2027-03-29", "2027-03-29, 2027-03-30")
+  expect complaint("\n- A | starts: {dates}")
+    == "2: expected a date, such as 2027-03-15, but found '{dates}'"
 }

@@ -99,13 +99,13 @@ pub spec fn has_to_spare(plan: Schedule, event: Presentation, spare: Int) -> Boo
     }
 }
 
-// The chain has no idle day from when work resumes until it clears, which is after the
-// presentation, and no sooner than anything else that the presentation needs.
+// The chain has no idle day from when work resumes, or from its first task's set date, until it
+// clears. That's after the presentation, and no sooner than anything else that it needs.
 pub spec fn is_to_blame(plan: Schedule, event: Presentation, miss: Miss) -> Bool {
   last = miss.chain.last() else return false
   not plan.project.is_past(event)
     and is_unbroken(plan, miss.chain)
-    and starts_at_once(plan, miss.chain[0].from, plan.project.resumes())
+    and ends_trail(plan, miss.chain[0].from)
     and event.after.has(last)
     and miss.ready == plan.earliest[last.from].last + last.wait + 1
     and miss.ready > event.day
@@ -128,11 +128,41 @@ pub spec fn starts_at_once(plan: Schedule, task: Int, ready: Int) -> Bool {
   every day in ready..plan.earliest[task].first { not works_on(plan.project.calendar, day) }
 }
 
-// Nothing holds up a task that has started already, or starts as soon as work resumes.
-pub fn is_held_up(plan: Schedule, task: Size) -> Bool {
-  claim result == not starts_at_once(plan, task, plan.project.resumes())
+// The task starts on the first working day from its set date, and was ready on an earlier one.
+pub spec fn starts_from_set_date(plan: Schedule, task: Int) -> Bool {
+  plan.project.tasks[task].starts is some(date)
+    and date <= plan.earliest[task].first
+    and starts_at_once(plan, task, date)
+    and any day in plan.project.resumes()..date {
+      works_on(plan.project.calendar, day)
+        and schedule.is_ready(plan.project, plan.earliest, task, day)
+    }
+}
 
-  for day in plan.project.resumes()..plan.earliest[task].first {
+// Nothing holds up a task that has started already, starts as soon as work resumes, or is put off.
+pub spec fn ends_trail(plan: Schedule, task: Int) -> Bool {
+  starts_at_once(plan, task, plan.project.resumes()) or starts_from_set_date(plan, task)
+}
+
+pub fn is_held_up(plan: Schedule, task: Size) -> Bool {
+  claim result == not ends_trail(plan, task)
+
+  starts_later(plan, task, plan.project.resumes()) and not is_put_off(plan, task)
+}
+
+// Whether its set date makes a task start later than it otherwise would.
+pub fn is_put_off(plan: Schedule, task: Size) -> Bool {
+  claim result == starts_from_set_date(plan, task)
+
+  after = plan.project.tasks[task].after
+  starts_later(plan, task, schedule.ready_day(plan.project.resumes(), after, plan.earliest))
+}
+
+// Whether a working day goes by between `ready` and the task's earliest start.
+fn starts_later(plan: Schedule, task: Size, ready: Int) -> Bool {
+  claim result == not starts_at_once(plan, task, ready)
+
+  for day in ready..plan.earliest[task].first {
     if plan.project.calendar.is_working(day) { return true }
   }
 
@@ -153,7 +183,7 @@ fn last_to_clear(plan: Schedule, after: [Link]) -> Link? {
 fn chain_to(plan: Schedule, last: Link) -> List<Link> {
   require last.from < plan.earliest.size
   claim result.last() == last and is_unbroken(plan, result)
-  claim starts_at_once(plan, result[0].from, plan.project.resumes())
+  claim ends_trail(plan, result[0].from)
 
   var chain: List<Link> = [last]
   while is_held_up(plan, chain[0].from) {

@@ -48,6 +48,19 @@ test "the chain follows the wait, and not the prerequisite that ends last" {
   expect miss.chain.map(link => "{link.from}+{link.wait}") == ["0+7", "2+0"]
 }
 
+test "the chain goes back past a set date, unless that puts its task off" {
+  // Without a date, Load is ready on Saturday the 6th, and starts on Monday the 8th.
+  day = each(1..=9)
+  plan = schedule_of("""
+    - Pour | work: 5d
+    - Load | work: 1d | after: Pour | starts: 2027-03-0{day}
+    presentation: Demo | on: 2027-03-08 | after: Load
+    """)
+
+  :unreachable(miss) = verdict(plan, plan.project.presentations[0]) else panic("it's too soon")
+  expect miss.chain.map(link => "{link.from}").join(" ") == if day == 9 { "1" } else { "0 1" }
+}
+
 test "the verdict is the model's, and every task to blame is late or done" (sample: Sample) {
   slow = Model(sample)
   plan = schedule_from(slow.outline())

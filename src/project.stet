@@ -9,7 +9,8 @@ import ./progress { Progress }
 pub data Link { from: Size, wait: DayCount, is_named: Bool }
 
 // An item that has no subtasks. `item` is its index in the outline, and so in the project's rows.
-// `owners` are indexes into the project's students.
+// `owners` are indexes into the project's students. `starts` is the date on its line, which
+// may have no effect, so go by `Project.set_date`.
 pub data Task {
   item: Size,
   number: Text,
@@ -17,6 +18,7 @@ pub data Task {
   work: Work,
   owners: List<Size>,
   after: List<Link>,
+  starts: Day?,
   progress: Progress,
 }
 
@@ -72,6 +74,12 @@ pub fn Project.resumes(self) -> Day { @status else @start }
 
 // Returns the first of an unfinished task's earliest days that isn't behind it.
 pub fn Project.work_start(self, earliest: Span) -> Day { max(earliest.first, @resumes()) }
+
+// Returns the date that's set for a task, unless the task has started or the date has gone by.
+pub fn Project.set_date(self, task: Task) -> Day? {
+  day = try task.starts
+  if task.progress is :not_begun and day >= @resumes() { day } else { none }
+}
 
 // A presentation that's past is no longer a deadline.
 pub fn Project.is_past(self, event: Presentation) -> Bool {

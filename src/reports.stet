@@ -1,4 +1,4 @@
-// Refuses a report of progress that can't be true.
+// Refuses a date that's out of bounds, and a report of progress that can't be true.
 import ./calendar { Day }
 import ./outline { Item, Mistake, Outline }
 import ./project { Link, Task }
@@ -9,6 +9,10 @@ pub fn check_dates(outline: Outline, start: Day) {
   }
 
   for item in outline.items {
+    if item.starts is some(day) and day < start {
+      fail mistake(item, "is set for a date before the project's start")
+    }
+
     dates = item.progress.dates() else continue
     status = outline.status
       else fail mistake(item, "reports progress, so the outline needs a 'status:' date")

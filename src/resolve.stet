@@ -197,6 +197,11 @@ fn check_work(item: Item, is_summary: Bool) {
     fail Mistake { line: item.line, message }
   }
 
+  if is_summary and item.starts is not none {
+    message = "'{item.title}' spans its subtasks, so put 'starts:' on those instead"
+    fail Mistake { line: item.line, message }
+  }
+
   if not is_summary and item.work is none {
     message = "'{item.title}' needs subtasks or a duration, such as '| work: 3 days'"
     fail Mistake { line: item.line, message }
@@ -349,6 +354,7 @@ fn Tree.task(self, at: Size, links: [Link], order: Order, students: [Student]) -
   }
 
   claim if succeeds { result.item == at and result.title == @items[at].title }
+  claim if succeeds { result.starts == @items[at].starts }
   claim if succeeds {
     @items[at].work == result.work and @items[at].progress == result.progress
   }
@@ -364,6 +370,7 @@ fn Tree.task(self, at: Size, links: [Link], order: Order, students: [Student]) -
     work: @items[at].work else panic("Tree.new checked that every leaf has work"),
     owners: @owners_of(at, students),
     after: order.renumbered(links),
+    starts: @items[at].starts,
     progress: @items[at].progress,
   }
 }

@@ -211,3 +211,12 @@ test "a begun task's date is checked as a done task's are" {
     """)
     == "2: 'B' is reported as starting before '1 A' was over"
 }
+
+test "a date is set on a task, and not before the start even if it would have no effect" {
+  rest = each("", "\nstatus: 2027-03-10", " | done: 2027-03-02\nstatus: 2027-03-10")
+  expect complaint("- A | work: 1d | starts: 2027-03-01{rest}") == "accepted"
+  expect complaint("- A | work: 1d | starts: 2027-02-28{rest}")
+    == "1: 'A' is set for a date before the project's start"
+  expect complaint("- S | starts: 2027-03-02\n  - A | work: 1d{rest}")
+    == "1: 'S' spans its subtasks, so put 'starts:' on those instead"
+}

@@ -38,9 +38,14 @@ pub type Standing = late | critical | flexible | done
 pub data Timing { earliest: Span, latest: Span, slack: Int? }
 
 // Work has begun or resumed by this day, and the task's prerequisites and their waits are over.
-pub spec fn may_start(project: Project, spans: [Span], at: Int, day: Int) -> Bool {
+pub spec fn is_ready(project: Project, spans: [Span], at: Int, day: Int) -> Bool {
   day >= project.resumes()
     and every link in project.tasks[at].after { day > spans[link.from].last + link.wait }
+}
+
+// The task is ready by this day, and any date that's set for it has come.
+pub spec fn may_start(project: Project, spans: [Span], at: Int, day: Int) -> Bool {
+  is_ready(project, spans, at, day) and day >= (project.tasks[at].starts else day)
 }
 
 // The task gets exactly its working days, from the first one on which it may start. If it's done,
@@ -208,7 +213,7 @@ fn earliest_spans(project: Project) -> List<Span> {
         last: project.calendar.span_from(project.resumes(), left).last,
       }
       :not_begun => {
-        ready = ready_day(project.resumes(), task.after, spans)
+        ready = ready_day(project.set_date(task) else project.resumes(), task.after, spans)
         project.calendar.span_from(checked_day(ready), task.work)
       }
     })
@@ -217,8 +222,8 @@ fn earliest_spans(project: Project) -> List<Span> {
   spans
 }
 
-// Returns the first day, working or not, after all these prerequisites and their waits.
-fn ready_day(start: Day, after: [Link], spans: [Span]) -> Int {
+// Returns the first day from `start`, working or not, after these prerequisites and their waits.
+pub fn ready_day(start: Day, after: [Link], spans: [Span]) -> Int {
   require every link in after { link.from < spans.size }
   claim result >= start and every link in after { result > spans[link.from].last + link.wait }
   claim result == start or any link in after { result == spans[link.from].last + link.wait + 1 }

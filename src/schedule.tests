@@ -126,3 +126,28 @@ test "reporting progress that went as planned moves no task's earliest days" (sa
     expect after.earliest == before.earliest
   }
 }
+
+test "a task starts on the first working day from its set date, and what waits for it follows" {
+  plan = schedule_of("""
+    - Survey | work: 1d
+    - Load | work: 2d | after: Survey | starts: 2027-03-{each("06", "07", "08")}
+    - Report | work: 1d | after: Load
+    """)
+
+  expect plan.earliest[1..] == [during("03-08", "03-09"), during("03-10", "03-10")]
+  expect plan.slack == [4, 0, 0]
+}
+
+test "a set date never starts a task before its prerequisites and their waits are over" {
+  plan = schedule_of("""
+    - Pour | work: 2d
+    - Load | work: 1d | after: Pour + 2 days | starts: 2027-03-0{each(1..=5)}
+    """)
+
+  expect plan.earliest[1] == during("03-05", "03-05")
+}
+
+test "a task that's set for the calendar's last days has to fit in them" {
+  expect schedule_of("- A | work: 1d | starts: 9999-12-24").finish == calendar.last_day - 2
+  expect schedule_of("- A | work: 2d | starts: 9999-12-24") fails calendar.OutOfRange {}
+}

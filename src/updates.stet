@@ -46,6 +46,7 @@ pub spec fn went_as_planned(plan: Schedule, update: Schedule) -> Bool {
     and every at, task in update.project.tasks {
       planned = plan.earliest[at]
       task.work == plan.project.tasks[at].work
+        and task.starts == plan.project.tasks[at].starts
         and identical(task.after, plan.project.tasks[at].after)
         and match task.progress {
           :done(days) => days == planned
