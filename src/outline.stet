@@ -122,7 +122,7 @@ fn Outline.apply(edit self, line: Int, keyword: Keyword, fields: Fields) {
 
 fn Reader.add_item(edit self, line: Int, indent: Str, fields: Fields) {
   for text in [fields.head] + fields.details.values() {
-    refuse_forgotten_bar(text, ["after", "owner", "done", "begun"])
+    refuse_forgotten_bar(text, ["after", "owner", "starts", "done", "begun"])
   }
 
   parent = @close_levels(indent)

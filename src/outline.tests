@@ -107,8 +107,9 @@ const task_lines: [Str] = [
 
 const presentation_line = "presentation: * | on: 2027-04-01"
 
-test "'after:', 'owner:', 'done:' or 'begun:' never becomes part of a name, however it's spelled" {
-  word = each("after", "AFTER", "owner", "oWnEr", "done", "Done", "begun", "BEGUN")
+test "'after:', 'owner:', 'starts:', 'done:' or 'begun:' is never in a name, however it's spelled" {
+  word =
+    each("after", "AFTER", "owner", "oWnEr", "starts", "Starts", "done", "Done", "begun", "BEGUN")
   key = word.lower_ascii()
   before = each("", "B ", "B\u{a0}", "B (", "B,", "B_", "¿", "Note:", "Land{word}: B ", "✔\u{fe0f}")
   name = before + word + each(":", ":C", " : C", "\t\u{a0}: C")
@@ -118,7 +119,7 @@ test "'after:', 'owner:', 'done:' or 'begun:' never becomes part of a name, howe
 }
 
 test "a name may have those words inside others, or without a colon" {
-  word = each("after", "Owner", "done", "Begun")
+  word = each("after", "Owner", "starts", "done", "Begun")
   endings = ["Land", "3", "ñ", "n\u{303}", "橋", "٣"].map(before => "{before}{word}: B")
   for name in endings
       + ["{word}", "B: {word}", "{word} B: C", "{word}s: B", "B work: C id: D left: E"] {
@@ -133,6 +134,7 @@ test "a line that can't have one of those details may have it in its name" {
     project: Before and after: the owner: a study
     holiday: The day after: rest | on: 2027-04-02
     presentation: Meet the owner: demo | on: 2027-04-01
+    presentation: Term starts: demo | on: 2027-04-01
     presentation: Work done: and begun: demo | on: 2027-04-01
     """)
     == "accepted"
