@@ -1,4 +1,4 @@
-import ./helpers { between, schedule_from, table_rows, texts_in }
+import ./helpers { between, schedule_from, schedule_of, table_rows, texts_in }
 import ./model { Model, Review, Sample, last_of, number_in }
 import ./phrases
 import ./summary
@@ -109,6 +109,28 @@ test "the summary and every chart count an update's tasks, and only an update's"
   for chart in render(plan, "") {
     expect texts_in(chart.contents).first_where(text => text.starts_with("Status"))
       == phrases.status(slow)
+  }
+}
+
+test "a set date is shown as it was written, unless its task has started or it's gone by" {
+  (details, date) = each(
+    ("starts: 2027-03-13", "13 Mar"),
+    ("starts: 2027-03-10", "10 Mar"),
+    ("starts: 2027-03-10 | after: Dig", "10 Mar"),
+    ("starts: 2027-03-09", ""),
+    ("starts: 2027-03-13 | done: 2027-03-02", ""),
+    ("starts: 2027-03-13 | begun: 2027-03-02 | left: 1d", ""),
+  )
+  plan = schedule_of("""
+    status: 2027-03-10
+    - Dig | work: 1d | owner: José
+    - Pour | work: 1d | owner: Ana | {details}
+    """)
+
+  for chart in render(plan, "") {
+    is_shown = not date.is_empty() and chart.name != "student-jose.html"
+    expect chart.contents.count("set for") == Int(is_shown)
+    if is_shown { expect chart.contents.contains("set for {date}") }
   }
 }
 

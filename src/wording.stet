@@ -26,13 +26,18 @@ pub fn short_dates(span: Span) -> Text {
 
 pub fn days(count: Int) -> Text { count.with_noun("day", "days") }
 
-pub fn days_left(task: Task) -> Text? {
+fn days_left(task: Task) -> Text? {
   if task.progress is :begun(_, left) { "{days(left)} left" } else { none }
 }
 
-// As in "5 days", or "5 days (4 days left)" if the task is begun.
-pub fn work(task: Task) -> Text {
-  if days_left(task) is some(left) { "{days(task.work)} ({left})" } else { days(task.work) }
+// As in "set for 29 Mar", or "4 days left". No task has both, since a begun one has no set date.
+pub fn remark(project: Project, task: Task) -> Text? {
+  if project.set_date(task) is some(day) { "set for {short_date(day)}" } else { days_left(task) }
+}
+
+// As in "5 days", or "5 days (4 days left)" if the task has a remark.
+pub fn work(project: Project, task: Task) -> Text {
+  if remark(project, task) is some(words) { "{days(task.work)} ({words})" } else { days(task.work) }
 }
 
 pub fn slack(timing: Timing) -> Text {
