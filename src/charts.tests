@@ -93,6 +93,7 @@ fn explains(slow: Model, review: Review, chain: [Text]) -> Bool {
     if slow.items[at].begun is some(begun) { work = "{phrases.days(begun.left)} left" }
     if slow.is_done(at) { work = "done" }
     var expected = "{phrases.label(slow, at)}: {work}, {phrases.short_dates(days)}"
+    if slow.is_put_off(at, timings) { expected += ", from its set date" }
     if wait > 0 { expected += ", then a wait of {phrases.days(wait)}" }
     if line != expected or not waits.has(model.Need { pick: at, wait }) { return false }
     waits = if slow.ends_trail(at, timings) { [] } else { slow.items[at].waits }

@@ -128,6 +128,7 @@ fn task_words(slow: Model, at: Int, timing: Timing) -> Text {
   "{phrases.label(slow, at)} {phrases.owners(slow, at)}"
     + " {phrases.days(slow.items[at].work)} · {phrases.slack(timing.slack)}"
     + phrases.left(slow, at, " ")
+    + phrases.set_for(slow, at, " ")
     + " Earliest: {phrases.short_dates(timing.earliest)}"
     + " Latest: {phrases.short_dates(timing.latest)}"
 }

@@ -8,7 +8,7 @@ pub type ItemCount = Int where 1 <= it <= 18
 // A project is drawn from a seed, since generated lists are too short and too alike to put one
 // summary after another, or a presentation on the very day that it's ready. An update has a status
 // date.
-pub data Sample { item_count: ItemCount, seed: u64, is_update: Bool }
+pub data Sample { item_count: ItemCount, seed: u64, is_update: Bool, has_set_dates: Bool }
 
 // A wait for the item at index `pick`.
 pub data Need { pick: Int, wait: Int }
@@ -28,7 +28,7 @@ pub table Workweek | days: [Int]           | line: Str {
 
 // A task or a summary. `needs` and `named_owners` are what its own line says, and `tasks` has the
 // tasks at or below it. Only a task has `work`, `owners` and `waits`, which are all for tasks.
-// `done` and `begun` have what its line reports.
+// `starts`, `done` and `begun` have what its line sets or reports.
 pub data Item {
   title: Text,
   parent: Int?,
@@ -40,6 +40,7 @@ pub data Item {
   work: Int = 0,
   owners: List<Text> = [],
   waits: List<Need> = [],
+  starts: Int? = none,
   done: Ends? = none,
   begun: Begun? = none,
 }
@@ -88,6 +89,7 @@ pub fn Model.new(sample: Sample) -> Model {
 
   for task in model.tasks() { model.inherit(task) }
   if sample.is_update { model.add_progress(edit rng) }
+  if sample.has_set_dates { model.add_set_dates(edit rng) }
   for _ in 0..rng.below(4) { model.add_review(edit rng) }
   model
 }
@@ -151,6 +153,17 @@ fn Model.add_progress(edit self, edit rng: random.Rng) {
   }
 }
 
+// A date is before, on or after the day when its task would start anyway. If the task has started,
+// it's around the status date.
+fn Model.add_set_dates(edit self, edit rng: random.Rng) {
+  for at in @tasks() {
+    if rng.below(3) > 0 { continue }
+    anyway = max(@worked_days()[at][0], @resumes())
+    gap = some_days(edit rng)
+    @items[at].starts = if rng.below(3) > 0 { anyway + gap } else { max(anyway - gap, @start) }
+  }
+}
+
 // Returns the update that a team would write if it had kept to its earliest days.
 pub fn Model.reported_as_planned(self, status: Int) -> Model {
   var update = Model { ..self, status }
@@ -197,6 +210,21 @@ pub fn Model.tasks(self) -> List<Int> { @indexes().filter(at => not @items[at].i
 pub fn Model.is_done(self, task: Int) -> Bool { @items[task].done is not none }
 
 fn Model.work_left(self, task: Int) -> Int { @items[task].begun?.left else @items[task].work }
+
+// In an update, a date doesn't count if its task is done or begun, or if it's before the status.
+pub fn Model.set_date(self, task: Int) -> Int? {
+  day = try @items[task].starts
+  status = @status else return day
+  if @is_done(task) or @items[task].begun is not none or day < status { none } else { day }
+}
+
+// Whether the task would start sooner without its date.
+pub fn Model.is_put_off(self, task: Int, timings: [Timing]) -> Bool {
+  if @items[task].starts is none { return false }
+  var undated = copy self
+  undated.items[task].starts = none
+  undated.worked_days()[task][0] < timings[task].earliest.first
+}
 
 pub fn Model.unfinished(self) -> List<Int> { @tasks().filter(at => not @is_done(at)) }
 
@@ -261,7 +289,7 @@ pub fn Model.worked_days(self, idler: Int = 0, idle: Int = 0) -> List<List<Int>>
       if ended.has(at) or not @is_working(day) { continue }
       task = @items[at]
       is_ready = task.waits.all(need => ended.get(need.pick) is some(end) and day > end + need.wait)
-      if not is_ready { continue }
+      if not is_ready or (@set_date(at) is some(set) and day < set) { continue }
       if at == idler and wasted < idle { wasted += 1 } else { worked[at].push(day) }
       if worked[at].count(each => each >= @resumes()) == @work_left(at) { ended[at] = day }
     }
@@ -373,6 +401,7 @@ pub fn Model.not_ready_for(self, review: Review) -> List<Int> {
 
 // Whether the lists go back no further than this task.
 pub fn Model.ends_trail(self, task: Int, timings: [Timing]) -> Bool {
+  if @is_put_off(task, timings) { return true }
   status = @status else return @items[task].waits.is_empty()
   @is_done(task)
     or @items[task].begun is not none
@@ -453,6 +482,7 @@ fn Model.item_line(self, at: Int) -> Text {
   var line = "{"  ".repeat(@lineage(at).size - 1)}- {item.title}{@after_detail(item.needs)}"
   if not item.is_summary { line += " | work: {item.work}d" }
   if not item.named_owners.is_empty() { line += " | owner: {item.named_owners.join(", ")}" }
+  if item.starts is some(day) { line += " | starts: {date(day)}" }
   if item.done is some(days) {
     line += " | done: {date(days.first)}"
     if days.last > days.first { line += " to {date(days.last)}" }

@@ -82,12 +82,12 @@ test "a mistake is reported with its line" {
   expect complaint("workdays: Lun") == "1: 'Lun' isn't one of Mon, Tue, Wed, Thu, Fri, Sat, Sun"
 }
 
-test "an outline that lacks a bar before 'after:', 'owner:' or progress is refused" (
+test "an outline that lacks a bar before 'after:', 'owner:', 'starts:' or progress is refused" (
   sample: Sample,
 ) {
   lines = Model(sample).outline().lines()
   for at, line in lines {
-    for key in ["after:", "owner:", "done:", "begun:", "left:"] {
+    for key in ["after:", "owner:", "starts:", "done:", "begun:", "left:"] {
       if not line.contains("| {key}") { continue }
       damaged = lines[..at].join("\n") + "\n" + line.replace("| {key}", key)
       expect complaint(damaged).starts_with("{at + 1}: ")

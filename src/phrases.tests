@@ -28,6 +28,12 @@ pub fn left(slow: Model, at: Int, before: Str, after: Str = "") -> Text {
   "{before}{days(begun.left)} left{after}"
 }
 
+// The same goes for a set date.
+pub fn set_for(slow: Model, at: Int, before: Str, after: Str = "") -> Text {
+  day = slow.set_date(at) else return ""
+  "{before}set for {short_date(day)}{after}"
+}
+
 pub fn slack(spare: Int?) -> Text {
   count = spare else return "done"
   if count > 0 { return "can slip {days(count)}" }

@@ -94,3 +94,21 @@ test "each student's weeks are printed just as their sheet marks them" (sample: 
   printed = render(plan).lines().filter(line => model.team.any(name => line.starts_with(name)))
   expect printed.join("\n") == expected.join("\n")
 }
+
+test "setting the date on which a task would start anyway changes no days or line" (
+  sample: Sample,
+) {
+  slow = Model(sample)
+  before = schedule_from(slow.outline())
+  printed = render(before)
+
+  // The dates are added one by one, until every task has one.
+  var dated = copy slow
+  for at, days in slow.worked_days() {
+    first = days.first() else continue
+    dated.items[at].starts = first
+    after = schedule_from(dated.outline())
+    expect after.earliest == before.earliest and after.latest == before.latest
+    expect render(after) == printed
+  }
+}

@@ -118,8 +118,8 @@ fn Seen.check_item(self, shapes: [Shape], slow: Model, at: Int, timing: Timing) 
     return
   }
 
-  left = phrases.left(slow, at, " · ")
-  expect detail == "{dates}{left} · {phrases.slack(timing.slack)} · {phrases.owners(slow, at)}"
+  remarks = phrases.left(slow, at, " · ") + phrases.set_for(slow, at, " · ")
+  expect detail == "{dates}{remarks} · {phrases.slack(timing.slack)} · {phrases.owners(slow, at)}"
 
   // Thick bars cover just the days worked, and a thin one joins them.
   thick = bars.filter(bar => bar.height == 14)
