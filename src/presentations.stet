@@ -145,6 +145,7 @@ pub spec fn ends_trail(plan: Schedule, task: Int) -> Bool {
 }
 
 pub fn is_held_up(plan: Schedule, task: Size) -> Bool {
+  require task < plan.earliest.size
   claim result == not ends_trail(plan, task)
 
   starts_later(plan, task, plan.project.resumes()) and not is_put_off(plan, task)
@@ -152,6 +153,7 @@ pub fn is_held_up(plan: Schedule, task: Size) -> Bool {
 
 // Whether its set date makes a task start later than it otherwise would.
 pub fn is_put_off(plan: Schedule, task: Size) -> Bool {
+  require task < plan.earliest.size
   claim result == starts_from_set_date(plan, task)
 
   after = plan.project.tasks[task].after
@@ -160,6 +162,7 @@ pub fn is_put_off(plan: Schedule, task: Size) -> Bool {
 
 // Whether a working day goes by between `ready` and the task's earliest start.
 fn starts_later(plan: Schedule, task: Size, ready: Int) -> Bool {
+  require task < plan.earliest.size
   claim result == not starts_at_once(plan, task, ready)
 
   for day in ready..plan.earliest[task].first {
