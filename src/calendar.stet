@@ -167,3 +167,30 @@ pub proof fn more_days_hold_more_work(calendar: Calendar, inner: Span, first: In
     more_days_hold_more_work(calendar, inner, first + 1, last)
   }
 }
+
+pub proof fn same_work_ends_together(calendar: Calendar, first: Day, one: Day, other: Day) {
+  require works_on(calendar, one), works_on(calendar, other)
+  require 0 < work_between(calendar, first, one),
+    work_between(calendar, first, one) == work_between(calendar, first, other)
+  claim one == other
+
+  if one != other {
+    sooner = Span { first, last: min(one, other) }
+    more_days_hold_more_work(calendar, sooner, first, max(one, other) - 1)
+  }
+}
+
+pub proof fn same_work_starts_together(calendar: Calendar, one: Span, other: Span, work: Int) {
+  require holds_exactly(calendar, one, work),
+    holds_exactly(calendar, other, work),
+    one.last == other.last
+  claim one.first == other.first
+
+  if one.first < other.first {
+    more_days_hold_more_work(calendar, other, one.first, one.last)
+  }
+
+  if other.first < one.first {
+    more_days_hold_more_work(calendar, one, other.first, one.last)
+  }
+}

@@ -1,5 +1,5 @@
 // What a team can count on when it reports progress. This is all proofs.
-import ./calendar { Calendar, Day, Span, work_between, works_on }
+import ./calendar { work_between }
 import ./outline { Outline }
 import ./progress { Progress }
 import ./resolve
@@ -70,22 +70,10 @@ proof fn first_tasks_stay(plan: Schedule, update: Schedule, count: Int) {
   prove plan.project.tasks[at].progress is :not_begun
   prove update.earliest[at].first == plan.earliest[at].first
   begins = update.project.work_start(update.earliest[at])
-  same_work_ends_together(
+  calendar.same_work_ends_together(
     plan.project.calendar,
     begins,
     plan.earliest[at].last,
     update.earliest[at].last,
   )
-}
-
-proof fn same_work_ends_together(days: Calendar, first: Day, one: Day, other: Day) {
-  require works_on(days, one), works_on(days, other)
-  require 0 < work_between(days, first, one),
-    work_between(days, first, one) == work_between(days, first, other)
-  claim one == other
-
-  if one != other {
-    sooner = Span { first, last: min(one, other) }
-    calendar.more_days_hold_more_work(days, sooner, first, max(one, other) - 1)
-  }
 }

@@ -1,0 +1,94 @@
+// What a team can count on when it sets a date for a task. This is all proofs.
+import ./calendar { works_on }
+import ./outline { Outline }
+import ./presentations { starts_from_set_date }
+import ./resolve
+import ./schedule { Schedule, is_ready }
+
+// From the outline to the days: a task that isn't begun never starts before its date, and lets no
+// working day go by from then on once it's ready.
+pub proof fn dates_are_kept(outline: Outline, plan: Schedule, task: Size, date: Int) {
+  require resolve.resolve(outline) returns project and identical(project, plan.project)
+  require task < plan.earliest.size
+  require outline.items[plan.project.tasks[task].item].starts == date
+  require outline.items[plan.project.tasks[task].item].progress is :not_begun
+  claim plan.earliest[task].first >= date
+  claim every day in date..plan.earliest[task].first {
+    not (works_on(plan.project.calendar, day) and is_ready(plan.project, plan.earliest, task, day))
+  }
+}
+
+// Setting the dates on which tasks would start anyway moves no days, and puts off no other tasks.
+pub proof fn own_dates_move_nothing(plan: Schedule, dated: Schedule) {
+  require has_own_dates(plan, dated)
+  claim dated.finish == plan.finish
+  claim every at in 0..plan.earliest.size {
+    dated.earliest[at] == plan.earliest[at]
+      and dated.latest[at] == plan.latest[at]
+      and dated.slack[at] == plan.slack[at]
+  }
+
+  claim every at in 0..plan.earliest.size {
+    starts_from_set_date(dated, at) == starts_from_set_date(plan, at)
+  }
+
+  earliest_days_stay(plan, dated, plan.earliest.size)
+  prove dated.finish == plan.finish
+  latest_days_stay(plan, dated, 0)
+}
+
+// The plans are alike, except that any of the tasks may now be set for its own earliest start.
+pub spec fn has_own_dates(plan: Schedule, dated: Schedule) -> Bool {
+  dated.project.start == plan.project.start
+    and dated.project.status == plan.project.status
+    and identical(dated.project.calendar, plan.project.calendar)
+    and identical(dated.project.presentations, plan.project.presentations)
+    and dated.project.tasks.size == plan.project.tasks.size
+    and every at, task in dated.project.tasks {
+      before = plan.project.tasks[at]
+      task.work == before.work
+        and task.progress == before.progress
+        and identical(task.after, before.after)
+        and (task.starts == before.starts or task.starts == plan.earliest[at].first)
+    }
+}
+
+proof fn earliest_days_stay(plan: Schedule, dated: Schedule, count: Int) {
+  require has_own_dates(plan, dated), 0 <= count <= plan.earliest.size
+  decreases count
+  claim every at in 0..count { dated.earliest[at] == plan.earliest[at] }
+
+  if count == 0 { return }
+  at = count - 1
+  earliest_days_stay(plan, dated, at)
+  if plan.project.tasks[at].is_done() { return }
+
+  prove dated.earliest[at].first == plan.earliest[at].first
+  calendar.same_work_ends_together(
+    plan.project.calendar,
+    plan.project.work_start(plan.earliest[at]),
+    plan.earliest[at].last,
+    dated.earliest[at].last,
+  )
+}
+
+proof fn latest_days_stay(plan: Schedule, dated: Schedule, at: Int) {
+  require has_own_dates(plan, dated), dated.finish == plan.finish, 0 <= at <= plan.latest.size
+  decreases plan.latest.size - at
+  claim every task in at..plan.latest.size { dated.latest[task] == plan.latest[task] }
+
+  if at == plan.latest.size { return }
+  latest_days_stay(plan, dated, at + 1)
+  if plan.project.tasks[at].is_done() { return }
+
+  events = plan.project.presentations
+  prove schedule.may_end(plan.project, events, plan.latest, plan.finish, at, dated.latest[at].last)
+  prove schedule.may_end(dated.project, events, dated.latest, plan.finish, at, plan.latest[at].last)
+  prove dated.latest[at].last == plan.latest[at].last
+  calendar.same_work_starts_together(
+    plan.project.calendar,
+    plan.latest[at],
+    dated.latest[at],
+    plan.project.tasks[at].work_left(),
+  )
+}
