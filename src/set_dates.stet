@@ -84,7 +84,6 @@ proof fn latest_days_stay(plan: Schedule, dated: Schedule, at: Int) {
   events = plan.project.presentations
   prove schedule.may_end(plan.project, events, plan.latest, plan.finish, at, dated.latest[at].last)
   prove schedule.may_end(dated.project, events, dated.latest, plan.finish, at, plan.latest[at].last)
-  prove dated.latest[at].last == plan.latest[at].last
   calendar.same_work_starts_together(
     plan.project.calendar,
     plan.latest[at],
