@@ -1,7 +1,8 @@
 #!/usr/bin/env python3
 """Runs the built program on 2,000 tasks with awkward titles, and checks that its SVG is valid XML.
 
-It does so for a plan from day one, and for an update in which half of the phases are done.
+It does so for a plan from day one, and for an update in which half of the phases are done, each
+with and without a set date on every task.
 """
 import os
 import subprocess
@@ -23,7 +24,7 @@ def progress(phase, task):
     return f" | begun: {day(phase, task)} | left: 3d" if (phase, task) == (PHASES // 2, 0) else ""
 
 
-def run(is_update):
+def run(is_update, has_set_dates):
     lines = ["project: Large", f"start: {START}", "team: S0, S1, S2, S3, S4"]
     if is_update:
         lines.append(f"status: {day(PHASES // 2, 1)}")
@@ -31,9 +32,10 @@ def run(is_update):
         lines.append(f"- Phase {phase}" + (f" | after: Phase {phase - 1} + 2 days" if phase else ""))
         for task in range(TASKS):
             after = f" | after: t{phase}-{task // 2}" if task else ""
+            starts = f" | starts: {day(phase, task)}" if has_set_dates else ""
             lines.append(
                 f"  - <R&D> \"ñ\" \x01 | id: t{phase}-{task} | work: {task % 7 + 1}d"
-                f" | owner: S{task % 5}{after}{progress(phase, task) if is_update else ''}"
+                f" | owner: S{task % 5}{after}{starts}{progress(phase, task) if is_update else ''}"
             )
     lines.append(f"presentation: End | on: 2040-01-02 | after: Phase {PHASES - 1}")
     with open("plan.txt", "w", encoding="utf-8") as plan:
@@ -46,7 +48,10 @@ def run(is_update):
         text = "".join(ElementTree.parse(f"charts/{name}").getroot().itertext())
         assert text.count("<R&D>") == PHASES * TASKS, name
         assert ("1000 done, 1 begun, 999 not begun" in text) == is_update, name
+        not_begun = 999 if is_update else PHASES * TASKS
+        assert text.count("set for") == (not_begun if has_set_dates else 0), name
 
 
-run(is_update=False)
-run(is_update=True)
+for has_set_dates in [False, True]:
+    run(is_update=False, has_set_dates=has_set_dates)
+    run(is_update=True, has_set_dates=has_set_dates)
