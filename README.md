@@ -53,13 +53,35 @@ if you leave it out. A task starts with a dash, and is a *summary* if others are
 - `owner:` names members of the `team:`. On a summary, it covers the subtasks that name nobody.
 - `after:` names prerequisites, and `+ 10 days` adds a wait in calendar days. Naming a summary means
   all of its subtasks, and an `after:` on a summary holds for each of them.
+- `starts:` sets the date on which a task starts, as described below.
 - `id:` gives a task another name, for a title that's long, is used twice, or has a comma or a plus.
 
 Each of these needs a `|` before it. So that a forgotten bar can't go unnoticed, no title, id or other
-name on a task's line may contain `after:`, `owner:`, `done:` or `begun:`, and no presentation's name
-may contain `after:`. That holds in any case and with spaces before the colon, so "Before and after:
-photos" has to be reworded. It's fine if a letter or a digit comes just before the word, as in
-`Landowner:`.
+name on a task's line may contain `after:`, `owner:`, `starts:`, `done:` or `begun:`, and no
+presentation's name may contain `after:`. That holds in any case and with spaces before the colon, so
+"Before and after: photos" has to be reworded. It's fine if a letter or a digit comes just before the
+word, as in `Landowner:`.
+
+## Setting a task's date
+
+A task starts as soon as it can. To wait for a lab, or to move it out of an overbooked week, write:
+
+```
+- Load test | work: 2d | after: Survey | starts: 2027-03-29
+```
+
+It then starts on that date, or on the next working day if that isn't one, and what waits for it
+follows. Every chart shows the date with the task, as `set for 29 Mar`.
+
+- **Prerequisites come first.** If they and their waits aren't over by that date, the task starts as
+  soon as they are. There's no warning, so compare its days with the date.
+- Latest days and slack are worked out as for any other task, so the date is no deadline.
+- If the date makes the task start later than it otherwise would, "Leading up to it" and a chain to
+  blame go back no further, and its row to blame says `from its set date`.
+- In an update, the date has no effect and isn't shown if the task is done or begun, or if the date is
+  before the status date.
+
+`starts:` takes one date, which can't be before the project's start. It can't go on a summary.
 
 ## An update for a review
 
@@ -118,7 +140,8 @@ charts are drawn from. They hold for every outline that's accepted, and don't sa
 
 From the outline to the network of tasks:
 
-- Each item without subtasks becomes one task, with the work and the progress that it was given.
+- Each item without subtasks becomes one task, with the work, the set date and the progress that it
+  was given.
 - A summary has all the tasks under it, at any depth, and no others.
 - A task waits for everything that its own line names, or a summary above it does, with the longest
   wait given, and for nothing else. So does a presentation. Naming a summary means all of its tasks,
@@ -132,20 +155,29 @@ From the network to the days:
   The one exception is that a late task's latest days may reach back over a prerequisite that's done.
 - A done task's earliest and latest days are those reported, and a begun task starts on its reported
   date. No work that's left has earliest days before the status date.
-- If an update has the same network as a plan from day one, and reports just what was planned, every
-  task keeps its earliest days. That adding the reports leaves the network alone is only tested.
+- If an update has the same network and set dates as a plan from day one, and reports just what was
+  planned, every task keeps its earliest days. That adding the reports leaves the network alone is
+  only tested.
+- Unless it's done or begun, a task with a set date starts on the first working day on which that date
+  and any status date have come, and its prerequisites and their waits are over.
+- If two plans have the same network, and one sets any tasks for the dates on which they start in the
+  other, they have the same earliest days, latest days, slack and finish, and their dates put off the
+  same tasks. That adding the dates leaves the network alone, and changes no printed line, is only
+  tested.
 - Every unfinished task gets exactly its working days, or its days left, whatever the presentation
   dates. Days off, exams and holidays never count.
-- That work's earliest days can't be sooner, and its latest can't be later without delaying the
-  finish or missing a presentation that isn't past.
+- That work's earliest days can't be sooner, given its set date, and its latest can't be later without
+  delaying the finish or missing a presentation that isn't past.
 - A task's slack, or its lateness, is the working days between the earliest and latest starts of the
   work that it has left. The chain that can't slip has just the unfinished tasks with no slack or that
   are late, and is never empty until all tasks are done.
 - The tasks that lead up to the chain are just those outside it that hold up a task in the chain, or
   another of them. A prerequisite holds up a task that starts on the first working day after it and
   its wait, unless that task has started by the first working day from the status date, or from the
-  start if there's none. Every task in either list has started by then, or is held up by another
-  that's listed.
+  start if there's none. Every task in either list has started by then, is put off by its set date, or
+  is held up by another that's listed.
+- A task is judged to be put off just when it starts on the first working day from its set date, and
+  was ready on an earlier working day.
 - A summary's days span exactly its subtasks', and it has the least slack of the unfinished ones, or
   is done if they all are.
 - A presentation is judged unreachable just when it isn't past, and some work or wait that it needs
@@ -177,14 +209,16 @@ In the folder:
 
 Generated projects have nested summaries, prerequisites on summaries and naming them, four kinds of
 working week, long and overlapping breaks, and several presentations, both made and missed. Some are
-updates, with tasks that are done or begun and presentations that are past. Each has to be accepted,
-and what's written for it is read back and compared with a day-by-day model:
+updates, with tasks that are done or begun and presentations that are past. Some have set dates,
+before, on and after the days when their tasks would start anyway. Each has to be accepted, and what's
+written for it is read back and compared with a day-by-day model:
 
 - The timeline's bars and their colors, latest days, diamonds, shaded days and status date, going by
   the dates along its top.
 - The diagram's boxes, and each arrow's ends, wait and color.
 - Every cell of the breakdown and the sheets, including the numbering and how a week is marked.
 - The status line, the presentations and the chains to blame, in every chart and in the summary.
+- Which set dates each chart shows, and which rows to blame say `from its set date`.
 - The printed rows of the chain and of the tasks that lead up to it, each once and in order, and the
   tasks that are on nobody's sheet.
 - That the summary names a student's overbooked and overlapping weeks just as their sheet does.
@@ -196,7 +230,7 @@ Other tests cover:
 - Parsing, how names are matched without case or accents, who is on the team, the messages for
   mistakes, and the exit codes.
 - A title with a comma or a plus is never taken for other tasks.
-- A forgotten bar before `after:`, `owner:`, `done:`, `begun:` or `left:` is refused.
+- A forgotten bar before `after:`, `owner:`, `starts:`, `done:`, `begun:` or `left:` is refused.
 - Boxes in the diagram don't overlap each other, or the lanes that long arrows take. The label of a
   wait fits between the arrows into its box.
 - Two runs at once don't mix their charts, and running again mends a folder after a crash or a disk
