@@ -135,68 +135,79 @@ every chart shows a begun task's days left.
 
 ## What's proved
 
-The proofs begin once the outline's lines have been parsed, and end at the days and verdicts that the
-charts are drawn from. They hold for every outline that's accepted, and don't say which ones are.
+These rules hold for every outline that's accepted. The proofs begin once its lines have been read,
+and end at the days and verdicts that the charts are drawn from. **These jobs are only tested:** reading
+the lines, deciding which outlines to refuse, telling who is on the team and whether two spellings are
+the same name, and printing and drawing the results.
 
-From the outline to the network of tasks:
+The plan follows the outline:
 
-- Each item without subtasks becomes one task, with the work, the set date and the progress that it
-  was given.
+- Each item without subtasks is one task, with the work, set date and progress on its line.
 - A summary has all the tasks under it, at any depth, and no others.
-- A task waits for everything that its own line names, or a summary above it does, with the longest
-  wait given, and for nothing else. So does a presentation. Naming a summary means all of its tasks,
-  and a prerequisite that names nothing is never accepted.
-- A task's owners are those on its own line, or else on the nearest summary that names any.
-  Refusing an owner who isn't on the team is only tested.
+- A task waits for just what its own `after:` and those of the summaries above it name, with the
+  longest wait given. A presentation waits for just what its `after:` names. Naming a summary means all
+  of its tasks, and an unknown name is never accepted.
+- A task's owners are the students who match the names on its line, or else on the nearest summary
+  that has any. That matching ignores punctuation, so `María & José` matches a student called María
+  José. Put commas between owners.
 
-From the network to the days:
+Earliest and latest days:
 
 - No task starts before its prerequisites and their waits are over, on its earliest or latest days.
-  The one exception is that a late task's latest days may reach back over a prerequisite that's done.
-- A done task's earliest and latest days are those reported, and a begun task starts on its reported
-  date. No work that's left has earliest days before the status date.
-- If an update has the same network and set dates as a plan from day one, and reports just what was
-  planned, every task keeps its earliest days. That adding the reports leaves the network alone is
-  only tested.
-- Unless it's done or begun, a task with a set date starts on the first working day on which that date
-  and any status date have come, and its prerequisites and their waits are over.
-- If two plans have the same network, and one sets any tasks for the dates on which they start in the
-  other, they have the same earliest days, latest days, slack and finish, and their dates put off the
-  same tasks. That adding the dates leaves the network alone, and changes no printed line, is only
-  tested.
+  The one exception is that a late task's latest days may be too soon for a prerequisite that's done.
+  For the dates that you report, this rule is checked on every run.
 - Every unfinished task gets exactly its working days, or its days left, whatever the presentation
   dates. Days off, exams and holidays never count.
-- That work's earliest days can't be sooner, given its set date, and its latest can't be later without
-  delaying the finish or missing a presentation that isn't past.
+- A task that isn't done or begun has its earliest start on the first working day allowed by the
+  project's start, the status date, its prerequisites, their waits and its set date. So it never starts
+  before its set date, but may start after it.
+- An unfinished task's latest days can't be later without delaying the finish, or missing a
+  presentation that isn't past.
+- A done task keeps its reported days, and a begun task its reported start. No work that's left has
+  earliest days before the status date.
+- A summary's days span exactly its subtasks'.
+- Reporting progress that went exactly as first planned moves no earliest days. Setting a task for the
+  date on which it would start anyway changes no days, slack or finish. Both proofs assume that the rest
+  of the outline is read as before. That's only tested, as is that such a date changes no printed line.
+
+Slack, and the chain that can't slip:
+
 - A task's slack, or its lateness, is the working days between the earliest and latest starts of the
-  work that it has left. The chain that can't slip has just the unfinished tasks with no slack or that
-  are late, and is never empty until all tasks are done.
-- The tasks that lead up to the chain are just those outside it that hold up a task in the chain, or
-  another of them. A prerequisite holds up a task that starts on the first working day after it and
-  its wait, unless that task has started by the first working day from the status date, or from the
-  start if there's none. Every task in either list has started by then, is put off by its set date, or
-  is held up by another that's listed.
-- A task is judged to be put off just when it starts on the first working day from its set date, and
-  was ready on an earlier working day.
-- A summary's days span exactly its subtasks', and it has the least slack of the unfinished ones, or
-  is done if they all are.
-- A presentation is judged unreachable just when it isn't past, and some work or wait that it needs
-  isn't over by the day before. The chain that's blamed leads there from a task that nothing holds up,
-  idles only in its waits, and has only tasks that are late or done.
-- A past presentation went without just those of its tasks that weren't over, with their waits, by the
-  day before. Their order is only tested.
-- If no presentation is unreachable, no task is late, and the latest days never come before the
-  earliest.
-- A reachable presentation has all its work done just when every task that it names is done.
-  Otherwise its days to spare are the least slack that its unfinished tasks would have if it were the
-  only deadline.
-- A student's weeks begin when work resumes. One is judged overbooked just when their tasks need more
-  working days in it than it has.
+  work that it has left. A summary has the least slack of its unfinished tasks, or is done if they're
+  all done.
+- The chain has just the unfinished tasks that have no slack or are late. It's never empty until all
+  tasks are done.
+- "Leading up to it" has just the other tasks that hold up the chain, directly or through each other.
+  A prerequisite *holds up* a task that starts on the first working day after it and its wait.
+- Following what holds up a task in the chain always leads back, through those two lists, to a task
+  that nothing holds up. That's one that is done or begun, starts on the first working day from the
+  status date (or from the start, without one), or is put off by its set date.
+- A task counts as *put off* just when its set date makes it start later than it otherwise would.
 
-In the folder:
+Presentations:
 
-- A file is only replaced or removed after the check that this command wrote it. That check is only
-  tested, and doesn't notice another program changing the file just afterward.
+- A presentation is unreachable just when it isn't past, and some work or wait that it needs isn't over
+  by the day before.
+- The chain to blame leads to it from a task that nothing holds up. That chain loses no working day
+  except in its waits, and has only tasks that are late or done.
+- If no presentation is unreachable, no task is late, and no latest days come before the earliest.
+- A reachable presentation has "all its work done" just when every task that it names is done.
+  Otherwise its days to spare are the least slack that its unfinished work would have if it were the
+  only deadline. That any one task can really lose those days is only tested. Two tasks can't always
+  share them.
+- A past presentation is "without" just those of its tasks that weren't over, with their waits, by the
+  day before.
+
+Students' weeks:
+
+- A student's weeks run from the status date (or from the start, without one) to the finish. A week
+  counts as overbooked just when their tasks, on their earliest days, need more working days than it
+  has. Warning them of it, and finding tasks that overlap, are only tested.
+
+There's also one proof about saving the charts:
+
+- A file is only replaced or removed after a check that this command wrote it. The check itself is only
+  tested, and doesn't notice another program saving the file just afterward.
 
 ## What's checked as it runs
 
@@ -229,7 +240,8 @@ Other tests cover:
 
 - Parsing, how names are matched without case or accents, who is on the team, the messages for
   mistakes, and the exit codes.
-- A title with a comma or a plus is never taken for other tasks.
+- A title with a comma or a plus is never taken for other tasks, if `after:` has it with the same
+  spacing.
 - A forgotten bar before `after:`, `owner:`, `starts:`, `done:`, `begun:` or `left:` is refused.
 - Boxes in the diagram don't overlap each other, or the lanes that long arrows take. The label of a
   wait fits between the arrows into its box.
