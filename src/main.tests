@@ -724,3 +724,71 @@ test "a 'starts:' that can't be meant is refused, and nothing is written" with s
     expect read_file("charts/timeline.svg") is none
   })
 }
+
+test "a missed set date comes first among the warnings, and is in the charts" with scenarios {
+  scenarios.run(main, autostart: false, () => {
+    lines = """
+      - Survey | work: 12d | owner: Ana
+      - Load test | work: 2d | owner: José | after: Survey | starts: 2027-03-29
+      - Permits | work: 5d | owner: Ana
+      - Budget | work: 1d | owner: José | after: Permits | starts: 2027-03-20
+      - Order steel | work: 1d | after: Permits + 3 days | starts: 2027-03-20
+      presentation: Demo | on: 2027-04-06 | after: Load test
+      """
+    stdout = """
+      Footbridge
+      Starts Mon 15 Mar 2027, earliest finish Thu 1 Apr 2027
+
+      The chain that can't slip:
+        1 Survey     15 Mar – 30 Mar  can't slip
+        2 Load test  31 Mar – 1 Apr   can't slip
+
+      Demo, Tue 6 Apr 2027: reachable, with 2 working days to spare.
+
+      2 Load test misses its set date: set for 29 Mar, starts 31 Mar
+      5 Order steel misses its set date: set for 20 Mar, starts 23 Mar
+      Ana is overbooked: 15 Mar – 21 Mar
+      On nobody's sheet: 5 Order steel
+
+      The charts are in: charts
+
+      """
+    expect run_footbridge(lines) == CommandResult { stdout }
+
+    for name in ["timeline.svg", "dependencies.svg", "breakdown.html", "student-jose.html"] {
+      expect read_file("charts/{name}") is some(chart) and chart.contains("set for 29 Mar, MISSED")
+    }
+  })
+}
+
+test "a date before the status date is missed if a working day has gone by" with scenarios {
+  scenarios.run(main, autostart: false, () => {
+    lines = """
+      status: 2027-03-29
+      - Survey | work: 3d | owner: Ana | starts: 2027-03-15 | done: 2027-03-16 to 2027-03-18
+      - Drawings | work: 5d | owner: Ana | starts: 2027-03-19 | begun: 2027-03-23 | left: 2d
+      - Load test | work: 2d | owner: José | after: Drawings | starts: 2027-03-26
+      - Budget | work: 1d | owner: José | starts: 2027-03-27
+      presentation: Demo | on: 2027-04-01 | after: Load test
+      """
+    stdout = """
+      Footbridge
+      Starts Mon 15 Mar 2027, earliest finish Thu 1 Apr 2027
+      Status on Mon 29 Mar 2027: 1 done, 1 begun, 2 not begun
+
+      The chain that can't slip:
+        2 Drawings   23 Mar – 30 Mar  1 day late
+        3 Load test  31 Mar – 1 Apr   1 day late
+
+      Demo, Thu 1 Apr 2027: UNREACHABLE before Fri 2 Apr 2027, because of this chain:
+        2 Drawings: 2 days left, 23 Mar – 30 Mar
+        3 Load test: 2 days, 31 Mar – 1 Apr
+
+      3 Load test misses its set date: set for 26 Mar, starts 31 Mar
+
+      The charts are in: charts
+
+      """
+    expect run_footbridge(lines) == CommandResult { exit_code: 1, stdout }
+  })
+}
