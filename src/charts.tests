@@ -113,12 +113,12 @@ test "the summary and every chart count an update's tasks, and only an update's"
   }
 }
 
-test "a set date is shown as it was written, unless its task has started or it's gone by" {
+test "a set date is shown as it was written, unless its task has started" {
   (details, date) = each(
     ("starts: 2027-03-13", "13 Mar"),
     ("starts: 2027-03-10", "10 Mar"),
-    ("starts: 2027-03-10 | after: Dig", "10 Mar"),
-    ("starts: 2027-03-09", ""),
+    ("starts: 2027-03-10 | after: Dig", "10 Mar, MISSED"),
+    ("starts: 2027-03-09", "9 Mar, MISSED"),
     ("starts: 2027-03-13 | done: 2027-03-02", ""),
     ("starts: 2027-03-13 | begun: 2027-03-02 | left: 1d", ""),
   )
@@ -131,6 +131,7 @@ test "a set date is shown as it was written, unless its task has started or it's
   for chart in render(plan, "") {
     is_shown = not date.is_empty() and chart.name != "student-jose.html"
     expect chart.contents.count("set for") == Int(is_shown)
+    expect chart.contents.contains("MISSED") == (is_shown and date.ends_with("MISSED"))
     if is_shown { expect chart.contents.contains("set for {date}") }
   }
 }

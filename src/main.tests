@@ -667,7 +667,7 @@ test "the dates on which tasks would start anyway aren't blamed" with scenarios 
   })
 }
 
-test "an update ignores the set date of a task that has started, and one that's gone by"
+test "an update ignores the set date of a task that has started, but not one that's gone by"
     with scenarios {
   scenarios.run(main, autostart: false, () => {
     lines = """
@@ -693,6 +693,8 @@ test "an update ignores the set date of a task that has started, and one that's 
         4 Pour  31 Mar  can slip 2 days
 
       Design review, Tue 30 Mar 2027: reachable, with 0 working days to spare.
+
+      3 Permits misses its set date: set for 17 Mar, starts 24 Mar
 
       The charts are in: charts
 

@@ -211,11 +211,14 @@ pub fn Model.is_done(self, task: Int) -> Bool { @items[task].done is not none }
 
 fn Model.work_left(self, task: Int) -> Int { @items[task].begun?.left else @items[task].work }
 
-// In an update, a date doesn't count if its task is done or begun, or if it's before the status.
+// A date doesn't count if its task is done or begun.
 pub fn Model.set_date(self, task: Int) -> Int? {
-  day = try @items[task].starts
-  status = @status else return day
-  if @is_done(task) or @items[task].begun is not none or day < status { none } else { day }
+  if @is_done(task) or @items[task].begun is not none { none } else { @items[task].starts }
+}
+
+// Whether the task starts later than the first working day on or after its date.
+pub fn Model.misses_set_date(self, task: Int) -> Bool {
+  @set_date(task) is some(day) and @worked_days()[task][0] > @next_working_day(day - 1, 1)
 }
 
 // Whether the task would start sooner without its date.

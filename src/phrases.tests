@@ -31,7 +31,16 @@ pub fn left(slow: Model, at: Int, before: Str, after: Str = "") -> Text {
 // The same goes for a set date.
 pub fn set_for(slow: Model, at: Int, before: Str, after: Str = "") -> Text {
   day = slow.set_date(at) else return ""
-  "{before}set for {short_date(day)}{after}"
+  mark = if slow.misses_set_date(at) { ", MISSED" } else { "" }
+  "{before}set for {short_date(day)}{mark}{after}"
+}
+
+// Returns the summary's line for a task that misses its set date.
+pub fn missed_date(slow: Model, at: Int) -> Text? {
+  day = try slow.set_date(at)
+  if not slow.misses_set_date(at) { return none }
+  starts = slow.worked_days()[at][0]
+  "{label(slow, at)} misses its set date: set for {short_date(day)}, starts {short_date(starts)}"
 }
 
 pub fn slack(spare: Int?) -> Text {

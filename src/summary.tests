@@ -95,18 +95,33 @@ test "each student's weeks are printed just as their sheet marks them" (sample: 
   expect printed.join("\n") == expected.join("\n")
 }
 
+test "the warnings begin with just the missed set dates, in the outline's order" (sample: Sample) {
+  slow = Model(Sample { ..sample, has_set_dates: true })
+  expected = slow.outline_order().filter_map(at => phrases.missed_date(slow, at))
+  printed = render(schedule_from(slow.outline()))
+  warnings = printed.split_text("\n\n").last() else panic("something is printed")
+  expect printed.count("misses") == expected.size
+  expect warnings.lines().first_items(expected.size).join("\n") == expected.join("\n")
+}
+
 test "setting the date on which a task would start anyway changes no days or line" (
   sample: Sample,
 ) {
   slow = Model(sample)
   before = schedule_from(slow.outline())
-  printed = render(before)
+  var printed = render(before)
 
   // The dates are added one by one, until every task has one.
   var dated = copy slow
   for at, days in slow.worked_days() {
     first = days.first() else continue
     dated.items[at].starts = first
+
+    // If that replaces a date that was missed, its warning goes.
+    if phrases.missed_date(slow, at) is some(line) {
+      printed = printed.replace("\n{line}", "").trim_suffix("\n")
+    }
+
     after = schedule_from(dated.outline())
     expect after.earliest == before.earliest and after.latest == before.latest
     expect render(after) == printed
