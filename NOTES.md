@@ -1,10 +1,7 @@
 # Notes
 
 ## Open questions
-- **What should happen when a task's set date comes before its prerequisites and their waits are
-  over?** The ticket says that the task starts on its date, and rule 1 says that it can't. For now
-  rule 1 wins: the task starts as soon as it can, and the outline isn't refused. The charts show
-  "set for" beside its real days, but nothing warns that the date was missed.
+None.
 
 ## Rules that must always hold
 1. No task starts before its prerequisites and their waiting periods are over, whatever date we set
@@ -32,8 +29,9 @@
 15. An accepted outline without `status:` gives the summary and charts of a plan from day one, with no
     trace of progress in them.
 16. Setting the date on which a task would start anyway moves no task's days, and changes no printed
-    line.
+    line, except that the warning goes if it replaces a date that was missed.
 17. An accepted outline without `starts:` has no trace of set dates in its summary or its charts.
+18. The summary and every chart that shows a task say that it misses its set date just when it does.
 
 ## Other rules
 - Latest days are measured against the earliest finish and every presentation that isn't past. So
@@ -58,7 +56,7 @@
 - A set date is no deadline. The tasks before it may slip past it, if its task has the slack.
 - "set for" gives the date as we wrote it, even if that's a blocked day. The tables have it beside
   the task's work.
-- A set date before the project's start is refused even in an update, where it would have no effect.
+- A set date before the project's start is refused even on a task that's done or begun.
 - Both lists go by earliest start, which for a begun task is its reported date, and then by the
   outline's order.
 - A task that's too late for a presentation shows as "2 days late". Its latest days then come before

@@ -8,9 +8,9 @@ presentation can be reached. Once work is under way, it plans the rest from a st
     tmp/taskcharts examples/fog-collector.txt --out tmp/charts
 
 It prints a summary: the chain, any other tasks that lead up to it, each presentation's verdict, the
-weeks in which a student is overbooked or has tasks that overlap, and the unfinished tasks without an
-owner. It also writes these files in the `--out` folder, which is `charts` by default. Open them in a
-browser to read or print them.
+set dates that are missed, the weeks in which a student is overbooked or has tasks that overlap, and the
+unfinished tasks without an owner. It also writes these files in the `--out` folder, which is `charts`
+by default. Open them in a browser to read or print them.
 
 | File | What it shows |
 |-|-|
@@ -74,12 +74,16 @@ It then starts on that date, or on the next working day if that isn't one, and w
 follows. Every chart shows the date with the task, as `set for 29 Mar`.
 
 - **Prerequisites come first.** If they and their waits aren't over by that date, the task starts as
-  soon as they are. There's no warning, so compare its days with the date.
+  soon as they are.
+- A task *misses* its date if its earliest start is later than the first working day on or after it.
+  Every chart that shows the task then says `set for 29 Mar, MISSED`, and the summary warns
+  `2 Load test misses its set date: set for 29 Mar, starts 31 Mar`. That changes no day, slack, verdict
+  or exit code.
 - Latest days and slack are worked out as for any other task, so the date is no deadline.
 - If the date makes the task start later than it otherwise would, "Leading up to it" and a chain to
   blame go back no further, and its row to blame says `from its set date`.
-- In an update, the date has no effect and isn't shown if the task is done or begun, or if the date is
-  before the status date.
+- In an update, the date has no effect and isn't shown if the task is done or begun. Any other task
+  misses a date before the status date, unless no working day goes by between that and its start.
 
 `starts:` takes one date, which can't be before the project's start. It can't go on a summary.
 
@@ -168,7 +172,8 @@ Earliest and latest days:
 - A summary's days span exactly its subtasks'.
 - Reporting progress that went exactly as first planned moves no earliest days. Setting a task for the
   date on which it would start anyway changes no days, slack or finish. Both proofs assume that the rest
-  of the outline is read as before. That's only tested, as is that such a date changes no printed line.
+  of the outline is read as before. That's only tested, as is that such a date changes no printed line,
+  apart from the warning for a missed date that it replaces.
 
 Slack, and the chain that can't slip:
 
@@ -183,6 +188,8 @@ Slack, and the chain that can't slip:
   that nothing holds up. That's one that is done or begun, starts on the first working day from the
   status date (or from the start, without one), or is put off by its set date.
 - A task counts as *put off* just when its set date makes it start later than it otherwise would.
+- A task counts as *missing* its set date just when it's neither done nor begun, and starts later than
+  the first working day on or after that date. Saying so in the summary and the charts is only tested.
 
 Presentations:
 
@@ -229,7 +236,8 @@ written for it is read back and compared with a day-by-day model:
 - The diagram's boxes, and each arrow's ends, wait and color.
 - Every cell of the breakdown and the sheets, including the numbering and how a week is marked.
 - The status line, the presentations and the chains to blame, in every chart and in the summary.
-- Which set dates each chart shows, and which rows to blame say `from its set date`.
+- Which set dates each chart shows, which of them it and the summary call missed, and which rows to
+  blame say `from its set date`.
 - The printed rows of the chain and of the tasks that lead up to it, each once and in order, and the
   tasks that are on nobody's sheet.
 - That the summary names a student's overbooked and overlapping weeks just as their sheet does.

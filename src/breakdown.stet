@@ -20,7 +20,7 @@ fn table_row(plan: Schedule, row: Row) -> Html {
   work = if row.is_summary {
     wording.days(row.tasks.sum(at => Int(tasks[at].work)))
   } else {
-    wording.work(plan.project, tasks[row.tasks[0]])
+    wording.work(plan, row.tasks[0])
   }
 
   after = row.after.map(((number, wait)) => {

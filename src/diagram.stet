@@ -78,7 +78,7 @@ fn task_card(plan: Schedule, at: Size) -> Card {
     "Earliest: {wording.short_dates(timing.earliest)}",
     "Latest: {wording.short_dates(timing.latest)}",
   ]
-  if wording.remark(plan.project, task) is some(remark) { details.insert(2, remark) }
+  if wording.remark(plan, at) is some(remark) { details.insert(2, remark) }
   Card {
     lines: card_lines(task.label(), details),
     standing: timing.standing(),

@@ -161,7 +161,7 @@ pub fn is_put_off(plan: Schedule, task: Size) -> Bool {
 }
 
 // Whether a working day goes by between `ready` and the task's earliest start.
-fn starts_later(plan: Schedule, task: Size, ready: Int) -> Bool {
+pub fn starts_later(plan: Schedule, task: Size, ready: Int) -> Bool {
   require task < plan.earliest.size
   claim result == not starts_at_once(plan, task, ready)
 

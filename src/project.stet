@@ -10,7 +10,7 @@ pub data Link { from: Size, wait: DayCount, is_named: Bool }
 
 // An item that has no subtasks. `item` is its index in the outline, and so in the project's rows.
 // `owners` are indexes into the project's students. `starts` is the date on its line, which
-// may have no effect, so go by `Project.set_date`.
+// may have no effect, so go by `set_date`.
 pub data Task {
   item: Size,
   number: Text,
@@ -75,12 +75,6 @@ pub fn Project.resumes(self) -> Day { @status else @start }
 // Returns the first of an unfinished task's earliest days that isn't behind it.
 pub fn Project.work_start(self, earliest: Span) -> Day { max(earliest.first, @resumes()) }
 
-// Returns the date that's set for a task, unless the task has started or the date has gone by.
-pub fn Project.set_date(self, task: Task) -> Day? {
-  day = try task.starts
-  if task.progress is :not_begun and day >= @resumes() { day } else { none }
-}
-
 // A presentation that's past is no longer a deadline.
 pub fn Project.is_past(self, event: Presentation) -> Bool {
   claim result == (@status is not none and event.day < @resumes())
@@ -91,6 +85,11 @@ pub fn Project.is_past(self, event: Presentation) -> Bool {
 pub fn Task.label(self) -> Text { "{@number} {@title}" }
 
 pub fn Task.is_done(self) -> Bool { @progress is :done(_) }
+
+// Returns the date that's set for the task, unless it has started.
+pub fn Task.set_date(self) -> Day? {
+  if @progress is :not_begun { @starts } else { none }
+}
 
 // Returns the working days that an unfinished task still needs.
 pub fn Task.work_left(self) -> Work {

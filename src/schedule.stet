@@ -213,7 +213,8 @@ fn earliest_spans(project: Project) -> List<Span> {
         last: project.calendar.span_from(project.resumes(), left).last,
       }
       :not_begun => {
-        ready = ready_day(project.set_date(task) else project.resumes(), task.after, spans)
+        allowed = max(task.starts else project.start, project.resumes())
+        ready = ready_day(allowed, task.after, spans)
         project.calendar.span_from(checked_day(ready), task.work)
       }
     })

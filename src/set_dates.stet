@@ -1,9 +1,22 @@
-// What a team can count on when it sets a date for a task. This is all proofs.
-import ./calendar { works_on }
+// When a task misses the date that's set for it, and what a team can count on when it sets one.
+import ./calendar { Day, works_on }
 import ./outline { Outline }
 import ./presentations { starts_from_set_date }
 import ./resolve
 import ./schedule { Schedule, is_ready }
+
+// Returns a task's set date, if it starts later than the first working day on or after that.
+pub fn missed(plan: Schedule, task: Size) -> Day? {
+  require task < plan.earliest.size
+  claim result is none or result == plan.project.tasks[task].starts
+  claim (result is not none)
+    == (plan.project.tasks[task].progress is :not_begun
+      and plan.project.tasks[task].starts is some(set)
+      and any day in set..plan.earliest[task].first { works_on(plan.project.calendar, day) })
+
+  date = try plan.project.tasks[task].set_date()
+  if presentations.starts_later(plan, task, date) { date } else { none }
+}
 
 // From the outline to the days: a task that isn't begun never starts before its date, and lets no
 // working day go by from then on once it's ready.

@@ -36,7 +36,7 @@ fn task_row(plan: Schedule, at: Size) -> Html {
   task = plan.project.tasks[at]
   """
     <tr><td>{task.label()}</td><td>{wording.owners(plan.project, task)}</td>
-    <td class='short'>{wording.work(plan.project, task)}</td>
+    <td class='short'>{wording.work(plan, at)}</td>
     {page.timing_cells(plan.task_timing(at))}</tr>
 
     """

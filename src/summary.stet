@@ -4,6 +4,7 @@ import unicode
 import ./lead_up
 import ./presentations
 import ./schedule { Schedule }
+import ./set_dates
 import ./wording
 import ./workload { Warning }
 
@@ -29,7 +30,7 @@ pub fn render(plan: Schedule) -> Text {
     if verdict is :unreachable(miss) { lines += indented(wording.chain(plan, miss)) }
   }
 
-  warnings = staffing_warnings(plan)
+  warnings = missed_dates(plan) + staffing_warnings(plan)
   if not warnings.is_empty() { lines.push("") }
   lines += warnings
   lines.map(line => printf.replace_control_chars(line)).join("\n")
@@ -47,6 +48,16 @@ fn task_table(plan: Schedule, tasks: [Size]) -> List<Text> {
 
   aligned = unicode.format_table(rows, [:left, :left, :left])
   aligned.lines().map(line => "{line}")
+}
+
+fn missed_dates(plan: Schedule) -> List<Text> {
+  plan.project.rows.filter_map(row => {
+    if row.is_summary { return none }
+    at = row.tasks[0]
+    set = wording.short_date(try set_dates.missed(plan, at))
+    starts = wording.short_date(plan.earliest[at].first)
+    "{plan.project.tasks[at].label()} misses its set date: set for {set}, starts {starts}"
+  })
 }
 
 table trouble(kind: Warning) -> Str {

@@ -79,7 +79,7 @@ fn row_line(plan: Schedule, axis: Axis, row: Row) -> Line {
     shapes.push(axis.bar(timing.earliest, middle - 3, 6, :ink))
   } else {
     task = plan.project.tasks[row.tasks[0]]
-    if wording.remark(plan.project, task) is some(remark) { detail += " · {remark}" }
+    if wording.remark(plan, row.tasks[0]) is some(remark) { detail += " · {remark}" }
     detail += " · {wording.slack(timing)} · {wording.owners(plan.project, task)}"
     shapes += work_bars(plan, axis, timing)
     if timing.standing() is :late | :flexible {

@@ -4,6 +4,7 @@ import ./calendar { Day, Span, date_of }
 import ./presentations { Miss, Verdict }
 import ./project { Presentation, Project, Task }
 import ./schedule { Schedule, Timing }
+import ./set_dates
 
 // As in "15 Mar".
 pub fn short_date(day: Day) -> Text { "{date_of(day).day} {month(day)}" }
@@ -30,14 +31,18 @@ fn days_left(task: Task) -> Text? {
   if task.progress is :begun(_, left) { "{days(left)} left" } else { none }
 }
 
-// As in "set for 29 Mar", or "4 days left". No task has both, since a begun one has no set date.
-pub fn remark(project: Project, task: Task) -> Text? {
-  if project.set_date(task) is some(day) { "set for {short_date(day)}" } else { days_left(task) }
+// As in "set for 29 Mar", "set for 29 Mar, MISSED" or "4 days left". A begun task has no set date.
+pub fn remark(plan: Schedule, at: Size) -> Text? {
+  task = plan.project.tasks[at]
+  day = task.set_date() else return days_left(task)
+  mark = if set_dates.missed(plan, at) is none { "" } else { ", MISSED" }
+  "set for {short_date(day)}{mark}"
 }
 
 // As in "5 days", or "5 days (4 days left)" if the task has a remark.
-pub fn work(project: Project, task: Task) -> Text {
-  if remark(project, task) is some(words) { "{days(task.work)} ({words})" } else { days(task.work) }
+pub fn work(plan: Schedule, at: Size) -> Text {
+  needs = days(plan.project.tasks[at].work)
+  if remark(plan, at) is some(words) { "{needs} ({words})" } else { needs }
 }
 
 pub fn slack(timing: Timing) -> Text {

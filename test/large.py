@@ -24,6 +24,26 @@ def progress(phase, task):
     return f" | begun: {day(phase, task)} | left: 3d" if (phase, task) == (PHASES // 2, 0) else ""
 
 
+def working_day_from(ready):
+    return ready if ready.weekday() < 5 else ready + timedelta(7 - ready.weekday())
+
+
+def count_missed(is_update):
+    """How many tasks start later than the first working day from the date that's set for them."""
+    missed, phase_ready = 0, day(PHASES // 2, 1) if is_update else START
+    for phase in range(PHASES // 2 if is_update else 0, PHASES):
+        day_after = []
+        for task in range(TASKS):
+            is_begun = is_update and (phase, task) == (PHASES // 2, 0)
+            now = max(day_after[task // 2] if task else phase_ready, day(phase, task))
+            missed += not is_begun and now > working_day_from(day(phase, task))
+            for _ in range(3 if is_begun else task % 7 + 1):
+                now = working_day_from(now) + timedelta(1)
+            day_after.append(now)
+        phase_ready = max(day_after) + timedelta(2)
+    return missed
+
+
 def run(is_update, has_set_dates):
     lines = ["project: Large", f"start: {START}", "team: S0, S1, S2, S3, S4"]
     if is_update:
@@ -41,7 +61,10 @@ def run(is_update, has_set_dates):
     with open("plan.txt", "w", encoding="utf-8") as plan:
         plan.write("\n".join(lines))
 
-    subprocess.run([os.environ["PROGRAM"], "plan.txt"], check=True, stdout=subprocess.DEVNULL, timeout=60)
+    printed = subprocess.check_output([os.environ["PROGRAM"], "plan.txt"], encoding="utf-8", timeout=60)
+
+    missed = count_missed(is_update) if has_set_dates else 0
+    assert printed.count("misses its set date") == missed
 
     assert len(os.listdir("charts")) == 3 + 5, os.listdir("charts")
     for name in ["timeline.svg", "dependencies.svg"]:
@@ -50,6 +73,7 @@ def run(is_update, has_set_dates):
         assert ("1000 done, 1 begun, 999 not begun" in text) == is_update, name
         not_begun = 999 if is_update else PHASES * TASKS
         assert text.count("set for") == (not_begun if has_set_dates else 0), name
+        assert text.count("MISSED") == missed, name
 
 
 for has_set_dates in [False, True]:
