@@ -79,8 +79,8 @@ test "an outline that can't be used is refused" with scenarios {
 }
 
 // Runs the command on these lines, which start at line 4 of the outline.
-fn run_footbridge(lines: Str) -> CommandResult {
-  write_file("plan.txt", "project: Footbridge\nstart: 2027-03-15\nteam: Ana, José\n{lines}\n")
+fn run_footbridge(lines: Str, team: Str = "Ana, José") -> CommandResult {
+  write_file("plan.txt", "project: Footbridge\nstart: 2027-03-15\nteam: {team}\n{lines}\n")
   run_command("plan.txt")
 }
 
@@ -792,5 +792,43 @@ test "a date before the status date is missed if a working day has gone by" with
 
       """
     expect run_footbridge(lines) == CommandResult { exit_code: 1, stdout }
+  })
+}
+
+test "exams with last year's date are refused, and nothing is written" with scenarios {
+  scenarios.run(main, autostart: false, () => {
+    lines = """
+      exams: Midterms | on: 2026-03-22 to 2026-03-26
+      presentation: Demo | on: 2027-03-29 | after: Build
+      - Build | work: 10d | owner: Ana
+      """
+    expect run_footbridge(lines, team: "Ana")
+      == refusal("plan.txt:4: 'Midterms' ends before the project's start")
+    expect read_file("charts/timeline.svg") is none
+  })
+}
+
+test "a holiday that ends on the start is accepted, as are exams after the finish" with scenarios {
+  scenarios.run(main, autostart: false, () => {
+    lines = """
+      holiday: Summer | on: 2026-12-20 to 2027-03-15
+      exams: Finals | on: 2027-07-05 to 2027-07-09
+      presentation: Demo | on: 2027-03-29 | after: Build
+      - Build | work: 10d | owner: Ana | starts: 2027-03-15
+      """
+    stdout = """
+      Footbridge
+      Starts Mon 15 Mar 2027, earliest finish Mon 29 Mar 2027
+
+      The chain that can't slip:
+        1 Build  16 Mar – 29 Mar  1 day late
+
+      Demo, Mon 29 Mar 2027: UNREACHABLE before Tue 30 Mar 2027, because of this chain:
+        1 Build: 10 days, 16 Mar – 29 Mar
+
+      The charts are in: charts
+
+      """
+    expect run_footbridge(lines, team: "Ana") == CommandResult { exit_code: 1, stdout }
   })
 }
