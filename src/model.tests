@@ -74,7 +74,8 @@ pub fn Model.new(sample: Sample) -> Model {
   var model = Model { start: rng.below(370), workweek: Workweek.all[rng.below(Workweek.all.size)] }
   for at in 0..rng.below(4) {
     first = model.start - 10 + rng.below(60)
-    model.recesses.push(Recess { name: "E{at}", first, last: first + some_days(edit rng) })
+    last = max(first + some_days(edit rng), model.start)
+    model.recesses.push(Recess { name: "E{at}", first, last })
   }
 
   for _ in 0..sample.item_count { model.add_item(edit rng) }

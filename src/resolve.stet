@@ -33,6 +33,11 @@ pub fn resolve(outline: Outline) -> Project {
 
   claim if succeeds { result.status == outline.status?.day }
 
+  // No exams or holiday are lost by being over before the project starts.
+  claim if succeeds {
+    every blocked in result.calendar.breaks { blocked.span.last >= result.start }
+  }
+
   claim if succeeds { meaning.keeps_tasks(result.tasks, outline.items) }
   claim if succeeds {
     result.rows.size == outline.items.size and every at, row in result.rows {

@@ -220,3 +220,16 @@ test "a date is set on a task, and not before the start even if it would have no
   expect complaint("- S | starts: 2027-03-02\n  - A | work: 1d{rest}")
     == "1: 'S' spans its subtasks, so put 'starts:' on those instead"
 }
+
+test "exams or a holiday are refused at their line just when they end before the start" {
+  last = each(-365, -2, -1, 0, 1, 8, 9, 365)
+  dates = each("", "{model.date(last - 4)} to ") + "{model.date(last)}"
+  status = each("", "status: 2027-03-10")
+  found = complaint("""
+    holiday: Fiesta | on: 2027-03-12
+    - A | work: 1d
+    {each("exams", "holiday")}: Away | on: {dates}
+    {status}
+    """)
+  expect found == if last < 0 { "3: 'Away' ends before the project's start" } else { "accepted" }
+}
