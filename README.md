@@ -62,6 +62,9 @@ presentation's name may contain `after:`. That holds in any case and with spaces
 "Before and after: photos" has to be reworded. It's fine if a letter or a digit comes just before the
 word, as in `Landowner:`.
 
+Exams or a holiday that end before the project's start are refused, which catches last year's dates.
+**A year that's too late goes unnoticed,** since they may come after the finish.
+
 ## Setting a task's date
 
 A task starts as soon as it can. To wait for a lab, or to move it out of an overbooked week, write:
@@ -154,6 +157,7 @@ The plan follows the outline:
 - A task's owners are the students who match the names on its line, or else on the nearest summary
   that has any. That matching ignores punctuation, so `María & José` matches a student called María
   José. Put commas between owners.
+- None of the plan's exams or holidays ends before the project's start.
 
 Earliest and latest days:
 

@@ -17,11 +17,10 @@ pub data Span { first: Day, last: Day } where first <= last
 // An exam week or a holiday.
 pub data Break { name: Text, span: Span }
 
+pub const monday_to_friday = [true, true, true, true, true, false, false]
+
 // `workdays` starts with Monday.
-pub data Calendar {
-  workdays: [Bool; 7] = [true, true, true, true, true, false, false],
-  breaks: List<Break> = [],
-}
+pub data Calendar { workdays: [Bool; 7] = monday_to_friday, breaks: List<Break> = [] }
 
 // Some work or some wait doesn't fit in the years 1 to 9999.
 pub data OutOfRange {}

@@ -26,15 +26,21 @@ pub data Item {
 pub data Event { line: Int, title: Text, day: Day, after: List<Prerequisite> }
 pub data Member { line: Int, name: Text }
 pub data Status { line: Int, day: Day }
+pub data BreakLine { line: Int, blocked: Break }
 
 pub data Outline {
   title: Text? = none,
   start: Day? = none,
   status: Status? = none,
-  calendar: Calendar = Calendar {},
+  workdays: [Bool; 7] = calendar.monday_to_friday,
+  breaks: List<BreakLine> = [],
   team: List<Member> = [],
   items: List<Item> = [],
   presentations: List<Event> = [],
+}
+
+pub fn Outline.calendar(self) -> Calendar {
+  Calendar { workdays: @workdays, breaks: @breaks.map(each => each.blocked) }
 }
 
 // The kinds of line that start with a word and a colon, and the details that each may have.
@@ -107,10 +113,11 @@ fn Outline.apply(edit self, line: Int, keyword: Keyword, fields: Fields) {
     :project => @title = fields.head
     :start => @start = parse_date(fields.head)
     :status => @status = Status { line, day: parse_date(fields.head) }
-    :workdays => @calendar.workdays = parse_workdays(fields.head)
+    :workdays => @workdays = parse_workdays(fields.head)
     :team => @team += parse_list(fields.head).map(name => Member { line, name })
     :exams | :holiday => {
-      @calendar.breaks.push(Break { name: fields.head, span: parse_span(fields.dates()) })
+      blocked = Break { name: fields.head, span: parse_span(fields.dates()) }
+      @breaks.push(BreakLine { line, blocked })
     }
     :presentation => {
       refuse_forgotten_bar(fields.head, ["after"])

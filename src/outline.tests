@@ -22,9 +22,9 @@ test "reads every kind of line" {
     """)
 
   expect outline.title == "Bridge: phase 1" and outline.start == on("03-01")
-  expect outline.calendar.workdays == [true, false, false, false, false, true, false]
+  expect outline.calendar().workdays == [true, false, false, false, false, true, false]
   expect outline.team.map(member => member.name) == ["Ana", "José Luis"]
-  expect outline.calendar.breaks.map(blocked => blocked.span)
+  expect outline.calendar().breaks.map(blocked => blocked.span)
     == [during("03-08", "03-12"), during("03-26", "03-26")]
   expect outline.presentations == [Event { line: 10, title: "Review", day: on("04-01"), after: [] }]
   expect outline.items == [
@@ -53,7 +53,7 @@ test "indents nest tasks, with spaces or tabs, and as Windows saves them" {
 
 test "a comment ends at a line break that was pasted from a word processor" {
   outline = parse("# From the syllabus\u{2028}exams: Midterms | on: 2027-03-08 to 2027-03-12")
-  expect outline.calendar.breaks.size == 1
+  expect outline.calendar().breaks.size == 1
 }
 
 // These are all the line breaks that Unicode has.

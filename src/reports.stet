@@ -8,6 +8,11 @@ pub fn check_dates(outline: Outline, start: Day) {
     fail Mistake { line: status.line, message: "the status date is before the project's start" }
   }
 
+  if outline.breaks.first_where(each => each.blocked.span.last < start) is some(early) {
+    message = "'{early.blocked.name}' ends before the project's start"
+    fail Mistake { line: early.line, message }
+  }
+
   for item in outline.items {
     if item.starts is some(day) and day < start {
       fail mistake(item, "is set for a date before the project's start")

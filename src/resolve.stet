@@ -28,7 +28,7 @@ type Order { leaves: List<Size>, task_of: Map<Size, Size> }
 
 pub fn resolve(outline: Outline) -> Project {
   claim if succeeds {
-    outline.start == result.start and result.calendar == outline.calendar
+    outline.start == result.start and result.calendar == outline.calendar()
   }
 
   claim if succeeds { result.status == outline.status?.day }
@@ -95,7 +95,8 @@ pub fn resolve(outline: Outline) -> Project {
   presentations = events.map(event => tree.presentation(event, order))
   rows = List.filled_by(outline.items.size, at => tree.row(at, order))
   status = outline.status?.day
-  Project { title, start, status, calendar: outline.calendar, students, tasks, rows, presentations }
+  calendar = outline.calendar()
+  Project { title, start, status, calendar, students, tasks, rows, presentations }
 }
 
 fn missing(what: Str) -> Mistake { Mistake { line: none, message: "the outline needs {what}" } }
