@@ -832,3 +832,13 @@ test "a holiday that ends on the start is accepted, as are exams after the finis
     expect run_footbridge(lines, team: "Ana") == CommandResult { exit_code: 1, stdout }
   })
 }
+
+test "two owners that are joined by a sign aren't taken for a third" with scenarios {
+  scenarios.run(main, autostart: false, () => {
+    owner = "María {each("&", "/", "+", ";")} José"
+    lines = "- Survey | work: 5d | owner: {owner}\n- Budget | work: 5d | owner: María"
+    expect run_footbridge(lines, team: "María, José, María José")
+      == refusal("plan.txt:4: '{owner}' isn't on a 'team:' line")
+    expect read_file("charts/timeline.svg") is none
+  })
+}
