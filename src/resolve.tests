@@ -1,3 +1,4 @@
+import unicode
 import ./helpers { project_of }
 import ./model { Model, Need, Sample, number_in }
 
@@ -232,4 +233,48 @@ test "exams or a holiday are refused at their line just when they end before the
     {status}
     """)
   expect found == if last < 0 { "3: 'Away' ends before the project's start" } else { "accepted" }
+}
+
+// Whether a task with this owner goes to this student. If it doesn't, it has to be refused.
+fn is_taken_for(owner: Str, student: Str) -> Bool {
+  project = project_of("- A | work: 1d | owner: {owner}\nteam: {student}") catch mistake {
+    expect mistake.line == 1 and mistake.message.ends_with("isn't on a 'team:' line")
+    return false
+  }
+
+  expect project.tasks[0].owners.map(at => project.students[at].name) == [student]
+  true
+}
+
+const hyphens_apostrophes_and_stops = "-\u{2010}\u{2011}－'‘’＇.．"
+
+test "every other sign in Unicode has to be in both spellings of a name" {
+  set_time_limit(120s)
+  for code in 0..0x20000 {
+    c = Char.of(u32(code)) else continue
+    if not unicode.is_punctuation_or_symbol(c) or c is ',' | '|' { continue }
+    signed = "Eva {c} Luz"
+    is_forgiven = hyphens_apostrophes_and_stops.contains("{c}")
+    expect is_taken_for(signed, "Eva Luz") == is_forgiven
+    expect is_taken_for("Eva Luz", signed) == is_forgiven
+    expect is_taken_for("ÉVA{c}luz", signed)
+  }
+}
+
+test "two spellings need the same signs, in the same places" {
+  names: [Str] = [
+    "Eva & Luz Paz", "Eva Luz & Paz", "Eva / Luz Paz", "Eva && Luz Paz", "Eva &/ Luz Paz",
+    "Eva /& Luz Paz", "& Eva Luz Paz", "Eva Luz Paz &", "Eva Luz Paz²", "Eva Luz Paz",
+  ]
+  owner = each(names)
+  student = each(names)
+  expect is_taken_for(owner, student) == (owner == student)
+  expect complaint("team: {student}, {owner}\n- A | work: 1d").contains("can't be told from")
+}
+
+test "case, accents, spacing, hyphens, apostrophes and full stops are forgiven" {
+  gap = each(" ", "  ", "\u{a0}", "\u{200b}", "-", " - ", ". ")
+  surname = each("O'Neil", "o’néil", "O NE\u{301}IL.", "O\u{2bc}Neil")
+  expect is_taken_for("jean{gap}LUC {surname}", "Jean-Luc O'Neil")
+  expect not is_taken_for("JeanLuc {surname}", "Jean-Luc O'Neil")
 }
