@@ -32,6 +32,7 @@ None.
     line, except that the warning goes if it replaces a date that was missed.
 17. An accepted outline without `starts:` has no trace of set dates in its summary or its charts.
 18. The summary and every chart that shows a task say that it misses its set date just when it does.
+19. A task is only ever on the sheets of the students whom we named for it.
 
 ## Other rules
 - Latest days are measured against the earliest finish and every presentation that isn't past. So
@@ -91,8 +92,9 @@ None.
   that it starts too soon after is in a summary, the message names that task and not the summary.
 - The timeline marks the status date with a line where that day begins. Reported days that are blocked
   get the thin bar, like any others.
-- Names match whatever their case and accents. Two students whose names differ only in those, or in
-  punctuation, are refused.
+- Titles and ids match whatever their case and accents.
+- A sign that isn't forgiven has to be between the same words in both spellings of a student's name.
+  A dash (– or —) isn't a hyphen, and ´ isn't an apostrophe. Invisible characters aren't signs.
 - An `after:` that spells out a title or an id, but would be split at a comma or a wait inside it, is
   refused. To mean the parts, write them in another order, or spell the wait another way.
 - The diagram has no boxes for summaries. It leaves out an arrow that comes from a summary's link if

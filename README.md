@@ -62,6 +62,12 @@ presentation's name may contain `after:`. That holds in any case and with spaces
 "Before and after: photos" has to be reworded. It's fine if a letter or a digit comes just before the
 word, as in `Landowner:`.
 
+**Only a comma separates owners.** In an owner's name, case and accents are forgiven, and so is whether
+spaces, hyphens, apostrophes (straight or curly) or full stops come between its words. So
+`jean luc O’Néil` is Jean-Luc O'Neil, though `JeanLuc ONeil` isn't. Any other sign has to be the same as
+on the `team:` line, so `María & José` is refused even if there's a María José. Two students whose names
+differ only in case, accents or punctuation are refused too.
+
 Exams or a holiday that end before the project's start are refused, which catches last year's dates.
 **A year that's too late goes unnoticed,** since they may come after the finish.
 
@@ -155,8 +161,7 @@ The plan follows the outline:
   longest wait given. A presentation waits for just what its `after:` names. Naming a summary means all
   of its tasks, and an unknown name is never accepted.
 - A task's owners are the students who match the names on its line, or else on the nearest summary
-  that has any. That matching ignores punctuation, so `María & José` matches a student called María
-  José. Put commas between owners.
+  that has any.
 - None of the plan's exams or holidays ends before the project's start.
 
 Earliest and latest days:
@@ -252,6 +257,8 @@ Other tests cover:
 
 - Parsing, how names are matched without case or accents, who is on the team, the messages for
   mistakes, and the exit codes.
+- Each of Unicode's punctuation marks and symbols is either forgiven in an owner's name, as above, or has
+  to be in both spellings.
 - A title with a comma or a plus is never taken for other tasks, if `after:` has it with the same
   spacing.
 - A forgotten bar before `after:`, `owner:`, `starts:`, `done:`, `begun:` or `left:` is refused.

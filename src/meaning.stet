@@ -2,6 +2,7 @@
 import text_search
 import ./outline { Event, Item, Prerequisite }
 import ./project { Link, Presentation, Row, Student, Task }
+import ./spelling { signs_in, slug_of }
 
 // Item `at` is `above`, or is indented under it by any number of levels.
 pub spec fn is_within(items: [Item], at: Int, above: Int) -> Bool {
@@ -120,7 +121,9 @@ pub spec fn gives_owners(items: [Item], holder: Int, at: Int) -> Bool {
 }
 
 pub spec fn names_owner(item: Item, student: Student) -> Bool {
-  any name in item.owners { project.slug_of(name) == student.slug }
+  any name in item.owners {
+    slug_of(name) == student.slug and signs_in(name) == signs_in(student.name)
+  }
 }
 
 // These are the students whom the outline makes owners of item `at`, and no others.

@@ -1,6 +1,4 @@
 // An outline whose names have been looked up: a network of tasks, and the numbered rows above it.
-import text_search
-import unicode
 import ./calendar { Calendar, Day, DayCount, Span, Work }
 import ./progress { Progress }
 
@@ -94,10 +92,4 @@ pub fn Task.set_date(self) -> Day? {
 // Returns the working days that an unfinished task still needs.
 pub fn Task.work_left(self) -> Work {
   if @progress is :begun(_, left) { left } else { @work }
-}
-
-pub fn slug_of(name: Str) -> Text {
-  folded = text_search.fold(name)
-  words = unicode.split_where(folded, c => not unicode.is_letter(c) and not unicode.is_digit(c))
-  words.filter(word => not word.is_empty()).join("-")
 }

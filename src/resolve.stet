@@ -5,9 +5,10 @@ import graph { Graph }
 import text_search
 import ./meaning { are_known, asks_for, is_leaf, is_leaf_of, is_within, waits_at_least, waits_for }
 import ./outline { Event, Item, Member, Mistake, Outline, Prerequisite }
-import ./project { Link, Presentation, Project, Row, Student, Task, slug_of }
+import ./project { Link, Presentation, Project, Row, Student, Task }
 import ./reports
 import ./schedule { Schedule }
+import ./spelling { signs_in, slug_of }
 import ./split_names
 
 // Where an item stands in the outline. `lineage` has the item and then each summary above it, and
@@ -346,7 +347,7 @@ fn named_owners(item: Item, students: [Student]) -> List<Size> {
   var owners = List<Size>()
   for name in item.owners {
     slug = slug_of(name)
-    owner = students.find_where(student => student.slug == slug)
+    owner = students.find_where(each => each.slug == slug and signs_in(each.name) == signs_in(name))
       else fail Mistake { line: item.line, message: "'{name}' isn't on a 'team:' line" }
     owners.push_unique(owner)
   }
