@@ -842,3 +842,50 @@ test "two owners that are joined by a sign aren't taken for a third" with scenar
     expect read_file("charts/timeline.svg") is none
   })
 }
+
+test "Rima's task doesn't go to Ram" with scenarios {
+  scenarios.run(main, autostart: false, () => {
+    expect run_footbridge("- Survey | work: 1d | owner: रीमा", team: "राम")
+      == refusal("plan.txt:4: 'रीमा' isn't on a 'team:' line")
+  })
+}
+
+test "students whose names differ in a vowel sign have their own sheets" with scenarios {
+  scenarios.run(main, autostart: false, () => {
+    lines = """
+      - Survey | work: 5d | owner: रीमा, มาน, Jean-Luc O'Neil
+      - Budget | work: 5d | owner: रीमा, มานี, jean luc O’Néil
+      - Poster | work: 5d | owner: राम, มาน
+      """
+    stdout = """
+      Footbridge
+      Starts Mon 15 Mar 2027, earliest finish Fri 19 Mar 2027
+
+      The chain that can't slip:
+        1 Survey  15 Mar – 19 Mar  can't slip
+        2 Budget  15 Mar – 19 Mar  can't slip
+        3 Poster  15 Mar – 19 Mar  can't slip
+
+      रीमा is overbooked: 15 Mar – 21 Mar
+      มาน is overbooked: 15 Mar – 21 Mar
+      Jean-Luc O'Neil is overbooked: 15 Mar – 21 Mar
+
+      The charts are in: charts
+
+      """
+    expect run_footbridge(lines, team: "राम, रीमा, มานี, มาน, Jean-Luc O'Neil")
+      == CommandResult { stdout }
+
+    for (file, tasks) in [
+      ("राम", "3 Poster"),
+      ("रीमा", "1 Survey, 2 Budget"),
+      ("มานี", "2 Budget"),
+      ("มาน", "1 Survey, 3 Poster"),
+      ("jean-luc-o-neil", "1 Survey, 2 Budget"),
+    ] {
+      sheet = read_file("charts/student-{file}.html") else panic("everyone has a sheet")
+      deadlines = table_rows(between(sheet, "<h2>Deadlines", "<h2>Weeks"))
+      expect deadlines.map(row => "{row.cut('|').0}").join(", ") == tasks
+    }
+  })
+}
