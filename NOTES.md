@@ -95,6 +95,8 @@ None.
 - Titles and ids match whatever their case and accents.
 - A sign that isn't forgiven has to be between the same words in both spellings of a student's name.
   A dash (– or —) isn't a hyphen, and ´ isn't an apostrophe. Invisible characters aren't signs.
+- Hebrew and Arabic vowel points are vowel signs, so a student's name has to have the same ones each
+  time. Tone marks in Thai, and marks such as the virama in Hindi, tell students apart too.
 - An `after:` that spells out a title or an id, but would be split at a comma or a wait inside it, is
   refused. To mean the parts, write them in another order, or spell the wait another way.
 - The diagram has no boxes for summaries. It leaves out an arrow that comes from a summary's link if

@@ -66,7 +66,8 @@ word, as in `Landowner:`.
 spaces, hyphens, apostrophes (straight or curly) or full stops come between its words. So
 `jean luc O’Néil` is Jean-Luc O'Neil, though `JeanLuc ONeil` isn't. Any other sign has to be the same as
 on the `team:` line, so `María & José` is refused even if there's a María José. Two students whose names
-differ only in case, accents or punctuation are refused too.
+differ only in case, accents or punctuation are refused too. A vowel sign isn't an accent, so राम and रीमा
+are different students.
 
 Exams or a holiday that end before the project's start are refused, which catches last year's dates.
 **A year that's too late goes unnoticed,** since they may come after the finish.
@@ -258,7 +259,7 @@ Other tests cover:
 - Parsing, how names are matched without case or accents, who is on the team, the messages for
   mistakes, and the exit codes.
 - Each of Unicode's punctuation marks and symbols is either forgiven in an owner's name, as above, or has
-  to be in both spellings.
+  to be in both spellings. Names that differ in a vowel sign are told apart, in eight scripts.
 - A title with a comma or a plus is never taken for other tasks, if `after:` has it with the same
   spacing.
 - A forgotten bar before `after:`, `owner:`, `starts:`, `done:`, `begun:` or `left:` is refused.

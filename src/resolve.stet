@@ -108,7 +108,7 @@ fn enroll(team: [Member]) -> List<Student> {
   var students = List<Student>()
   for member in team {
     slug = slug_of(member.name)
-    if slug.is_empty() {
+    if not slug.chars.any(spelling.is_letter_or_digit) {
       fail Mistake { line: member.line, message: "'{member.name}' isn't a name" }
     }
 
