@@ -889,3 +889,29 @@ test "students whose names differ in a vowel sign have their own sheets" with sc
     }
   })
 }
+
+test "a holiday until the calendar ends takes no days to spare" with scenarios {
+  scenarios.run(main, autostart: false, () => {
+    lines = """
+      holiday: Term is over | on: 2027-05-01 to 9999-12-26
+      presentation: Demo | on: 2027-04-12 | after: Slides
+      - Slides | work: 1d | owner: Ana
+      - Build | work: 10d | owner: José
+      - Report | work: 22d | owner: José | after: Build
+      """
+    stdout = """
+      Footbridge
+      Starts Mon 15 Mar 2027, earliest finish Tue 27 Apr 2027
+
+      The chain that can't slip:
+        2 Build   15 Mar – 26 Mar  can't slip
+        3 Report  29 Mar – 27 Apr  can't slip
+
+      Demo, Mon 12 Apr 2027: reachable, with 19 working days to spare.
+
+      The charts are in: charts
+
+      """
+    expect run_footbridge(lines) == CommandResult { stdout }
+  })
+}

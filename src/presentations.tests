@@ -42,6 +42,17 @@ test "there are no days to spare if losing one would miss the presentation" {
   expect if work == 5 { found == :reachable(0) } else { found is :unreachable(_) }
 }
 
+test "a task that follows a presentation's work takes none of its days to spare" {
+  plan = schedule_of("""
+    holiday: Term is over | on: 2027-04-01 to 9999-12-26
+    - Slides | work: 1d
+    - Report | work: 20d | after: Slides
+    presentation: Demo | on: 2027-03-29 | after: Slides
+    """)
+
+  expect verdict(plan, plan.project.presentations[0]) == :reachable(19)
+}
+
 test "the chain follows the wait, and not the prerequisite that ends last" {
   :unreachable(miss) = verdict_on(each("03-10", "01-01")) else panic("it's too soon")
   expect miss.ready == on("03-11")
