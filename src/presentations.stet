@@ -1,7 +1,8 @@
 // Whether the work for a presentation can be ready, and if not, which chain of tasks is to blame.
-import ./calendar { Day, checked_day, slack_between, works_on }
+import ./calendar { Day, checked_day, works_on }
 import ./project { Link, Presentation }
 import ./schedule { Schedule, is_late }
+import ./spare_days { has_to_spare }
 
 // `ready` is the first day on which the team could present. `chain` leads from a task that nothing
 // holds up to a prerequisite of the presentation.
@@ -80,23 +81,6 @@ fn days_to_spare(plan: Schedule, event: Presentation) -> Int {
     at => days.working_distance(plan.project.work_start(plan.earliest[at]), latest[at].first)
   )
   slacks.min() else panic("the presentation waits for an unfinished task")
-}
-
-// With this presentation as the only deadline, `spare` is the least slack of the unfinished tasks
-// that have to end before it.
-pub spec fn has_to_spare(plan: Schedule, event: Presentation, spare: Int) -> Bool {
-  days = plan.project.calendar
-  plan.latest_for(event) returns latest
-    and (any at, span in latest {
-      span.last < event.day
-        and not plan.project.tasks[at].is_done()
-        and spare == slack_between(days, plan.project.work_start(plan.earliest[at]), span.first)
-    })
-    and every at, span in latest {
-      if span.last < event.day and not plan.project.tasks[at].is_done() {
-        spare <= slack_between(days, plan.project.work_start(plan.earliest[at]), span.first)
-      }
-    }
 }
 
 // The chain has no idle day from when work resumes, or from its first task's set date, until it

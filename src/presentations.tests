@@ -108,6 +108,18 @@ test "any task can lose a presentation's days to spare, and some task no more" (
   }
 }
 
+test "no verdict changes if there's no working day after the finish" (sample: Sample) {
+  slow = Model { ..Model(sample), reviews: [] }
+  over = model.date(model.finish_of(slow.worked_days()) + 1)
+  demos = slow.tasks().map(at => "presentation: Demo | on: {over} | after: T{at}")
+  lines = "{slow.outline()}\n{demos.join("\n")}"
+  plan = schedule_from(lines)
+  cut_short = schedule_from("{lines}\nholiday: Over | on: {over} to 9999-12-26")
+  for event in plan.project.presentations {
+    expect verdict(cut_short, event) == verdict(plan, event)
+  }
+}
+
 test "a presentation is a deadline on the status date, and no longer on the day after" {
   lines = "- A | work: 2d\npresentation: Demo | on: 2027-03-03 | after: A\nstatus: 2027-03-0"
   expect is_any_unreachable(schedule_of("{lines}3"))
