@@ -17,7 +17,7 @@ None.
 8. A task's slack, or its lateness, is the working days between the earliest and latest starts of the
    work that it has left. A done task has neither.
 9. Any one unfinished task can lose a presentation's "working days to spare" without missing it, and
-   some task can't lose a day more.
+   some task can't lose a day more. Tasks that it doesn't wait for never affect that number.
 10. The summary names a student's week as overbooked or overlapping just when their sheet does.
 11. From any task in the chain, I can follow what holds it up, through the two lists, back to a task
     that has no prerequisites, is done, is begun, starts on the first working day from the status

@@ -209,9 +209,9 @@ Presentations:
   except in its waits, and has only tasks that are late or done.
 - If no presentation is unreachable, no task is late, and no latest days come before the earliest.
 - A reachable presentation has "all its work done" just when every task that it names is done.
-  Otherwise its days to spare are the least slack that its unfinished work would have if it were the
-  only deadline. That any one task can really lose those days is only tested. Two tasks can't always
-  share them.
+  Otherwise, any unfinished task that it waits for, directly or through others, can start its work late
+  by the days to spare without missing it, and one of them can't start a working day later. So the tasks
+  that it doesn't wait for never affect that number. Two tasks can't always share those days.
 - A past presentation is "without" just those of its tasks that weren't over, with their waits, by the
   day before.
 
@@ -252,6 +252,7 @@ written for it is read back and compared with a day-by-day model:
   tasks that are on nobody's sheet.
 - That the summary names a student's overbooked and overlapping weeks just as their sheet does.
 - That any one task can lose a presentation's days to spare, and that one more day can miss it.
+- That a holiday from the finish to the calendar's end changes no verdict or days to spare.
 - That reporting the planned progress, on any status date up to the finish, moves no earliest days.
 
 Other tests cover:

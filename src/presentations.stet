@@ -2,7 +2,7 @@
 import ./calendar { Day, checked_day, works_on }
 import ./project { Link, Presentation }
 import ./schedule { Schedule, is_late }
-import ./spare_days { has_to_spare }
+import ./spare_days { days_to_spare, has_to_spare }
 
 // `ready` is the first day on which the team could present. `chain` leads from a task that nothing
 // holds up to a prerequisite of the presentation.
@@ -65,22 +65,6 @@ pub spec fn went_without(plan: Schedule, event: Presentation, tasks: [Size]) -> 
       link.from == at and plan.earliest[at].last + link.wait >= event.day
     }
   }
-}
-
-// Returns the working days that any one task can lose without missing the presentation. That isn't
-// the free days before it, since a lost day can move a wait past a weekend or an exam week.
-fn days_to_spare(plan: Schedule, event: Presentation) -> Int {
-  claim if succeeds { has_to_spare(plan, event, result) }
-
-  days = plan.project.calendar
-  latest = plan.latest_for(event)
-  needed = plan.in_start_order()
-    .filter(at => latest[at].last < event.day and not plan.project.tasks[at].is_done())
-  prove every at in needed { works_on(days, latest[at].first) }
-  slacks = needed.map(
-    at => days.working_distance(plan.project.work_start(plan.earliest[at]), latest[at].first)
-  )
-  slacks.min() else panic("the presentation waits for an unfinished task")
 }
 
 // The chain has no idle day from when work resumes, or from its first task's set date, until it

@@ -119,17 +119,6 @@ pub fn Schedule.new(take project: Project) -> Schedule {
   Schedule { project, earliest, latest, slack, finish }
 }
 
-// Returns the latest days that the tasks would have if this presentation were the only deadline.
-// A task that it doesn't need can then be left until the calendar ends.
-pub fn Schedule.latest_for(self, event: Presentation) -> List<Span> {
-  claim if succeeds { result.size == @earliest.size }
-  claim if succeeds {
-    every at in 0..result.size { is_latest(@project, [event], result, calendar.last_day, at) }
-  }
-
-  latest_spans(@project, [event], calendar.last_day)
-}
-
 pub fn Schedule.task_timing(self, at: Size) -> Timing {
   Timing { earliest: @earliest[at], latest: @latest[at], slack: @slack[at] }
 }
@@ -289,7 +278,7 @@ fn due_days(project: Project, events: [Presentation], finish: Day) -> List<Int> 
 }
 
 // Brings forward the due days of these prerequisites, just enough for what begins on `next`.
-fn tighten(edit due: List<Int>, after: [Link], next: Day) {
+pub fn tighten(edit due: List<Int>, after: [Link], next: Day) {
   require every link in after { link.from < due.size }
   claim due.size == (old due).size
   claim every task in 0..due.size {

@@ -1,9 +1,54 @@
 // A presentation's days to spare, which are the working days that any one task can lose without
 // missing it. They aren't the free days before it, since a lost day can move a wait past a weekend
 // or an exam week.
-import ./calendar { Span, slack_between, work_between, works_on }
+import ./calendar { Span, checked_day, holds_exactly, slack_between, work_between, works_on }
 import ./project { Link, Presentation, Project }
-import ./schedule { Schedule }
+import ./schedule { Schedule, is_in_time, tighten }
+
+pub fn days_to_spare(plan: Schedule, event: Presentation) -> Int {
+  claim if succeeds { has_to_spare(plan, event, result) }
+
+  latest = latest_for(plan.project, event)
+  slacks: List<Int?> = List.filled_by(latest.size, at => {
+    span = try latest[at]
+    plan.project.calendar.working_distance(plan.project.work_start(plan.earliest[at]), span.first)
+  })
+
+  spare = slacks.filter_map(slack => slack).min()
+    else panic("the presentation waits for an unfinished task")
+  proof least_slack_is_to_spare(plan, event, latest, spare)
+  spare
+}
+
+// Returns the latest days of the unfinished tasks that a presentation waits for, directly or
+// through others, if it's their only deadline. No other task has any.
+fn latest_for(project: Project, event: Presentation) -> List<Span?> {
+  claim if succeeds { are_latest_from(project, event, result, 0) }
+
+  // A task is due before the presentation just when something waits for it.
+  count = project.tasks.size
+  var due = List.filled(count, Int(event.day))
+  tighten(edit due, event.after, event.day)
+  var spans: List<Span?> = List.filled(count, none)
+  for at in reverse 0..count {
+    invariant spans.size == count and due.size == count
+    invariant every task in 0..at { spans[task] is none }
+    invariant every task in 0..count {
+      every day: Int {
+        (day <= due[task]) == (day <= event.day and may_end(project, event, spans, task, day))
+      }
+    }
+
+    invariant are_latest_from(project, event, spans, at)
+
+    if due[at] >= event.day or project.tasks[at].is_done() { continue }
+    span = project.calendar.span_until(checked_day(due[at]), project.tasks[at].work_left())
+    tighten(edit due, project.tasks[at].after, span.first)
+    spans[at] = span
+  }
+
+  spans
+}
 
 // The presentation can be made with every task starting `spare` working days late, and there's a
 // task that can't start any later than that, whatever the others do.
@@ -47,8 +92,8 @@ spec fn is_awaited(project: Project, event: Presentation, spans: [Span?], at: In
 
 // Ending task `at` on this day holds up neither the presentation nor a task that has days.
 spec fn may_end(project: Project, event: Presentation, spans: [Span?], at: Int, day: Int) -> Bool {
-  schedule.is_in_time(event.after, event.day, at, day) and every next, task in project.tasks {
-    if spans[next] is some(span) { schedule.is_in_time(task.after, span.first, at, day) }
+  is_in_time(event.after, event.day, at, day) and every next, task in project.tasks {
+    if spans[next] is some(span) { is_in_time(task.after, span.first, at, day) }
   }
 }
 
@@ -56,4 +101,83 @@ spec fn may_end(project: Project, event: Presentation, spans: [Span?], at: Int, 
 // left.
 spec fn delay(plan: Schedule, at: Int, span: Span) -> Int {
   slack_between(plan.project.calendar, plan.project.work_start(plan.earliest[at]), span.first)
+}
+
+// From task `first` on, just the unfinished ones that are waited for have days, as late as can be.
+spec fn are_latest_from(project: Project, event: Presentation, spans: [Span?], first: Int) -> Bool {
+  spans.size == project.tasks.size and every at in first..spans.size {
+    if spans[at] is some(span) {
+      not project.tasks[at].is_done()
+        and holds_exactly(project.calendar, span, project.tasks[at].work_left())
+        and span.last < event.day
+        and may_end(project, event, spans, at, span.last)
+        and not may_end(project, event, spans, at, event.day)
+        and every day in span.last + 1..event.day {
+          not (works_on(project.calendar, day) and may_end(project, event, spans, at, day))
+        }
+    } else {
+      project.tasks[at].is_done() or may_end(project, event, spans, at, event.day)
+    }
+  }
+}
+
+proof fn least_slack_is_to_spare(
+  plan: Schedule,
+  event: Presentation,
+  latest: List<Span?>,
+  spare: Int,
+) {
+  require are_latest_from(plan.project, event, latest, 0)
+  require every at, placed in latest {
+    if placed is some(span) { delay(plan, at, span) >= spare }
+  }
+
+  require any at, placed in latest { placed is some(span) and delay(plan, at, span) == spare }
+  claim has_to_spare(plan, event, spare)
+
+  prove is_timetable(plan.project, event, latest)
+  prove every at, placed in latest {
+    every other: List<Span?> {
+      if placed is some(limit) and is_timetable(plan.project, event, other) {
+        other[at] is some(span) and delay(plan, at, span) <= delay(plan, at, limit)
+      }
+    }
+  } by {
+    none_starts_later(plan.project, event, latest, other, at)
+    if latest[at] is some(late) and other[at] is some(soon) {
+      calendar.later_start_has_more_slack(
+        plan.project.calendar,
+        plan.project.work_start(plan.earliest[at]),
+        soon.first,
+        late.first,
+      )
+    }
+  }
+}
+
+// Every timetable has the tasks that the latest one has, and starts them no later.
+proof fn none_starts_later(
+  project: Project,
+  event: Presentation,
+  latest: [Span?],
+  other: [Span?],
+  at: Int,
+) {
+  require are_latest_from(project, event, latest, 0), is_timetable(project, event, other)
+  require 0 <= at <= latest.size
+  decreases latest.size - at
+  claim every task in at..latest.size {
+    if latest[task] is some(limit) { other[task] is some(span) and span.first <= limit.first }
+  }
+
+  if at == latest.size { return }
+  none_starts_later(project, event, latest, other, at + 1)
+  late = latest[at] else return
+  prove is_awaited(project, event, other, at)
+  soon = other[at] else return
+  prove may_end(project, event, latest, at, soon.last)
+  prove soon.last <= late.last
+  if late.first < soon.first {
+    calendar.more_days_hold_more_work(project.calendar, soon, late.first, late.last)
+  }
 }
