@@ -1,7 +1,7 @@
 // The critical path method: a pass forward for each task's earliest days, and a pass backward for
 // its latest. Every chart is drawn from the one Schedule.
 import ./calendar { Day, Span, checked_day, holds_exactly, slack_between, work_between, works_on }
-import ./project { Link, Presentation, Project, Row }
+import ./project { Link, Project, Row }
 
 // `earliest`, `latest` and `slack` have an item for each of the project's tasks. Slack is the
 // working days from the earliest start of the work that a task has left to the latest, and is
@@ -15,9 +15,7 @@ pub type Schedule {
 }
   claim @earliest.size == @project.tasks.size and @latest.size == @project.tasks.size
   claim every at in 0..@earliest.size { is_earliest(@project, @earliest, at) }
-  claim every at in 0..@latest.size {
-    is_latest(@project, @project.presentations, @latest, @finish, at)
-  }
+  claim every at in 0..@latest.size { is_latest(@project, @latest, @finish, at) }
   claim every span in @earliest { span.last <= @finish }
   claim any span in @earliest { span.last == @finish }
   claim @slack.size == @project.tasks.size
@@ -73,16 +71,9 @@ pub spec fn is_in_time(after: [Link], next: Int, at: Int, day: Int) -> Bool {
 }
 
 // Ending the task on this day delays neither the finish, nor an event to come, nor another task.
-pub spec fn may_end(
-  project: Project,
-  events: [Presentation],
-  spans: [Span],
-  finish: Int,
-  at: Int,
-  day: Int,
-) -> Bool {
+pub spec fn may_end(project: Project, spans: [Span], finish: Int, at: Int, day: Int) -> Bool {
   day <= finish
-    and (every event in events {
+    and (every event in project.presentations {
       project.is_past(event) or is_in_time(event.after, event.day, at, day)
     })
     and every next, task in project.tasks { is_in_time(task.after, spans[next].first, at, day) }
@@ -90,18 +81,12 @@ pub spec fn may_end(
 
 // The task gets exactly the working days that it has left, up to the last one on which it may end.
 // If it's done, it keeps the days that were reported.
-pub spec fn is_latest(
-  project: Project,
-  events: [Presentation],
-  spans: [Span],
-  finish: Int,
-  at: Int,
-) -> Bool {
+pub spec fn is_latest(project: Project, spans: [Span], finish: Int, at: Int) -> Bool {
   if project.tasks[at].progress is :done(days) { return spans[at] == days }
   holds_exactly(project.calendar, spans[at], project.tasks[at].work_left())
-    and may_end(project, events, spans, finish, at, spans[at].last)
+    and may_end(project, spans, finish, at, spans[at].last)
     and every day in spans[at].last + 1..finish + 1 {
-      not (works_on(project.calendar, day) and may_end(project, events, spans, finish, at, day))
+      not (works_on(project.calendar, day) and may_end(project, spans, finish, at, day))
     }
 }
 
@@ -110,7 +95,7 @@ pub fn Schedule.new(take project: Project) -> Schedule {
 
   earliest = earliest_spans(project)
   finish = cover(earliest).last
-  latest = latest_spans(project, project.presentations, finish)
+  latest = latest_spans(project, finish)
   slack: List<Int?> = List.filled_by(earliest.size, at => {
     if project.tasks[at].is_done() { return none }
     project.calendar.working_distance(project.work_start(earliest[at]), latest[at].first)
@@ -223,14 +208,14 @@ pub fn ready_day(start: Day, after: [Link], spans: [Span]) -> Int {
   ready
 }
 
-fn latest_spans(project: Project, events: [Presentation], finish: Day) -> List<Span> {
+fn latest_spans(project: Project, finish: Day) -> List<Span> {
   claim if succeeds { result.size == project.tasks.size }
   claim if succeeds {
-    every at in 0..result.size { is_latest(project, events, result, finish, at) }
+    every at in 0..result.size { is_latest(project, result, finish, at) }
   }
 
   count = project.tasks.size
-  var due = due_days(project, events, finish)
+  var due = due_days(project, finish)
   spec fixed = due
   var spans = List.filled(count, Span { first: finish, last: finish })
   for at in reverse 0..count {
@@ -258,19 +243,19 @@ fn latest_spans(project: Project, events: [Presentation], finish: Day) -> List<S
 }
 
 // Returns the day by which each task has to end, going only by the finish and the events to come.
-fn due_days(project: Project, events: [Presentation], finish: Day) -> List<Int> {
+fn due_days(project: Project, finish: Day) -> List<Int> {
   claim result.size == project.tasks.size
   claim every task in 0..result.size {
     every day: Day {
       (day <= result[task])
-        == (day <= finish and every event in events {
+        == (day <= finish and every event in project.presentations {
           project.is_past(event) or is_in_time(event.after, event.day, task, day)
         })
     }
   }
 
   var due = List.filled(project.tasks.size, Int(finish))
-  for event in events {
+  for event in project.presentations {
     if not project.is_past(event) { tighten(edit due, event.after, event.day) }
   }
 
@@ -338,9 +323,7 @@ proof fn has_room_from(plan: Schedule, at: Int) {
     late = plan.latest[at]
 
     // Every later task has room, so this one may end on its earliest day.
-    prove may_end(
-      plan.project, plan.project.presentations, plan.latest, plan.finish, at, early.last,
-    )
+    prove may_end(plan.project, plan.latest, plan.finish, at, early.last)
 
     // If the latest days began sooner too, they would hold more work than the task has.
     if late.first < early.first {

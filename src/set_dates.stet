@@ -94,9 +94,8 @@ proof fn latest_days_stay(plan: Schedule, dated: Schedule, at: Int) {
   latest_days_stay(plan, dated, at + 1)
   if plan.project.tasks[at].is_done() { return }
 
-  events = plan.project.presentations
-  prove schedule.may_end(plan.project, events, plan.latest, plan.finish, at, dated.latest[at].last)
-  prove schedule.may_end(dated.project, events, dated.latest, plan.finish, at, plan.latest[at].last)
+  prove schedule.may_end(plan.project, plan.latest, plan.finish, at, dated.latest[at].last)
+  prove schedule.may_end(dated.project, dated.latest, plan.finish, at, plan.latest[at].last)
   calendar.same_work_starts_together(
     plan.project.calendar,
     plan.latest[at],
