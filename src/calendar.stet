@@ -193,14 +193,3 @@ pub proof fn same_work_starts_together(calendar: Calendar, one: Span, other: Spa
     more_days_hold_more_work(calendar, one, other.first, one.last)
   }
 }
-
-pub proof fn later_start_has_more_slack(calendar: Calendar, earliest: Day, soon: Day, late: Day) {
-  require soon <= late
-  claim slack_between(calendar, earliest, soon) <= slack_between(calendar, earliest, late)
-
-  if earliest < soon {
-    more_days_hold_more_work(calendar, Span { first: earliest, last: soon - 1 }, earliest, late - 1)
-  } else if late < earliest {
-    more_days_hold_more_work(calendar, Span { first: late, last: earliest - 1 }, soon, earliest - 1)
-  }
-}

@@ -31,15 +31,11 @@ fn latest_for(project: Project, event: Presentation) -> List<Span?> {
   tighten(edit due, event.after, event.day)
   var spans: List<Span?> = List.filled(count, none)
   for at in reverse 0..count {
-    invariant spans.size == count and due.size == count
-    invariant every task in 0..at { spans[task] is none }
     invariant every task in 0..count {
       every day: Int {
         (day <= due[task]) == (day <= event.day and may_end(project, event, spans, task, day))
       }
     }
-
-    invariant are_latest_from(project, event, spans, at)
 
     if due[at] >= event.day or project.tasks[at].is_done() { continue }
     span = project.calendar.span_until(checked_day(due[at]), project.tasks[at].work_left())
@@ -144,14 +140,6 @@ proof fn least_slack_is_to_spare(
     }
   } by {
     none_starts_later(plan.project, event, latest, other, at)
-    if latest[at] is some(late) and other[at] is some(soon) {
-      calendar.later_start_has_more_slack(
-        plan.project.calendar,
-        plan.project.work_start(plan.earliest[at]),
-        soon.first,
-        late.first,
-      )
-    }
   }
 }
 
@@ -173,10 +161,7 @@ proof fn none_starts_later(
   if at == latest.size { return }
   none_starts_later(project, event, latest, other, at + 1)
   late = latest[at] else return
-  prove is_awaited(project, event, other, at)
   soon = other[at] else return
-  prove may_end(project, event, latest, at, soon.last)
-  prove soon.last <= late.last
   if late.first < soon.first {
     calendar.more_days_hold_more_work(project.calendar, soon, late.first, late.last)
   }
