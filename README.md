@@ -209,7 +209,7 @@ Presentations:
   except in its waits, and has only tasks that are late or done.
 - If no presentation is unreachable, no task is late, and no latest days come before the earliest.
 - A reachable presentation has "all its work done" just when every task that it names is done.
-  Otherwise, any unfinished task that it waits for, directly or through others, can start its work late
+  Otherwise, any one task that it waits for, directly or through others, can put off the work it has left
   by the days to spare without missing it, and one of them can't start a working day later. So the tasks
   that it doesn't wait for never affect that number. Two tasks can't always share those days.
 - A past presentation is "without" just those of its tasks that weren't over, with their waits, by the
