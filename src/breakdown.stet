@@ -1,13 +1,15 @@
 // The numbered work breakdown, which is a page with a row for each item of the outline.
 import markup
+import ./forecast { Forecast }
 import ./page
 import ./project { Row }
 import ./schedule { Schedule }
 import ./wording
 
-pub fn render(plan: Schedule, version: Str) -> Text {
+pub fn render(forecast: Forecast, version: Str) -> Text {
+  plan = forecast.plan
   rows = plan.project.rows.map(row => table_row(plan, row))
-  page.document(plan, "Work breakdown", version, """
+  page.document(forecast, "Work breakdown", version, """
     <table>
     <thead><tr><th>No.</th><th>Task</th><th>Owner</th><th>Work</th><th>After</th>{page.timing_headings}</tr></thead>
     {rows}</table>

@@ -1,16 +1,16 @@
-import ./helpers { schedule_from, schedule_of, table_rows, unescaped }
+import ./helpers { forecast_from, forecast_of, table_rows, unescaped }
 import ./model { Model, Sample }
 import ./phrases
 
 test "each item has its number, owners, work, prerequisites and days" {
-  plan = schedule_of("""
+  forecast = forecast_of("""
     - Design
       - Draw | work: 2d | owner: Ana, José
       - <b>Price | work: 1d
     - Build | work: 1d | owner: Ana | after: Design + 1 day
     """)
 
-  expect table_rows(render(plan, "v")) == [
+  expect table_rows(render(forecast, "v")) == [
     "1|Design||3 days||Mon 1 Mar 2027|Tue 2 Mar 2027|Mon 1 Mar 2027|Tue 2 Mar 2027|can&#39;t slip",
     "1.1|\u{2003}Draw|Ana, José|2 days||Mon 1 Mar 2027|Tue 2 Mar 2027|Mon 1 Mar 2027|Tue 2 Mar 2027|can&#39;t slip",
     "1.2|\u{2003}&lt;b&gt;Price|no owner|1 day||Mon 1 Mar 2027|Mon 1 Mar 2027|Tue 2 Mar 2027|Tue 2 Mar 2027|can slip 1 day",
@@ -23,7 +23,7 @@ test "every cell is the model's" (sample: Sample) {
   timings = slow.timings()
   expected =
     slow.outline_order().map(at => "{item_cells(slow, at)}|{phrases.timing_cells(timings[at])}")
-  expect table_rows(unescaped(render(schedule_from(slow.outline()), "v"))) == expected
+  expect table_rows(unescaped(render(forecast_from(slow.outline()), "v"))) == expected
 }
 
 fn item_cells(slow: Model, at: Int) -> Text {

@@ -1,4 +1,4 @@
-import ./helpers { between, schedule_from, schedule_of, table_rows, texts_in }
+import ./helpers { between, forecast_from, forecast_of, table_rows, texts_in }
 import ./model { Model, Review, Sample, last_of, number_in }
 import ./phrases
 import ./summary
@@ -11,12 +11,12 @@ const example: Str = embed "../examples/fog-collector.txt"
 test "every chart gives the model's days, and its verdict" (sample: Sample) {
   set_time_limit(120s)
   slow = Model(sample)
-  plan = schedule_from(slow.outline())
+  forecast = forecast_from(slow.outline())
   [bars, network, listing, ana, jose] =
-    render(plan, "").map(chart => chart.contents) else panic("there are two students")
+    render(forecast, "").map(chart => chart.contents) else panic("there are two students")
 
   worked = slow.worked_days()
-  for task in plan.project.tasks {
+  for task in forecast.plan.project.tasks {
     number = number_in(task.title)
     first = model.date(worked[number][0]).day_number()
     last = model.date(last_of(worked[number])).day_number()
@@ -49,8 +49,8 @@ test "every chart lists each presentation, with the chain to blame if it's misse
 ) {
   set_time_limit(120s)
   slow = Model(sample)
-  plan = schedule_from(slow.outline())
-  printed = summary.render(plan).split_text("\n\n").list()
+  forecast = forecast_from(slow.outline())
+  printed = summary.render(forecast).split_text("\n\n").list()
   section = if slow.lead_up().is_empty() { 2 } else { 3 }
   listed: List<Text> = if slow.reviews.is_empty() {
     []
@@ -69,7 +69,7 @@ test "every chart lists each presentation, with the chain to blame if it's misse
 
   expect next == listed.size
   finish = model.finish_of(slow.worked_days())
-  for chart in render(plan, "") {
+  for chart in render(forecast, "") {
     texts = texts_in(chart.contents)
     expect texts.has("Starts {phrases.date(slow.start)}, earliest finish {phrases.date(finish)}")
 
@@ -105,9 +105,9 @@ fn explains(slow: Model, review: Review, chain: [Text]) -> Bool {
 test "the summary and every chart count an update's tasks, and only an update's" (sample: Sample) {
   set_time_limit(120s)
   slow = Model(sample)
-  plan = schedule_from(slow.outline())
-  expect summary.render(plan).lines()[2] == (phrases.status(slow) else "")
-  for chart in render(plan, "") {
+  forecast = forecast_from(slow.outline())
+  expect summary.render(forecast).lines()[2] == (phrases.status(slow) else "")
+  for chart in render(forecast, "") {
     expect texts_in(chart.contents).first_where(text => text.starts_with("Status"))
       == phrases.status(slow)
   }
@@ -122,13 +122,13 @@ test "a set date is shown as it was written, unless its task has started" {
     ("starts: 2027-03-13 | done: 2027-03-02", ""),
     ("starts: 2027-03-13 | begun: 2027-03-02 | left: 1d", ""),
   )
-  plan = schedule_of("""
+  forecast = forecast_of("""
     status: 2027-03-10
     - Dig | work: 1d | owner: José
     - Pour | work: 1d | owner: Ana | {details}
     """)
 
-  for chart in render(plan, "") {
+  for chart in render(forecast, "") {
     is_shown = not date.is_empty() and chart.name != "student-jose.html"
     expect chart.contents.count("set for") == Int(is_shown)
     expect chart.contents.contains("MISSED") == (is_shown and date.ends_with("MISSED"))
@@ -143,7 +143,7 @@ test "the charts of one outline share a version, which changes with the outline"
 
 fn versions(text: Str) -> Set<Text> {
   Set.of(
-    render(schedule_from(text), text).map(chart => between(chart.contents, "Outline version ", "."))
+    render(forecast_from(text), text).map(chart => between(chart.contents, "Outline version ", "."))
   )
 }
 
@@ -158,7 +158,7 @@ test "a damaged outline is either drawn or refused" (position: u16, typed: Char?
     }
   }
 
-  plan = schedule_from(text) catch outline.Mistake(_) { return }
-  expect render(plan, text).size == 3 + plan.project.students.size
-  expect not summary.render(plan).contains("\u{1b}")
+  forecast = forecast_from(text) catch outline.Mistake(_) { return }
+  expect render(forecast, text).size == 3 + forecast.plan.project.students.size
+  expect not summary.render(forecast).contains("\u{1b}")
 }

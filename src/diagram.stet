@@ -4,9 +4,9 @@ import markup
 import unicode/wrapping
 import ./calendar { Day }
 import ./drawing { Color, Figure, Font, color_of, small, text, text_width }
+import ./forecast { Forecast, Outlook }
 import ./layout { Layout, Node }
-import ./presentations
-import ./project { Link, Presentation, Project }
+import ./project { Link, Project }
 import ./schedule { Schedule, Standing }
 import ./wording
 
@@ -35,11 +35,13 @@ type Band { top: Int, height: Int }
 
 type Board { cards: List<Card>, placed: Layout, bands: List<Band> }
 
-pub fn render(plan: Schedule, version: Str) -> Text {
+pub fn render(forecast: Forecast, version: Str) -> Text {
+  plan = forecast.plan
+
   // The tasks come first, so that a link's `from` is also the index of its card.
   board = Board.new(
     List.filled_by(plan.project.tasks.size, at => task_card(plan, at))
-      + plan.project.presentations.map(event => presentation_card(plan, event))
+      + forecast.outlooks.map(outlook => presentation_card(plan, outlook))
   )
 
   // Arrows can share a lane, and the colored ones have to be on top.
@@ -60,13 +62,8 @@ pub fn render(plan: Schedule, version: Str) -> Text {
     shapes: plain + colored + boxes,
   }
 
-  drawing.document(
-    plan,
-    "Dependencies",
-    version,
-    figure,
-    drawing.standing_keys(plan, done_means: "done"),
-  )
+  keys = drawing.standing_keys(forecast, done_means: "done")
+  drawing.document(forecast, "Dependencies", version, figure, keys)
 }
 
 fn task_card(plan: Schedule, at: Size) -> Card {
@@ -88,11 +85,12 @@ fn task_card(plan: Schedule, at: Size) -> Card {
   }
 }
 
-fn presentation_card(plan: Schedule, event: Presentation) -> Card {
+fn presentation_card(plan: Schedule, outlook: Outlook) -> Card {
+  event = outlook.event
   var details: List<Text> = [wording.date(event.day)], standing = Standing.critical
   if plan.project.is_past(event) { standing = :flexible }  // It no longer holds any task to a date.
-  if presentations.verdict(plan, event) is :unreachable(miss) {
-    details.push("unreachable before {wording.short_date(miss.ready)}")
+  if outlook.verdict is :unreachable(miss) {
+    details.push(wording.unreachable_before(miss))
     standing = :late
   }
 

@@ -1,4 +1,4 @@
-import ./helpers { schedule_from, schedule_of }
+import ./helpers { forecast_from, forecast_of, schedule_of }
 import ./model { Model, Need, Sample, Timing }
 import ./phrases
 import ./picture { Shape }
@@ -17,18 +17,19 @@ test "a summary's implied arrows are left out, but not one that's named or waits
 }
 
 test "an arrow is colored if it's why its task can't slip, even with a free day after its wait" {
-  plan = schedule_of("""
+  forecast = forecast_of("""
     - Pour | work: 5d
     - Write | work: 20d
     presentation: Demo | on: 2027-03-09 | after: Pour + 2 days
     """)
 
-  card = presentation_card(plan, plan.project.presentations[0])
-  expect arrow_color(plan, card.arrows[0], card) == :amber
+  card = presentation_card(forecast.plan, forecast.outlooks[0])
+  expect arrow_color(forecast.plan, card.arrows[0], card) == :amber
 }
 
 test "the arrows that are drawn account for every start" (sample: Sample) {
-  plan = schedule_from(Model(sample).outline())
+  forecast = forecast_from(Model(sample).outline())
+  plan = forecast.plan
   tasks = plan.project.tasks.map(task => project.Task {
     ..task,
     after: worth_drawing(plan.project, task.after),
@@ -36,7 +37,7 @@ test "the arrows that are drawn account for every start" (sample: Sample) {
 
   expect Schedule.new(Project { ..plan.project, tasks }).earliest == plan.earliest
 
-  svg = render(plan, "v")
+  svg = render(forecast, "v")
   into_reviews =
     plan.project.presentations.sum(event => worth_drawing(plan.project, event.after).size)
   expect svg.count("fill='none'") == tasks.sum(task => task.after.size) + into_reviews
@@ -49,7 +50,7 @@ type SeenBox { edge: Color?, words: Text, arrows: List<SeenArrow> }
 type SeenArrow { from: Int, label: Text?, color: Color? }
 
 fn boxes_of(slow: Model) -> List<SeenBox> {
-  shapes = picture.shapes_in(render(schedule_from(slow.outline()), "v"))
+  shapes = picture.shapes_in(render(forecast_from(slow.outline()), "v"))
   lines = shapes.filter(shape => shape.kind is :line(_))
   boxes = shapes.filter(is_frame).map(frame => SeenBox {
     edge: frame.edge,
@@ -170,8 +171,8 @@ fn SeenBox.check_colors(self, slow: Model, timings: [Timing], waits: [Need], beg
 }
 
 // Returns the labels of waits that an arrow runs through on its way into a box.
-fn crossed_labels(plan: Schedule) -> List<Text> {
-  shapes = picture.shapes_in(render(plan, "v"))
+fn crossed_labels(forecast: Forecast) -> List<Text> {
+  shapes = picture.shapes_in(render(forecast, "v"))
   shapes.filter_map(label => {
     words = try label.words()
     is_crossed = words.starts_with("+") and shapes.any(shape => {
@@ -186,23 +187,23 @@ fn crossed_labels(plan: Schedule) -> List<Text> {
 
 test "the waits after a summary of many tasks can be read" {
   orders = "  - Order | work: 1d\n".repeat(12)
-  plan = schedule_of("- Orders\n{orders}- Build | work: 1d | after: Orders + 10 days")
-  expect crossed_labels(plan) == []
+  forecast = forecast_of("- Orders\n{orders}- Build | work: 1d | after: Orders + 10 days")
+  expect crossed_labels(forecast) == []
 }
 
 test "no arrow runs through a label, however many there are and however long their waits" {
   orders = "  - Order | work: 1d\n".repeat(each(1..=20))
   after = "Orders + {each(1, 10, 1000)} days{each("", ", Draw")}"
   waiter = each("- Build | work: 1d", "presentation: Demo | on: 2027-04-01")
-  plan = schedule_of("- Draw | work: 1d\n- Orders\n{orders}{waiter} | after: {after}")
-  expect crossed_labels(plan) == []
+  forecast = forecast_of("- Draw | work: 1d\n- Orders\n{orders}{waiter} | after: {after}")
+  expect crossed_labels(forecast) == []
 }
 
 test "only an update's legend explains the color of a done box" {
-  expect not render(schedule_of("- A | work: 1d"), "v").contains("done")
+  expect not render(forecast_of("- A | work: 1d"), "v").contains("done")
 
-  plan = schedule_of("- A | work: 1d | done: 2027-03-01\nstatus: 2027-03-02")
-  shapes = picture.shapes_in(render(plan, "v"))
+  forecast = forecast_of("- A | work: 1d | done: 2027-03-01\nstatus: 2027-03-02")
+  shapes = picture.shapes_in(render(forecast, "v"))
   at = shapes.find_where(shape => shape.words() == "done") else panic("it's in the legend")
   expect shapes[at - 1].fill == :green
   expect shapes.filter(is_frame).map(box => (box.edge, box.fill)) == [(:green, :pale_green)]

@@ -2,9 +2,9 @@
 // which some word processors ignore.
 import markup
 import unicode
-import ./presentations
-import ./schedule { Schedule, Standing }
-import ./wording
+import ./forecast { Forecast }
+import ./schedule { Standing }
+import ./wording { Notice }
 
 pub table Color | code: Literal {
   ink           | "#1f2933"
@@ -63,16 +63,16 @@ pub fn rectangle(x: Int, y: Int, width: Int, height: Int, color: Color) -> Html 
   "<rect x='{x}' y='{y}' width='{width}' height='{height}' fill='{color.code}'/>\n"
 }
 
-pub fn standing_keys(plan: Schedule, done_means: Str) -> List<Key> {
+pub fn standing_keys(forecast: Forecast, done_means: Str) -> List<Key> {
   var keys: List<Key> = [
     swatch(color_of(:flexible), "can slip"),
     swatch(color_of(:critical), "can't slip"),
   ]
-  if presentations.is_any_unreachable(plan) {
+  if forecast.is_any_unreachable() {
     keys.push(swatch(color_of(:late), "too late for a presentation"))
   }
 
-  if plan.project.status is not none { keys.push(swatch(color_of(:done), done_means)) }
+  if forecast.plan.project.status is not none { keys.push(swatch(color_of(:done), done_means)) }
   keys
 }
 
@@ -81,13 +81,20 @@ pub fn swatch(color: Color, meaning: Str) -> Key {
 }
 
 // Puts a heading above the figure, and the legend and the presentations below it.
-pub fn document(plan: Schedule, heading: Str, version: Str, figure: Figure, keys: [Key]) -> Text {
+pub fn document(
+  forecast: Forecast,
+  heading: Str,
+  version: Str,
+  figure: Figure,
+  keys: [Key],
+) -> Text {
+  plan = forecast.plan
   var sheet = Figure { width: 0, height: 0, shapes: [] }
   sheet.add_line("{heading}: {plan.project.title}", Font { size: 18, is_bold: true })
   for line in wording.overview(plan) { sheet.add_line(line, Font { color: :muted }) }
   sheet.add_below(figure)
   sheet.add_below(legend(keys))
-  sheet.add_below(presentation_list(plan))
+  sheet.add_below(presentation_list(wording.notices(forecast)))
   sheet.height += line_height / 2
   sheet.add_line(wording.footnote(version), small)
 
@@ -128,17 +135,12 @@ fn legend(keys: [Key]) -> Figure {
   row
 }
 
-fn presentation_list(plan: Schedule) -> Figure {
+fn presentation_list(notices: [Notice]) -> Figure {
   var list = Figure { width: 0, height: 0, shapes: [] }
-  for event in plan.project.presentations {
-    verdict = presentations.verdict(plan, event)
-    outlook = wording.outlook(plan.project, event, verdict)
-    if verdict is :unreachable(miss) {
-      list.add_line(outlook, Font { color: :red, is_bold: true })
-      for step in wording.chain(plan, miss) { list.add_line(step, Font {}, indent: 16) }
-    } else {
-      list.add_line(outlook, Font {})
-    }
+  for notice in notices {
+    font = if notice.is_unreachable { Font { color: :red, is_bold: true } } else { Font {} }
+    list.add_line(notice.headline, font)
+    for step in notice.chain { list.add_line(step, Font {}, indent: 16) }
   }
 
   list

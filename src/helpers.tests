@@ -1,5 +1,6 @@
 // Helpers that the other tests share.
 import ./calendar { Day, Span }
+import ./forecast { Forecast }
 import ./outline
 import ./project { Project }
 import ./resolve
@@ -22,6 +23,10 @@ pub fn project_of(lines: Str) -> Project { resolve.resolve(outline.parse(with_he
 pub fn schedule_of(lines: Str) -> Schedule { Schedule.new(project_of(lines)) }
 
 pub fn schedule_from(text: Str) -> Schedule { Schedule.new(resolve.resolve(outline.parse(text))) }
+
+pub fn forecast_of(lines: Str) -> Forecast { Forecast.new(schedule_of(lines)) }
+
+pub fn forecast_from(text: Str) -> Forecast { Forecast.new(schedule_from(text)) }
 
 // Returns the text of each row in a page's tables, with a bar between its cells.
 pub fn table_rows(html: Str) -> List<Text> {

@@ -4,8 +4,8 @@ import io
 import ./calendar { OutOfRange }
 import ./charts
 import ./folder { Chart, InTheWay }
+import ./forecast { Forecast }
 import ./outline { Mistake }
-import ./presentations
 import ./resolve
 import ./schedule { Schedule }
 import ./summary
@@ -33,12 +33,12 @@ fn run(options: Options) -> u8 {
     fail Stop { exit_code: exit_bad_outline, message: "{e.unquoted()}" }
   }
 
-  plan = Schedule.new(resolve.resolve(outline.parse(text)))
+  forecast = Forecast.new(Schedule.new(resolve.resolve(outline.parse(text))))
   out: Path = if options.out is some(named) { named.path() } else { "charts" }
-  save(out, charts.render(plan, text))
-  Console.print(summary.render(plan))
+  save(out, charts.render(forecast, text))
+  Console.print(summary.render(forecast))
   Console.print("\nThe charts are in: {options.out?.text() else "charts"}")
-  if presentations.is_any_unreachable(plan) { exit_unreachable } else { 0 }
+  if forecast.is_any_unreachable() { exit_unreachable } else { 0 }
 }
 
 fn save(out: Path, drawn: [Chart]) {

@@ -1,13 +1,14 @@
 // What the printable pages have in common.
 import markup
-import ./presentations
+import ./forecast { Forecast }
 import ./schedule { Schedule, Timing }
-import ./wording
+import ./wording { Notice }
 
 const style: Html = embed "style.html"
 
 // Every page ends with the presentations, so that a missed one can't be overlooked.
-pub fn document(plan: Schedule, heading: Str, version: Str, body: Html) -> Text {
+pub fn document(forecast: Forecast, heading: Str, version: Str, body: Html) -> Text {
+  plan = forecast.plan
   html: Html = """
     <!doctype html>
     <html><head><meta charset="utf-8"><title>{heading}: {plan.project.title}</title>
@@ -15,7 +16,7 @@ pub fn document(plan: Schedule, heading: Str, version: Str, body: Html) -> Text 
     <h1>{heading}: {plan.project.title}</h1>
     <p>{overview(plan)}</p>
     {body}
-    {presentation_list(plan)}
+    {presentation_list(wording.notices(forecast))}
     <footer>{wording.footnote(version)}</footer>
     </body></html>
     """
@@ -36,19 +37,13 @@ pub fn timing_cells(timing: Timing) -> Html {
   "{cells}<td class='short {timing.standing()}'>{wording.slack(timing)}</td>"
 }
 
-fn presentation_list(plan: Schedule) -> Html {
-  if plan.project.presentations.is_empty() { return "" }
-  var parts = List<Html>()
-  for event in plan.project.presentations {
-    verdict = presentations.verdict(plan, event)
-    outlook = wording.outlook(plan.project, event, verdict)
-    if verdict is :unreachable(miss) {
-      steps: List<Html> = wording.chain(plan, miss).map(step => "<li>{step}</li>\n")
-      parts.push("<p class='late'>{outlook}</p>\n<ul>{steps}</ul>\n")
-    } else {
-      parts.push("<p>{outlook}</p>\n")
-    }
-  }
+fn presentation_list(notices: [Notice]) -> Html {
+  if notices.is_empty() { return "" }
+  "<h2>Presentations</h2>\n{notices.map(notice => paragraph(notice))}"
+}
 
-  "<h2>Presentations</h2>\n{parts}"
+fn paragraph(notice: Notice) -> Html {
+  if not notice.is_unreachable { return "<p>{notice.headline}</p>\n" }
+  steps: List<Html> = notice.chain.map(step => "<li>{step}</li>\n")
+  "<p class='late'>{notice.headline}</p>\n<ul>{steps}</ul>\n"
 }

@@ -165,12 +165,6 @@ fn chain_to(plan: Schedule, last: Link) -> List<Link> {
   chain
 }
 
-pub fn is_any_unreachable(plan: Schedule) -> Bool {
-  claim if succeeds { result == not schedule.makes_every_presentation(plan) }
-
-  plan.project.presentations.any(event => verdict(plan, event) is :unreachable(_))
-}
-
 // No task is blamed for a presentation and yet shown as being in time.
 pub proof fn blamed_tasks_are_late(plan: Schedule, event: Presentation, miss: Miss) {
   require plan.project.presentations.has(event), is_to_blame(plan, event, miss)

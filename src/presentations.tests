@@ -1,4 +1,4 @@
-import ./helpers { on, schedule_from, schedule_of }
+import ./helpers { forecast_of, on, schedule_from, schedule_of }
 import ./model { Model, Sample }
 
 fn verdict_on(date: Str) -> Verdict {
@@ -122,11 +122,11 @@ test "no verdict changes if there's no working day after the finish" (sample: Sa
 
 test "a presentation is a deadline on the status date, and no longer on the day after" {
   lines = "- A | work: 2d\npresentation: Demo | on: 2027-03-03 | after: A\nstatus: 2027-03-0"
-  expect is_any_unreachable(schedule_of("{lines}3"))
+  expect forecast_of("{lines}3").is_any_unreachable()
 
   plan = schedule_of("{lines}4")
   expect verdict(plan, plan.project.presentations[0]) == :past([0])
-  expect not is_any_unreachable(plan) and plan.latest == plan.earliest
+  expect not forecast_of("{lines}4").is_any_unreachable() and plan.latest == plan.earliest
 }
 
 test "the wait after a done task can miss a presentation, though no task is late" {

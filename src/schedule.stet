@@ -1,5 +1,5 @@
 // The critical path method: a pass forward for each task's earliest days, and a pass backward for
-// its latest. Every chart is drawn from the one Schedule.
+// its latest.
 import ./calendar { Day, Span, checked_day, holds_exactly, slack_between, work_between, works_on }
 import ./project { Link, Project, Row }
 

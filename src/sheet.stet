@@ -1,13 +1,15 @@
 // A student's own page: their deadlines, and how full each of their weeks is.
 import markup
+import ./forecast { Forecast }
 import ./page
 import ./schedule { Schedule }
 import ./wording
 import ./workload { Week }
 
-pub fn render(plan: Schedule, student: Size, version: Str) -> Text {
+pub fn render(forecast: Forecast, student: Size, version: Str) -> Text {
+  plan = forecast.plan
   weeks = workload.weeks(plan, student).map(week => week_row(plan, week))
-  page.document(plan, plan.project.students[student].name, version, """
+  page.document(forecast, plan.project.students[student].name, version, """
     <h2>Deadlines</h2>
     {deadlines(plan, student)}
     <h2>Weeks</h2>

@@ -1,9 +1,9 @@
-import ./helpers { between, schedule_from, schedule_of, table_rows, unescaped }
+import ./helpers { between, forecast_from, forecast_of, table_rows, unescaped }
 import ./model { Load, Model, Sample }
 import ./phrases
 
 test "a sheet has its student's deadlines in order, and marks their weeks" {
-  plan = schedule_of("""
+  forecast = forecast_of("""
     holiday: Fiesta | on: 2027-03-12
     presentation: Demo | on: 2027-03-11
     - Long | work: 6d | owner: Ana
@@ -12,36 +12,36 @@ test "a sheet has its student's deadlines in order, and marks their weeks" {
     - Last | work: 1d | owner: Ana | after: Other
     """)
 
-  rows = table_rows(render(plan, 0, "v"))
+  rows = table_rows(render(forecast, 0, "v"))
   expect rows[..3].map(row => "{row.cut('|').0}") == ["2 Urgent", "1 Long", "4 Last"]
   expect rows[3..] == [
     "1 Mar – 7 Mar|7 of 5|OVERBOOKED by 2 days|1 Long (5 days), 2 Urgent (2 days)|",
     "8 Mar – 14 Mar|2 of 4|tasks overlap|1 Long (1 day), 4 Last (1 day)|Fiesta, Demo",
   ]
-  expect not render(plan, 1, "v").contains("OVERBOOKED")
+  expect not render(forecast, 1, "v").contains("OVERBOOKED")
 }
 
 test "an update's sheet has the done tasks last, and weeks of just the work that's left" {
-  plan = schedule_of("""
+  forecast = forecast_of("""
     status: 2027-03-10
     - Survey | work: 9d | owner: Ana | done: 2027-03-01 to 2027-03-09
     - Draw | work: 9d | owner: Ana | begun: 2027-03-02 | left: 4d
     """)
 
-  rows = table_rows(render(plan, 0, "v"))
+  rows = table_rows(render(forecast, 0, "v"))
   expect rows[..2].map(row => "{row.cut('|').0}") == ["2 Draw", "1 Survey"]
   expect rows[2..]
     == ["10 Mar – 14 Mar|3 of 3||2 Draw (3 days)|", "15 Mar – 21 Mar|1 of 5||2 Draw (1 day)|"]
 }
 
-expect render(schedule_of("- A | work: 1d"), 0, "v").contains("You have no tasks.")
+expect render(forecast_of("- A | work: 1d"), 0, "v").contains("You have no tasks.")
 
 test "a sheet has the model's deadlines, and marks just the overbooked weeks" (sample: Sample) {
   slow = Model(sample)
-  plan = schedule_from(slow.outline())
+  forecast = forecast_from(slow.outline())
   for student, name in model.team {
     (above, some(below)) =
-      render(plan, student, "v").cut_text("<h2>Weeks</h2>") else panic("a sheet has its weeks")
+      render(forecast, student, "v").cut_text("<h2>Weeks</h2>") else panic("a sheet has its weeks")
     check_deadlines(slow, name, table_rows(unescaped(above)))
 
     loads = slow.loads(name)

@@ -1,14 +1,15 @@
 // What the command prints in the terminal.
 import printf
 import unicode
+import ./forecast { Forecast }
 import ./lead_up
-import ./presentations
 import ./schedule { Schedule }
 import ./set_dates
 import ./wording
 import ./workload { Warning }
 
-pub fn render(plan: Schedule) -> Text {
+pub fn render(forecast: Forecast) -> Text {
+  plan = forecast.plan
   var lines: List<Text> = [plan.project.title] + wording.overview(plan) + [""]
   if plan.project.tasks.all(task => task.is_done()) {
     lines.push("All tasks are done.")
@@ -23,12 +24,9 @@ pub fn render(plan: Schedule) -> Text {
     lines += indented(task_table(plan, leading))
   }
 
-  if not plan.project.presentations.is_empty() { lines.push("") }
-  for event in plan.project.presentations {
-    verdict = presentations.verdict(plan, event)
-    lines.push(wording.outlook(plan.project, event, verdict))
-    if verdict is :unreachable(miss) { lines += indented(wording.chain(plan, miss)) }
-  }
+  notices = wording.notices(forecast)
+  if not notices.is_empty() { lines.push("") }
+  for notice in notices { lines += [notice.headline] + indented(notice.chain) }
 
   warnings = missed_dates(plan) + staffing_warnings(plan)
   if not warnings.is_empty() { lines.push("") }

@@ -1,4 +1,4 @@
-import ./helpers { between, schedule_from, table_rows }
+import ./helpers { between, forecast_from, table_rows }
 import ./model { Model, Sample }
 import ./phrases
 import ./sheet
@@ -21,7 +21,7 @@ fn rows_under(printed: Str, heading: Str) -> List<Text> {
 test "the printed chain has the model's tasks, days and lateness, in order" (sample: Sample) {
   slow = Model(sample)
   timings = slow.timings()
-  printed = render(schedule_from(slow.outline()))
+  printed = render(forecast_from(slow.outline()))
   if slow.unfinished().is_empty() {
     expect printed.split_text("\n\n").get(1) == "All tasks are done."
   } else {
@@ -32,7 +32,7 @@ test "the printed chain has the model's tasks, days and lateness, in order" (sam
 
 test "the tasks that lead up to the chain are the model's, in order" (sample: Sample) {
   slow = Model(sample)
-  printed = render(schedule_from(slow.outline()))
+  printed = render(forecast_from(slow.outline()))
   expected = expected_rows(slow, slow.lead_up())
   if expected.is_empty() {
     expect not printed.contains("Leading up")
@@ -44,7 +44,7 @@ test "the tasks that lead up to the chain are the model's, in order" (sample: Sa
 test "what holds up a printed task can be followed back to where work resumes" (sample: Sample) {
   slow = Model(sample)
   timings = slow.timings()
-  rows = render(schedule_from(slow.outline())).lines().filter(line => {
+  rows = render(forecast_from(slow.outline())).lines().filter(line => {
     line.starts_with("  ")
       and (line.contains(" slip") or line.ends_with(" late") or line.ends_with(" done"))
   })
@@ -59,7 +59,7 @@ test "unfinished tasks without an owner are printed last, in the outline's order
   slow = Model(sample)
   tasks = slow.outline_order().filter(at => slow.unfinished().has(at))
   labels = tasks.filter(at => slow.items[at].owners.is_empty()).map(at => phrases.label(slow, at))
-  (_, listed) = render(schedule_from(slow.outline())).cut_text("\nOn nobody's sheet: ")
+  (_, listed) = render(forecast_from(slow.outline())).cut_text("\nOn nobody's sheet: ")
   if labels.is_empty() { expect listed is none } else { expect listed == labels.join(", ") }
 }
 
@@ -72,16 +72,16 @@ test "each student's overbooked weeks are printed, and no others" (sample: Sampl
     if not dates.is_empty() { expected.push("{name} is overbooked: {dates.join(", ")}") }
   }
 
-  printed = render(schedule_from(slow.outline()))
+  printed = render(forecast_from(slow.outline()))
   expect printed.lines().filter(line => line.contains("overbooked")).join("\n")
     == expected.join("\n")
 }
 
 test "each student's weeks are printed just as their sheet marks them" (sample: Sample) {
-  plan = schedule_from(Model(sample).outline())
+  forecast = forecast_from(Model(sample).outline())
   var expected = List<Text>()
   for student, name in model.team {
-    weeks = table_rows(between(sheet.render(plan, student, "v"), "<h2>Weeks", "</table>"))
+    weeks = table_rows(between(sheet.render(forecast, student, "v"), "<h2>Weeks", "</table>"))
     for (mark, words) in [
       ("|OVERBOOKED by ", "is overbooked"),
       ("|tasks overlap|", "has tasks that overlap"),
@@ -91,14 +91,14 @@ test "each student's weeks are printed just as their sheet marks them" (sample: 
     }
   }
 
-  printed = render(plan).lines().filter(line => model.team.any(name => line.starts_with(name)))
+  printed = render(forecast).lines().filter(line => model.team.any(name => line.starts_with(name)))
   expect printed.join("\n") == expected.join("\n")
 }
 
 test "the warnings begin with just the missed set dates, in the outline's order" (sample: Sample) {
   slow = Model(Sample { ..sample, has_set_dates: true })
   expected = slow.outline_order().filter_map(at => phrases.missed_date(slow, at))
-  printed = render(schedule_from(slow.outline()))
+  printed = render(forecast_from(slow.outline()))
   warnings = printed.split_text("\n\n").last() else panic("something is printed")
   expect printed.count("misses") == expected.size
   expect warnings.lines().first_items(expected.size).join("\n") == expected.join("\n")
@@ -108,7 +108,7 @@ test "setting the date on which a task would start anyway changes no days or lin
   sample: Sample,
 ) {
   slow = Model(sample)
-  before = schedule_from(slow.outline())
+  before = forecast_from(slow.outline())
   var printed = render(before)
 
   // The dates are added one by one, until every task has one.
@@ -122,8 +122,8 @@ test "setting the date on which a task would start anyway changes no days or lin
       printed = printed.replace("\n{line}", "").trim_suffix("\n")
     }
 
-    after = schedule_from(dated.outline())
-    expect after.earliest == before.earliest and after.latest == before.latest
+    after = forecast_from(dated.outline())
+    expect after.plan.earliest == before.plan.earliest and after.plan.latest == before.plan.latest
     expect render(after) == printed
   }
 }

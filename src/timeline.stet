@@ -2,8 +2,8 @@
 import markup
 import ./calendar { Calendar, Day, Span, date_of, week_of }
 import ./drawing { Color, Figure, Font, Key, color_of, rectangle, small, text, text_width }
-import ./presentations
-import ./project { Presentation, Row }
+import ./forecast { Forecast, Outlook }
+import ./project { Row }
 import ./schedule { Schedule }
 import ./wording
 
@@ -21,10 +21,11 @@ type Axis { days: Span, day_width: Int }
 // `shapes` are placed along the axis, and down from the top of the line.
 type Line { depth: Int, label: Text, font: Font, detail: Text, shapes: List<Html> }
 
-pub fn render(plan: Schedule, version: Str) -> Text {
-  axis = Axis.new(plan)
+pub fn render(forecast: Forecast, version: Str) -> Text {
+  plan = forecast.plan
+  axis = Axis.new(forecast)
   lines = plan.project.rows.map(row => row_line(plan, axis, row))
-    + plan.project.presentations.map(event => presentation_line(plan, axis, event))
+    + forecast.outlooks.map(outlook => presentation_line(axis, outlook))
   left = 16 + (lines.map(line => line.label_width()).max() else panic("a project has a task"))
   width = left + axis.width(axis.days)
   height = header_height + lines.size * line_height
@@ -42,19 +43,20 @@ pub fn render(plan: Schedule, version: Str) -> Text {
   labels = break_labels(plan.project.calendar, axis)
   shapes += [rectangle(0, height, width, 1, :rule), drawing.moved(left, height, labels.shapes)]
   figure = Figure { width: max(width, left + labels.width), height: height + labels.height, shapes }
-  drawing.document(plan, "Timeline", version, figure, keys(plan))
+  drawing.document(forecast, "Timeline", version, figure, keys(forecast))
 }
 
 fn Line.label_width(self) -> Int {
   @depth * indent + max(text_width(@label, @font), text_width(@detail, small))
 }
 
-fn Axis.new(plan: Schedule) -> Axis {
+fn Axis.new(forecast: Forecast) -> Axis {
+  plan = forecast.plan
   var spans =
     plan.earliest + plan.latest + [week_of(plan.project.start), week_of(plan.project.resumes())]
-  for event in plan.project.presentations {
-    spans.push(week_of(event.day))
-    if presentations.verdict(plan, event) is :unreachable(miss) { spans.push(week_of(miss.ready)) }
+  for outlook in forecast.outlooks {
+    spans.push(week_of(outlook.event.day))
+    if outlook.verdict is :unreachable(miss) { spans.push(week_of(miss.ready)) }
   }
 
   used = schedule.cover(spans)
@@ -109,12 +111,13 @@ fn work_bars(plan: Schedule, axis: Axis, timing: schedule.Timing) -> List<Html> 
   bars
 }
 
-fn presentation_line(plan: Schedule, axis: Axis, event: Presentation) -> Line {
+fn presentation_line(axis: Axis, outlook: Outlook) -> Line {
+  event = outlook.event
   x = axis.center(event.day)
   var detail = wording.date(event.day), color = Color.ink, shapes = List<Html>()
-  if presentations.verdict(plan, event) is :unreachable(miss) {
+  if outlook.verdict is :unreachable(miss) {
     color = :red
-    detail += " · unreachable before {wording.short_date(miss.ready)}"
+    detail += " · {wording.unreachable_before(miss)}"
     shapes.push(rectangle(x, middle - 1, axis.center(miss.ready) - x, 2, color))
     shapes.push(diamond(axis.center(miss.ready), middle, :paper, color))
   }
@@ -209,9 +212,9 @@ fn header(axis: Axis) -> List<Html> {
   shapes
 }
 
-fn keys(plan: Schedule) -> List<Key> {
-  var found = drawing.standing_keys(plan, done_means: "work before the status date")
-  if plan.project.status is not none {
+fn keys(forecast: Forecast) -> List<Key> {
+  var found = drawing.standing_keys(forecast, done_means: "work before the status date")
+  if forecast.plan.project.status is not none {
     found.push(Key { symbol: status_mark(20, 0, 12), meaning: "status date" })
   }
 

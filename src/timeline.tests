@@ -1,5 +1,5 @@
 import time
-import ./helpers { schedule_from, schedule_of }
+import ./helpers { forecast_from, forecast_of }
 import ./model { Ends, Model, Review, Sample, Timing, days_in, model_day }
 import ./phrases
 import ./picture { Shape }
@@ -17,7 +17,7 @@ type Seen {
 }
 
 fn Seen.new(slow: Model) -> Seen {
-  shapes = picture.shapes_in(render(schedule_from(slow.outline()), "v"))
+  shapes = picture.shapes_in(render(forecast_from(slow.outline()), "v"))
   rules = shapes.filter(shape => shape.fill == :rule and shape.height == 1)
   header = band(shapes, rules[0].y - header_height, rules[0].y)
   ticks = header.filter(shape => shape.fill == :rule)
@@ -158,14 +158,14 @@ fn Seen.check_review(self, shapes: [Shape], slow: Model, review: Review) {
 }
 
 test "exams and holidays are named under their own days" {
-  plan = schedule_of("""
+  forecast = forecast_of("""
     - A | work: 15d
     holiday: Fiesta | on: 2027-03-25
     exams: Midterms | on: 2027-03-08 to 2027-03-12
     holiday: Flag day | on: 2027-03-10
     """)
 
-  shapes = picture.shapes_in(render(plan, "v"))
+  shapes = picture.shapes_in(render(forecast, "v"))
   names = shapes.filter(shape => shape.fill == :blocked)[..2].filter_map(shade => {
     band(shapes, shade.bottom(), shade.bottom() + line_height)
       .first_where(shape => shape.x == shade.x)
@@ -176,8 +176,8 @@ test "exams and holidays are named under their own days" {
 }
 
 test "the legend says what each color means" {
-  plan = schedule_of("- A | work: 1d\npresentation: P | on: 2027-03-01 | after: A")
-  shapes = picture.shapes_in(render(plan, "v"))
+  forecast = forecast_of("- A | work: 1d\npresentation: P | on: 2027-03-01 | after: A")
+  shapes = picture.shapes_in(render(forecast, "v"))
   (meaning, color) = each(
     ("can slip", Color.blue),
     ("can't slip", Color.amber),
@@ -191,20 +191,20 @@ test "the legend says what each color means" {
 
 test "only an update's legend explains the status date, and the work before it" {
   (meaning, color) = each(("status date", Color.ink), ("work before the status date", Color.green))
-  expect not render(schedule_of("- A | work: 1d"), "v").contains(meaning)
+  expect not render(forecast_of("- A | work: 1d"), "v").contains(meaning)
 
-  shapes = picture.shapes_in(render(schedule_of("- A | work: 1d\nstatus: 2027-03-02"), "v"))
+  shapes = picture.shapes_in(render(forecast_of("- A | work: 1d\nstatus: 2027-03-02"), "v"))
   at = shapes.find_where(shape => shape.words() == meaning) else panic("it's in the legend")
   expect shapes[at - 1].fill == color
 }
 
 test "the axis reaches a status date that's after all the work" {
-  plan = schedule_of("- A | work: 1d | done: 2027-03-01\nstatus: 2027-03-15")
-  expect wording.dates(Axis.new(plan).days) == "Mon 1 Mar 2027 – Sun 21 Mar 2027"
+  forecast = forecast_of("- A | work: 1d | done: 2027-03-01\nstatus: 2027-03-15")
+  expect wording.dates(Axis.new(forecast).days) == "Mon 1 Mar 2027 – Sun 21 Mar 2027"
 }
 
 test "the axis reaches a presentation that's before the start, and the end of its wait" {
-  plan = schedule_of("- A | work: 1d\npresentation: P | on: 2027-02-24 | after: A + 20 days")
-  expect wording.dates(Axis.new(plan).days) == "Mon 1 Feb 2027 – Sun 28 Mar 2027"
-  expect render(plan, "v").contains("unreachable before 22 Mar")
+  forecast = forecast_of("- A | work: 1d\npresentation: P | on: 2027-02-24 | after: A + 20 days")
+  expect wording.dates(Axis.new(forecast).days) == "Mon 1 Feb 2027 – Sun 28 Mar 2027"
+  expect render(forecast, "v").contains("unreachable before 22 Mar")
 }

@@ -1,8 +1,9 @@
 // The phrases that the charts share, so that each says a thing in the same words.
 import time
 import ./calendar { Day, Span, date_of }
-import ./presentations { Miss, Verdict }
-import ./project { Presentation, Project, Task }
+import ./forecast { Forecast, Outlook }
+import ./presentations { Miss }
+import ./project { Project, Task }
 import ./schedule { Schedule, Timing }
 import ./set_dates
 
@@ -69,8 +70,23 @@ pub fn overview(plan: Schedule) -> List<Text> {
   [extent, "Status on {date(status)}: {done} done, {begun} begun, {not_begun} not begun"]
 }
 
-pub fn outlook(project: Project, event: Presentation, verdict: Verdict) -> Text {
-  outcome = match verdict {
+// What the summary and every chart say about a presentation. `chain` has a line for each task to
+// blame, if it's unreachable.
+pub data Notice { headline: Text, is_unreachable: Bool = false, chain: List<Text> = [] }
+
+pub fn notices(forecast: Forecast) -> List<Notice> {
+  forecast.outlooks.map(outlook => {
+    line = headline(forecast.plan.project, outlook)
+    :unreachable(miss) = outlook.verdict else return Notice { headline: line }
+    Notice { headline: line, is_unreachable: true, chain: chain(forecast.plan, miss) }
+  })
+}
+
+// The short form of a missed presentation's headline, for its own line or box in a drawing.
+pub fn unreachable_before(miss: Miss) -> Text { "unreachable before {short_date(miss.ready)}" }
+
+fn headline(project: Project, outlook: Outlook) -> Text {
+  outcome = match outlook.verdict {
     :needs_nothing => "no task is listed for it."
     :past([]) => "past, with its work ready."
     :past(without) => "past, without {without.map(at => project.tasks[at].label()).join(", ")}."
@@ -80,11 +96,10 @@ pub fn outlook(project: Project, event: Presentation, verdict: Verdict) -> Text 
     :unreachable(miss) => "UNREACHABLE before {date(miss.ready)}, because of this chain:"
   }
 
-  "{event.title}, {date(event.day)}: {outcome}"
+  "{outlook.event.title}, {date(outlook.event.day)}: {outcome}"
 }
 
-// Returns a line for each task in the chain.
-pub fn chain(plan: Schedule, miss: Miss) -> List<Text> {
+fn chain(plan: Schedule, miss: Miss) -> List<Text> {
   miss.chain.map(link => {
     task = plan.project.tasks[link.from]
     wait = if link.wait > 0 { ", then a wait of {days(link.wait)}" } else { "" }
