@@ -21,14 +21,22 @@ const stem = 22
 // The space on each side of a wait's label.
 const label_gap = 6
 
-// `begins` is the task's earliest start, or the presentation's day.
-type Card {
-  lines: List<(Text, Font)>,
-  standing: Standing,
-  is_presentation: Bool,
-  begins: Day,
-  arrows: List<Link>,
+// What a card stands for.
+type Subject = task(Standing) | presentation(Stage)
+type Stage = past | coming | unreachable
+
+// A firm card has a thick border, and the arrows into it may be colored.
+table is_firm(subject: Subject) -> Bool {
+  :task(:late | :critical)              => true
+  :task(:flexible | :done)              => false
+  :presentation(:coming | :unreachable) => true
+  :presentation(:past)                  => false
 }
+
+fn is_late(subject: Subject) -> Bool { subject is :task(:late) | :presentation(:unreachable) }
+
+// `begins` is the task's earliest start, or the presentation's day.
+type Card { lines: List<(Text, Font)>, subject: Subject, begins: Day, arrows: List<Link> }
 
 // The top of a layer, and the height of its cards.
 type Band { top: Int, height: Int }
@@ -78,8 +86,7 @@ fn task_card(plan: Schedule, at: Size) -> Card {
   if wording.remark(plan, at) is some(remark) { details.insert(2, remark) }
   Card {
     lines: card_lines(task.label(), details),
-    standing: timing.standing(),
-    is_presentation: false,
+    subject: :task(timing.standing()),
     begins: timing.earliest.first,
     arrows: worth_drawing(plan.project, task.after),
   }
@@ -87,17 +94,16 @@ fn task_card(plan: Schedule, at: Size) -> Card {
 
 fn presentation_card(plan: Schedule, outlook: Outlook) -> Card {
   event = outlook.event
-  var details: List<Text> = [wording.date(event.day)], standing = Standing.critical
-  if plan.project.is_past(event) { standing = :flexible }  // It no longer holds any task to a date.
+  var details: List<Text> = [wording.date(event.day)]
+  var stage: Stage = if plan.project.is_past(event) { :past } else { :coming }
   if outlook.verdict is :unreachable(miss) {
     details.push(wording.unreachable_before(miss))
-    standing = :late
+    stage = :unreachable
   }
 
   Card {
     lines: card_lines("◆ {event.title}", details),
-    standing,
-    is_presentation: true,
+    subject: :presentation(stage),
     begins: event.day,
     arrows: worth_drawing(plan.project, event.after),
   }
@@ -133,7 +139,7 @@ fn worth_drawing(project: Project, after: [Link]) -> List<Link> {
 // wait is over, or the wait has to begin before the source could work another day.
 fn arrow_color(plan: Schedule, link: Link, card: Card) -> Color {
   source = plan.task_timing(link.from)
-  if not source.standing().cannot_slip() or not card.standing.cannot_slip() { return :muted }
+  if not source.standing().cannot_slip() or not is_firm(card.subject) { return :muted }
 
   days = plan.project.calendar
   ends = source.earliest.last
@@ -143,7 +149,7 @@ fn arrow_color(plan: Schedule, link: Link, card: Card) -> Color {
     return :muted
   }
 
-  color_of(if source.standing() is :late { card.standing } else { :critical })
+  color_of(if source.standing() is :late and is_late(card.subject) { :late } else { :critical })
 }
 
 // A card is wide enough for its words, and for the label of a wait between any two of its arrows.
@@ -162,12 +168,13 @@ fn Card.width(self) -> Int {
 fn wait_label(wait: Int) -> Text { "+{wait} d" }
 
 // Returns the colors of a card's edge and of its inside.
-table colors(standing: Standing, is_presentation: Bool) -> (Color, Color) {
-  :late     | _     => (:red, :pale_red)
-  _         | true  => (:ink, :paper)
-  :critical | false => (:amber, :pale_amber)
-  :flexible | false => (:blue, :pale_blue)
-  :done     | false => (:green, :pale_green)
+table colors(subject: Subject) -> (Color, Color) {
+  :task(:late)                   => (:red, :pale_red)
+  :task(:critical)               => (:amber, :pale_amber)
+  :task(:flexible)               => (:blue, :pale_blue)
+  :task(:done)                   => (:green, :pale_green)
+  :presentation(:unreachable)    => (:red, :pale_red)
+  :presentation(:past | :coming) => (:ink, :paper)
 }
 
 fn Band.bottom(self) -> Int { @top + @height }
@@ -190,9 +197,9 @@ fn Board.box(self, at: Size) -> Html {
   card = @cards[at]
   position = @placed.positions[at]
   band = @bands[position.layer]
-  (edge, inside) = colors(card.standing, card.is_presentation)
-  radius = if card.is_presentation { 16 } else { 3 }
-  thickness = if card.standing.cannot_slip() { 2 } else { 1 }
+  (edge, inside) = colors(card.subject)
+  radius = if card.subject is :presentation(_) { 16 } else { 3 }
+  thickness = if is_firm(card.subject) { 2 } else { 1 }
   var shapes: List<Html> = [
     """
       <rect width='{card.width()}' height='{band.height}' rx='{radius}' fill='{inside.code}'
