@@ -304,3 +304,33 @@ test "names that differ in a vowel sign are different students, in any script" {
 }
 
 expect complaint("- A | work: 1d\nteam: \u{940}") == "2: '\u{940}' isn't a name"
+
+// One mistake for each check, with a part of its message, in the order that they're looked for.
+const ranked_mistakes: [(Str, Str)] = [
+  ("- A | work: soon", "expected whole days"),
+  ("- B, C | work: 1d\n- D | work: 1d | after: B, C", "would split up"),
+  ("holiday: Old | on: 2026-03-01", "ends before the project's start"),
+  ("- E | work: 1d | starts: 2027-02-01 | done: 2027-02-01", "is set for a date before"),
+  ("team: ana", "can't be told from"),
+  ("- F | work: 1d | done: 2027-03-02 | starts: 2027-03-02\n  - G | work: 1d", "of its own"),
+  ("- H | work: 1d | after: Nothing", "no task is called 'Nothing'"),
+  ("- I | work: 1d | after: I", "wait for each other"),
+  ("- J | work: 1d | owner: Nobody", "isn't on a 'team:' line"),
+  ("- K | work: 1d\n- L | work: 1d | after: K | done: 2027-03-02", "is reported as starting"),
+  ("presentation: P | on: 2027-04-01 | after: Nowhere", "no task is called 'Nowhere'"),
+]
+
+test "of two mistakes, the one that's looked for first is named, wherever its line is" {
+  for at, (first, words) in ranked_mistakes {
+    for (second, _) in ranked_mistakes[at + 1..] {
+      for lines in ["{first}\n{second}", "{second}\n{first}"] {
+        expect complaint("{lines}\n- Z | work: 1d\nstatus: 2027-03-10").contains(words)
+      }
+    }
+  }
+}
+
+test "one task's dates are all checked before the next one's" {
+  expect complaint("- A | work: 1d | done: 2027-03-02\n- B | work: 1d | starts: 2027-02-01")
+    .starts_with("1: 'A' reports progress")
+}
