@@ -6,7 +6,7 @@ import text_search
 import ./meaning { are_known, asks_for, is_leaf, is_leaf_of, is_within, waits_at_least, waits_for }
 import ./outline { Event, Item, Member, Mistake, Outline, Prerequisite }
 import ./project { Link, Presentation, Project, Row, Student, Task }
-import ./reports
+import ./refusals
 import ./schedule { Schedule }
 import ./spelling { signs_in, slug_of }
 import ./split_names
@@ -77,8 +77,9 @@ pub fn resolve(outline: Outline) -> Project {
     fail missing("a task, such as '- Site survey | work: 3 days'")
   }
 
+  // The order of these steps decides which of several mistakes is named, as NOTES.md lists.
   split_names.refuse_any(outline)
-  reports.check_dates(outline, start)
+  refusals.check_dates(outline, start)
   students = enroll(outline.team)
   tree = Tree.new(outline.items)
   links = List.filled_by(outline.items.size, at => tree.links_of(at))
@@ -90,7 +91,7 @@ pub fn resolve(outline: Outline) -> Project {
   tasks = order.leaves.map(at => tree.task(at, links[at], order, students))
   prove every index, task in tasks { task.item == order.leaves[index] }
   prove meaning.leaves_of(tasks) == order.leaves
-  reports.check_order(tasks, outline.items)
+  refusals.check_reported_order(tasks, outline.items)
 
   events = outline.presentations.sorted_by(event => event.day)
   presentations = events.map(event => tree.presentation(event, order))
@@ -130,9 +131,12 @@ fn Tree.new(items: [Item]) -> Tree {
   for at, item in items {
     invariant is_nested(places, items) and has_leaves(places, items, at)
 
-    is_summary = places[at].children > 0
-    check_work(item, is_summary)
-    if not is_summary { add_leaf(edit places, at) }
+    if places[at].children > 0 {
+      refusals.check_summary(item)
+    } else {
+      refusals.check_task(item)
+      add_leaf(edit places, at)
+    }
   }
 
   Tree { items, places, named: index_names(items) }
@@ -191,28 +195,6 @@ fn index_names(items: [Item]) -> Map<Text, List<Size>> {
   }
 
   named
-}
-
-fn check_work(item: Item, is_summary: Bool) {
-  if is_summary and item.work is not none {
-    message = "'{item.title}' spans its subtasks, so it can't have 'work:' of its own"
-    fail Mistake { line: item.line, message }
-  }
-
-  if is_summary and item.progress is not :not_begun {
-    message = "'{item.title}' spans its subtasks, so report their progress instead"
-    fail Mistake { line: item.line, message }
-  }
-
-  if is_summary and item.starts is not none {
-    message = "'{item.title}' spans its subtasks, so put 'starts:' on those instead"
-    fail Mistake { line: item.line, message }
-  }
-
-  if not is_summary and item.work is none {
-    message = "'{item.title}' needs subtasks or a duration, such as '| work: 3 days'"
-    fail Mistake { line: item.line, message }
-  }
 }
 
 fn Tree.is_summary(self, at: Size) -> Bool { @places[at].children > 0 }
