@@ -8,7 +8,7 @@ import ./outline { Event, Item, Member, Mistake, Outline, Prerequisite }
 import ./project { Link, Presentation, Project, Row, Student, Task }
 import ./refusals
 import ./schedule { Schedule }
-import ./spelling { signs_in, slug_of }
+import ./spelling { slug_of }
 import ./split_names
 
 // Where an item stands in the outline. `lineage` has the item and then each summary above it, and
@@ -328,8 +328,7 @@ fn named_owners(item: Item, students: [Student]) -> List<Size> {
 
   var owners = List<Size>()
   for name in item.owners {
-    slug = slug_of(name)
-    owner = students.find_where(each => each.slug == slug and signs_in(each.name) == signs_in(name))
+    owner = spelling.find_student(students, name)
       else fail Mistake { line: item.line, message: "'{name}' isn't on a 'team:' line" }
     owners.push_unique(owner)
   }

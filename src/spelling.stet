@@ -1,11 +1,19 @@
-// When two spellings are the same student's name. They need the same slug, and the same signs.
+// When two spellings are the same student's name.
 import text_search
 import unicode
+import ./project { Student }
 
 // Hyphens, apostrophes and full stops, which only part one word from the next, as a space does.
 const forgiven = "-\u{2010}\u{2011}－'‘’＇.．"
 
-// Returns a name's words without case or accents, joined by hyphens.
+// Returns the index of the student whose name this is. It needs the same slug, and the same signs.
+pub fn find_student(students: [Student], name: Str) -> Size? {
+  slug = slug_of(name)
+  students.find_where(each => each.slug == slug and signs_in(each.name) == signs_in(name))
+}
+
+// Returns a name's words without case or accents, joined by hyphens. It's also in the name of the
+// student's sheet, so no two students may have the same one.
 pub fn slug_of(name: Str) -> Text {
   composed = unicode.nfc(name).char_list()
   folded =
