@@ -1,4 +1,4 @@
-// Reads the text of an outline. The names in it are left for the project module to look up.
+// Reads the text of an outline. The names in it are left for the resolve module to look up.
 import unicode
 import ./calendar { Break, Calendar, Day, DayCount, Span, Work }
 import ./progress { Progress }
@@ -43,25 +43,40 @@ pub fn Outline.calendar(self) -> Calendar {
   Calendar { workdays: @workdays, breaks: @breaks.map(each => each.blocked) }
 }
 
-// The kinds of line that start with a word and a colon, and the details that each may have.
-table Keyword  | repeats: Bool | details: Str {
-  project      | false         | ""
-  start        | false         | ""
-  status       | false         | ""
-  workdays     | false         | ""
-  team         | true          | ""
-  exams        | true          | "on"
-  holiday      | true          | "on"
-  presentation | true          | "on after"
+// What can follow a bar. A name can't contain a guarded one and its colon, since a forgotten bar
+// would then change the plan unnoticed. The others are left free for titles such as "Future work:
+// ideas", because they're missed where they're needed.
+table Detail | is_guarded: Bool {
+  work       | false  // A task without it is refused.
+  owner      | true
+  after      | true
+  starts     | true
+  id         | false  // An `after:` that uses a lost id names no task.
+  done       | true
+  begun      | true
+  left       | false  // A `begun:` without it is refused.
+  on         | false  // A line that can have it is refused without it.
 }
 
-const task_details = "work owner after starts id done begun left"
+const task_details: [Detail] = [:work, :owner, :after, :starts, :id, :done, :begun, :left]
+
+// The kinds of line that start with a word and a colon, and the details that each may have.
+table Keyword  | repeats: Bool | details: [Detail] {
+  project      | false         | []
+  start        | false         | []
+  status       | false         | []
+  workdays     | false         | []
+  team         | true          | []
+  exams        | true          | [:on]
+  holiday      | true          | [:on]
+  presentation | true          | [:on, :after]
+}
 
 // A mistake whose line number isn't known yet.
 type BadLine { message: Text }
 
 // What's between a line's bars: a head, and then details such as "work: 3 days".
-type Fields { head: Text, details: Map<Text, Text> }
+type Fields { head: Text, details: Map<Detail, Text> }
 
 // An item that later lines can still be indented under.
 type Level { indent: Text, item: Size }
@@ -120,7 +135,7 @@ fn Outline.apply(edit self, line: Int, keyword: Keyword, fields: Fields) {
       @breaks.push(BreakLine { line, blocked })
     }
     :presentation => {
-      refuse_forgotten_bar(fields.head, ["after"])
+      refuse_forgotten_bar(fields.head, keyword.details)
       day = parse_date(fields.dates())
       @presentations.push(Event { line, title: fields.head, day, after: fields.prerequisites() })
     }
@@ -128,9 +143,7 @@ fn Outline.apply(edit self, line: Int, keyword: Keyword, fields: Fields) {
 }
 
 fn Reader.add_item(edit self, line: Int, indent: Str, fields: Fields) {
-  for text in [fields.head] + fields.details.values() {
-    refuse_forgotten_bar(text, ["after", "owner", "starts", "done", "begun"])
-  }
+  for text in [fields.head] + fields.details.values() { refuse_forgotten_bar(text, task_details) }
 
   parent = @close_levels(indent)
   @levels.push(Level { indent, item: @outline.items.size })
@@ -138,11 +151,11 @@ fn Reader.add_item(edit self, line: Int, indent: Str, fields: Fields) {
     line,
     parent,
     title: fields.head,
-    id: fields.details.get("id"),
-    work: if fields.details.get("work") is some(text) { parse_work(text) } else { none },
-    owners: fields.list("owner"),
+    id: fields.details.get(:id),
+    work: if fields.details.get(:work) is some(text) { parse_work(text) } else { none },
+    owners: fields.list(:owner),
     after: fields.prerequisites(),
-    starts: if fields.details.get("starts") is some(text) { parse_date(text) } else { none },
+    starts: if fields.details.get(:starts) is some(text) { parse_date(text) } else { none },
     progress: fields.progress(),
   })
 }
@@ -161,15 +174,15 @@ fn Reader.close_levels(edit self, indent: Str) -> Size? {
 // Trims the text, and makes each run of whitespace one space.
 fn tidy(text: Str) -> Text { unicode.words(text).join(" ") }
 
-fn parse_fields(text: Str, allowed: Str) -> Fields {
+fn parse_fields(text: Str, allowed: [Detail]) -> Fields {
   parts = text.split('|').map(part => tidy(part))
   if parts[0].is_empty() { fail bad_line("a name or a value is missing") }
 
-  var details = Map<Text, Text>()
+  var details = Map<Detail, Text>()
   for part in parts[1..] {
     (word, rest) = part.cut(':')
-    key = word.trim().lower_ascii()
-    if not allowed.words().has(key) { fail unknown_detail(part, allowed) }
+    name = word.trim().lower_ascii()
+    key = allowed.first_where(detail => detail.name == name) else fail unknown_detail(part, allowed)
     if details.has(key) { fail bad_line("'{key}:' is given twice") }
 
     value = (rest else "").trim()
@@ -180,19 +193,19 @@ fn parse_fields(text: Str, allowed: Str) -> Fields {
   Fields { head: parts[0], details }
 }
 
-fn unknown_detail(part: Str, allowed: Str) -> BadLine {
+fn unknown_detail(part: Str, allowed: [Detail]) -> BadLine {
   if allowed.is_empty() { return bad_line("this line can't have a '|'") }
-  keys = allowed.words().map(key => "{key}:").join(" ")
+  keys = allowed.map(key => "{key}:").join(" ")
   bad_line("'{part}' isn't a detail of this line, which can have {keys}")
 }
 
 // Without its bar, a detail would pass for a part of the name before it, and have no effect.
-fn refuse_forgotten_bar(text: Str, keys: [Str]) {
+fn refuse_forgotten_bar(text: Str, allowed: [Detail]) {
   pieces = text.split(':').map(piece => piece.trim().lower_ascii())
   for before_colon in pieces[..pieces.size - 1] {
-    if keys.first_where(key => ends_with_word(before_colon, key)) is some(key) {
-      fail bad_line("put a '|' before '{key}:', or reword '{text}'")
-    }
+    key = allowed.first_where(each => each.is_guarded and ends_with_word(before_colon, each.name))
+      else continue
+    fail bad_line("put a '|' before '{key}:', or reword '{text}'")
   }
 }
 
@@ -204,19 +217,19 @@ fn ends_with_word(text: Str, word: Str) -> Bool {
 }
 
 fn Fields.dates(self) -> Text {
-  @details.get("on") else fail bad_line("the date is missing, as in '{@head} | on: 2027-05-03'")
+  @details.get(:on) else fail bad_line("the date is missing, as in '{@head} | on: 2027-05-03'")
 }
 
-fn Fields.list(self, key: Str) -> List<Text> {
+fn Fields.list(self, key: Detail) -> List<Text> {
   if @details.get(key) is some(text) { parse_list(text) } else { [] }
 }
 
 fn Fields.prerequisites(self) -> List<Prerequisite> {
-  @list("after").map(text => parse_prerequisite(text))
+  @list(:after).map(text => parse_prerequisite(text))
 }
 
 fn Fields.progress(self) -> Progress {
-  match (@details.get("done"), @details.get("begun"), @details.get("left")) {
+  match (@details.get(:done), @details.get(:begun), @details.get(:left)) {
     (none, none, none) => :not_begun
     (some(dates), none, none) => :done(parse_span(dates))
     (none, some(date), some(left)) => :begun(parse_date(date), parse_left(left))
