@@ -1,7 +1,6 @@
 // The tasks that lead up to the chain that can't slip. They're done, or have slack, as when a wait
 // ends on a blocked day, but they still decide when the chain starts.
-import ./calendar { Day, works_on }
-import ./presentations { ends_trail, holds_up }
+import ./holdups { ends_trail, has_holder, holders, is_held_up_by }
 import ./schedule { Schedule, is_in_chain }
 
 // Returns the tasks outside the chain that hold up a task in it, or another of these.
@@ -46,30 +45,6 @@ pub fn tasks(plan: Schedule) -> List<Size> {
   plan.in_listing_order().filter(at => is_listed[at] and not in_chain[at])
 }
 
-spec fn is_held_up_by(plan: Schedule, task: Int, before: Int) -> Bool {
-  any link in plan.project.tasks[task].after { link.from == before and holds_up(plan, link, task) }
-}
-
-// Returns the prerequisites whose waits are over only after the last working day before the task.
-fn holders(plan: Schedule, task: Size) -> List<Size> {
-  require task < plan.earliest.size
-  claim every at: Size { result.has(at) == is_held_up_by(plan, task, at) }
-
-  if not presentations.is_held_up(plan, task) { return [] }
-
-  var idle_since: Day = plan.earliest[task].first
-  while not plan.project.calendar.is_working(idle_since - 1) {
-    invariant every day in idle_since..plan.earliest[task].first {
-      not works_on(plan.project.calendar, day)
-    }
-
-    idle_since -= 1
-  }
-
-  after = plan.project.tasks[task].after
-  after.filter(link => presentations.clears_on(plan, link) >= idle_since).map(link => link.from)
-}
-
 // The trail never goes cold: a task in either list has started by the first working day on which
 // work resumes, is put off by its set date, or is held up by another that's listed. That one has a
 // lower index, so following them comes to an end.
@@ -81,14 +56,4 @@ pub proof fn trail_leads_back(plan: Schedule, task: Size) {
   }
 
   if not ends_trail(plan, task) { has_holder(plan, task) }
-}
-
-// Whichever prerequisite is over last holds a task up.
-proof fn has_holder(plan: Schedule, task: Size) {
-  require task < plan.earliest.size, not ends_trail(plan, task)
-  claim any before in 0..task { is_held_up_by(plan, task, before) }
-
-  after = plan.project.tasks[task].after
-  last = after.max_by(link => plan.earliest[link.from].last + link.wait) else return
-  prove holds_up(plan, last, task)
 }

@@ -1,5 +1,6 @@
 // Whether the work for a presentation can be ready, and if not, which chain of tasks is to blame.
-import ./calendar { Day, checked_day, works_on }
+import ./calendar { Day, checked_day }
+import ./holdups { clears_on, ends_trail, holds_up, is_held_up, last_to_clear }
 import ./project { Link, Presentation }
 import ./schedule { Schedule, is_late }
 import ./spare_days { days_to_spare, has_to_spare }
@@ -84,71 +85,6 @@ pub spec fn is_to_blame(plan: Schedule, event: Presentation, miss: Miss) -> Bool
 pub spec fn is_unbroken(plan: Schedule, chain: [Link]) -> Bool {
   (every link in chain { link.from < plan.earliest.size })
     and every at in 1..chain.size { holds_up(plan, chain[at - 1], chain[at].from) }
-}
-
-pub spec fn holds_up(plan: Schedule, link: Link, task: Int) -> Bool {
-  plan.project.tasks[task].after.has(link)
-    and not starts_at_once(plan, task, plan.project.resumes())
-    and starts_at_once(plan, task, plan.earliest[link.from].last + link.wait + 1)
-}
-
-pub spec fn starts_at_once(plan: Schedule, task: Int, ready: Int) -> Bool {
-  every day in ready..plan.earliest[task].first { not works_on(plan.project.calendar, day) }
-}
-
-// The task starts on the first working day from its set date, and was ready on an earlier one.
-pub spec fn starts_from_set_date(plan: Schedule, task: Int) -> Bool {
-  plan.project.tasks[task].starts is some(date)
-    and date <= plan.earliest[task].first
-    and starts_at_once(plan, task, date)
-    and any day in plan.project.resumes()..date {
-      works_on(plan.project.calendar, day)
-        and schedule.is_ready(plan.project, plan.earliest, task, day)
-    }
-}
-
-// Nothing holds up a task that has started already, starts as soon as work resumes, or is put off.
-pub spec fn ends_trail(plan: Schedule, task: Int) -> Bool {
-  starts_at_once(plan, task, plan.project.resumes()) or starts_from_set_date(plan, task)
-}
-
-pub fn is_held_up(plan: Schedule, task: Size) -> Bool {
-  require task < plan.earliest.size
-  claim result == not ends_trail(plan, task)
-
-  starts_later(plan, task, plan.project.resumes()) and not is_put_off(plan, task)
-}
-
-// Whether its set date makes a task start later than it otherwise would.
-pub fn is_put_off(plan: Schedule, task: Size) -> Bool {
-  require task < plan.earliest.size
-  claim result == starts_from_set_date(plan, task)
-
-  after = plan.project.tasks[task].after
-  starts_later(plan, task, schedule.ready_day(plan.project.resumes(), after, plan.earliest))
-}
-
-// Whether a working day goes by between `ready` and the task's earliest start.
-pub fn starts_later(plan: Schedule, task: Size, ready: Int) -> Bool {
-  require task < plan.earliest.size
-  claim result == not starts_at_once(plan, task, ready)
-
-  for day in ready..plan.earliest[task].first {
-    if plan.project.calendar.is_working(day) { return true }
-  }
-
-  false
-}
-
-// Returns the first day after a prerequisite and its wait.
-pub fn clears_on(plan: Schedule, link: Link) -> Int {
-  plan.earliest[link.from].last + link.wait + 1
-}
-
-fn last_to_clear(plan: Schedule, after: [Link]) -> Link? {
-  require every link in after { link.from < plan.earliest.size }
-
-  after.max_by(link => clears_on(plan, link))
 }
 
 fn chain_to(plan: Schedule, last: Link) -> List<Link> {

@@ -149,6 +149,22 @@ pub spec fn is_in_chain(plan: Schedule, at: Int) -> Bool {
   plan.slack[at] is some(days) and days <= 0
 }
 
+pub spec fn starts_at_once(plan: Schedule, task: Int, ready: Int) -> Bool {
+  every day in ready..plan.earliest[task].first { not works_on(plan.project.calendar, day) }
+}
+
+// Whether a working day goes by between `ready` and the task's earliest start.
+pub fn starts_later(plan: Schedule, task: Size, ready: Int) -> Bool {
+  require task < plan.earliest.size
+  claim result == not starts_at_once(plan, task, ready)
+
+  for day in ready..plan.earliest[task].first {
+    if plan.project.calendar.is_working(day) { return true }
+  }
+
+  false
+}
+
 // Returns the indexes of all the tasks, by their earliest start.
 pub fn Schedule.in_start_order(self) -> List<Size> {
   claim every at in result { at < @earliest.size }

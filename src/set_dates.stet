@@ -1,9 +1,28 @@
-// When a task misses the date that's set for it, and what a team can count on when it sets one.
+// When a set date puts its task off, when the task misses it, and what a team can count on when it
+// sets one.
 import ./calendar { Day, works_on }
 import ./outline { Outline }
-import ./presentations { starts_from_set_date }
 import ./resolve
-import ./schedule { Schedule, is_ready }
+import ./schedule { Schedule, is_ready, starts_at_once, starts_later }
+
+// The task starts on the first working day from its set date, and was ready on an earlier one.
+pub spec fn starts_from_set_date(plan: Schedule, task: Int) -> Bool {
+  plan.project.tasks[task].starts is some(date)
+    and date <= plan.earliest[task].first
+    and starts_at_once(plan, task, date)
+    and any day in plan.project.resumes()..date {
+      works_on(plan.project.calendar, day) and is_ready(plan.project, plan.earliest, task, day)
+    }
+}
+
+// Whether its set date makes a task start later than it otherwise would.
+pub fn is_put_off(plan: Schedule, task: Size) -> Bool {
+  require task < plan.earliest.size
+  claim result == starts_from_set_date(plan, task)
+
+  after = plan.project.tasks[task].after
+  starts_later(plan, task, schedule.ready_day(plan.project.resumes(), after, plan.earliest))
+}
 
 // Returns a task's set date, if it starts later than the first working day on or after that.
 pub fn missed(plan: Schedule, task: Size) -> Day? {
@@ -15,7 +34,7 @@ pub fn missed(plan: Schedule, task: Size) -> Day? {
       and any day in set..plan.earliest[task].first { works_on(plan.project.calendar, day) })
 
   date = try plan.project.tasks[task].set_date()
-  if presentations.starts_later(plan, task, date) { date } else { none }
+  if starts_later(plan, task, date) { date } else { none }
 }
 
 // From the outline to the days: a task that isn't begun never starts before its date, and lets no

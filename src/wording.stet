@@ -104,7 +104,7 @@ fn chain(plan: Schedule, miss: Miss) -> List<Text> {
     task = plan.project.tasks[link.from]
     wait = if link.wait > 0 { ", then a wait of {days(link.wait)}" } else { "" }
     needs = if task.is_done() { "done" } else { days_left(task) else days(task.work) }
-    cause = if presentations.is_put_off(plan, link.from) { ", from its set date" } else { "" }
+    cause = if set_dates.is_put_off(plan, link.from) { ", from its set date" } else { "" }
     "{task.label()}: {needs}, {short_dates(plan.earliest[link.from])}{cause}{wait}"
   })
 }
