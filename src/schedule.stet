@@ -95,7 +95,7 @@ pub fn Schedule.new(take project: Project) -> Schedule {
 
   earliest = earliest_spans(project)
   finish = cover(earliest).last
-  latest = latest_spans(project, finish)
+  latest = latest_for_all_deadlines(project, finish)
   slack: List<Int?> = List.filled_by(earliest.size, at => {
     if project.tasks[at].is_done() { return none }
     project.calendar.working_distance(project.work_start(earliest[at]), latest[at].first)
@@ -224,7 +224,8 @@ pub fn ready_day(start: Day, after: [Link], spans: [Span]) -> Int {
   ready
 }
 
-fn latest_spans(project: Project, finish: Day) -> List<Span> {
+// Returns every task's latest days, going by the finish and all the presentations to come.
+fn latest_for_all_deadlines(project: Project, finish: Day) -> List<Span> {
   claim if succeeds { result.size == project.tasks.size }
   claim if succeeds {
     every at in 0..result.size { is_latest(project, result, finish, at) }

@@ -8,7 +8,7 @@ import ./schedule { Schedule, is_in_time, tighten }
 pub fn days_to_spare(plan: Schedule, event: Presentation) -> Int {
   claim if succeeds { has_to_spare(plan, event, result) }
 
-  latest = latest_for(plan.project, event)
+  latest = latest_for_one_presentation(plan.project, event)
   slacks: List<Int?> = List.filled_by(latest.size, at => {
     span = try latest[at]
     plan.project.calendar.working_distance(plan.project.work_start(plan.earliest[at]), span.first)
@@ -22,7 +22,7 @@ pub fn days_to_spare(plan: Schedule, event: Presentation) -> Int {
 
 // Returns the latest days of the unfinished tasks that a presentation waits for, directly or
 // through others, if it's their only deadline. No other task has any.
-fn latest_for(project: Project, event: Presentation) -> List<Span?> {
+fn latest_for_one_presentation(project: Project, event: Presentation) -> List<Span?> {
   claim if succeeds { are_latest_from(project, event, result, 0) }
 
   // A task is due before the presentation just when something waits for it.
@@ -33,7 +33,8 @@ fn latest_for(project: Project, event: Presentation) -> List<Span?> {
   for at in reverse 0..count {
     invariant every task in 0..count {
       every day: Int {
-        (day <= due[task]) == (day <= event.day and may_end(project, event, spans, task, day))
+        (day <= due[task])
+          == (day <= event.day and ends_in_time_for(project, event, spans, task, day))
       }
     }
 
@@ -72,7 +73,7 @@ spec fn is_timetable(project: Project, event: Presentation, spans: [Span?]) -> B
       not task.is_done()
         and works_on(project.calendar, span.last)
         and work_between(project.calendar, span.first, span.last) >= task.work_left()
-        and may_end(project, event, spans, at, span.last)
+        and ends_in_time_for(project, event, spans, at, span.last)
     } else {
       task.is_done() or not is_awaited(project, event, spans, at)
     }
@@ -87,7 +88,13 @@ spec fn is_awaited(project: Project, event: Presentation, spans: [Span?], at: In
 }
 
 // Ending task `at` on this day holds up neither the presentation nor a task that has days.
-spec fn may_end(project: Project, event: Presentation, spans: [Span?], at: Int, day: Int) -> Bool {
+spec fn ends_in_time_for(
+  project: Project,
+  event: Presentation,
+  spans: [Span?],
+  at: Int,
+  day: Int,
+) -> Bool {
   is_in_time(event.after, event.day, at, day) and every next, task in project.tasks {
     if spans[next] is some(span) { is_in_time(task.after, span.first, at, day) }
   }
@@ -106,13 +113,13 @@ spec fn are_latest_from(project: Project, event: Presentation, spans: [Span?], f
       not project.tasks[at].is_done()
         and holds_exactly(project.calendar, span, project.tasks[at].work_left())
         and span.last < event.day
-        and may_end(project, event, spans, at, span.last)
-        and not may_end(project, event, spans, at, event.day)
+        and ends_in_time_for(project, event, spans, at, span.last)
+        and not ends_in_time_for(project, event, spans, at, event.day)
         and every day in span.last + 1..event.day {
-          not (works_on(project.calendar, day) and may_end(project, event, spans, at, day))
+          not (works_on(project.calendar, day) and ends_in_time_for(project, event, spans, at, day))
         }
     } else {
-      project.tasks[at].is_done() or may_end(project, event, spans, at, event.day)
+      project.tasks[at].is_done() or ends_in_time_for(project, event, spans, at, event.day)
     }
   }
 }
