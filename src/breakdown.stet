@@ -18,11 +18,11 @@ pub fn render(forecast: Forecast, version: Str) -> Text {
 
 fn table_row(plan: Schedule, row: Row) -> Html {
   tasks = plan.project.tasks
-  owners = if row.is_summary { "" } else { wording.owners(plan.project, tasks[row.tasks[0]]) }
-  work = if row.is_summary {
-    wording.days(row.tasks.sum(at => Int(tasks[at].work)))
+  owners = if row.own_task is some(own) { wording.owners(plan.project, tasks[own]) } else { "" }
+  work = if row.own_task is some(own) {
+    wording.work(plan, own)
   } else {
-    wording.work(plan, row.tasks[0])
+    wording.days(row.tasks.sum(at => Int(tasks[at].work)))
   }
 
   after = row.after.map(((number, wait)) => {
@@ -30,7 +30,7 @@ fn table_row(plan: Schedule, row: Row) -> Html {
   })
 
   """
-    <tr class='{if row.is_summary { "summary" } else { "task" }}'>
+    <tr class='{if row.is_summary() { "summary" } else { "task" }}'>
     <td>{row.number}</td><td>{"\u{2003}".repeat(row.depth)}{row.title}</td><td>{owners}</td>
     <td class='short'>{work}</td><td>{after.join(", ")}</td>
     {page.timing_cells(plan.row_timing(row))}</tr>

@@ -41,9 +41,11 @@ pub spec fn keeps_tasks(tasks: [Task], items: [Item]) -> Bool {
     and tasks.all_distinct(task => task.item)
 }
 
-// The row for item `at` has all the tasks within that item, and no others.
+// The row for item `at` has all the tasks within that item, and no others. Unless it's a
+// summary, its own task is the one from that item's line.
 pub spec fn keeps_subtasks(row: Row, tasks: [Task], items: [Item], at: Int) -> Bool {
-  row.is_summary == not is_leaf(items, at)
+  (row.own_task is none) == not is_leaf(items, at)
+    and (if row.own_task is some(own) { own < tasks.size and tasks[own].item == at })
     and every index, task in tasks { row.tasks.has(index) == is_within(items, task.item, at) }
 }
 

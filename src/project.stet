@@ -20,13 +20,14 @@ pub data Task {
   progress: Progress,
 }
 
-// An item of the outline. `tasks` has its own task, or for a summary every task below it.
-// `after` has the number and the wait of each prerequisite that its line names.
+// An item of the outline. A summary has no `own_task`. `tasks` has those that the row spans, which
+// for a summary is every task below it. `after` has the number and the wait of each prerequisite
+// that its line names.
 pub data Row {
   number: Text,
   title: Text,
   depth: Size,
-  is_summary: Bool,
+  own_task: Size?,
   tasks: List<Size>,
   after: List<(Text, DayCount)>,
 } where not tasks.is_empty()
@@ -79,6 +80,8 @@ pub fn Project.is_past(self, event: Presentation) -> Bool {
 
   @status is some(day) and event.day < day
 }
+
+pub fn Row.is_summary(self) -> Bool { @own_task is none }
 
 pub fn Task.label(self) -> Text { "{@number} {@title}" }
 

@@ -372,7 +372,8 @@ fn Tree.presentation(self, event: Event, order: Order) -> Presentation {
 
 fn Tree.row(self, at: Size, order: Order) -> Row {
   claim if succeeds { are_known(@items, @items[at].after) }
-  claim if succeeds { result.is_summary == not is_leaf(@items, at) }
+  claim if succeeds { (result.own_task is none) == not is_leaf(@items, at) }
+  claim if succeeds and result.own_task is some(own) { order.leaves.get(own) == at }
   claim if succeeds {
     every task, leaf in order.leaves { result.tasks.has(task) == is_leaf_of(@items, leaf, at) }
   }
@@ -383,7 +384,7 @@ fn Tree.row(self, at: Size, order: Order) -> Row {
     number: place.number,
     title: item.title,
     depth: place.lineage.size - 1,
-    is_summary: @is_summary(at),
+    own_task: if @is_summary(at) { none } else { order.task_at(at) },
     tasks: place.leaves.map(leaf => order.task_at(leaf)),
     after: item.after.map(each => (@places[@find(each.name, item.line)].number, each.wait)),
   }

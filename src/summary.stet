@@ -50,8 +50,7 @@ fn task_table(plan: Schedule, tasks: [Size]) -> List<Text> {
 
 fn missed_dates(plan: Schedule) -> List<Text> {
   plan.project.rows.filter_map(row => {
-    if row.is_summary { return none }
-    at = row.tasks[0]
+    at = try row.own_task
     set = wording.short_date(try set_dates.missed(plan, at))
     starts = wording.short_date(plan.earliest[at].first)
     "{plan.project.tasks[at].label()} misses its set date: set for {set}, starts {starts}"

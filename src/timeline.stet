@@ -77,19 +77,19 @@ fn Axis.bar(self, span: Span, top: Int, height: Int, color: Color) -> Html {
 fn row_line(plan: Schedule, axis: Axis, row: Row) -> Line {
   timing = plan.row_timing(row)
   var detail = wording.short_dates(timing.earliest), shapes = List<Html>()
-  if row.is_summary {
-    shapes.push(axis.bar(timing.earliest, middle - 3, 6, :ink))
-  } else {
-    task = plan.project.tasks[row.tasks[0]]
-    if wording.remark(plan, row.tasks[0]) is some(remark) { detail += " · {remark}" }
+  if row.own_task is some(own) {
+    task = plan.project.tasks[own]
+    if wording.remark(plan, own) is some(remark) { detail += " · {remark}" }
     detail += " · {wording.slack(timing)} · {wording.owners(plan.project, task)}"
     shapes += work_bars(plan, axis, timing)
     if timing.standing() is :late | :flexible {
       shapes.push(axis.bar(timing.latest, middle + 9, 3, :muted))
     }
+  } else {
+    shapes.push(axis.bar(timing.earliest, middle - 3, 6, :ink))
   }
 
-  font = Font { is_bold: row.is_summary }
+  font = Font { is_bold: row.is_summary() }
   Line { depth: row.depth, label: "{row.number} {row.title}", font, detail, shapes }
 }
 
