@@ -165,20 +165,13 @@ pub fn starts_later(plan: Schedule, task: Size, ready: Int) -> Bool {
   false
 }
 
-// Returns the indexes of all the tasks, by their earliest start.
-pub fn Schedule.in_start_order(self) -> List<Size> {
-  claim every at in result { at < @earliest.size }
-  claim every at in 0..@earliest.size { result.has(at) }
-
-  List.filled_by(@earliest.size, at => Size(at)).sorted_by(at => @earliest[at].first)
-}
-
 // Returns the indexes of all the tasks, by their earliest start and then as the outline has them.
 pub fn Schedule.in_listing_order(self) -> List<Size> {
   claim every at in result { at < @earliest.size }
   claim every at in 0..@earliest.size { result.has(at) }
 
-  @in_start_order().sorted_by(at => (@earliest[at].first, @project.tasks[at].item))
+  tasks = List.filled_by(@earliest.size, at => Size(at))
+  tasks.sorted_by(at => (@earliest[at].first, @project.tasks[at].item))
 }
 
 // Returns the tasks that can't slip, in the order that they're listed.

@@ -20,12 +20,20 @@ pub fn render(forecast: Forecast, student: Size, version: Str) -> Text {
     """)
 }
 
-fn deadlines(plan: Schedule, student: Size) -> Html {
-  owned = plan.in_start_order().filter(at => plan.project.tasks[at].owners.has(student))
-  if owned.is_empty() { return "<p>You have no tasks.</p>" }
+// Returns a student's tasks by deadline and then by earliest start, with the done ones last. Any
+// that still tie keep the project's order, and not the outline's as they do in the summary.
+fn by_deadline(plan: Schedule, student: Size) -> List<Size> {
+  claim every at in result { at < plan.earliest.size }
+  claim every at, task in plan.project.tasks { result.has(at) == task.owners.has(student) }
 
-  listed = owned.sorted_by(at => (plan.project.tasks[at].is_done(), plan.latest[at].last))
-  rows = listed.map(at => task_row(plan, at))
+  tasks = plan.project.tasks
+  owned = List.filled_by(tasks.size, at => Size(at)).filter(at => tasks[at].owners.has(student))
+  owned.sorted_by(at => (tasks[at].is_done(), plan.latest[at].last, plan.earliest[at].first))
+}
+
+fn deadlines(plan: Schedule, student: Size) -> Html {
+  rows = by_deadline(plan, student).map(at => task_row(plan, at))
+  if rows.is_empty() { return "<p>You have no tasks.</p>" }
   """
     <p>A task's deadline is its latest finish. Missing it delays the project or a presentation.</p>
     <table>

@@ -21,6 +21,18 @@ test "a sheet has its student's deadlines in order, and marks their weeks" {
   expect not render(forecast, 1, "v").contains("OVERBOOKED")
 }
 
+test "tasks with one deadline go by their earliest start, and then in the project's order" {
+  forecast = forecast_of("""
+    - Report | work: 1d | after: Check, Budget, Draw
+    - Check | work: 1d | owner: Ana | starts: 2027-03-02
+    - Draw | work: 2d | owner: Ana
+    - Budget | work: 2d | owner: Ana
+    """)
+
+  rows = table_rows(render(forecast, 0, "v"))
+  expect rows[..3].map(row => "{row.cut('|').0}") == ["4 Budget", "3 Draw", "2 Check"]
+}
+
 test "an update's sheet has the done tasks last, and weeks of just the work that's left" {
   forecast = forecast_of("""
     status: 2027-03-10
