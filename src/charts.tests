@@ -1,47 +1,24 @@
-import ./helpers { between, forecast_from, forecast_of, table_rows, texts_in }
-import ./model { Model, Review, Sample, last_of, number_in }
+import ./helpers { between, forecast_from, forecast_of, texts_in }
+import ./model { Model, Review, Sample }
+import ./outline
 import ./phrases
 import ./summary
-import ./wording
-import ./calendar
-import ./outline
 
 const example: Str = embed "../examples/fog-collector.txt"
 
-test "every chart gives the model's days, and its verdict" (sample: Sample) {
+// What's in each chart is compared with the model in that chart's own tests.
+test "each file has the chart that it's named for" (sample: Sample) {
   set_time_limit(120s)
-  slow = Model(sample)
-  forecast = forecast_from(slow.outline())
-  [bars, network, listing, ana, jose] =
-    render(forecast, "").map(chart => chart.contents) else panic("there are two students")
-
-  worked = slow.worked_days()
-  for task in forecast.plan.project.tasks {
-    number = number_in(task.title)
-    first = model.date(worked[number][0]).day_number()
-    last = model.date(last_of(worked[number])).day_number()
-    short = wording.short_dates(calendar.Span { first, last })
-    expect between(bars, ">{task.label()}<", " ·").ends_with(">{short}")
-    expect between(network, ">{task.label()}<", "</g>").contains(">Earliest: {short}<")
-
-    listed = cells_of(listing, task.number) else panic("every task is listed")
-    expect listed[5] == wording.date(first) and listed[6] == wording.date(last)
-    for (page, name) in [(ana, "Ana"), (jose, "José")] {
-      own = cells_of(page, task.label())
-      expect (own is not none) == slow.items[number].owners.has(name)
-      if own is some(cells) { expect cells[3..] == listed[5..] }
-    }
-  }
-
-  for chart in [bars, network, listing, ana, jose] {
-    expect chart.contains("UNREACHABLE") == slow.reviews.any(review => slow.misses(review))
-  }
-}
-
-fn cells_of(html: Str, first_cell: Str) -> List<Text>? {
-  rows = table_rows(html)
-  row = try rows.first_where(each => each.starts_with("{first_cell}|"))
-  row.split('|').map(cell => "{cell}")
+  forecast = forecast_from(Model(sample).outline())
+  charts = render(forecast, "")
+  version = between(charts[0].contents, "Outline version ", ".")
+  expect charts == [
+    Chart { name: "timeline.svg", contents: timeline.render(forecast, version) },
+    Chart { name: "dependencies.svg", contents: diagram.render(forecast, version) },
+    Chart { name: "breakdown.html", contents: breakdown.render(forecast, version) },
+    Chart { name: "student-ana.html", contents: sheet.render(forecast, 0, version) },
+    Chart { name: "student-jose.html", contents: sheet.render(forecast, 1, version) },
+  ]
 }
 
 test "every chart lists each presentation, with the chain to blame if it's missed" (
@@ -75,6 +52,7 @@ test "every chart lists each presentation, with the chain to blame if it's misse
 
     // Only the footnote comes after the presentations.
     expect texts[..texts.size - 1].last_items(listed.size) == listed
+    expect chart.contents.contains("UNREACHABLE") == slow.reviews.any(review => slow.misses(review))
   }
 }
 

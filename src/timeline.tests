@@ -1,5 +1,5 @@
 import time
-import ./helpers { forecast_from, forecast_of }
+import ./helpers { during, forecast_from, forecast_of }
 import ./model { Ends, Model, Review, Sample, Timing, days_in, model_day }
 import ./phrases
 import ./picture { Shape }
@@ -200,11 +200,11 @@ test "only an update's legend explains the status date, and the work before it" 
 
 test "the axis reaches a status date that's after all the work" {
   forecast = forecast_of("- A | work: 1d | done: 2027-03-01\nstatus: 2027-03-15")
-  expect wording.dates(Axis.new(forecast).days) == "Mon 1 Mar 2027 – Sun 21 Mar 2027"
+  expect Axis.new(forecast).days == during("03-01", "03-21")
 }
 
 test "the axis reaches a presentation that's before the start, and the end of its wait" {
   forecast = forecast_of("- A | work: 1d\npresentation: P | on: 2027-02-24 | after: A + 20 days")
-  expect wording.dates(Axis.new(forecast).days) == "Mon 1 Feb 2027 – Sun 28 Mar 2027"
+  expect Axis.new(forecast).days == during("02-01", "03-28")
   expect render(forecast, "v").contains("unreachable before 22 Mar")
 }

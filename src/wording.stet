@@ -17,10 +17,6 @@ pub fn date(day: Day) -> Text {
 
 pub fn month(day: Day) -> Text { time.month_names[date_of(day).month - 1].first_bytes(3) }
 
-pub fn dates(span: Span) -> Text {
-  if span.first == span.last { date(span.first) } else { "{date(span.first)} – {date(span.last)}" }
-}
-
 pub fn short_dates(span: Span) -> Text {
   if span.first == span.last { return short_date(span.first) }
   "{short_date(span.first)} – {short_date(span.last)}"
