@@ -31,8 +31,7 @@ fn item_cells(slow: Model, at: Int) -> Text {
   indent = "\u{2003}".repeat(slow.lineage(at).size - 1)
   owners = if item.is_summary { "" } else { phrases.owners(slow, at) }
   work = phrases.days(item.tasks.sum(task => slow.items[task].work))
-    + phrases.left(slow, at, " (", ")")
-    + phrases.set_for(slow, at, " (", ")")
+    + phrases.remark(slow, at, " (", ")")
   after = item.needs.map(need => {
     number = slow.number(need.pick)
     if need.wait > 0 { "{number} + {phrases.days(need.wait)}" } else { number }

@@ -128,8 +128,7 @@ test "every box and arrow says what the model does" (sample: Sample) {
 fn task_words(slow: Model, at: Int, timing: Timing) -> Text {
   "{phrases.label(slow, at)} {phrases.owners(slow, at)}"
     + " {phrases.days(slow.items[at].work)} · {phrases.slack(timing.slack)}"
-    + phrases.left(slow, at, " ")
-    + phrases.set_for(slow, at, " ")
+    + phrases.remark(slow, at, " ")
     + " Earliest: {phrases.short_dates(timing.earliest)}"
     + " Latest: {phrases.short_dates(timing.latest)}"
 }

@@ -20,6 +20,12 @@ pub fn with_heading(lines: Str) -> Text {
 
 pub fn project_of(lines: Str) -> Project { resolve.resolve(outline.parse(with_heading(lines))) }
 
+// Returns the line and the message with which these lines are refused.
+pub fn complaint(lines: Str) -> Text {
+  _ = project_of(lines) catch mistake { return "{mistake.line else 0}: {mistake.message}" }
+  "accepted"
+}
+
 pub fn schedule_of(lines: Str) -> Schedule { Schedule.new(project_of(lines)) }
 
 pub fn schedule_from(text: Str) -> Schedule { Schedule.new(resolve.resolve(outline.parse(text))) }

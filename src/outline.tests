@@ -1,11 +1,6 @@
 import random
-import ./helpers { during, on }
+import ./helpers { complaint, during, on }
 import ./model { Model, Sample }
-
-fn complaint(text: Str) -> Text {
-  _ = parse(text) catch mistake { return "{mistake.line else 0}: {mistake.message}" }
-  "accepted"
-}
 
 test "reads every kind of line" {
   outline = parse("""
@@ -130,14 +125,13 @@ test "a name may have those words inside others, or without a colon" {
 }
 
 test "a line that can't have one of those details may have it in its name" {
-  expect complaint("""
+  expect parse("""
     project: Before and after: the owner: a study
     holiday: The day after: rest | on: 2027-04-02
     presentation: Meet the owner: demo | on: 2027-04-01
     presentation: Term starts: demo | on: 2027-04-01
     presentation: Work done: and begun: demo | on: 2027-04-01
-    """)
-    == "accepted"
+    """) succeeds
 }
 
 test "a duration or a date is never guessed" {

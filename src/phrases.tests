@@ -22,14 +22,10 @@ pub fn days(count: Int) -> Text {
   if count == 1 { "1 day" } else { "{count} days" }
 }
 
-// Returns a begun task's days left between these two texts, and nothing for any other item.
-pub fn left(slow: Model, at: Int, before: Str, after: Str = "") -> Text {
-  begun = slow.items[at].begun else return ""
-  "{before}{days(begun.left)} left{after}"
-}
-
-// The same goes for a set date.
-pub fn set_for(slow: Model, at: Int, before: Str, after: Str = "") -> Text {
+// Returns a begun task's days left, or a set date, between these two texts. It's empty for an item
+// that has neither.
+pub fn remark(slow: Model, at: Int, before: Str, after: Str = "") -> Text {
+  if slow.items[at].begun is some(begun) { return "{before}{days(begun.left)} left{after}" }
   day = slow.set_date(at) else return ""
   mark = if slow.misses_set_date(at) { ", MISSED" } else { "" }
   "{before}set for {short_date(day)}{mark}{after}"

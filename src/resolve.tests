@@ -1,11 +1,6 @@
 import unicode
-import ./helpers { project_of }
+import ./helpers { complaint, project_of }
 import ./model { Model, Need, Sample, number_in }
-
-fn complaint(tasks: Str) -> Text {
-  _ = project_of(tasks) catch mistake { return "{mistake.line else 0}: {mistake.message}" }
-  "accepted"
-}
 
 fn task_called(project: Project, title: Str) -> Task {
   project.tasks.first_where(task => task.title == title) else panic("it's in the outline")

@@ -69,9 +69,7 @@ fn check_deadlines(slow: Model, name: Str, rows: [Text]) {
   expect listed.sorted() == slow.tasks().filter(at => slow.items[at].owners.has(name))
   expect listed.map(at => (slow.is_done(at), timings[at].latest.last)).is_sorted()
   expect rows == listed.map(at => {
-    work = phrases.days(slow.items[at].work)
-      + phrases.left(slow, at, " (", ")")
-      + phrases.set_for(slow, at, " (", ")")
+    work = phrases.days(slow.items[at].work) + phrases.remark(slow, at, " (", ")")
     "{phrases.label(slow, at)}|{phrases.owners(slow, at)}|{work}|{phrases.timing_cells(timings[at])}"
   })
 }

@@ -118,8 +118,8 @@ fn Seen.check_item(self, shapes: [Shape], slow: Model, at: Int, timing: Timing) 
     return
   }
 
-  remarks = phrases.left(slow, at, " · ") + phrases.set_for(slow, at, " · ")
-  expect detail == "{dates}{remarks} · {phrases.slack(timing.slack)} · {phrases.owners(slow, at)}"
+  remark = phrases.remark(slow, at, " · ")
+  expect detail == "{dates}{remark} · {phrases.slack(timing.slack)} · {phrases.owners(slow, at)}"
 
   // Thick bars cover just the days worked, and a thin one joins them.
   thick = bars.filter(bar => bar.height == 14)
