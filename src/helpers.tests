@@ -14,7 +14,7 @@ pub fn on(date: Str) -> Day {
 pub fn during(first: Str, last: Str) -> Span { Span { first: on(first), last: on(last) } }
 
 // The heading goes last, so that the lines that a test gives keep their numbers.
-pub fn with_heading(lines: Str) -> Text {
+fn with_heading(lines: Str) -> Text {
   "{lines}\nproject: Bridge\nstart: 2027-03-01\nteam: Ana, José\n"
 }
 

@@ -1,47 +1,82 @@
 // These tests run the real main on a simulated machine.
 import server/scenarios { CommandResult, check_concurrent, read_file, run_command, write_file }
-import ./helpers { between, table_rows, texts_in, with_heading }
+import ./helpers { between, table_rows, texts_in }
 
-const bridge = """
+pub const three_tasks = """
   - Order | work: 1 day | owner: Ana
   - Draw | work: 2 days | owner: José
   - Build | work: 3 days | owner: Ana | after: Draw, Order + 7 days
   """
 
-fn with_outline(lines: Str, scene: fn()) {
+const usual_team = "Ana, José"
+
+// Returns an outline in which these lines start at line 4.
+pub fn footbridge(lines: Str, team: Str = usual_team) -> Text {
+  "project: Footbridge\nstart: 2027-03-15\nteam: {team}\n{lines}\n"
+}
+
+// Runs the scene on a new machine, which has that outline in plan.txt.
+pub fn with_outline(lines: Str, team: Str = usual_team, scene: fn()) {
   scenarios.run(main, autostart: false, () => {
-    write_file("plan.txt", with_heading(lines))
+    write_file("plan.txt", footbridge(lines, team))
     scene()
   })
 }
 
-test "prints the chain that can't slip" with scenarios {
-  with_outline("{bridge}\npresentation: Demo | on: 2027-03-15 | after: Build", () => {
-    stdout = """
-      Bridge
-      Starts Mon 1 Mar 2027, earliest finish Thu 11 Mar 2027
-
-      The chain that can't slip:
-        1 Order  1 Mar           can't slip
-        3 Build  9 Mar – 11 Mar  can't slip
-
-      Demo, Mon 15 Mar 2027: reachable, with 1 working day to spare.
-
-      The charts are in: charts
-
-      """
-    expect run_command("plan.txt") == CommandResult { stdout }
+pub fn check_printed(lines: Str, stdout: Str, exit_code: Int = 0, team: Str = usual_team) {
+  with_outline(lines, team, () => {
+    expect run_command("plan.txt") == CommandResult { exit_code, stdout }
   })
 }
 
+// Checks that nothing is written, too. `complaint` has the line's number and the message.
+pub fn check_refused(lines: Str, complaint: Str, team: Str = usual_team) {
+  with_outline(lines, team, () => {
+    expect run_command("plan.txt") == refusal("plan.txt:{complaint}")
+    expect read_file("charts/timeline.svg") is none
+  })
+}
+
+pub fn refusal(message: Str, exit_code: u8 = 2) -> CommandResult {
+  CommandResult { exit_code, stderr: "taskcharts: {message}\n" }
+}
+
+pub fn read_sheet(slug: Str) -> Text {
+  read_file("charts/student-{slug}.html") else panic("everyone has a sheet")
+}
+
+// Returns the tasks among a sheet's deadlines, as in "1 Order, 3 Build".
+pub fn tasks_on(sheet: Str) -> Text {
+  deadlines = table_rows(between(sheet, "<h2>Deadlines", "<h2>Weeks"))
+  deadlines.map(row => "{row.cut('|').0}").join(", ")
+}
+
+test "prints the chain that can't slip" with scenarios {
+  lines = "{three_tasks}\npresentation: Demo | on: 2027-03-29 | after: Build"
+  stdout = """
+    Footbridge
+    Starts Mon 15 Mar 2027, earliest finish Thu 25 Mar 2027
+
+    The chain that can't slip:
+      1 Order  15 Mar           can't slip
+      3 Build  23 Mar – 25 Mar  can't slip
+
+    Demo, Mon 29 Mar 2027: reachable, with 1 working day to spare.
+
+    The charts are in: charts
+
+    """
+  check_printed(lines, stdout)
+}
+
 test "an unreachable presentation is shown with its chain" with scenarios {
-  with_outline("{bridge}\npresentation: Demo | on: 2027-03-11 | after: Build", () => {
+  with_outline("{three_tasks}\npresentation: Demo | on: 2027-03-25 | after: Build", () => {
     ran = run_command("plan.txt")
     expect ran.exit_code == 1
     expect ran.stdout.ends_with("""
-      Demo, Thu 11 Mar 2027: UNREACHABLE before Fri 12 Mar 2027, because of this chain:
-        1 Order: 1 day, 1 Mar, then a wait of 7 days
-        3 Build: 3 days, 9 Mar – 11 Mar
+      Demo, Thu 25 Mar 2027: UNREACHABLE before Fri 26 Mar 2027, because of this chain:
+        1 Order: 1 day, 15 Mar, then a wait of 7 days
+        3 Build: 3 days, 23 Mar – 25 Mar
 
       The charts are in: charts
 
@@ -50,21 +85,17 @@ test "an unreachable presentation is shown with its chain" with scenarios {
     for name in ["timeline.svg", "dependencies.svg", "breakdown.html", "student-jose.html"] {
       chart = read_file("charts/{name}") else panic("it's written all the same")
       expect texts_in(chart).last_items(4)[..3] == [
-        "Demo, Thu 11 Mar 2027: UNREACHABLE before Fri 12 Mar 2027, because of this chain:",
-        "1 Order: 1 day, 1 Mar, then a wait of 7 days",
-        "3 Build: 3 days, 9 Mar – 11 Mar",
+        "Demo, Thu 25 Mar 2027: UNREACHABLE before Fri 26 Mar 2027, because of this chain:",
+        "1 Order: 1 day, 15 Mar, then a wait of 7 days",
+        "3 Build: 3 days, 23 Mar – 25 Mar",
       ]
     }
   })
 }
 
-fn refusal(message: Str, exit_code: u8 = 2) -> CommandResult {
-  CommandResult { exit_code, stderr: "taskcharts: {message}\n" }
-}
-
 test "an outline that can't be used is refused" with scenarios {
-  with_outline("{bridge}\n- Paint | work: 1d | after: Biuld", () => {
-    expect run_command("plan.txt") == refusal("plan.txt:4: no task is called 'Biuld'")
+  with_outline("{three_tasks}\n- Paint | work: 1d | after: Biuld", () => {
+    expect run_command("plan.txt") == refusal("plan.txt:7: no task is called 'Biuld'")
     expect run_command("other.txt") == refusal("other.txt: no such file or folder")
     write_file("plan.txt", "")
     expect run_command("plan.txt")
@@ -78,139 +109,129 @@ test "an outline that can't be used is refused" with scenarios {
   })
 }
 
-// Runs the command on these lines, which start at line 4 of the outline.
-fn run_footbridge(lines: Str, team: Str = "Ana, José") -> CommandResult {
-  write_file("plan.txt", "project: Footbridge\nstart: 2027-03-15\nteam: {team}\n{lines}\n")
-  run_command("plan.txt")
-}
-
 test "a forgotten bar is refused, and nothing is written" with scenarios {
-  scenarios.run(main, autostart: false, () => {
-    expect run_footbridge("""
+  check_refused(
+    """
       - Design | work: 5d | owner: Ana
       - Build after: Design
         - Weld | work: 3d | owner: José
       presentation: Demo | on: 2027-03-22 | after: Weld
-      """)
-      == refusal("plan.txt:5: put a '|' before 'after:', or reword 'Build after: Design'")
+      """,
+    "5: put a '|' before 'after:', or reword 'Build after: Design'",
+  )
 
-    expect run_footbridge("""
+  check_refused(
+    """
       - Design | owner: Ana
         - Drawings | work: 2d
         - Survey (Owner : José) | work: 3d
-      """)
-      == refusal("plan.txt:6: put a '|' before 'owner:', or reword 'Survey (Owner : José)'")
+      """,
+    "6: put a '|' before 'owner:', or reword 'Survey (Owner : José)'",
+  )
 
-    expect run_footbridge("""
+  check_refused(
+    """
       - Design | work: 9d | owner: Ana
 
       # The first review
       presentation: Demo after: Design | on: 2027-03-22
-      """)
-      == refusal("plan.txt:7: put a '|' before 'after:', or reword 'Demo after: Design'")
-
-    expect read_file("charts/timeline.svg") is none
-  })
+      """,
+    "7: put a '|' before 'after:', or reword 'Demo after: Design'",
+  )
 }
 
 test "a name that only resembles a forgotten bar is accepted" with scenarios {
-  scenarios.run(main, autostart: false, () => {
-    lines = """
-      - Landowner: permit | work: 2d | owner: Ana | id: permit
-      - Cleanup after testing | work: 1d | owner: José | after: permit
-      - Future work: ideas | work: 1d | owner: Ana | after: Cleanup after testing
-      presentation: Meet the owner: demo | on: 2027-03-22 | after: permit
-      """
-    stdout = """
-      Footbridge
-      Starts Mon 15 Mar 2027, earliest finish Thu 18 Mar 2027
+  lines = """
+    - Landowner: permit | work: 2d | owner: Ana | id: permit
+    - Cleanup after testing | work: 1d | owner: José | after: permit
+    - Future work: ideas | work: 1d | owner: Ana | after: Cleanup after testing
+    presentation: Meet the owner: demo | on: 2027-03-22 | after: permit
+    """
+  stdout = """
+    Footbridge
+    Starts Mon 15 Mar 2027, earliest finish Thu 18 Mar 2027
 
-      The chain that can't slip:
-        1 Landowner: permit      15 Mar – 16 Mar  can't slip
-        2 Cleanup after testing  17 Mar           can't slip
-        3 Future work: ideas     18 Mar           can't slip
+    The chain that can't slip:
+      1 Landowner: permit      15 Mar – 16 Mar  can't slip
+      2 Cleanup after testing  17 Mar           can't slip
+      3 Future work: ideas     18 Mar           can't slip
 
-      Meet the owner: demo, Mon 22 Mar 2027: reachable, with 3 working days to spare.
+    Meet the owner: demo, Mon 22 Mar 2027: reachable, with 3 working days to spare.
 
-      The charts are in: charts
+    The charts are in: charts
 
-      """
-    expect run_footbridge(lines) == CommandResult { stdout }
-  })
+    """
+  check_printed(lines, stdout)
 }
 
 test "the tasks before a wait that ends on a blocked day lead up to the chain" with scenarios {
-  scenarios.run(main, autostart: false, () => {
-    lines = """
-      - Design | work: 10d | owner: Ana
-      - Order | work: 1d | owner: Ana | after: Design
-      - Clear the site | work: 2d | owner: José
-      - Build | work: 3d | owner: José | after: Order + 4 days, Clear the site
-      """
-    stdout = """
-      Footbridge
-      Starts Mon 15 Mar 2027, earliest finish Wed 7 Apr 2027
+  lines = """
+    - Design | work: 10d | owner: Ana
+    - Order | work: 1d | owner: Ana | after: Design
+    - Clear the site | work: 2d | owner: José
+    - Build | work: 3d | owner: José | after: Order + 4 days, Clear the site
+    """
+  stdout = """
+    Footbridge
+    Starts Mon 15 Mar 2027, earliest finish Wed 7 Apr 2027
 
-      The chain that can't slip:
-        4 Build  5 Apr – 7 Apr  can't slip
+    The chain that can't slip:
+      4 Build  5 Apr – 7 Apr  can't slip
 
-      Leading up to it:
-        1 Design  15 Mar – 26 Mar  can slip 2 days
-        2 Order   29 Mar           can slip 2 days
+    Leading up to it:
+      1 Design  15 Mar – 26 Mar  can slip 2 days
+      2 Order   29 Mar           can slip 2 days
 
-      The charts are in: charts
+    The charts are in: charts
 
-      """
-    expect run_footbridge(lines) == CommandResult { stdout }
-  })
+    """
+  check_printed(lines, stdout)
 }
 
 test "every wait that ends in the exams leads up to the chain, and no other" with scenarios {
-  scenarios.run(main, autostart: false, () => {
-    lines = """
-      exams: Midterms | on: 2027-03-22 to 2027-03-26
-      - Footings | owner: Ana
-        - Dig | work: 2d
-        - Pour | work: 2d | after: Dig
-      - Order steel | work: 1d | owner: José
-      - Paint | work: 1d | owner: José | after: Order steel
-      - Assemble | work: 2d | owner: José | after: Footings + 3 days, Order steel + 7 days, Paint + 2 days
-      presentation: Demo | on: 2027-04-01 | after: Assemble
-      """
-    stdout = """
-      Footbridge
-      Starts Mon 15 Mar 2027, earliest finish Tue 30 Mar 2027
+  lines = """
+    exams: Midterms | on: 2027-03-22 to 2027-03-26
+    - Footings | owner: Ana
+      - Dig | work: 2d
+      - Pour | work: 2d | after: Dig
+    - Order steel | work: 1d | owner: José
+    - Paint | work: 1d | owner: José | after: Order steel
+    - Assemble | work: 2d | owner: José | after: Footings + 3 days, Order steel + 7 days, Paint + 2 days
+    presentation: Demo | on: 2027-04-01 | after: Assemble
+    """
+  stdout = """
+    Footbridge
+    Starts Mon 15 Mar 2027, earliest finish Tue 30 Mar 2027
 
-      The chain that can't slip:
-        4 Assemble  29 Mar – 30 Mar  can't slip
+    The chain that can't slip:
+      4 Assemble  29 Mar – 30 Mar  can't slip
 
-      Leading up to it:
-        1.1 Dig        15 Mar – 16 Mar  can slip 1 day
-        2 Order steel  15 Mar           can slip 3 days
-        1.2 Pour       17 Mar – 18 Mar  can slip 1 day
+    Leading up to it:
+      1.1 Dig        15 Mar – 16 Mar  can slip 1 day
+      2 Order steel  15 Mar           can slip 3 days
+      1.2 Pour       17 Mar – 18 Mar  can slip 1 day
 
-      Demo, Thu 1 Apr 2027: reachable, with 1 working day to spare.
+    Demo, Thu 1 Apr 2027: reachable, with 1 working day to spare.
 
-      The charts are in: charts
+    The charts are in: charts
 
-      """
-    expect run_footbridge(lines) == CommandResult { stdout }
-  })
+    """
+  check_printed(lines, stdout)
 }
 
 test "a second run replaces the charts, unless its outline is refused" with scenarios {
-  with_outline(bridge, () => {
+  with_outline(three_tasks, () => {
     expect run_command("plan.txt --out review").exit_code == 0
-    write_file("plan.txt", with_heading("- Demolish | work: 1d"))
+    write_file("plan.txt", footbridge("- Demolish | work: 1d"))
     expect run_command("plan.txt --out review").exit_code == 0
-    write_file("plan.txt", with_heading("- Rebuild"))
+    write_file("plan.txt", footbridge("- Rebuild"))
     expect run_command("plan.txt --out review").exit_code == 2
     expect read_file("review/breakdown.html") is some(html) and html.contains("Demolish")
   })
 }
 
 test "a file of the user's own is never overwritten" with scenarios {
-  with_outline(bridge, () => {
+  with_outline(three_tasks, () => {
     name = each("timeline.svg", "dependencies.svg", "breakdown.html", "student-jose.html")
     mine =
       each("", "mine", "<!-- {name} is written by us, and is longer than a chart's first line. -->")
@@ -222,106 +243,101 @@ test "a file of the user's own is never overwritten" with scenarios {
 }
 
 test "two runs at once leave the charts of just one outline" with scenarios {
-  with_outline(bridge, () => {
-    write_file("other.txt", with_heading("team: Lucía\n- Demolish | work: 1d"))
+  with_outline(three_tasks, () => {
+    write_file("other.txt", footbridge("team: Lucía\n- Demolish | work: 1d"))
     check_concurrent("plan.txt", "other.txt")
   })
 }
 
 test "overbooked weeks and tasks without an owner are pointed out" with scenarios {
-  with_outline("{bridge}\n- Read | work: 5d | owner: Ana\n- Sweep | work: 1d", () => {
+  with_outline("{three_tasks}\n- Read | work: 5d | owner: Ana\n- Sweep | work: 1d", () => {
     expect run_command("plan.txt").stdout
-      .contains("\nAna is overbooked: 1 Mar – 7 Mar\nOn nobody's sheet: 5 Sweep\n")
+      .contains("\nAna is overbooked: 15 Mar – 21 Mar\nOn nobody's sheet: 5 Sweep\n")
   })
 }
 
 test "weeks in which a student's tasks overlap follow their overbooked ones" with scenarios {
-  scenarios.run(main, autostart: false, () => {
-    lines = """
-      - Survey | work: 5d | owner: Ana
-      - Permits | work: 1d | owner: Ana, José
-      - Soil test | work: 2d | owner: José
-      - Drawings | work: 3d | owner: Ana, José | after: Survey
-      - Budget | work: 2d | owner: Ana, José | after: Survey
-      - Poster | work: 1d
-      """
-    stdout = """
-      Footbridge
-      Starts Mon 15 Mar 2027, earliest finish Wed 24 Mar 2027
+  lines = """
+    - Survey | work: 5d | owner: Ana
+    - Permits | work: 1d | owner: Ana, José
+    - Soil test | work: 2d | owner: José
+    - Drawings | work: 3d | owner: Ana, José | after: Survey
+    - Budget | work: 2d | owner: Ana, José | after: Survey
+    - Poster | work: 1d
+    """
+  stdout = """
+    Footbridge
+    Starts Mon 15 Mar 2027, earliest finish Wed 24 Mar 2027
 
-      The chain that can't slip:
-        1 Survey    15 Mar – 19 Mar  can't slip
-        4 Drawings  22 Mar – 24 Mar  can't slip
+    The chain that can't slip:
+      1 Survey    15 Mar – 19 Mar  can't slip
+      4 Drawings  22 Mar – 24 Mar  can't slip
 
-      Ana is overbooked: 15 Mar – 21 Mar
-      Ana has tasks that overlap: 22 Mar – 28 Mar
-      José has tasks that overlap: 15 Mar – 21 Mar, 22 Mar – 28 Mar
-      On nobody's sheet: 6 Poster
+    Ana is overbooked: 15 Mar – 21 Mar
+    Ana has tasks that overlap: 22 Mar – 28 Mar
+    José has tasks that overlap: 15 Mar – 21 Mar, 22 Mar – 28 Mar
+    On nobody's sheet: 6 Poster
 
-      The charts are in: charts
+    The charts are in: charts
 
-      """
-    expect run_footbridge(lines) == CommandResult { stdout }
-  })
+    """
+  check_printed(lines, stdout)
 }
 
 test "the outline's order settles ties in the chain, and orders unowned tasks" with scenarios {
-  scenarios.run(main, autostart: false, () => {
-    lines = """
-      - Report | work: 1d | after: Slides
-      - Drawings | work: 2d | owner: Ana
-      - Budget | work: 2d | owner: Ana
-      - Slides | work: 1d | after: Budget, Drawings
-      presentation: Demo | on: 2027-03-17 | after: Drawings, Budget
-      """
-    stdout = """
-      Footbridge
-      Starts Mon 15 Mar 2027, earliest finish Thu 18 Mar 2027
+  lines = """
+    - Report | work: 1d | after: Slides
+    - Drawings | work: 2d | owner: Ana
+    - Budget | work: 2d | owner: Ana
+    - Slides | work: 1d | after: Budget, Drawings
+    presentation: Demo | on: 2027-03-17 | after: Drawings, Budget
+    """
+  stdout = """
+    Footbridge
+    Starts Mon 15 Mar 2027, earliest finish Thu 18 Mar 2027
 
-      The chain that can't slip:
-        2 Drawings  15 Mar – 16 Mar  can't slip
-        3 Budget    15 Mar – 16 Mar  can't slip
-        4 Slides    17 Mar           can't slip
-        1 Report    18 Mar           can't slip
+    The chain that can't slip:
+      2 Drawings  15 Mar – 16 Mar  can't slip
+      3 Budget    15 Mar – 16 Mar  can't slip
+      4 Slides    17 Mar           can't slip
+      1 Report    18 Mar           can't slip
 
-      Demo, Wed 17 Mar 2027: reachable, with 0 working days to spare.
+    Demo, Wed 17 Mar 2027: reachable, with 0 working days to spare.
 
-      Ana has tasks that overlap: 15 Mar – 21 Mar
-      On nobody's sheet: 1 Report, 4 Slides
+    Ana has tasks that overlap: 15 Mar – 21 Mar
+    On nobody's sheet: 1 Report, 4 Slides
 
-      The charts are in: charts
+    The charts are in: charts
 
-      """
-    expect run_footbridge(lines) == CommandResult { stdout }
-  })
+    """
+  check_printed(lines, stdout)
 }
 
 test "a student's file has their own name, tasks and warnings" with scenarios {
   lines = "team: Lucía\n- Read | work: 3d | owner: Lucía\n- Paint | work: 3d | owner: Lucía"
-  with_outline("{bridge}\n{lines}", () => {
+  with_outline("{three_tasks}\n{lines}", () => {
     expect run_command("plan.txt").exit_code == 0
     (file, name, tasks) = each(
       ("ana", "Ana", "1 Order, 3 Build"),
       ("jose", "José", "2 Draw"),
       ("lucia", "Lucía", "4 Read, 5 Paint"),
     )
-    sheet = read_file("charts/student-{file}.html") else panic("everyone has a sheet")
-    deadlines = table_rows(between(sheet, "<h2>Deadlines", "<h2>Weeks"))
-    expect between(sheet, "<h1>", "</h1>") == "{name}: Bridge"
-    expect deadlines.map(row => "{row.cut('|').0}").join(", ") == tasks
+    sheet = read_sheet(file)
+    expect between(sheet, "<h1>", "</h1>") == "{name}: Footbridge"
+    expect tasks_on(sheet) == tasks
     expect sheet.contains("OVERBOOKED") == (name == "Lucía")
   })
 }
 
 test "the sheet of a student who has left is removed, and nothing else is" with scenarios {
-  with_outline("{bridge}\nteam: Lucía", () => {
+  with_outline("{three_tasks}\nteam: Lucía", () => {
     expect run_command("plan.txt").exit_code == 0
-    sheet = read_file("charts/student-lucia.html") else panic("she has a sheet")
+    sheet = read_sheet("lucia")
     write_file("charts/student-lucia-review-1.html", sheet)
     write_file("charts/student-list.html", "mine")
     write_file("charts/student-photos/ana.jpg", "mine")
 
-    write_file("plan.txt", with_heading(bridge))
+    write_file("plan.txt", footbridge(three_tasks))
     expect run_command("plan.txt").exit_code == 0
     expect read_file("charts/student-lucia.html") is none
     expect read_file("charts/student-jose.html") is not none
@@ -332,9 +348,9 @@ test "the sheet of a student who has left is removed, and nothing else is" with 
 }
 
 test "a run on a failing disk says so, and the next one mends the folder" with scenarios {
-  with_outline("{bridge}\nteam: Lucía", () => {
+  with_outline("{three_tasks}\nteam: Lucía", () => {
     expect run_command("plan.txt").exit_code == 0
-    write_file("plan.txt", with_heading("- Demolish | work: 1d | owner: Ana, José"))
+    write_file("plan.txt", footbridge("- Demolish | work: 1d | owner: Ana, José"))
     exit_code = simulate(() => run_command("plan.txt").exit_code)
     if exit_code != 0 { expect run_command("plan.txt").exit_code == 0 }
 
@@ -346,416 +362,390 @@ test "a run on a failing disk says so, and the next one mends the folder" with s
 }
 
 test "a begun task is planned from the status date, as are those that aren't begun" with scenarios {
-  scenarios.run(main, autostart: false, () => {
-    lines = """
-      status: 2027-03-24
-      - Survey | work: 3d | owner: Ana | done: 2027-03-15 to 2027-03-18
-      - Drawings | work: 5d | owner: Ana | after: Survey | begun: 2027-03-19 | left: 4 days
-      - Permits | work: 4d | owner: José
-      - Build | work: 3d | owner: José | after: Drawings, Permits
-      presentation: Demo | on: 2027-04-06 | after: Build
-      """
-    stdout = """
-      Footbridge
-      Starts Mon 15 Mar 2027, earliest finish Thu 1 Apr 2027
-      Status on Wed 24 Mar 2027: 1 done, 1 begun, 2 not begun
+  lines = """
+    status: 2027-03-24
+    - Survey | work: 3d | owner: Ana | done: 2027-03-15 to 2027-03-18
+    - Drawings | work: 5d | owner: Ana | after: Survey | begun: 2027-03-19 | left: 4 days
+    - Permits | work: 4d | owner: José
+    - Build | work: 3d | owner: José | after: Drawings, Permits
+    presentation: Demo | on: 2027-04-06 | after: Build
+    """
+  stdout = """
+    Footbridge
+    Starts Mon 15 Mar 2027, earliest finish Thu 1 Apr 2027
+    Status on Wed 24 Mar 2027: 1 done, 1 begun, 2 not begun
 
-      The chain that can't slip:
-        2 Drawings  19 Mar – 29 Mar  can't slip
-        3 Permits   24 Mar – 29 Mar  can't slip
-        4 Build     30 Mar – 1 Apr   can't slip
+    The chain that can't slip:
+      2 Drawings  19 Mar – 29 Mar  can't slip
+      3 Permits   24 Mar – 29 Mar  can't slip
+      4 Build     30 Mar – 1 Apr   can't slip
 
-      Demo, Tue 6 Apr 2027: reachable, with 2 working days to spare.
+    Demo, Tue 6 Apr 2027: reachable, with 2 working days to spare.
 
-      The charts are in: charts
+    The charts are in: charts
 
-      """
-    expect run_footbridge(lines) == CommandResult { stdout }
-  })
+    """
+  check_printed(lines, stdout)
 }
 
 test "a done task leads up to the chain while its wait delays it" with scenarios {
-  scenarios.run(main, autostart: false, () => {
-    lines = """
-      status: 2027-03-23
-      - Design | work: 9d | owner: Ana | done: 2027-03-15 to 2027-03-19
-      - Order steel | work: 1d | after: Design | done: 2027-03-20
-      - Build | work: 3d | owner: José | after: Order steel + 10 days
-      - Poster | work: 1d | after: Design
-      presentation: Demo | on: 2027-04-06 | after: Build
-      """
-    stdout = """
-      Footbridge
-      Starts Mon 15 Mar 2027, earliest finish Fri 2 Apr 2027
-      Status on Tue 23 Mar 2027: 2 done, 0 begun, 2 not begun
+  lines = """
+    status: 2027-03-23
+    - Design | work: 9d | owner: Ana | done: 2027-03-15 to 2027-03-19
+    - Order steel | work: 1d | after: Design | done: 2027-03-20
+    - Build | work: 3d | owner: José | after: Order steel + 10 days
+    - Poster | work: 1d | after: Design
+    presentation: Demo | on: 2027-04-06 | after: Build
+    """
+  stdout = """
+    Footbridge
+    Starts Mon 15 Mar 2027, earliest finish Fri 2 Apr 2027
+    Status on Tue 23 Mar 2027: 2 done, 0 begun, 2 not begun
 
-      The chain that can't slip:
-        3 Build  31 Mar – 2 Apr  can't slip
+    The chain that can't slip:
+      3 Build  31 Mar – 2 Apr  can't slip
 
-      Leading up to it:
-        2 Order steel  20 Mar  done
+    Leading up to it:
+      2 Order steel  20 Mar  done
 
-      Demo, Tue 6 Apr 2027: reachable, with 1 working day to spare.
+    Demo, Tue 6 Apr 2027: reachable, with 1 working day to spare.
 
-      On nobody's sheet: 4 Poster
+    On nobody's sheet: 4 Poster
 
-      The charts are in: charts
+    The charts are in: charts
 
-      """
-    expect run_footbridge(lines) == CommandResult { stdout }
-  })
+    """
+  check_printed(lines, stdout)
 }
 
 test "a chain to blame goes back no further than a task that's done or begun" with scenarios {
-  scenarios.run(main, autostart: false, () => {
-    lines = """
-      status: 2027-03-24
-      holiday: Semana Santa | on: 2027-03-25 to 2027-03-26
-      - Survey | work: 3d | owner: Ana | done: 2027-03-15 to 2027-03-18
-      - Drawings | work: 5d | owner: Ana | after: Survey | begun: 2027-03-19 | left: 4d
-      - Budget | work: 1d | owner: Ana | after: Drawings
-      - Pour | work: 1d | owner: José | after: Survey | done: 2027-03-22
-      - Load test | work: 2d | owner: José | after: Pour + 7 days
-      presentation: Site visit | on: 2027-03-31 | after: Load test
-      presentation: Design review | on: 2027-04-01 | after: Budget
-      """
-    stdout = """
-      Footbridge
-      Starts Mon 15 Mar 2027, earliest finish Thu 1 Apr 2027
-      Status on Wed 24 Mar 2027: 2 done, 1 begun, 2 not begun
+  lines = """
+    status: 2027-03-24
+    holiday: Semana Santa | on: 2027-03-25 to 2027-03-26
+    - Survey | work: 3d | owner: Ana | done: 2027-03-15 to 2027-03-18
+    - Drawings | work: 5d | owner: Ana | after: Survey | begun: 2027-03-19 | left: 4d
+    - Budget | work: 1d | owner: Ana | after: Drawings
+    - Pour | work: 1d | owner: José | after: Survey | done: 2027-03-22
+    - Load test | work: 2d | owner: José | after: Pour + 7 days
+    presentation: Site visit | on: 2027-03-31 | after: Load test
+    presentation: Design review | on: 2027-04-01 | after: Budget
+    """
+  stdout = """
+    Footbridge
+    Starts Mon 15 Mar 2027, earliest finish Thu 1 Apr 2027
+    Status on Wed 24 Mar 2027: 2 done, 1 begun, 2 not begun
 
-      The chain that can't slip:
-        2 Drawings   19 Mar – 31 Mar  1 day late
-        5 Load test  30 Mar – 31 Mar  1 day late
-        3 Budget     1 Apr            1 day late
+    The chain that can't slip:
+      2 Drawings   19 Mar – 31 Mar  1 day late
+      5 Load test  30 Mar – 31 Mar  1 day late
+      3 Budget     1 Apr            1 day late
 
-      Leading up to it:
-        4 Pour  22 Mar  done
+    Leading up to it:
+      4 Pour  22 Mar  done
 
-      Site visit, Wed 31 Mar 2027: UNREACHABLE before Thu 1 Apr 2027, because of this chain:
-        4 Pour: done, 22 Mar, then a wait of 7 days
-        5 Load test: 2 days, 30 Mar – 31 Mar
-      Design review, Thu 1 Apr 2027: UNREACHABLE before Fri 2 Apr 2027, because of this chain:
-        2 Drawings: 4 days left, 19 Mar – 31 Mar
-        3 Budget: 1 day, 1 Apr
+    Site visit, Wed 31 Mar 2027: UNREACHABLE before Thu 1 Apr 2027, because of this chain:
+      4 Pour: done, 22 Mar, then a wait of 7 days
+      5 Load test: 2 days, 30 Mar – 31 Mar
+    Design review, Thu 1 Apr 2027: UNREACHABLE before Fri 2 Apr 2027, because of this chain:
+      2 Drawings: 4 days left, 19 Mar – 31 Mar
+      3 Budget: 1 day, 1 Apr
 
-      The charts are in: charts
+    The charts are in: charts
 
-      """
-    expect run_footbridge(lines) == CommandResult { exit_code: 1, stdout }
-  })
+    """
+  check_printed(lines, stdout, exit_code: 1)
 }
 
 test "a presentation that's past is no deadline, and says what it went without" with scenarios {
-  scenarios.run(main, autostart: false, () => {
-    lines = """
-      status: 2027-03-24
-      - Survey | work: 2d | owner: Ana | done: 2027-03-15 to 2027-03-16
-      - Design | after: Survey
-        - Drawings | work: 2d | owner: Ana | begun: 2027-03-17 | left: 2d
-        - Budget | work: 1d | owner: José | done: 2027-03-18 to 2027-03-22
-        - Sketch | work: 1d | owner: José | done: 2027-03-17
-      - Build | work: 5d | owner: José
-      presentation: Kickoff | on: 2027-03-15
-      presentation: Site report | on: 2027-03-17 | after: Survey
-      presentation: Design review | on: 2027-03-22 | after: Design
-      presentation: Cost review | on: 2027-03-24 | after: Budget
-      """
-    stdout = """
-      Footbridge
-      Starts Mon 15 Mar 2027, earliest finish Tue 30 Mar 2027
-      Status on Wed 24 Mar 2027: 3 done, 1 begun, 1 not begun
+  lines = """
+    status: 2027-03-24
+    - Survey | work: 2d | owner: Ana | done: 2027-03-15 to 2027-03-16
+    - Design | after: Survey
+      - Drawings | work: 2d | owner: Ana | begun: 2027-03-17 | left: 2d
+      - Budget | work: 1d | owner: José | done: 2027-03-18 to 2027-03-22
+      - Sketch | work: 1d | owner: José | done: 2027-03-17
+    - Build | work: 5d | owner: José
+    presentation: Kickoff | on: 2027-03-15
+    presentation: Site report | on: 2027-03-17 | after: Survey
+    presentation: Design review | on: 2027-03-22 | after: Design
+    presentation: Cost review | on: 2027-03-24 | after: Budget
+    """
+  stdout = """
+    Footbridge
+    Starts Mon 15 Mar 2027, earliest finish Tue 30 Mar 2027
+    Status on Wed 24 Mar 2027: 3 done, 1 begun, 1 not begun
 
-      The chain that can't slip:
-        3 Build  24 Mar – 30 Mar  can't slip
+    The chain that can't slip:
+      3 Build  24 Mar – 30 Mar  can't slip
 
-      Kickoff, Mon 15 Mar 2027: no task is listed for it.
-      Site report, Wed 17 Mar 2027: past, with its work ready.
-      Design review, Mon 22 Mar 2027: past, without 2.1 Drawings, 2.2 Budget.
-      Cost review, Wed 24 Mar 2027: reachable, with all its work done.
+    Kickoff, Mon 15 Mar 2027: no task is listed for it.
+    Site report, Wed 17 Mar 2027: past, with its work ready.
+    Design review, Mon 22 Mar 2027: past, without 2.1 Drawings, 2.2 Budget.
+    Cost review, Wed 24 Mar 2027: reachable, with all its work done.
 
-      The charts are in: charts
+    The charts are in: charts
 
-      """
-    expect run_footbridge(lines) == CommandResult { stdout }
-  })
+    """
+  check_printed(lines, stdout)
 }
 
 test "only the work that's left can overbook a student" with scenarios {
-  scenarios.run(main, autostart: false, () => {
-    lines = """
-      status: 2027-03-25
-      - Survey | work: 5d | owner: Ana, José | done: 2027-03-15 to 2027-03-23
-      - Permits | work: 5d | owner: Ana, José | done: 2027-03-15 to 2027-03-24
-      - Budget | work: 1d | owner: Ana
-      - Drawings | work: 4d | owner: Ana | begun: 2027-03-16 | left: 2d
-      - Soil test | work: 6d | owner: José | begun: 2027-03-22 | left: 2d
-      - Report | work: 1d | owner: José | after: Drawings, Soil test, Permits
-      """
-    stdout = """
-      Footbridge
-      Starts Mon 15 Mar 2027, earliest finish Mon 29 Mar 2027
-      Status on Thu 25 Mar 2027: 2 done, 2 begun, 2 not begun
+  lines = """
+    status: 2027-03-25
+    - Survey | work: 5d | owner: Ana, José | done: 2027-03-15 to 2027-03-23
+    - Permits | work: 5d | owner: Ana, José | done: 2027-03-15 to 2027-03-24
+    - Budget | work: 1d | owner: Ana
+    - Drawings | work: 4d | owner: Ana | begun: 2027-03-16 | left: 2d
+    - Soil test | work: 6d | owner: José | begun: 2027-03-22 | left: 2d
+    - Report | work: 1d | owner: José | after: Drawings, Soil test, Permits
+    """
+  stdout = """
+    Footbridge
+    Starts Mon 15 Mar 2027, earliest finish Mon 29 Mar 2027
+    Status on Thu 25 Mar 2027: 2 done, 2 begun, 2 not begun
 
-      The chain that can't slip:
-        4 Drawings   16 Mar – 26 Mar  can't slip
-        5 Soil test  22 Mar – 26 Mar  can't slip
-        6 Report     29 Mar           can't slip
+    The chain that can't slip:
+      4 Drawings   16 Mar – 26 Mar  can't slip
+      5 Soil test  22 Mar – 26 Mar  can't slip
+      6 Report     29 Mar           can't slip
 
-      Ana is overbooked: 25 Mar – 28 Mar
+    Ana is overbooked: 25 Mar – 28 Mar
 
-      The charts are in: charts
+    The charts are in: charts
 
-      """
-    expect run_footbridge(lines) == CommandResult { stdout }
-  })
+    """
+  check_printed(lines, stdout)
 }
 
 test "there's no chain once all tasks are done" with scenarios {
-  scenarios.run(main, autostart: false, () => {
-    lines = """
-      status: 2027-03-27
-      - Design | work: 5d | owner: Ana | done: 2027-03-16 to 2027-03-18
-      - Build | work: 3d | after: Design + 2 days | done: 2027-03-21 to 2027-03-26
-      presentation: Demo | on: 2027-03-29 | after: Build
-      """
-    stdout = """
-      Footbridge
-      Starts Mon 15 Mar 2027, earliest finish Fri 26 Mar 2027
-      Status on Sat 27 Mar 2027: 2 done, 0 begun, 0 not begun
+  lines = """
+    status: 2027-03-27
+    - Design | work: 5d | owner: Ana | done: 2027-03-16 to 2027-03-18
+    - Build | work: 3d | after: Design + 2 days | done: 2027-03-21 to 2027-03-26
+    presentation: Demo | on: 2027-03-29 | after: Build
+    """
+  stdout = """
+    Footbridge
+    Starts Mon 15 Mar 2027, earliest finish Fri 26 Mar 2027
+    Status on Sat 27 Mar 2027: 2 done, 0 begun, 0 not begun
 
-      All tasks are done.
+    All tasks are done.
 
-      Demo, Mon 29 Mar 2027: reachable, with all its work done.
+    Demo, Mon 29 Mar 2027: reachable, with all its work done.
 
-      The charts are in: charts
+    The charts are in: charts
 
-      """
-    expect run_footbridge(lines) == CommandResult { stdout }
-  })
+    """
+  check_printed(lines, stdout)
 }
 
 test "progress that can't be true is refused, and nothing is written" with scenarios {
-  scenarios.run(main, autostart: false, () => {
-    expect run_footbridge("""
+  check_refused(
+    """
       status: 2027-03-24
       - Order steel | work: 1d | owner: Ana | done: 2027-03-15
       - Build | owner: José | after: Order steel + 7 days
         - Weld | work: 3d | begun: 2027-03-22 | left: 2d
-      """)
-      == refusal(
-        "plan.txt:7: 'Weld' is reported as starting before '1 Order steel' and its wait were over"
-      )
+      """,
+    "7: 'Weld' is reported as starting before '1 Order steel' and its wait were over",
+  )
 
-    expect run_footbridge("""
+  check_refused(
+    """
       - Survey | work: 3d | owner: Ana | done: 2027-03-15 to 2027-03-17
       - Drawings | work: 5d | owner: Ana | after: Survey | done: 2027-03-18 to 2027-03-24
       status: 2027-03-24
-      """)
-      == refusal(
-        "plan.txt:5: 'Drawings' has a date that isn't before the status date, when work resumes"
-      )
-
-    expect read_file("charts/timeline.svg") is none
-  })
+      """,
+    "5: 'Drawings' has a date that isn't before the status date, when work resumes",
+  )
 }
 
 test "a task starts on its set date, and nothing before it leads up to the chain" with scenarios {
-  scenarios.run(main, autostart: false, () => {
-    lines = """
-      - Survey | work: 3d | owner: Ana
-      - Load test | work: 2d | owner: José | after: Survey | starts: 2027-03-29
-      - Report | work: 2d | owner: Ana | after: Load test
-      presentation: Demo | on: 2027-04-06 | after: Report
-      """
-    stdout = """
-      Footbridge
-      Starts Mon 15 Mar 2027, earliest finish Thu 1 Apr 2027
+  lines = """
+    - Survey | work: 3d | owner: Ana
+    - Load test | work: 2d | owner: José | after: Survey | starts: 2027-03-29
+    - Report | work: 2d | owner: Ana | after: Load test
+    presentation: Demo | on: 2027-04-06 | after: Report
+    """
+  stdout = """
+    Footbridge
+    Starts Mon 15 Mar 2027, earliest finish Thu 1 Apr 2027
 
-      The chain that can't slip:
-        2 Load test  29 Mar – 30 Mar  can't slip
-        3 Report     31 Mar – 1 Apr   can't slip
+    The chain that can't slip:
+      2 Load test  29 Mar – 30 Mar  can't slip
+      3 Report     31 Mar – 1 Apr   can't slip
 
-      Demo, Tue 6 Apr 2027: reachable, with 2 working days to spare.
+    Demo, Tue 6 Apr 2027: reachable, with 2 working days to spare.
 
-      The charts are in: charts
+    The charts are in: charts
 
-      """
-    expect run_footbridge(lines) == CommandResult { stdout }
-  })
+    """
+  check_printed(lines, stdout)
 }
 
 test "a set date moves a task out of an overbooked week, or into an overlap" with scenarios {
-  scenarios.run(main, autostart: false, () => {
-    lines = """
-      - Drawings | work: 5d | owner: Ana
-      - Budget | work: 3d | owner: Ana | starts: 2027-03-23
-      - Build | work: 8d | owner: José | after: Drawings
-      - Poster | work: 1d | owner: José | starts: 2027-03-30
-      presentation: Cost review | on: 2027-03-30 | after: Budget
-      """
-    stdout = """
-      Footbridge
-      Starts Mon 15 Mar 2027, earliest finish Wed 31 Mar 2027
+  lines = """
+    - Drawings | work: 5d | owner: Ana
+    - Budget | work: 3d | owner: Ana | starts: 2027-03-23
+    - Build | work: 8d | owner: José | after: Drawings
+    - Poster | work: 1d | owner: José | starts: 2027-03-30
+    presentation: Cost review | on: 2027-03-30 | after: Budget
+    """
+  stdout = """
+    Footbridge
+    Starts Mon 15 Mar 2027, earliest finish Wed 31 Mar 2027
 
-      The chain that can't slip:
-        1 Drawings  15 Mar – 19 Mar  can't slip
-        3 Build     22 Mar – 31 Mar  can't slip
+    The chain that can't slip:
+      1 Drawings  15 Mar – 19 Mar  can't slip
+      3 Build     22 Mar – 31 Mar  can't slip
 
-      Cost review, Tue 30 Mar 2027: reachable, with 2 working days to spare.
+    Cost review, Tue 30 Mar 2027: reachable, with 2 working days to spare.
 
-      José has tasks that overlap: 29 Mar – 4 Apr
+    José has tasks that overlap: 29 Mar – 4 Apr
 
-      The charts are in: charts
+    The charts are in: charts
 
-      """
-    expect run_footbridge(lines) == CommandResult { stdout }
-  })
+    """
+  check_printed(lines, stdout)
 }
 
 test "a chain to blame begins at a task that its set date puts off, and says so" with scenarios {
-  scenarios.run(main, autostart: false, () => {
-    lines = """
-      holiday: Semana Santa | on: 2027-03-25 to 2027-03-26
-      - Survey | work: 3d | owner: Ana
-      - Load test | work: 2d | owner: José | after: Survey | starts: 2027-03-25
-      - Report | work: 2d | owner: Ana | after: Load test + 3 days
-      presentation: Demo | on: 2027-04-06 | after: Report
-      """
-    stdout = """
-      Footbridge
-      Starts Mon 15 Mar 2027, earliest finish Tue 6 Apr 2027
+  lines = """
+    holiday: Semana Santa | on: 2027-03-25 to 2027-03-26
+    - Survey | work: 3d | owner: Ana
+    - Load test | work: 2d | owner: José | after: Survey | starts: 2027-03-25
+    - Report | work: 2d | owner: Ana | after: Load test + 3 days
+    presentation: Demo | on: 2027-04-06 | after: Report
+    """
+  stdout = """
+    Footbridge
+    Starts Mon 15 Mar 2027, earliest finish Tue 6 Apr 2027
 
-      The chain that can't slip:
-        2 Load test  29 Mar – 30 Mar  1 day late
-        3 Report     5 Apr – 6 Apr    1 day late
+    The chain that can't slip:
+      2 Load test  29 Mar – 30 Mar  1 day late
+      3 Report     5 Apr – 6 Apr    1 day late
 
-      Demo, Tue 6 Apr 2027: UNREACHABLE before Wed 7 Apr 2027, because of this chain:
-        2 Load test: 2 days, 29 Mar – 30 Mar, from its set date, then a wait of 3 days
-        3 Report: 2 days, 5 Apr – 6 Apr
+    Demo, Tue 6 Apr 2027: UNREACHABLE before Wed 7 Apr 2027, because of this chain:
+      2 Load test: 2 days, 29 Mar – 30 Mar, from its set date, then a wait of 3 days
+      3 Report: 2 days, 5 Apr – 6 Apr
 
-      The charts are in: charts
+    The charts are in: charts
 
-      """
-    expect run_footbridge(lines) == CommandResult { exit_code: 1, stdout }
-  })
+    """
+  check_printed(lines, stdout, exit_code: 1)
 }
 
 test "the dates on which tasks would start anyway aren't blamed" with scenarios {
-  scenarios.run(main, autostart: false, () => {
-    lines = """
-      - Survey | work: 3d | owner: Ana | starts: 2027-03-15
-      - Load test | work: 2d | owner: José | after: Survey | starts: 2027-03-18
-      presentation: Demo | on: 2027-03-19 | after: Load test
-      """
-    stdout = """
-      Footbridge
-      Starts Mon 15 Mar 2027, earliest finish Fri 19 Mar 2027
+  lines = """
+    - Survey | work: 3d | owner: Ana | starts: 2027-03-15
+    - Load test | work: 2d | owner: José | after: Survey | starts: 2027-03-18
+    presentation: Demo | on: 2027-03-19 | after: Load test
+    """
+  stdout = """
+    Footbridge
+    Starts Mon 15 Mar 2027, earliest finish Fri 19 Mar 2027
 
-      The chain that can't slip:
-        1 Survey     15 Mar – 17 Mar  1 day late
-        2 Load test  18 Mar – 19 Mar  1 day late
+    The chain that can't slip:
+      1 Survey     15 Mar – 17 Mar  1 day late
+      2 Load test  18 Mar – 19 Mar  1 day late
 
-      Demo, Fri 19 Mar 2027: UNREACHABLE before Sat 20 Mar 2027, because of this chain:
-        1 Survey: 3 days, 15 Mar – 17 Mar
-        2 Load test: 2 days, 18 Mar – 19 Mar
+    Demo, Fri 19 Mar 2027: UNREACHABLE before Sat 20 Mar 2027, because of this chain:
+      1 Survey: 3 days, 15 Mar – 17 Mar
+      2 Load test: 2 days, 18 Mar – 19 Mar
 
-      The charts are in: charts
+    The charts are in: charts
 
-      """
-    expect run_footbridge(lines) == CommandResult { exit_code: 1, stdout }
-  })
+    """
+  check_printed(lines, stdout, exit_code: 1)
 }
 
 test "an update ignores the set date of a task that has started, but not one that's gone by"
     with scenarios {
-  scenarios.run(main, autostart: false, () => {
-    lines = """
-      status: 2027-03-24
-      - Survey | work: 3d | owner: Ana | starts: 2027-03-22 | done: 2027-03-15 to 2027-03-18
-      - Drawings | work: 5d | owner: Ana | starts: 2027-03-29 | begun: 2027-03-19 | left: 4d
-      - Permits | work: 4d | owner: José | starts: 2027-03-17
-      - Pour | work: 1d | owner: José | after: Survey | starts: 2027-03-31
-      - Load test | work: 1d | owner: José | after: Pour + 2 days
-      presentation: Design review | on: 2027-03-30 | after: Drawings, Permits
-      """
-    stdout = """
-      Footbridge
-      Starts Mon 15 Mar 2027, earliest finish Mon 5 Apr 2027
-      Status on Wed 24 Mar 2027: 1 done, 1 begun, 3 not begun
+  lines = """
+    status: 2027-03-24
+    - Survey | work: 3d | owner: Ana | starts: 2027-03-22 | done: 2027-03-15 to 2027-03-18
+    - Drawings | work: 5d | owner: Ana | starts: 2027-03-29 | begun: 2027-03-19 | left: 4d
+    - Permits | work: 4d | owner: José | starts: 2027-03-17
+    - Pour | work: 1d | owner: José | after: Survey | starts: 2027-03-31
+    - Load test | work: 1d | owner: José | after: Pour + 2 days
+    presentation: Design review | on: 2027-03-30 | after: Drawings, Permits
+    """
+  stdout = """
+    Footbridge
+    Starts Mon 15 Mar 2027, earliest finish Mon 5 Apr 2027
+    Status on Wed 24 Mar 2027: 1 done, 1 begun, 3 not begun
 
-      The chain that can't slip:
-        2 Drawings   19 Mar – 29 Mar  can't slip
-        3 Permits    24 Mar – 29 Mar  can't slip
-        5 Load test  5 Apr            can't slip
+    The chain that can't slip:
+      2 Drawings   19 Mar – 29 Mar  can't slip
+      3 Permits    24 Mar – 29 Mar  can't slip
+      5 Load test  5 Apr            can't slip
 
-      Leading up to it:
-        4 Pour  31 Mar  can slip 2 days
+    Leading up to it:
+      4 Pour  31 Mar  can slip 2 days
 
-      Design review, Tue 30 Mar 2027: reachable, with 0 working days to spare.
+    Design review, Tue 30 Mar 2027: reachable, with 0 working days to spare.
 
-      3 Permits misses its set date: set for 17 Mar, starts 24 Mar
+    3 Permits misses its set date: set for 17 Mar, starts 24 Mar
 
-      The charts are in: charts
+    The charts are in: charts
 
-      """
-    expect run_footbridge(lines) == CommandResult { stdout }
-  })
+    """
+  check_printed(lines, stdout)
 }
 
 test "a 'starts:' that can't be meant is refused, and nothing is written" with scenarios {
-  scenarios.run(main, autostart: false, () => {
-    expect run_footbridge("""
+  check_refused(
+    """
       - Survey | work: 3d | owner: Ana
       - Testing | owner: José | starts: 2027-03-29
         - Load test | work: 2d
-      """)
-      == refusal("plan.txt:5: 'Testing' spans its subtasks, so put 'starts:' on those instead")
+      """,
+    "5: 'Testing' spans its subtasks, so put 'starts:' on those instead",
+  )
 
-    expect run_footbridge("""
-      - Survey | work: 3d | owner: Ana | starts: 2027-03-12
-      """)
-      == refusal("plan.txt:4: 'Survey' is set for a date before the project's start")
+  check_refused(
+    "- Survey | work: 3d | owner: Ana | starts: 2027-03-12",
+    "4: 'Survey' is set for a date before the project's start",
+  )
 
-    expect run_footbridge("""
+  check_refused(
+    """
       - Survey | work: 3d | owner: Ana
       - Load test starts: 2027-03-29 | work: 2d | owner: José
-      """)
-      == refusal("plan.txt:5: put a '|' before 'starts:', or reword 'Load test starts: 2027-03-29'")
-
-    expect read_file("charts/timeline.svg") is none
-  })
+      """,
+    "5: put a '|' before 'starts:', or reword 'Load test starts: 2027-03-29'",
+  )
 }
 
 test "a missed set date comes first among the warnings, and is in the charts" with scenarios {
-  scenarios.run(main, autostart: false, () => {
-    lines = """
-      - Survey | work: 12d | owner: Ana
-      - Load test | work: 2d | owner: José | after: Survey | starts: 2027-03-29
-      - Permits | work: 5d | owner: Ana
-      - Budget | work: 1d | owner: José | after: Permits | starts: 2027-03-20
-      - Order steel | work: 1d | after: Permits + 3 days | starts: 2027-03-20
-      presentation: Demo | on: 2027-04-06 | after: Load test
-      """
-    stdout = """
-      Footbridge
-      Starts Mon 15 Mar 2027, earliest finish Thu 1 Apr 2027
+  lines = """
+    - Survey | work: 12d | owner: Ana
+    - Load test | work: 2d | owner: José | after: Survey | starts: 2027-03-29
+    - Permits | work: 5d | owner: Ana
+    - Budget | work: 1d | owner: José | after: Permits | starts: 2027-03-20
+    - Order steel | work: 1d | after: Permits + 3 days | starts: 2027-03-20
+    presentation: Demo | on: 2027-04-06 | after: Load test
+    """
+  stdout = """
+    Footbridge
+    Starts Mon 15 Mar 2027, earliest finish Thu 1 Apr 2027
 
-      The chain that can't slip:
-        1 Survey     15 Mar – 30 Mar  can't slip
-        2 Load test  31 Mar – 1 Apr   can't slip
+    The chain that can't slip:
+      1 Survey     15 Mar – 30 Mar  can't slip
+      2 Load test  31 Mar – 1 Apr   can't slip
 
-      Demo, Tue 6 Apr 2027: reachable, with 2 working days to spare.
+    Demo, Tue 6 Apr 2027: reachable, with 2 working days to spare.
 
-      2 Load test misses its set date: set for 29 Mar, starts 31 Mar
-      5 Order steel misses its set date: set for 20 Mar, starts 23 Mar
-      Ana is overbooked: 15 Mar – 21 Mar
-      On nobody's sheet: 5 Order steel
+    2 Load test misses its set date: set for 29 Mar, starts 31 Mar
+    5 Order steel misses its set date: set for 20 Mar, starts 23 Mar
+    Ana is overbooked: 15 Mar – 21 Mar
+    On nobody's sheet: 5 Order steel
 
-      The charts are in: charts
+    The charts are in: charts
 
-      """
-    expect run_footbridge(lines) == CommandResult { stdout }
+    """
+  with_outline(lines, () => {
+    expect run_command("plan.txt") == CommandResult { stdout }
 
     for name in ["timeline.svg", "dependencies.svg", "breakdown.html", "student-jose.html"] {
       expect read_file("charts/{name}") is some(chart) and chart.contains("set for 29 Mar, MISSED")
@@ -764,117 +754,105 @@ test "a missed set date comes first among the warnings, and is in the charts" wi
 }
 
 test "a date before the status date is missed if a working day has gone by" with scenarios {
-  scenarios.run(main, autostart: false, () => {
-    lines = """
-      status: 2027-03-29
-      - Survey | work: 3d | owner: Ana | starts: 2027-03-15 | done: 2027-03-16 to 2027-03-18
-      - Drawings | work: 5d | owner: Ana | starts: 2027-03-19 | begun: 2027-03-23 | left: 2d
-      - Load test | work: 2d | owner: José | after: Drawings | starts: 2027-03-26
-      - Budget | work: 1d | owner: José | starts: 2027-03-27
-      presentation: Demo | on: 2027-04-01 | after: Load test
-      """
-    stdout = """
-      Footbridge
-      Starts Mon 15 Mar 2027, earliest finish Thu 1 Apr 2027
-      Status on Mon 29 Mar 2027: 1 done, 1 begun, 2 not begun
+  lines = """
+    status: 2027-03-29
+    - Survey | work: 3d | owner: Ana | starts: 2027-03-15 | done: 2027-03-16 to 2027-03-18
+    - Drawings | work: 5d | owner: Ana | starts: 2027-03-19 | begun: 2027-03-23 | left: 2d
+    - Load test | work: 2d | owner: José | after: Drawings | starts: 2027-03-26
+    - Budget | work: 1d | owner: José | starts: 2027-03-27
+    presentation: Demo | on: 2027-04-01 | after: Load test
+    """
+  stdout = """
+    Footbridge
+    Starts Mon 15 Mar 2027, earliest finish Thu 1 Apr 2027
+    Status on Mon 29 Mar 2027: 1 done, 1 begun, 2 not begun
 
-      The chain that can't slip:
-        2 Drawings   23 Mar – 30 Mar  1 day late
-        3 Load test  31 Mar – 1 Apr   1 day late
+    The chain that can't slip:
+      2 Drawings   23 Mar – 30 Mar  1 day late
+      3 Load test  31 Mar – 1 Apr   1 day late
 
-      Demo, Thu 1 Apr 2027: UNREACHABLE before Fri 2 Apr 2027, because of this chain:
-        2 Drawings: 2 days left, 23 Mar – 30 Mar
-        3 Load test: 2 days, 31 Mar – 1 Apr
+    Demo, Thu 1 Apr 2027: UNREACHABLE before Fri 2 Apr 2027, because of this chain:
+      2 Drawings: 2 days left, 23 Mar – 30 Mar
+      3 Load test: 2 days, 31 Mar – 1 Apr
 
-      3 Load test misses its set date: set for 26 Mar, starts 31 Mar
+    3 Load test misses its set date: set for 26 Mar, starts 31 Mar
 
-      The charts are in: charts
+    The charts are in: charts
 
-      """
-    expect run_footbridge(lines) == CommandResult { exit_code: 1, stdout }
-  })
+    """
+  check_printed(lines, stdout, exit_code: 1)
 }
 
 test "exams with last year's date are refused, and nothing is written" with scenarios {
-  scenarios.run(main, autostart: false, () => {
-    lines = """
-      exams: Midterms | on: 2026-03-22 to 2026-03-26
-      presentation: Demo | on: 2027-03-29 | after: Build
-      - Build | work: 10d | owner: Ana
-      """
-    expect run_footbridge(lines, team: "Ana")
-      == refusal("plan.txt:4: 'Midterms' ends before the project's start")
-    expect read_file("charts/timeline.svg") is none
-  })
+  lines = """
+    exams: Midterms | on: 2026-03-22 to 2026-03-26
+    presentation: Demo | on: 2027-03-29 | after: Build
+    - Build | work: 10d | owner: Ana
+    """
+  check_refused(lines, "4: 'Midterms' ends before the project's start", team: "Ana")
 }
 
 test "a holiday that ends on the start is accepted, as are exams after the finish" with scenarios {
-  scenarios.run(main, autostart: false, () => {
-    lines = """
-      holiday: Summer | on: 2026-12-20 to 2027-03-15
-      exams: Finals | on: 2027-07-05 to 2027-07-09
-      presentation: Demo | on: 2027-03-29 | after: Build
-      - Build | work: 10d | owner: Ana | starts: 2027-03-15
-      """
-    stdout = """
-      Footbridge
-      Starts Mon 15 Mar 2027, earliest finish Mon 29 Mar 2027
+  lines = """
+    holiday: Summer | on: 2026-12-20 to 2027-03-15
+    exams: Finals | on: 2027-07-05 to 2027-07-09
+    presentation: Demo | on: 2027-03-29 | after: Build
+    - Build | work: 10d | owner: Ana | starts: 2027-03-15
+    """
+  stdout = """
+    Footbridge
+    Starts Mon 15 Mar 2027, earliest finish Mon 29 Mar 2027
 
-      The chain that can't slip:
-        1 Build  16 Mar – 29 Mar  1 day late
+    The chain that can't slip:
+      1 Build  16 Mar – 29 Mar  1 day late
 
-      Demo, Mon 29 Mar 2027: UNREACHABLE before Tue 30 Mar 2027, because of this chain:
-        1 Build: 10 days, 16 Mar – 29 Mar
+    Demo, Mon 29 Mar 2027: UNREACHABLE before Tue 30 Mar 2027, because of this chain:
+      1 Build: 10 days, 16 Mar – 29 Mar
 
-      The charts are in: charts
+    The charts are in: charts
 
-      """
-    expect run_footbridge(lines, team: "Ana") == CommandResult { exit_code: 1, stdout }
-  })
+    """
+  check_printed(lines, stdout, exit_code: 1, team: "Ana")
 }
 
 test "two owners that are joined by a sign aren't taken for a third" with scenarios {
-  scenarios.run(main, autostart: false, () => {
-    owner = "María {each("&", "/", "+", ";")} José"
-    lines = "- Survey | work: 5d | owner: {owner}\n- Budget | work: 5d | owner: María"
-    expect run_footbridge(lines, team: "María, José, María José")
-      == refusal("plan.txt:4: '{owner}' isn't on a 'team:' line")
-    expect read_file("charts/timeline.svg") is none
-  })
+  owner = "María {each("&", "/", "+", ";")} José"
+  lines = "- Survey | work: 5d | owner: {owner}\n- Budget | work: 5d | owner: María"
+  check_refused(lines, "4: '{owner}' isn't on a 'team:' line", team: "María, José, María José")
 }
 
 test "Rima's task doesn't go to Ram" with scenarios {
-  scenarios.run(main, autostart: false, () => {
-    expect run_footbridge("- Survey | work: 1d | owner: रीमा", team: "राम")
-      == refusal("plan.txt:4: 'रीमा' isn't on a 'team:' line")
-  })
+  check_refused(
+    "- Survey | work: 1d | owner: रीमा",
+    "4: 'रीमा' isn't on a 'team:' line",
+    team: "राम",
+  )
 }
 
 test "students whose names differ in a vowel sign have their own sheets" with scenarios {
-  scenarios.run(main, autostart: false, () => {
-    lines = """
-      - Survey | work: 5d | owner: रीमा, มาน, Jean-Luc O'Neil
-      - Budget | work: 5d | owner: रीमा, มานี, jean luc O’Néil
-      - Poster | work: 5d | owner: राम, มาน
-      """
-    stdout = """
-      Footbridge
-      Starts Mon 15 Mar 2027, earliest finish Fri 19 Mar 2027
+  lines = """
+    - Survey | work: 5d | owner: रीमा, มาน, Jean-Luc O'Neil
+    - Budget | work: 5d | owner: रीमा, มานี, jean luc O’Néil
+    - Poster | work: 5d | owner: राम, มาน
+    """
+  stdout = """
+    Footbridge
+    Starts Mon 15 Mar 2027, earliest finish Fri 19 Mar 2027
 
-      The chain that can't slip:
-        1 Survey  15 Mar – 19 Mar  can't slip
-        2 Budget  15 Mar – 19 Mar  can't slip
-        3 Poster  15 Mar – 19 Mar  can't slip
+    The chain that can't slip:
+      1 Survey  15 Mar – 19 Mar  can't slip
+      2 Budget  15 Mar – 19 Mar  can't slip
+      3 Poster  15 Mar – 19 Mar  can't slip
 
-      रीमा is overbooked: 15 Mar – 21 Mar
-      มาน is overbooked: 15 Mar – 21 Mar
-      Jean-Luc O'Neil is overbooked: 15 Mar – 21 Mar
+    रीमा is overbooked: 15 Mar – 21 Mar
+    มาน is overbooked: 15 Mar – 21 Mar
+    Jean-Luc O'Neil is overbooked: 15 Mar – 21 Mar
 
-      The charts are in: charts
+    The charts are in: charts
 
-      """
-    expect run_footbridge(lines, team: "राम, रीमा, มานี, มาน, Jean-Luc O'Neil")
-      == CommandResult { stdout }
+    """
+  with_outline(lines, team: "राम, रीमा, มานี, มาน, Jean-Luc O'Neil", () => {
+    expect run_command("plan.txt") == CommandResult { stdout }
 
     for (file, tasks) in [
       ("राम", "3 Poster"),
@@ -883,35 +861,31 @@ test "students whose names differ in a vowel sign have their own sheets" with sc
       ("มาน", "1 Survey, 3 Poster"),
       ("jean-luc-o-neil", "1 Survey, 2 Budget"),
     ] {
-      sheet = read_file("charts/student-{file}.html") else panic("everyone has a sheet")
-      deadlines = table_rows(between(sheet, "<h2>Deadlines", "<h2>Weeks"))
-      expect deadlines.map(row => "{row.cut('|').0}").join(", ") == tasks
+      expect tasks_on(read_sheet(file)) == tasks
     }
   })
 }
 
 test "a holiday until the calendar ends takes no days to spare" with scenarios {
-  scenarios.run(main, autostart: false, () => {
-    lines = """
-      holiday: Term is over | on: 2027-05-01 to 9999-12-26
-      presentation: Demo | on: 2027-04-12 | after: Slides
-      - Slides | work: 1d | owner: Ana
-      - Build | work: 10d | owner: José
-      - Report | work: 22d | owner: José | after: Build
-      """
-    stdout = """
-      Footbridge
-      Starts Mon 15 Mar 2027, earliest finish Tue 27 Apr 2027
+  lines = """
+    holiday: Term is over | on: 2027-05-01 to 9999-12-26
+    presentation: Demo | on: 2027-04-12 | after: Slides
+    - Slides | work: 1d | owner: Ana
+    - Build | work: 10d | owner: José
+    - Report | work: 22d | owner: José | after: Build
+    """
+  stdout = """
+    Footbridge
+    Starts Mon 15 Mar 2027, earliest finish Tue 27 Apr 2027
 
-      The chain that can't slip:
-        2 Build   15 Mar – 26 Mar  can't slip
-        3 Report  29 Mar – 27 Apr  can't slip
+    The chain that can't slip:
+      2 Build   15 Mar – 26 Mar  can't slip
+      3 Report  29 Mar – 27 Apr  can't slip
 
-      Demo, Mon 12 Apr 2027: reachable, with 19 working days to spare.
+    Demo, Mon 12 Apr 2027: reachable, with 19 working days to spare.
 
-      The charts are in: charts
+    The charts are in: charts
 
-      """
-    expect run_footbridge(lines) == CommandResult { stdout }
-  })
+    """
+  check_printed(lines, stdout)
 }
