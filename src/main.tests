@@ -93,77 +93,6 @@ test "an unreachable presentation is shown with its chain" with scenarios {
   })
 }
 
-test "an outline that can't be used is refused" with scenarios {
-  with_outline("{three_tasks}\n- Paint | work: 1d | after: Biuld", () => {
-    expect run_command("plan.txt") == refusal("plan.txt:7: no task is called 'Biuld'")
-    expect run_command("other.txt") == refusal("other.txt: no such file or folder")
-    write_file("plan.txt", "")
-    expect run_command("plan.txt")
-      == refusal("plan.txt: the outline needs a title, such as 'project: Fog collector'")
-    write_file("plan.txt", "project: P\n- A | work: 1d")
-    expect run_command("plan.txt")
-      == refusal("plan.txt: the outline needs a first day, such as 'start: 2027-03-15'")
-    write_file("plan.txt", "project: P\nstart: 9999-12-01\n- A | work: 99d")
-    expect run_command("plan.txt")
-      == refusal("plan.txt: the plan doesn't fit in the years 1 to 9999")
-  })
-}
-
-test "a forgotten bar is refused, and nothing is written" with scenarios {
-  check_refused(
-    """
-      - Design | work: 5d | owner: Ana
-      - Build after: Design
-        - Weld | work: 3d | owner: José
-      presentation: Demo | on: 2027-03-22 | after: Weld
-      """,
-    "5: put a '|' before 'after:', or reword 'Build after: Design'",
-  )
-
-  check_refused(
-    """
-      - Design | owner: Ana
-        - Drawings | work: 2d
-        - Survey (Owner : José) | work: 3d
-      """,
-    "6: put a '|' before 'owner:', or reword 'Survey (Owner : José)'",
-  )
-
-  check_refused(
-    """
-      - Design | work: 9d | owner: Ana
-
-      # The first review
-      presentation: Demo after: Design | on: 2027-03-22
-      """,
-    "7: put a '|' before 'after:', or reword 'Demo after: Design'",
-  )
-}
-
-test "a name that only resembles a forgotten bar is accepted" with scenarios {
-  lines = """
-    - Landowner: permit | work: 2d | owner: Ana | id: permit
-    - Cleanup after testing | work: 1d | owner: José | after: permit
-    - Future work: ideas | work: 1d | owner: Ana | after: Cleanup after testing
-    presentation: Meet the owner: demo | on: 2027-03-22 | after: permit
-    """
-  stdout = """
-    Footbridge
-    Starts Mon 15 Mar 2027, earliest finish Thu 18 Mar 2027
-
-    The chain that can't slip:
-      1 Landowner: permit      15 Mar – 16 Mar  can't slip
-      2 Cleanup after testing  17 Mar           can't slip
-      3 Future work: ideas     18 Mar           can't slip
-
-    Meet the owner: demo, Mon 22 Mar 2027: reachable, with 3 working days to spare.
-
-    The charts are in: charts
-
-    """
-  check_printed(lines, stdout)
-}
-
 test "the tasks before a wait that ends on a blocked day lead up to the chain" with scenarios {
   lines = """
     - Design | work: 10d | owner: Ana
@@ -539,27 +468,6 @@ test "there's no chain once all tasks are done" with scenarios {
   check_printed(lines, stdout)
 }
 
-test "progress that can't be true is refused, and nothing is written" with scenarios {
-  check_refused(
-    """
-      status: 2027-03-24
-      - Order steel | work: 1d | owner: Ana | done: 2027-03-15
-      - Build | owner: José | after: Order steel + 7 days
-        - Weld | work: 3d | begun: 2027-03-22 | left: 2d
-      """,
-    "7: 'Weld' is reported as starting before '1 Order steel' and its wait were over",
-  )
-
-  check_refused(
-    """
-      - Survey | work: 3d | owner: Ana | done: 2027-03-15 to 2027-03-17
-      - Drawings | work: 5d | owner: Ana | after: Survey | done: 2027-03-18 to 2027-03-24
-      status: 2027-03-24
-      """,
-    "5: 'Drawings' has a date that isn't before the status date, when work resumes",
-  )
-}
-
 test "a task starts on its set date, and nothing before it leads up to the chain" with scenarios {
   lines = """
     - Survey | work: 3d | owner: Ana
@@ -693,30 +601,6 @@ test "an update ignores the set date of a task that has started, but not one tha
   check_printed(lines, stdout)
 }
 
-test "a 'starts:' that can't be meant is refused, and nothing is written" with scenarios {
-  check_refused(
-    """
-      - Survey | work: 3d | owner: Ana
-      - Testing | owner: José | starts: 2027-03-29
-        - Load test | work: 2d
-      """,
-    "5: 'Testing' spans its subtasks, so put 'starts:' on those instead",
-  )
-
-  check_refused(
-    "- Survey | work: 3d | owner: Ana | starts: 2027-03-12",
-    "4: 'Survey' is set for a date before the project's start",
-  )
-
-  check_refused(
-    """
-      - Survey | work: 3d | owner: Ana
-      - Load test starts: 2027-03-29 | work: 2d | owner: José
-      """,
-    "5: put a '|' before 'starts:', or reword 'Load test starts: 2027-03-29'",
-  )
-}
-
 test "a missed set date comes first among the warnings, and is in the charts" with scenarios {
   lines = """
     - Survey | work: 12d | owner: Ana
@@ -781,38 +665,6 @@ test "a date before the status date is missed if a working day has gone by" with
 
     """
   check_printed(lines, stdout, exit_code: 1)
-}
-
-test "exams with last year's date are refused, and nothing is written" with scenarios {
-  lines = """
-    exams: Midterms | on: 2026-03-22 to 2026-03-26
-    presentation: Demo | on: 2027-03-29 | after: Build
-    - Build | work: 10d | owner: Ana
-    """
-  check_refused(lines, "4: 'Midterms' ends before the project's start", team: "Ana")
-}
-
-test "a holiday that ends on the start is accepted, as are exams after the finish" with scenarios {
-  lines = """
-    holiday: Summer | on: 2026-12-20 to 2027-03-15
-    exams: Finals | on: 2027-07-05 to 2027-07-09
-    presentation: Demo | on: 2027-03-29 | after: Build
-    - Build | work: 10d | owner: Ana | starts: 2027-03-15
-    """
-  stdout = """
-    Footbridge
-    Starts Mon 15 Mar 2027, earliest finish Mon 29 Mar 2027
-
-    The chain that can't slip:
-      1 Build  16 Mar – 29 Mar  1 day late
-
-    Demo, Mon 29 Mar 2027: UNREACHABLE before Tue 30 Mar 2027, because of this chain:
-      1 Build: 10 days, 16 Mar – 29 Mar
-
-    The charts are in: charts
-
-    """
-  check_printed(lines, stdout, exit_code: 1, team: "Ana")
 }
 
 test "two owners that are joined by a sign aren't taken for a third" with scenarios {

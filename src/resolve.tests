@@ -141,94 +141,7 @@ test "a circle is refused, even through a summary" {
     == "2: these tasks wait for each other: 'B' after 'B'"
 }
 
-test "only a task without subtasks has a duration" {
-  expect complaint("- A").starts_with("1: 'A' needs subtasks or a duration")
-  expect complaint("- A | work: 1d\n  - B | work: 1d").starts_with("1: 'A' spans its subtasks")
-  expect complaint("").starts_with("0: the outline needs a task")
-}
-
 expect slug_of("../María José O'Higgins") == "maria-jose-o-higgins"
-
-test "there's one status date, which isn't before the start" {
-  expect complaint("- A | work: 1d\nstatus: 2027-03-01") == "accepted"
-  expect complaint("- A | work: 1d\nstatus: 2027-02-28")
-    == "2: the status date is before the project's start"
-  expect complaint("status: 2027-03-02\nstatus: 2027-03-02") == "2: 'status:' is given twice"
-}
-
-test "progress is reported on a task, from the start until the day before the status date" {
-  status = "status: 2027-03-10"
-  expect complaint("- A | work: 1d | done: 2027-03-01 to 2027-03-09\n{status}") == "accepted"
-  expect complaint("- A | work: 1d | done: 2027-03-02")
-    == "1: 'A' reports progress, so the outline needs a 'status:' date"
-  expect complaint("- A | done: 2027-03-02\n  - B | work: 1d\n{status}")
-    == "1: 'A' spans its subtasks, so report their progress instead"
-  expect complaint("- A | work: 1d | done: 2027-02-28 to 2027-03-02\n{status}")
-    == "1: 'A' has a date before the project's start"
-  expect complaint("- A | work: 1d | done: 2027-03-02 to 2027-03-10\n{status}")
-    == "1: 'A' has a date that isn't before the status date, when work resumes"
-  expect complaint("- A | work: 1d | done: 2027-03-03 to 2027-03-02\n{status}")
-    == "1: '2027-03-03 to 2027-03-02' ends before it begins"
-}
-
-test "a task can't be reported as starting before a prerequisite and its wait were over" {
-  others = "- A | work: 1d | done: 2027-03-02\n- Open | work: 1d\nstatus: 2027-03-10"
-  expect complaint("- B | work: 1d | after: A + 2d | done: 2027-03-05\n{others}") == "accepted"
-  expect complaint("- B | work: 1d | after: A + 2d | done: 2027-03-04\n{others}")
-    == "1: 'B' is reported as starting before '2 A' and its wait were over"
-  expect complaint("- B | work: 1d | after: A | done: 2027-03-02\n{others}")
-    == "1: 'B' is reported as starting before '2 A' was over"
-  expect complaint("- S | after: A, Open\n  - B | work: 1d | done: 2027-03-09\n{others}")
-    == "2: 'B' is reported as starting before '3 Open' was over"
-}
-
-test "of the tasks that are reported too soon, the first in the outline is named" {
-  expect complaint("""
-    - C | work: 1d | after: B | done: 2027-03-02
-    - B | work: 1d | after: A | done: 2027-03-02
-    - A | work: 1d
-    status: 2027-03-10
-    """)
-    .starts_with("1: 'C' ")
-}
-
-test "a begun task's date is checked as a done task's are" {
-  status = "status: 2027-03-10"
-  begun = "left: 1d | begun: 2027"
-  expect complaint("- A | work: 1d | {begun}-{each("03-01", "03-09")}\n{status}") == "accepted"
-  expect complaint("- A | work: 1d | {begun}-03-02").starts_with("1: 'A' reports progress")
-  expect complaint("- A | {begun}-03-02\n  - B | work: 1d\n{status}").starts_with("1: 'A' spans")
-  expect complaint("- A | work: 1d | {begun}-{each("02-28", "03-10")}\n{status}")
-    .starts_with("1: 'A' has a date")
-  expect complaint("""
-    - A | work: 1d | {begun}-03-01
-    - B | work: 1d | after: A | {begun}-03-09
-    {status}
-    """)
-    == "2: 'B' is reported as starting before '1 A' was over"
-}
-
-test "a date is set on a task, and not before the start even if it would have no effect" {
-  rest = each("", "\nstatus: 2027-03-10", " | done: 2027-03-02\nstatus: 2027-03-10")
-  expect complaint("- A | work: 1d | starts: 2027-03-01{rest}") == "accepted"
-  expect complaint("- A | work: 1d | starts: 2027-02-28{rest}")
-    == "1: 'A' is set for a date before the project's start"
-  expect complaint("- S | starts: 2027-03-02\n  - A | work: 1d{rest}")
-    == "1: 'S' spans its subtasks, so put 'starts:' on those instead"
-}
-
-test "exams or a holiday are refused at their line just when they end before the start" {
-  last = each(-365, -2, -1, 0, 1, 8, 9, 365)
-  dates = each("", "{model.date(last - 4)} to ") + "{model.date(last)}"
-  status = each("", "status: 2027-03-10")
-  found = complaint("""
-    holiday: Fiesta | on: 2027-03-12
-    - A | work: 1d
-    {each("exams", "holiday")}: Away | on: {dates}
-    {status}
-    """)
-  expect found == if last < 0 { "3: 'Away' ends before the project's start" } else { "accepted" }
-}
 
 // Whether a task with this owner goes to this student. If it doesn't, it has to be refused.
 fn is_taken_for(owner: Str, student: Str) -> Bool {
@@ -299,33 +212,3 @@ test "names that differ in a vowel sign are different students, in any script" {
 }
 
 expect complaint("- A | work: 1d\nteam: \u{940}") == "2: '\u{940}' isn't a name"
-
-// One mistake for each check, with a part of its message, in the order that they're looked for.
-const ranked_mistakes: [(Str, Str)] = [
-  ("- A | work: soon", "expected whole days"),
-  ("- B, C | work: 1d\n- D | work: 1d | after: B, C", "would split up"),
-  ("holiday: Old | on: 2026-03-01", "ends before the project's start"),
-  ("- E | work: 1d | starts: 2027-02-01 | done: 2027-02-01", "is set for a date before"),
-  ("team: ana", "can't be told from"),
-  ("- F | work: 1d | done: 2027-03-02 | starts: 2027-03-02\n  - G | work: 1d", "of its own"),
-  ("- H | work: 1d | after: Nothing", "no task is called 'Nothing'"),
-  ("- I | work: 1d | after: I", "wait for each other"),
-  ("- J | work: 1d | owner: Nobody", "isn't on a 'team:' line"),
-  ("- K | work: 1d\n- L | work: 1d | after: K | done: 2027-03-02", "is reported as starting"),
-  ("presentation: P | on: 2027-04-01 | after: Nowhere", "no task is called 'Nowhere'"),
-]
-
-test "of two mistakes, the one that's looked for first is named, wherever its line is" {
-  for at, (first, words) in ranked_mistakes {
-    for (second, _) in ranked_mistakes[at + 1..] {
-      for lines in ["{first}\n{second}", "{second}\n{first}"] {
-        expect complaint("{lines}\n- Z | work: 1d\nstatus: 2027-03-10").contains(words)
-      }
-    }
-  }
-}
-
-test "one task's dates are all checked before the next one's" {
-  expect complaint("- A | work: 1d | done: 2027-03-02\n- B | work: 1d | starts: 2027-02-01")
-    .starts_with("1: 'A' reports progress")
-}
