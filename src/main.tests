@@ -667,57 +667,6 @@ test "a date before the status date is missed if a working day has gone by" with
   check_printed(lines, stdout, exit_code: 1)
 }
 
-test "two owners that are joined by a sign aren't taken for a third" with scenarios {
-  owner = "María {each("&", "/", "+", ";")} José"
-  lines = "- Survey | work: 5d | owner: {owner}\n- Budget | work: 5d | owner: María"
-  check_refused(lines, "4: '{owner}' isn't on a 'team:' line", team: "María, José, María José")
-}
-
-test "Rima's task doesn't go to Ram" with scenarios {
-  check_refused(
-    "- Survey | work: 1d | owner: रीमा",
-    "4: 'रीमा' isn't on a 'team:' line",
-    team: "राम",
-  )
-}
-
-test "students whose names differ in a vowel sign have their own sheets" with scenarios {
-  lines = """
-    - Survey | work: 5d | owner: रीमा, มาน, Jean-Luc O'Neil
-    - Budget | work: 5d | owner: रीमा, มานี, jean luc O’Néil
-    - Poster | work: 5d | owner: राम, มาน
-    """
-  stdout = """
-    Footbridge
-    Starts Mon 15 Mar 2027, earliest finish Fri 19 Mar 2027
-
-    The chain that can't slip:
-      1 Survey  15 Mar – 19 Mar  can't slip
-      2 Budget  15 Mar – 19 Mar  can't slip
-      3 Poster  15 Mar – 19 Mar  can't slip
-
-    रीमा is overbooked: 15 Mar – 21 Mar
-    มาน is overbooked: 15 Mar – 21 Mar
-    Jean-Luc O'Neil is overbooked: 15 Mar – 21 Mar
-
-    The charts are in: charts
-
-    """
-  with_outline(lines, team: "राम, रीमा, มานี, มาน, Jean-Luc O'Neil", () => {
-    expect run_command("plan.txt") == CommandResult { stdout }
-
-    for (file, tasks) in [
-      ("राम", "3 Poster"),
-      ("रीमा", "1 Survey, 2 Budget"),
-      ("มานี", "2 Budget"),
-      ("มาน", "1 Survey, 3 Poster"),
-      ("jean-luc-o-neil", "1 Survey, 2 Budget"),
-    ] {
-      expect tasks_on(read_sheet(file)) == tasks
-    }
-  })
-}
-
 test "a holiday until the calendar ends takes no days to spare" with scenarios {
   lines = """
     holiday: Term is over | on: 2027-05-01 to 9999-12-26

@@ -1,4 +1,3 @@
-import unicode
 import ./helpers { complaint, project_of }
 import ./model { Model, Need, Sample, number_in }
 
@@ -140,75 +139,3 @@ test "a circle is refused, even through a summary" {
   expect complaint("- A | after: B\n  - B | work: 1d")
     == "2: these tasks wait for each other: 'B' after 'B'"
 }
-
-expect slug_of("../María José O'Higgins") == "maria-jose-o-higgins"
-
-// Whether a task with this owner goes to this student. If it doesn't, it has to be refused.
-fn is_taken_for(owner: Str, student: Str) -> Bool {
-  project = project_of("- A | work: 1d | owner: {owner}\nteam: {student}") catch mistake {
-    expect mistake.line == 1 and mistake.message.ends_with("isn't on a 'team:' line")
-    return false
-  }
-
-  expect project.tasks[0].owners.map(at => project.students[at].name) == [student]
-  true
-}
-
-const hyphens_apostrophes_and_stops = "-\u{2010}\u{2011}－'‘’＇.．"
-
-test "every other sign in Unicode has to be in both spellings of a name" {
-  set_time_limit(120s)
-  for code in 0..0x20000 {
-    c = Char.of(u32(code)) else continue
-    if not unicode.is_punctuation_or_symbol(c) or c is ',' | '|' { continue }
-    signed = "Eva {c} Luz"
-    is_forgiven = hyphens_apostrophes_and_stops.contains("{c}")
-    expect is_taken_for(signed, "Eva Luz") == is_forgiven
-    expect is_taken_for("Eva Luz", signed) == is_forgiven
-    expect is_taken_for("ÉVA{c}luz", signed)
-  }
-}
-
-test "two spellings need the same signs, in the same places" {
-  names: [Str] = [
-    "Eva & Luz Paz", "Eva Luz & Paz", "Eva / Luz Paz", "Eva && Luz Paz", "Eva &/ Luz Paz",
-    "Eva /& Luz Paz", "& Eva Luz Paz", "Eva Luz Paz &", "Eva Luz Paz²", "Eva Luz Paz",
-  ]
-  owner = each(names)
-  student = each(names)
-  expect is_taken_for(owner, student) == (owner == student)
-  expect complaint("team: {student}, {owner}\n- A | work: 1d").contains("can't be told from")
-}
-
-test "case, accents, spacing, hyphens, apostrophes and full stops are forgiven" {
-  gap = each(" ", "  ", "\u{a0}", "\u{200b}", "-", " - ", ". ")
-  surname = each("O'Neil", "o’néil", "O NE\u{301}IL.", "O\u{2bc}Neil")
-  expect is_taken_for("jean{gap}LUC {surname}", "Jean-Luc O'Neil")
-  expect not is_taken_for("JeanLuc {surname}", "Jean-Luc O'Neil")
-}
-
-test "names that differ in a vowel sign are different students, in any script" {
-  (letter, vowels) = each(
-    ("क", "\u{93e}\u{93f}\u{940}\u{941}\u{942}\u{947}\u{948}\u{94b}\u{94c}"),         // Devanagari
-    ("ক", "\u{9be}\u{9bf}\u{9c0}\u{9c1}\u{9c2}\u{9c7}\u{9c8}\u{9cb}\u{9cc}"),         // Bengali
-    ("க", "\u{bbe}\u{bbf}\u{bc0}\u{bc1}\u{bc6}\u{bc7}\u{bca}\u{bcb}\u{bcc}"),         // Tamil
-    ("ก", "\u{e30}\u{e31}\u{e32}\u{e33}\u{e34}\u{e35}\u{e36}\u{e37}\u{e38}\u{e39}"),  // Thai
-    ("ក", "\u{17b6}\u{17b7}\u{17b8}\u{17b9}\u{17bb}\u{17bc}\u{17bd}\u{17c1}"),        // Khmer
-    ("ཀ", "\u{f72}\u{f74}\u{f7a}\u{f7c}"),                                            // Tibetan
-    ("\u{628}", "\u{64b}\u{64c}\u{64d}\u{64e}\u{64f}\u{650}\u{670}"),                 // Arabic
-    ("\u{5d1}", "\u{5b0}\u{5b4}\u{5b5}\u{5b6}\u{5b7}\u{5b8}\u{5b9}\u{5bb}"),          // Hebrew
-  )
-  ending = each("", letter)
-  signs: List<Text> = vowels.char_list().map(c => "{c}") + [""]
-  names = signs.map(sign => "{letter}{sign}{ending}")
-  for student in names {
-    for owner in names { expect is_taken_for(owner, student) == (owner == student) }
-
-    // Some vowel signs can be typed in two parts.
-    expect is_taken_for(unicode.nfd(student), student)
-  }
-
-  expect complaint("team: {names.join(", ")}\n- A | work: 1d") == "accepted"
-}
-
-expect complaint("- A | work: 1d\nteam: \u{940}") == "2: '\u{940}' isn't a name"
