@@ -1,4 +1,5 @@
-// These tests run the real main on a simulated machine.
+// Runs the real main on a simulated machine. The tests here are of the command's main job. Those of
+// one subject, such as refusals or set dates, are in that module's tests, and use these helpers.
 import server/scenarios { CommandResult, read_file, run_command, write_file }
 import ./helpers { between, table_rows, texts_in }
 
@@ -171,28 +172,4 @@ test "a student's file has their own name, tasks and warnings" with scenarios {
     expect tasks_on(sheet) == tasks
     expect sheet.contains("OVERBOOKED") == (name == "Lucía")
   })
-}
-
-test "a holiday until the calendar ends takes no days to spare" with scenarios {
-  lines = """
-    holiday: Term is over | on: 2027-05-01 to 9999-12-26
-    presentation: Demo | on: 2027-04-12 | after: Slides
-    - Slides | work: 1d | owner: Ana
-    - Build | work: 10d | owner: José
-    - Report | work: 22d | owner: José | after: Build
-    """
-  stdout = """
-    Footbridge
-    Starts Mon 15 Mar 2027, earliest finish Tue 27 Apr 2027
-
-    The chain that can't slip:
-      2 Build   15 Mar – 26 Mar  can't slip
-      3 Report  29 Mar – 27 Apr  can't slip
-
-    Demo, Mon 12 Apr 2027: reachable, with 19 working days to spare.
-
-    The charts are in: charts
-
-    """
-  check_printed(lines, stdout)
 }

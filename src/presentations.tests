@@ -1,4 +1,6 @@
+import server/scenarios
 import ./helpers { forecast_of, on, schedule_from, schedule_of }
+import ./main { check_printed }
 import ./model { Model, Sample }
 
 fn verdict_on(date: Str) -> Verdict {
@@ -51,6 +53,30 @@ test "a task that follows a presentation's work takes none of its days to spare"
     """)
 
   expect verdict(plan, plan.project.presentations[0]) == :reachable(19)
+}
+
+test "a holiday until the calendar ends takes no days to spare" with scenarios {
+  lines = """
+    holiday: Term is over | on: 2027-05-01 to 9999-12-26
+    presentation: Demo | on: 2027-04-12 | after: Slides
+    - Slides | work: 1d | owner: Ana
+    - Build | work: 10d | owner: José
+    - Report | work: 22d | owner: José | after: Build
+    """
+  stdout = """
+    Footbridge
+    Starts Mon 15 Mar 2027, earliest finish Tue 27 Apr 2027
+
+    The chain that can't slip:
+      2 Build   15 Mar – 26 Mar  can't slip
+      3 Report  29 Mar – 27 Apr  can't slip
+
+    Demo, Mon 12 Apr 2027: reachable, with 19 working days to spare.
+
+    The charts are in: charts
+
+    """
+  check_printed(lines, stdout)
 }
 
 test "the chain follows the wait, and not the prerequisite that ends last" {
