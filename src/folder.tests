@@ -15,8 +15,12 @@ test "a second run replaces the charts, unless its outline is refused" with scen
 test "a file of the user's own is never overwritten" with scenarios {
   with_outline(three_tasks, () => {
     name = each("timeline.svg", "dependencies.svg", "breakdown.html", "student-jose.html")
-    mine =
-      each("", "mine", "<!-- {name} is written by us, and is longer than a chart's first line. -->")
+    mine = each(
+      "",
+      "mine",
+      "<p>Our own notes</p>\n",
+      "<!-- {name} is written by us, and is longer than a chart's first line. -->",
+    )
     write_file("charts/{name}", mine)
     message = "charts/{name} wasn't written by taskcharts, so move it or use another --out"
     expect run_command("plan.txt") == refusal(message, 3)
@@ -39,6 +43,16 @@ test "the sheet of a student who has left is removed, and nothing else is" with 
     expect read_file("charts/student-lucia-review-1.html") == sheet
     expect read_file("charts/student-list.html") == "mine"
     expect read_file("charts/student-photos/ana.jpg") == "mine"
+  })
+}
+
+test "a second project removes the first one's other sheets, even edited ones" with scenarios {
+  with_outline(three_tasks, () => {
+    expect run_command("plan.txt").exit_code == 0
+    write_file("charts/student-ana.html", read_sheet("ana") + "<p>My notes</p>")
+    write_file("other.txt", "project: Kiln\nstart: 2027-03-15\nteam: Lucía\n- Fire | work: 1d")
+    expect run_command("other.txt").exit_code == 0
+    expect read_file("charts/student-ana.html") is none
   })
 }
 

@@ -70,6 +70,36 @@ test "prints the chain that can't slip" with scenarios {
   check_printed(lines, stdout)
 }
 
+test "plans a six-day week, and writes the charts in the folder that's named" with scenarios {
+  lines = """
+    workdays: Mon, Tue, Wed, Thu, Fri, Sat
+    - Diseño | owner: ana
+      - Survey | work: 3 days
+      - Drawings, to scale | work: 4 days | after: SURVEY | id: planos
+    - Build | work: 5 days | owner: Jose | after: diseno + 4 days
+    presentation: Drawings review | on: 2027-03-26 | after: Planos
+    """
+  stdout = """
+    Footbridge
+    Starts Mon 15 Mar 2027, earliest finish Thu 1 Apr 2027
+
+    The chain that can't slip:
+      1.1 Survey              15 Mar – 17 Mar  can't slip
+      1.2 Drawings, to scale  18 Mar – 22 Mar  can't slip
+      2 Build                 27 Mar – 1 Apr   can't slip
+
+    Drawings review, Fri 26 Mar 2027: reachable, with 3 working days to spare.
+
+    The charts are in: review
+
+    """
+  with_outline(lines, () => {
+    expect run_command("plan.txt --out review") == CommandResult { stdout }
+    expect read_file("review/timeline.svg") is not none
+    expect read_file("charts/timeline.svg") is none
+  })
+}
+
 test "an unreachable presentation is shown with its chain" with scenarios {
   with_outline("{three_tasks}\npresentation: Demo | on: 2027-03-25 | after: Build", () => {
     ran = run_command("plan.txt")

@@ -85,6 +85,34 @@ test "the chain follows the wait, and not the prerequisite that ends last" {
   expect miss.chain.map(link => "{link.from}+{link.wait}") == ["0+7", "2+0"]
 }
 
+test "of two chains that miss a presentation, the one that ends last is blamed" with scenarios {
+  lines = """
+    presentation: Final | on: 2027-04-05 | after: Frame, Wiring
+    presentation: Demo | on: 2027-03-22 | after: Wiring, Frame
+    - Wiring | work: 7d | owner: José
+    - Cut | work: 3d | owner: Ana
+    - Frame | work: 5d | owner: Ana | after: Cut
+    """
+  stdout = """
+    Footbridge
+    Starts Mon 15 Mar 2027, earliest finish Wed 24 Mar 2027
+
+    The chain that can't slip:
+      1 Wiring  15 Mar – 23 Mar  2 days late
+      2 Cut     15 Mar – 17 Mar  3 days late
+      3 Frame   18 Mar – 24 Mar  3 days late
+
+    Demo, Mon 22 Mar 2027: UNREACHABLE before Thu 25 Mar 2027, because of this chain:
+      2 Cut: 3 days, 15 Mar – 17 Mar
+      3 Frame: 5 days, 18 Mar – 24 Mar
+    Final, Mon 5 Apr 2027: reachable, with 7 working days to spare.
+
+    The charts are in: charts
+
+    """
+  check_printed(lines, stdout, exit_code: 1)
+}
+
 test "the chain goes back past a set date, unless that puts its task off" {
   // Without a date, Load is ready on Saturday the 6th, and starts on Monday the 8th.
   day = each(1..=9)

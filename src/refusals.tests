@@ -19,6 +19,28 @@ test "an outline that can't be used is refused" with scenarios {
   })
 }
 
+test "a circle, or a name that would be split up, is refused, and nothing is written"
+    with scenarios {
+  check_refused(
+    """
+      - Build | owner: José
+        - Weld | work: 3d | after: Paint
+      - Paint | work: 1d | owner: Ana | after: Build
+      """,
+    "5: these tasks wait for each other: 'Weld' after 'Paint' after 'Weld'",
+  )
+
+  check_refused(
+    """
+      - Design | work: 2d
+      - Test | work: 1d
+      - Design, test | work: 9d
+      - Report | work: 1d | after: Design, test
+      """,
+    "7: 'after:' would split up 'Design, test' from line 6, so give that an 'id:' without a comma or a plus",
+  )
+}
+
 test "a forgotten bar is refused, and nothing is written" with scenarios {
   check_refused(
     """
@@ -266,4 +288,23 @@ test "of two mistakes, the one that's looked for first is named, wherever its li
 test "one task's dates are all checked before the next one's" {
   expect complaint("- A | work: 1d | done: 2027-03-02\n- B | work: 1d | starts: 2027-02-01")
     .starts_with("1: 'A' reports progress")
+}
+
+test "an outline with two mistakes gets one message" with scenarios {
+  check_refused(
+    """
+      - Survey | work: 1d | after: Permits
+      - Load test | work: 1d | starts: 2027-03-01
+      """,
+    "5: 'Load test' is set for a date before the project's start",
+  )
+
+  check_refused(
+    """
+      status: 2027-03-24
+      - Testing | starts: 2027-03-16 | done: 2027-03-17
+        - Load test | work: 2d | owner: José
+      """,
+    "5: 'Testing' spans its subtasks, so report their progress instead",
+  )
 }
