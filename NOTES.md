@@ -33,7 +33,7 @@
 
 ### Reading the outline
 - An outline with several mistakes gets one message, which needn't be about the first of their lines.
-  Nothing is written, and the message is for the first of these checks that fails:
+  It's for the first of these checks that fails:
   1. Each line can be read, from the top down.
   2. There's a `project:`, a `start:` and a task.
   3. No `after:` would split up a title or an id.
@@ -60,12 +60,12 @@
   that it starts too soon after is in a summary, the message names that task and not the summary.
 
 ### Days and slack
-- A blocked day is blocked for the whole team. Waits run through blocked days.
 - Latest days are measured against the earliest finish and every presentation that isn't past. So
-  some chain can't slip even if the last presentation has days to spare. The chain has every task
-  that can't lose a working day, so it may have parallel branches.
+  some chain can't slip even if the last presentation has days to spare. The chain may have parallel
+  branches.
 - A wait that ends on a blocked day gives the tasks before it a little real slack, so the chain may
-  begin after that wait.
+  begin after that wait. And if a lost day would move a wait past a weekend, a task can't slip even
+  though the next one can, so a branch of the chain may stop short.
 - A task that's too late for a presentation shows as "2 days late". Its latest days then come before
   its earliest, and may be before the project's start, the status date or its set date. Each task is
   judged as if nothing else were late, so one missed chain gives the others no extra slack.
@@ -73,20 +73,15 @@
 
 ### Presentations
 - A presentation takes no working time, may be on a blocked day, and can't be a prerequisite.
-- A presentation with no `after:` is only a mark on the charts.
-- An unreachable presentation is shown with the one chain that ends last. Tasks on other chains that
-  miss it are marked late too.
 - A done task's wait can make a presentation unreachable with no task late.
 - The tasks that a past presentation went "without" go by the outline's order, and a summary stands
   for its tasks.
 
 ### Students' weeks
-- A week runs from Monday to Sunday, and only work that's left counts. A sheet has the first week even
-  if all tasks are done.
+- A week runs from Monday to Sunday, and only work that's left counts. A sheet's weeks go from the
+  status date, or without one from the start, to the finish. It has the first even if all tasks are done.
 - A task takes the whole day of each of its owners.
 - A week that has room for its tasks, but has two of them on one day, says "tasks overlap".
-- Tasks are never moved to relieve a student. Neither warning changes a verdict or the exit code, so
-  a "reachable" presentation may rely on an overlap.
 
 ### The summary and the charts
 - The fixed words are in English. Titles and names can be in any language.
@@ -108,6 +103,5 @@
   source lost a day. One from a done task, or to a past presentation, never is.
 - A chart's first line names it, which is how a later run tells it from a file of our own, or from a
   renamed copy.
-- The sheet of a student who has left the team is removed.
 - Each chart shows a short hash of its outline. A crash while saving can leave some old charts and
   some new, which that hash tells apart.

@@ -1,31 +1,13 @@
 # taskcharts
 
-Turns a team's outline of tasks into planning charts that all tell the same story. It works out each
-task's earliest and latest working days, finds the chain that can't slip, and says whether each
-presentation can be reached. Once work is under way, it plans the rest from a status date.
+This command is for a student team that has to hand in planning charts at every review. You keep one
+outline of your tasks, and it turns that into a timeline, a dependency diagram, a work breakdown and a
+sheet for each student, which all tell the same story. It works out each task's earliest and latest
+working days, finds the chain of tasks that can't slip, and says whether you can make each presentation.
 
-    stet build -o tmp/taskcharts
-    tmp/taskcharts examples/fog-collector.txt --out tmp/charts
+## A first run
 
-It prints a summary: the chain, any other tasks that lead up to it, each presentation's verdict, the
-set dates that are missed, the weeks in which a student is overbooked or has tasks that overlap, and the
-unfinished tasks without an owner. It also writes these files in the `--out` folder, which is `charts`
-by default. Open them in a browser to read or print them.
-
-| File | What it shows |
-|-|-|
-| `timeline.svg` | A bar for each task and summary, with exams, holidays and presentations |
-| `dependencies.svg` | What waits for what, with the chain that can't slip in color |
-| `breakdown.html` | The numbered work breakdown, with earliest and latest days |
-| `student-NAME.html` | One student's deadlines, and the weeks in which they're overbooked |
-
-**Each run replaces the charts, even one that you've edited in place.** To keep your edits, save them
-under another name. A file that another program saves under a chart's name during a run may be lost.
-
-It exits with 0 if all is well, 1 if the charts were written but a presentation is unreachable, 2 if
-the outline or the command line has a mistake, and 3 if the charts couldn't be saved.
-
-## The outline
+This is the outline in `examples/footbridge.txt`:
 
 ```
 # A line that starts with # is a comment.
@@ -46,21 +28,83 @@ presentation: First review | on: 2027-04-23 | after: Build
   - Assemble | work: 4 days | after: drawings, Order steel + 10 days
 ```
 
-It's a UTF-8 text file, and needs `project:`, `start:` and one task. `workdays:` is Monday to Friday
-if you leave it out. A task starts with a dash, and is a *summary* if others are indented under it.
+Build the command and run it, from the top of this project:
+
+```
+stet build -o tmp/taskcharts
+tmp/taskcharts examples/footbridge.txt --out tmp/charts
+```
+
+It prints this summary, and exits with 0:
+
+```
+Footbridge
+Starts Mon 15 Mar 2027, earliest finish Thu 15 Apr 2027
+
+The chain that can't slip:
+  2.2 Assemble  12 Apr – 15 Apr  can't slip
+
+Leading up to it:
+  1.1 Site survey         15 Mar – 17 Mar  can slip 6 days
+  1.2 Drawings, to scale  18 Mar – 23 Mar  can slip 6 days
+  2.1 Order steel         24 Mar           can slip 6 days
+
+First review, Fri 23 Apr 2027: reachable, with 6 working days to spare.
+
+The charts are in: tmp/charts
+```
+
+The summary also warns you of set dates that are missed, weeks in which a student is overbooked or has
+tasks that overlap, and unfinished tasks that have no owner and so are on nobody's sheet. For a larger
+plan, try `examples/fog-collector.txt`. That run exits with 1, because the team can't make its second
+review.
+
+The charts go in the `--out` folder, which is `charts` if you don't name one. Open them in a browser to
+read or print them.
+
+| File | What it shows |
+|-|-|
+| `timeline.svg` | A bar for each task and summary, with exams, holidays and presentations |
+| `dependencies.svg` | What waits for what, with the chain that can't slip in color |
+| `breakdown.html` | The numbered work breakdown, with earliest and latest days |
+| `student-NAME.html` | One student's deadlines, and the weeks in which they're overbooked |
+
+**Each run replaces the charts, even one that you've edited in place.** To keep your edits, save them
+under another name. A run also removes the sheet of any student who isn't on the outline's team. So
+**give each project its own folder,** since a second project removes the sheets of the first one's other
+students without a word, even edited ones. A file that the command didn't write is left alone, unless
+another program saves it under a chart's name in the middle of a run.
+
+| Exit code | What it means |
+|-|-|
+| 0 | The charts were written, and no presentation is unreachable. |
+| 1 | The charts were written, but a presentation is unreachable. |
+| 2 | The outline or the command line has a mistake, and nothing was written. |
+| 3 | The charts couldn't be saved, perhaps because a file of your own has a chart's name. |
+| 101 | The charts were written, but the summary couldn't be printed. An unreachable presentation still gives 1. A bug that stops the command gives 101 too. |
+| 141 | The charts were written, but the summary went to a pipe that was closed. |
+
+## Writing the outline
+
+The outline is a UTF-8 text file, and needs `project:`, `start:` and one task. `workdays:` is Monday to
+Friday if you leave it out. Days off, exams and holidays are *blocked*, which means that nobody works on
+them. A task starts with a dash, and is a *summary* if others are indented under it. Its line can have
+these details, each after a `|`:
 
 - `work:` is in whole working days. A summary has none of its own.
 - `owner:` names members of the `team:`. On a summary, it covers the subtasks that name nobody.
 - `after:` names prerequisites, and `+ 10 days` adds a wait in calendar days. Naming a summary means
   all of its subtasks, and an `after:` on a summary holds for each of them.
 - `starts:` sets the date on which a task starts, as described below.
+- `done:`, `begun:` and `left:` report progress in an update, which is described below too.
 - `id:` gives a task another name, for a title that's long, is used twice, or has a comma or a plus.
 
-Each of these needs a `|` before it. So that a forgotten bar can't go unnoticed, no title, id or other
-name on a task's line may contain `after:`, `owner:`, `starts:`, `done:` or `begun:`, and no
-presentation's name may contain `after:`. That holds in any case and with spaces before the colon, so
-"Before and after: photos" has to be reworded. It's fine if a letter or a digit comes just before the
-word, as in `Landowner:`.
+So that a forgotten bar doesn't go unnoticed, no title, id or other name on a task's line may contain
+`after:`, `owner:`, `starts:`, `done:` or `begun:`, and no presentation's name may contain `after:`. That
+holds in any case and with spaces before the colon, so "Before and after: photos" has to be reworded.
+It's fine if a letter or a digit comes just before the word, as in `Landowner:`. **A forgotten bar before
+`work:`, `id:` or `left:` isn't looked for,** so `- A left: 1d | work: 1d` is a task called "A left: 1d".
+You only hear of it if that leaves out something that's needed, such as a task's `work:`.
 
 **Only a comma separates owners.** In an owner's name, case and accents are forgiven, and so is whether
 spaces, hyphens, apostrophes (straight or curly) or full stops come between its words. So
@@ -71,6 +115,22 @@ are different students.
 
 Exams or a holiday that end before the project's start are refused, which catches last year's dates.
 **A year that's too late goes unnoticed,** since they may come after the finish.
+
+## Reading the results
+
+- A task's *slack* is the working days between its earliest and latest starts. A summary shows the least
+  slack of its unfinished tasks, or "done" if it has none.
+- *The chain that can't slip* has the unfinished tasks that have no slack, or are already too late for a
+  presentation. Losing a day on one of them delays the finish or misses a presentation.
+- A prerequisite *holds up* a task that starts on the first working day after it and its wait. Nothing
+  holds up a task that has started already, starts as soon as work begins or resumes, or is put off by
+  its set date. "Leading up to it" lists the other tasks that hold up the chain, directly or through each
+  other.
+- A presentation is *unreachable* if some work or wait in its `after:` isn't over by the day before. It's
+  then shown with the chain to blame. Otherwise it has some *days to spare*, which any one task can lose
+  without missing it, or it says "all its work done" if every task in its `after:` is done.
+- A student is *overbooked* in a week if their tasks, on their earliest days, need more working days than
+  the week has.
 
 ## Setting a task's date
 
@@ -90,8 +150,8 @@ follows. Every chart shows the date with the task, as `set for 29 Mar`.
   `2 Load test misses its set date: set for 29 Mar, starts 31 Mar`. That changes no day, slack, verdict
   or exit code.
 - Latest days and slack are worked out as for any other task, so the date is no deadline.
-- If the date makes the task start later than it otherwise would, "Leading up to it" and a chain to
-  blame go back no further, and its row to blame says `from its set date`.
+- The date *puts off* the task if it makes it start later than it otherwise would. "Leading up to it"
+  and a chain to blame then go back no further, and its row to blame says `from its set date`.
 - In an update, the date has no effect and isn't shown if the task is done or begun. Any other task
   misses a date before the status date, unless no working day goes by between that and its start.
 
@@ -138,7 +198,8 @@ The charts are in: charts
   left, counted from the status date. Its latest days and slack are those of the days left.
 - Other tasks start no sooner than the status date, and the students' weeks begin there.
 - A presentation before the status date is past. It's no longer a deadline, and doesn't affect the
-  exit code.
+  exit code. If some of its tasks and their waits weren't over by the day before, it says "past, without"
+  and names them.
 
 Report progress on tasks, and not on summaries. A reported date may be any day, even a blocked one,
 from the start until the day before the status date. A task can't be reported as starting before its
@@ -147,126 +208,65 @@ prerequisites and their waits were over, so if that's what happened, change its 
 The timeline marks the status date. Work before it is green, as are the diagram's done boxes, and
 every chart shows a begun task's days left.
 
-## What's proved
+## Limits to keep in mind
 
-These rules hold for every outline that's accepted. The proofs begin once its lines have been read,
-and end at the days and verdicts that the charts are drawn from. **These jobs are only tested:** reading
-the lines, deciding which outlines to refuse, telling who is on the team and whether two spellings are
-the same name, and printing and drawing the results.
+- **"Reachable" can rest on an overbooked student.** Tasks are never moved to relieve anyone, and the
+  warnings about a student's weeks change no verdict or exit code.
+- **A presentation without `after:` is never missed.** It's only a mark on the charts.
+- **Two tasks can't always share the days to spare.** A delay to the first can move a wait past a weekend
+  or an exam week, so two small delays may cost more than their sum.
+- **Mending the chain to blame may not be enough.** Only the chain that ends last is blamed, though tasks
+  on others that miss the presentation are marked late too. And once you shorten the chain, a set date may
+  turn out to be in the way.
+- **Keeping to a sheet's deadline can lose a lab booking.** A set date is no deadline for the tasks before
+  it, so their latest days may be after it.
+- **Some slips in typing are accepted.** `- Test 2after: Survey` is a title, since a digit comes just
+  before the word. If there are tasks called "Model" and "Model + 3D", then `after: Model + 3d` is refused,
+  but `after: Model+3d` waits for Model and then three days.
+- **A very long plan is slow and hard to read.** A year that's mistyped by centuries can make a run take
+  seconds, and on a timeline of over a year, a one-day task is only a speck.
 
-The plan follows the outline:
+## What's proved and what's only tested
 
-- Each item without subtasks is one task, with the work, set date and progress on its line.
-- A summary has all the tasks under it, at any depth, and no others.
-- A task waits for just what its own `after:` and those of the summaries above it name, with the
-  longest wait given. A presentation waits for just what its `after:` names. Naming a summary means all
-  of its tasks, and an unknown name is never accepted.
-- A task's owners are the students who match the names on its line, or else on the nearest summary
-  that has any.
-- None of the plan's exams or holidays ends before the project's start.
+`stet prove` checks the proofs, and `stet test --scripts` runs the tests.
 
-Earliest and latest days:
+These rules are **proved** for every outline that's accepted, from the point where its lines have been
+read, up to the days and verdicts that the charts are drawn from:
 
-- No task starts before its prerequisites and their waits are over, on its earliest or latest days.
-  The one exception is that a late task's latest days may be too soon for a prerequisite that's done.
-  For the dates that you report, this rule is checked on every run.
-- Every unfinished task gets exactly its working days, or its days left, whatever the presentation
-  dates. Days off, exams and holidays never count.
-- A task that isn't done or begun has its earliest start on the first working day allowed by the
-  project's start, the status date, its prerequisites, their waits and its set date. So it never starts
-  before its set date, but may start after it.
-- An unfinished task's latest days can't be later without delaying the finish, or missing a
-  presentation that isn't past.
-- A done task keeps its reported days, and a begun task its reported start. No work that's left has
-  earliest days before the status date.
-- A summary's days span exactly its subtasks'.
-- Reporting progress that went exactly as first planned moves no earliest days. Setting a task for the
-  date on which it would start anyway changes no days, slack or finish. Both proofs assume that the rest
-  of the outline is read as before. That's only tested, as is that such a date changes no printed line,
-  apart from the warning for a missed date that it replaces.
+- The plan has just the tasks, summaries, prerequisites, waits and owners that the outline gives. None of
+  its exams or holidays ends before the start.
+- No task starts before its prerequisites and their waits are over. The one exception is that a late
+  task's latest days may be too soon for a prerequisite that's done.
+- Every unfinished task gets exactly its working days, or its days left, and a blocked day never counts.
+- A task that hasn't begun has its earliest start on the first working day that the project's start, the
+  status date, its prerequisites and its set date allow. An unfinished task's latest days couldn't be any
+  later without delaying the finish or missing a presentation that's still to come.
+- The days that you report never move, and no work that's left has earliest days before the status date.
+- A summary's days span exactly its subtasks' days.
+- Slack, the chain, "Leading up to it", verdicts, days to spare, overbooked weeks, and set dates that are
+  missed or put a task off, are all worked out as this page defines them.
+- There's a chain that can't slip until all tasks are done. No task is late unless a presentation is
+  unreachable, and every task in a chain to blame is late or done.
+- You can always follow the chain, or a chain to blame, back to a task that nothing holds up.
+- Reporting progress that went exactly as planned moves no earliest days, and setting a task for the day
+  when it would start anyway moves no days at all. It's only tested that the rest of the outline is then
+  read as before.
 
-Slack, and the chain that can't slip:
+It's also proved that a file is only replaced or removed after a check that this command wrote it. The
+check itself is only tested.
 
-- A task's slack, or its lateness, is the working days between the earliest and latest starts of the
-  work that it has left. A summary has the least slack of its unfinished tasks, or is done if they're
-  all done.
-- The chain has just the unfinished tasks that have no slack or are late. It's never empty until all
-  tasks are done.
-- "Leading up to it" has just the other tasks that hold up the chain, directly or through each other.
-  A prerequisite *holds up* a task that starts on the first working day after it and its wait.
-- Following what holds up a task in the chain always leads back, through those two lists, to a task
-  that nothing holds up. That's one that is done or begun, starts on the first working day from the
-  status date (or from the start, without one), or is put off by its set date.
-- A task counts as *put off* just when its set date makes it start later than it otherwise would.
-- A task counts as *missing* its set date just when it's neither done nor begun, and starts later than
-  the first working day on or after that date. Saying so in the summary and the charts is only tested.
+A few rules are **checked on every run** instead, so a bug there would stop the command before it wrote
+anything. Each task is planned after its prerequisites, every summary has a task, and nothing ends before
+it begins. The dates that you report lie between the start and the status date, and come after the
+prerequisites and their waits.
 
-Presentations:
+These jobs are **only tested:**
 
-- A presentation is unreachable just when it isn't past, and some work or wait that it needs isn't over
-  by the day before.
-- The chain to blame leads to it from a task that nothing holds up. That chain loses no working day
-  except in its waits, and has only tasks that are late or done.
-- If no presentation is unreachable, no task is late, and no latest days come before the earliest.
-- A reachable presentation has "all its work done" just when every task that it names is done.
-  Otherwise, any one task that it waits for, directly or through others, can put off the work it has left
-  by the days to spare without missing it, and one of them can't start a working day later. So the tasks
-  that it doesn't wait for never affect that number. Two tasks can't always share those days.
-- A past presentation is "without" just those of its tasks that weren't over, with their waits, by the
-  day before.
-
-Students' weeks:
-
-- A student's weeks run from the status date (or from the start, without one) to the finish. A week
-  counts as overbooked just when their tasks, on their earliest days, need more working days than it
-  has. Warning them of it, and finding tasks that overlap, are only tested.
-
-There's also one proof about saving the charts:
-
-- A file is only replaced or removed after a check that this command wrote it. The check itself is only
-  tested, and doesn't notice another program saving the file just afterward.
-
-## What's checked as it runs
-
-- Tasks are put in an order where each comes after its prerequisites, every summary has a task, and
-  no span ends before it begins. A bug there would stop the command before it wrote anything.
-- So would accepting a reported date outside the start and the status date, or one that's before a
-  prerequisite and its wait were over. That these are refused with the right line is only tested.
-
-## What's only tested
-
-Generated projects have nested summaries, prerequisites on summaries and naming them, four kinds of
-working week, long and overlapping breaks, and several presentations, both made and missed. Some are
-updates, with tasks that are done or begun and presentations that are past. Some have set dates,
-before, on and after the days when their tasks would start anyway. Each has to be accepted, and what's
-written for it is read back and compared with a day-by-day model:
-
-- The timeline's bars and their colors, latest days, diamonds, shaded days and status date, going by
-  the dates along its top.
-- The diagram's boxes, and each arrow's ends, wait and color.
-- Every cell of the breakdown and the sheets, including the numbering and how a week is marked.
-- The status line, the presentations and the chains to blame, in every chart and in the summary.
-- Which set dates each chart shows, which of them it and the summary call missed, and which rows to
-  blame say `from its set date`.
-- The printed rows of the chain and of the tasks that lead up to it, each once and in order, and the
-  tasks that are on nobody's sheet.
-- That the summary names a student's overbooked and overlapping weeks just as their sheet does.
-- That any one task can lose a presentation's days to spare, and that one more day can miss it.
-- That a holiday from the finish to the calendar's end changes no verdict or days to spare.
-- That reporting the planned progress, on any status date up to the finish, moves no earliest days.
-
-Other tests cover:
-
-- Parsing, how names are matched without case or accents, who is on the team, the messages for
-  mistakes, and the exit codes.
-- Each of Unicode's punctuation marks and symbols is either forgiven in an owner's name, as above, or has
-  to be in both spellings. Names that differ in a vowel sign are told apart, in eight scripts.
-- A title with a comma or a plus is never taken for other tasks, if `after:` has it with the same
-  spacing.
-- A forgotten bar before `after:`, `owner:`, `starts:`, `done:`, `begun:` or `left:` is refused.
-- Boxes in the diagram don't overlap each other, or the lanes that long arrows take. The label of a
-  wait fits between the arrows into its box.
-- Two runs at once don't mix their charts, and running again mends a folder after a crash or a disk
-  failure.
+- Reading the lines, choosing which outlines to refuse and with what message, and telling who is on the
+  team and whether two spellings are the same student's name.
+- Printing the summary and drawing the charts, which includes their warnings and finding tasks that
+  overlap. The tests generate projects, read back what's written for them, and compare it with a separate
+  model that goes through the days one at a time.
+- The exit codes, and saving the charts when two runs happen at once or the disk fails.
 
 Nothing checks how the charts look in a browser or on paper.

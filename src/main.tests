@@ -203,3 +203,21 @@ test "a student's file has their own name, tasks and warnings" with scenarios {
     expect sheet.contains("OVERBOOKED") == (name == "Lucía")
   })
 }
+
+const readme: Str = embed "../README.md"
+const first_example: Str = embed "../examples/footbridge.txt"
+
+test "the examples in README.md print what it shows" with scenarios {
+  blocks = readme.split_text("```\n").list()
+  (marker, arguments) =
+    each(("# A line that", "plan.txt --out tmp/charts"), ("\nstatus:", "plan.txt"))
+  at = blocks.find_where(block => block.contains(marker)) else panic("it has that outline")
+  stdout = blocks[at..].first_where(block => block.starts_with("Footbridge\n"))
+    else panic("it shows what's printed")
+  with_outline("", () => {
+    write_file("plan.txt", blocks[at])
+    expect run_command(arguments) == CommandResult { stdout }
+  })
+}
+
+expect readme.contains(first_example)
